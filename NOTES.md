@@ -1,0 +1,16 @@
+# Notes
+
+## Open questions about the spec
+- **What happens to a student whom a supervisor didn't rank?** The spec says that every missed choice is down to a limit, so being unranked isn't a refusal. Such students come after all the ranked ones, in the order of the class list. That order can decide a place, so the coordinator is warned, and the student's explanation says so.
+- **Who is "each person"?** Each student gets an explanation, and so does each supervisor.
+- **What does "private" rule out?** A student's explanation names no other student and gives no position in a ranking. A supervisor's names only the students placed with them, and doesn't say which choice it was.
+
+## Rules that must always hold
+1. No student holds two projects, or one that they didn't ask for.
+2. No project or supervisor is over its limit, after any application, and so at the end of any round.
+3. Every higher choice that a student missed has a recorded refusal or displacement, and the limit that it names really was filled by students ahead of them.
+4. Nobody is passed over: a choice that a student missed never ends up with room for them, or with someone behind them in the place that they could have had.
+5. Nobody learns about another student from their own explanation.
+6. Trying a place or saving never changes the loaded files or an earlier save, and a save is whole or isn't there.
+
+## Other rules
