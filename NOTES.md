@@ -14,3 +14,5 @@
 6. Trying a place or saving never changes the loaded files or an earlier save, and a save is whole or isn't there.
 
 ## Other rules
+- If a project and its supervisor are both full, the project's limit decides the application and is the one recorded.
+- A limit may be 0. It then refuses everyone.
