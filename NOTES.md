@@ -16,3 +16,4 @@
 ## Other rules
 - If a project and its supervisor are both full, the project's limit decides the application and is the one recorded.
 - A limit may be 0. It then refuses everyone.
+- A round is one pass down the class list. A student who's displaced before their turn applies in that round, and otherwise in the next.

@@ -25,6 +25,18 @@ pub data Course { supervisors: List<Supervisor>, projects: List<Project>, studen
       }
     }
 
+// The two limits that apply to a wish: its project's, and that project's supervisor's.
+pub data Limits { project: Size, supervisor: Size }
+
+pub fn Course.supervisor_of(self, wish: Wish) -> SupervisorId { @projects[wish.project].supervisor }
+
+pub fn Course.limits_on(self, wish: Wish) -> Limits {
+  Limits {
+    project: @projects[wish.project].limit,
+    supervisor: @supervisors[@supervisor_of(wish)].limit,
+  }
+}
+
 // Compares two wishes for projects of one supervisor. Ranked students come first, and the class
 // list settles the order of the rest.
 pub fn Wish.is_ahead_of(self, other: Wish) -> Bool {

@@ -1,11 +1,8 @@
 // The decision on one application. A *roster* is the wishes that one supervisor holds for now,
 // across all of their projects.
-import ./course { Wish }
+import ./course { Limits, Wish }
 
 pub type Limit = project | supervisor
-
-// The two limits that apply to a wish: its project's, and that project's supervisor's.
-pub data Limits { project: Size, supervisor: Size }
 
 pub type Outcome =
   | placed

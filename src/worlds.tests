@@ -1,0 +1,45 @@
+// Small generated courses, for tests that have to hold of any course.
+import ./course { Course, Project, Student, Supervisor, Wish }
+
+type Small = Int where 0 <= it <= 3
+type Rank = Int where 0 <= it <= 5
+type Wishes = List<Small> where it.size <= 4
+
+// A student's wishes, and where each of the two supervisors ranks them.
+data Entrant { projects: Wishes, ranks: [Rank?; 2] }
+
+// Four projects and two supervisors, with so few places that most runs have a contest.
+pub data World {
+  supervisor_limits: [Small; 2],
+  project_limits: [Small; 4],
+  is_second_supervisors: [Bool; 4],
+  entrants: [Entrant; 5],
+}
+
+// No student's name is part of another name, or of any wording.
+const student_names: List<Text> = ["Qadir", "Xenia", "Yusuf", "Zelda", "Wanjiru"]
+
+pub fn course_of(world: World) -> Course {
+  supervisors =
+    List.filled_by(2, id => Supervisor { name: "Dr {id}", limit: world.supervisor_limits[id] })
+  projects = List.filled_by(4, id => Project {
+    name: "Topic {id}",
+    supervisor: Int(world.is_second_supervisors[id]),
+    limit: world.project_limits[id],
+  })
+
+  var students = List<Student>()
+  for student, entrant in world.entrants {
+    var wishes = List<Wish>()
+
+    for project in entrant.projects {
+      if wishes.any(wish => wish.project == project) { continue }
+      rank = entrant.ranks[projects[project].supervisor].map(position => Size(position))
+      wishes.push(Wish { student, choice: wishes.size, project, rank })
+    }
+
+    students.push(Student { name: student_names[student], wishes })
+  }
+
+  Course { supervisors, projects, students }
+}
