@@ -2,8 +2,8 @@
 //
 // A round is one pass down the class list, in which each student who has no place when their turn
 // comes applies for their next choice.
-import ./course { Course, StudentId, Wish }
-import ./roster { Limit, Outcome }
+import ./course { Course, Limits, StudentId, Wish }
+import ./roster { Limit, Outcome, has_one_each, is_shut_out, places_taken, shuts_out }
 
 pub data Application { round: Size, wish: Wish, outcome: Outcome }
 
@@ -26,6 +26,58 @@ pub type Matching {
   pub readonly standings: List<Standing>,  // by student
   pub readonly log: List<Application>,
 }
+  claim @rosters.size == @course.supervisors.size and @standings.size == @course.students.size
+  claim every student, standing in @standings {
+    standing.losses.size + Int(standing.is_placed) <= @course.students[student].wishes.size
+  }
+
+  // No student holds two projects, or one that they didn't ask for: whatever a roster holds is the
+  // student's current wish, it's held once, and it's with that project's supervisor.
+  claim every supervisor, holders in @rosters {
+    has_one_each(holders) and every held in holders {
+      held.student < @standings.size
+        and @standings[held.student].is_placed
+        and held == @course.students[held.student].wishes[@standings[held.student].losses.size]
+        and @course.projects[held.project].supervisor == supervisor
+    }
+  }
+
+  // Every place that a student has is on a roster, so it counts toward the limits.
+  claim every student, standing in @standings {
+    if standing.is_placed {
+      wish = @course.students[student].wishes[standing.losses.size]
+      @rosters[@course.projects[wish.project].supervisor].has(wish)
+    }
+  }
+
+  // No supervisor or project is over its limit.
+  claim every id, supervisor in @course.supervisors { @rosters[id].size <= supervisor.limit }
+  claim every id, project in @course.projects {
+    places_taken(@rosters[project.supervisor], id) <= project.limit
+  }
+
+  // Every higher choice that a student missed has a refusal or a displacement in the log.
+  claim every student, standing in @standings {
+    every choice, at in standing.losses {
+      at < @log.size
+        and @log[at].loss() is some((lost, _))
+        and lost == @course.students[student].wishes[choice]
+    }
+  }
+
+  // Nobody is passed over: students who are ahead of them still fill one of its limits.
+  claim every student, standing in @standings {
+    every choice in 0..standing.losses.size {
+      missed = @course.students[student].wishes[choice]
+      project = @course.projects[missed.project]
+      limits = Limits {
+        project: project.limit,
+        supervisor: @course.supervisors[project.supervisor].limit,
+      }
+
+      is_shut_out(@rosters[project.supervisor], missed, limits)
+    }
+  }
 
 fn Matching.new(course: Frozen<Course>) -> Matching {
   Matching {
@@ -38,12 +90,21 @@ fn Matching.new(course: Frozen<Course>) -> Matching {
 
 // The matching as it stands after this many applications, or at its end if that comes first.
 pub fn Matching.after(course: Frozen<Course>, applications: Size) -> Matching {
+  claim result.course == course
+
   var matching = Matching.new(course)
   while matching.log.size < applications and matching.step() {}
   matching
 }
 
 pub fn Matching.finished(course: Frozen<Course>) -> Matching {
+  claim result.course == course
+
+  // A student is left without a place only after missing every choice.
+  claim every student, standing in result.standings {
+    standing.is_placed or standing.losses.size == course.students[student].wishes.size
+  }
+
   var matching = Matching.new(course)
   while matching.step() {}
   matching
@@ -72,6 +133,11 @@ fn Matching.first_applicant_from(self, start: StudentId) -> StudentId? {
 
 // Makes the next application, or returns false if nobody is left to apply.
 fn Matching.step(edit self) -> Bool {
+  claim @course == old @course
+  claim result or every student, standing in @standings {
+    standing.is_placed or standing.losses.size == @course.students[student].wishes.size
+  }
+
   if @log.last() is some(latest) and @first_applicant_from(latest.wish.student + 1) is some(next) {
     @apply(next, latest.round)
     return true
@@ -83,6 +149,21 @@ fn Matching.step(edit self) -> Bool {
 }
 
 fn Matching.apply(edit self, student: StudentId, round: Size) {
+  proved require student < @standings.size and @can_apply(student)
+  claim @course == old @course
+  claim @log.size == (old @log).size + 1 and (old @log).is_prefix_of(@log)
+
+  // The limit that's recorded is filled, at that moment, by students ahead of the one who lost.
+  claim if @log[@log.size - 1].loss() is some((lost, limit)) {
+    project = @course.projects[lost.project]
+    limits = Limits {
+      project: project.limit,
+      supervisor: @course.supervisors[project.supervisor].limit,
+    }
+
+    shuts_out(limit, @rosters[project.supervisor], lost, limits)
+  }
+
   wish = @course.students[student].wishes[@standings[student].losses.size]
   supervisor = @course.supervisor_of(wish)
   outcome = roster.apply(edit @rosters[supervisor], wish, @course.limits_on(wish))

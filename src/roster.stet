@@ -38,10 +38,21 @@ fn competes(limit: Limit, held: Wish, wish: Wish) -> Bool {
   limit is :supervisor or held.project == wish.project
 }
 
+spec fn is_last_rival(roster: [Wish], wish: Wish, limit: Limit, found: Size?) -> Bool {
+  at = found else return every held in roster { not competes(limit, held, wish) }
+  at < roster.size and competes(limit, roster[at], wish) and every held in roster {
+    if competes(limit, held, wish) { not roster[at].is_ahead_of(held) }
+  }
+}
+
 // Finds the holder who is furthest back, of those who compete with the wish under this limit.
 fn find_last_rival(roster: [Wish], wish: Wish, limit: Limit) -> Size? {
+  claim is_last_rival(roster, wish, limit, result)
+
   var last: Size? = none
   for at, held in roster {
+    invariant is_last_rival(roster[..at], wish, limit, last)
+
     if not competes(limit, held, wish) { continue }
     if last is some(so_far) and held.is_ahead_of(roster[so_far]) { continue }
     last = at
@@ -50,7 +61,47 @@ fn find_last_rival(roster: [Wish], wish: Wish, limit: Limit) -> Size? {
   last
 }
 
+pub spec fn has_one_each(roster: [Wish]) -> Bool {
+  every i, a in roster {
+    every j, b in roster { i == j or a.student != b.student }
+  }
+}
+
 pub fn apply(edit roster: List<Wish>, wish: Wish, limits: Limits) -> Outcome {
+  proved require has_one_each(roster)
+  proved require every held in roster { held.student != wish.student }
+  claim has_one_each(roster)
+
+  // The outcome says exactly how the roster changed.
+  claim match result {
+    :placed => roster == old roster + [wish]
+    :refused(_) => roster == old roster
+    :displaced(other, _) => any at, held in old roster {
+      held == other and roster == (old roster).with_item_at(at, wish)
+    }
+  }
+
+  // No count grows past its limit.
+  claim roster.size <= max((old roster).size, limits.supervisor)
+  claim places_taken(roster, wish.project)
+    <= max(places_taken(old roster, wish.project), limits.project)
+  claim every project: Size {
+    project == wish.project or places_taken(roster, project) <= places_taken(old roster, project)
+  }
+
+  // The limit that's named is filled by students who are ahead of the one who lost.
+  claim if result is :refused(limit) { shuts_out(limit, roster, wish, limits) }
+  claim if result is :displaced(other, limit) {
+    shuts_out(limit, roster, other, limits)
+      and (limit is :supervisor or other.project == wish.project)
+  }
+
+  // Whoever was shut out stays so, though the supervisor's limit may take over from the project's.
+  claim every missed: Wish, project_limit: Size {
+    theirs = Limits { project: project_limit, supervisor: limits.supervisor }
+    if is_shut_out(old roster, missed, theirs) { is_shut_out(roster, missed, theirs) }
+  }
+
   limit = full_limit(roster, wish, limits) else {
     roster.push(wish)
     return :placed
