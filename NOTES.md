@@ -17,3 +17,6 @@
 - If a project and its supervisor are both full, the project's limit decides the application and is the one recorded.
 - A limit may be 0. It then refuses everyone.
 - A round is one pass down the class list. A student who's displaced before their turn applies in that round, and otherwise in the next.
+- Names match whatever their case or spacing, so two students with the same name have to be told apart in the files, as by a student number.
+- Nothing is loaded if a name is unknown or repeated, or a list has a gap. A student may have no wishes, and then gets no place.
+- Columns after `limit` in projects.csv are ignored.

@@ -1,0 +1,88 @@
+const supervisors = "supervisor,limit,ranking\nDr Ng,2,Bo,Ann\nDr Oz,1,Ann\n"
+const projects = "project,supervisor,limit\nMaps,Dr Ng,1\nBees,Dr Oz,0\n"
+const students = "student,1st,2nd\nAnn,Maps\nBo,Bees,Maps\nCy\n"
+
+const expected = Course {
+  supervisors: [Supervisor { name: "Dr Ng", limit: 2 }, Supervisor { name: "Dr Oz", limit: 1 }],
+  projects: [
+    Project { name: "Maps", supervisor: 0, limit: 1 },
+    Project { name: "Bees", supervisor: 1, limit: 0 },
+  ],
+  students: [
+    Student { name: "Ann", wishes: [Wish { student: 0, choice: 0, project: 0, rank: 1 }] },
+    Student {
+      name: "Bo",
+      wishes: [
+        Wish { student: 1, choice: 0, project: 1, rank: none },
+        Wish { student: 1, choice: 1, project: 0, rank: 0 },
+      ],
+    },
+    Student { name: "Cy", wishes: [] },
+  ],
+}
+
+fn mistakes_in(
+  supervisors_csv: Str = supervisors,
+  projects_csv: Str = projects,
+  students_csv: Str = students,
+) -> List<Text> {
+  _ = parse(supervisors_csv, projects_csv, students_csv) catch e {
+    return e.mistakes.map(mistake => "{mistake.sheet.file} {mistake.line}: {mistake.message}")
+  }
+
+  []
+}
+
+test "each wish carries its supervisor's rank of the student" {
+  expect parse(supervisors, projects, students) == expected
+}
+
+test "a spreadsheet's marks, separators, blank cells and stray spaces don't matter" {
+  untidy = "\u{feff}Student,First,Second,\r\n Ann ,MAPS,,\r\n,,,\r\n\r\n\"Bo\",bees, Maps\r\nCy,,,"
+  separator = each(",", ";", "\t")
+  expect parse(supervisors, projects.replace("Dr Ng", "dr  ng"), untidy.replace(",", separator))
+    == expected
+}
+
+test "a sheet without its headings is refused, so that its first row isn't lost" {
+  expect mistakes_in(students_csv: each("Ann,Maps\n", ""))
+    == ["students.csv 1: the first row has to begin with the headings student"]
+  expect mistakes_in(projects_csv: "project,limit,supervisor\n")
+    == ["projects.csv 1: the first row has to begin with the headings project,supervisor,limit"]
+}
+
+test "names have to be there, printable and different" {
+  expect mistakes_in(students_csv: "{students}ANN\n,Maps\nD\x1b[2J\n") == [
+    "students.csv 5: \"ANN\" is already on line 2",
+    "students.csv 6: the student has no name",
+    "students.csv 7: the student's name has a control character in it",
+  ]
+}
+
+test "every wrong reference is reported at once" {
+  expect mistakes_in(
+    "{supervisors}Dr Po,1,Ann,Di,ann\n",
+    "{projects}Ants,Dr Who,1\n",
+    "{students}Ed,Mops,,Bees,Bees\n",
+  )
+    == [
+      "supervisors.csv 4: \"Di\" isn't in students.csv",
+      "supervisors.csv 4: \"ann\" is listed twice",
+      "projects.csv 4: \"Dr Who\" isn't in supervisors.csv",
+      "students.csv 5: \"Mops\" isn't in projects.csv",
+      "students.csv 5: column 3 is blank, where a project should be",
+      "students.csv 5: \"Bees\" is listed twice",
+    ]
+}
+
+test "a limit is a whole number that isn't negative" {
+  limit = each("", "-1", "1.5", "two", "99999999999999999999")
+  expect mistakes_in(projects_csv: "{projects}Ants,Dr Ng,{limit}\n")
+    == ["projects.csv 4: the limit has to be a number of places, and not \"{limit}\""]
+  expect mistakes_in(supervisors_csv: "{supervisors}Dr Po,{limit}\n").size == 1
+}
+
+test "broken quoting is reported with its line" {
+  found = mistakes_in(students_csv: "{students}\"Di,Maps\n")
+  expect found.size == 1 and found[0].starts_with("students.csv 5: ")
+}
