@@ -1,5 +1,14 @@
-// Small generated courses, for tests that have to hold of any course.
+// Courses for tests: the example, and small generated ones for what has to hold of any course.
 import ./course { Course, Project, Student, Supervisor, Wish }
+import ./sheets
+
+pub const example_supervisors: Str = embed "../example/supervisors.csv"
+pub const example_projects: Str = embed "../example/projects.csv"
+pub const example_students: Str = embed "../example/students.csv"
+
+pub fn example() -> Course {
+  sheets.parse(example_supervisors, example_projects, example_students)
+}
 
 type Small = Int where 0 <= it <= 3
 type Rank = Int where 0 <= it <= 5

@@ -1,0 +1,66 @@
+// Phrases about wishes, limits and applications.
+import ./course { Course, Wish }
+import ./matching { Application }
+import ./roster { Limit }
+
+// Counts from 0, as choices and ranks do.
+pub fn ordinal(position: Size) -> Text {
+  number = position + 1
+  suffix = match number % 10 {
+    _ if 11 <= number % 100 <= 13 => "th"
+    1 => "st"
+    2 => "nd"
+    3 => "rd"
+    else => "th"
+  }
+
+  "{number}{suffix}"
+}
+
+test ordinal {
+  0   => "1st"
+  1   => "2nd"
+  2   => "3rd"
+  3   => "4th"
+  10  => "11th"
+  20  => "21st"
+  112 => "113th"
+}
+
+pub fn student_name(course: Course, wish: Wish) -> Str { course.students[wish.student].name }
+
+pub fn project_name(course: Course, wish: Wish) -> Str { course.projects[wish.project].name }
+
+pub fn supervisor_name(course: Course, wish: Wish) -> Str {
+  course.supervisors[course.supervisor_of(wish)].name
+}
+
+pub fn ranking(wish: Wish) -> Text {
+  if wish.rank is some(rank) { "ranked {ordinal(rank)}" } else { "not ranked" }
+}
+
+// Names one of the limits on a wish: its kind, whose it is, and its size.
+pub fn limit_name(course: Course, wish: Wish, limit: Limit) -> Text {
+  limits = course.limits_on(wish)
+  match limit {
+    :project => "the project limit ({project_name(course, wish)}, {limits.project.with_noun("place", "places")})"
+    :supervisor => "the supervisor limit ({supervisor_name(course, wish)}, {limits.supervisor.with_noun("student", "students")})"
+  }
+}
+
+pub fn application_made(course: Course, wish: Wish) -> Text {
+  name = student_name(course, wish)
+  "{name} applies for {project_name(course, wish)} ({ordinal(wish.choice)} choice), {ranking(wish)} by {supervisor_name(course, wish)}."
+}
+
+pub fn application_result(course: Course, application: Application) -> Text {
+  wish = application.wish
+  match application.outcome {
+    :placed => "There's room under both limits, so the place is held for now."
+    :refused(limit) => "Refused by {limit_name(course, wish, limit)}."
+    :displaced(other, limit) => {
+      loser = "{student_name(course, other)} ({ranking(other)})"
+      "Held for now. {loser} is displaced from {project_name(course, other)} by {limit_name(course, other, limit)}."
+    }
+  }
+}
