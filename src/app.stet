@@ -1,9 +1,21 @@
 // The state of the interface, and what the coordinator can do to it.
-import ./course { Course }
+import ./course { Course, StudentId }
 import ./timeline { Timeline }
 
-pub data App { timeline: Timeline }
+pub table Tab | key: Char | title: Str {
+  students    | '1'       | "Students"
+  log         | '2'       | "Log"
+}
 
-pub fn App.new(take course: Course) -> App { App { timeline: Timeline.new(Frozen.of(course)) } }
+pub data App {
+  timeline: Timeline,
+  followed: StudentId?,  // This is none only if there are no students.
+  tab: Tab = :students,
+}
+
+pub fn App.new(take course: Course) -> App {
+  followed: StudentId? = if course.students.is_empty() { none } else { 0 }
+  App { timeline: Timeline.new(Frozen.of(course)), followed }
+}
 
 pub fn App.course(self) -> read Course { @timeline.whole.course.value }

@@ -16,6 +16,10 @@ pub fn Application.loss(self) -> (Wish, Limit)? {
   }
 }
 
+pub fn Application.involves(self, student: StudentId) -> Bool {
+  @wish.student == student or (@outcome is :displaced(other, _) and other.student == student)
+}
+
 // How far a student has got. `losses` has a position in the log for each choice that they've
 // missed, so the choice that they hold, or will try next, is the one at `losses.size`.
 pub data Standing { losses: List<Size> = [], is_placed: Bool = false }

@@ -34,7 +34,8 @@ fn full_limit(roster: [Wish], wish: Wish, limits: Limits) -> Limit? {
   none
 }
 
-fn competes(limit: Limit, held: Wish, wish: Wish) -> Bool {
+// Whether a held wish takes up a place under this limit of another wish.
+pub fn competes(limit: Limit, held: Wish, wish: Wish) -> Bool {
   limit is :supervisor or held.project == wish.project
 }
 

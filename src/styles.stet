@@ -5,6 +5,8 @@ import ./roster { Outcome }
 pub const plain = Style {}
 pub const strong = Style { bold: true }
 pub const muted = Style { dim: true }
+pub const chosen = Style { reverse: true }
+pub const followed = Style { color: :cyan, bold: true }
 pub const good = Style { color: :green }
 pub const bad = Style { color: :red }
 pub const notable = Style { color: :yellow }

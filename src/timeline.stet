@@ -1,5 +1,5 @@
 // A position in the matching, which can move both ways.
-import ./course { Course }
+import ./course { Course, StudentId }
 import ./matching { Matching }
 
 // `now` is a real Matching and not a replay of the log, so all that's proved of one holds of every
@@ -40,4 +40,20 @@ pub fn Timeline.forward_a_round(edit self) {
 pub fn Timeline.back_a_round(edit self) {
   round = @now.round()
   @go_to(@whole.log.count(application => application.round < round))
+}
+
+// Goes to the next application in which the student applies or is displaced, or else to the end.
+pub fn Timeline.forward_for(edit self, student: StudentId) {
+  ahead = @whole.log[@position()..].find_where(application => application.involves(student))
+    else return @go_to_end()
+  @go_to(@position() + ahead + 1)
+}
+
+// Goes to the previous such application, or else to the start.
+pub fn Timeline.back_for(edit self, student: StudentId) {
+  if @position() == 0 { return }
+  earlier = @whole.log[..@position() - 1].find_last_where(
+    application => application.involves(student)
+  ) else return @go_to(0)
+  @go_to(earlier + 1)
 }

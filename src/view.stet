@@ -1,8 +1,9 @@
 // What surrounds the tabs, and the keys that work everywhere.
 import extra/term_ui as ui
-import ./app { App }
+import ./app { App, Tab }
 import ./styles
 import ./tabs/log_tab
+import ./tabs/students_tab
 import ./timeline { Timeline }
 import ./wording
 
@@ -12,9 +13,14 @@ pub fn show(edit app: App) {
     ui.label(progress(app.timeline), align: :right, width: :fill)
   })
 
-  ui.panel("", () => log_tab.show(edit app))
+  tab_bar(edit app)
+  match app.tab {
+    :students => students_tab.show(edit app)
+    :log => ui.panel("", () => log_tab.show(edit app))
+  }
+
   latest_application(app)
-  ui.label(" ←→ step  [ ] round  b/e begin/end  q quit", style: styles.muted)
+  ui.label(" ←→ step  [ ] round  n/p this student  b/e begin/end  q quit", style: styles.muted)
 
   stepping_keys(edit app)
   if ui.is_pressed(:char('q')) { ui.quit() }
@@ -28,6 +34,27 @@ fn progress(timeline: Timeline) -> Text {
   }
 
   "Round {timeline.now.round()} of {whole.round()} · application {timeline.position()} of {whole.log.size}"
+}
+
+fn tab_bar(edit app: App) {
+  ui.row(gap: 1, padding: (1, 0), () => {
+    for tab in Tab.all {
+      ui.label(
+        " {tab.key} {tab.title} ",
+        style: if tab == app.tab { styles.chosen } else { styles.plain },
+      )
+      if ui.is_pressed(:char(tab.key)) { app.tab = tab }
+    }
+
+    if app.followed is some(student) {
+      ui.label(
+        "Following {app.course().students[student].name}",
+        style: styles.followed,
+        align: :right,
+        width: :fill,
+      )
+    }
+  })
 }
 
 fn latest_application(app: App) {
@@ -59,4 +86,8 @@ fn stepping_keys(edit app: App) {
   if ui.is_pressed(:char('[')) { app.timeline.back_a_round() }
   if ui.is_pressed(:char('b')) { app.timeline.go_to(0) }
   if ui.is_pressed(:char('e')) { app.timeline.go_to_end() }
+
+  student = app.followed else return
+  if ui.is_pressed(:char('n')) { app.timeline.forward_for(student) }
+  if ui.is_pressed(:char('p')) { app.timeline.back_for(student) }
 }

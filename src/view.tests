@@ -1,10 +1,11 @@
 // A Session runs the view with no terminal.
 import extra/tui { Frame }
-import ./worlds { example }
+import ./worlds { example, vacated }
 
 const down = "\x1b[B"
 const right = "\x1b[C"
 const left = "\x1b[D"
+const follow_dana = "\x1b[B\x1b[B\x1b[B"
 
 fn render(edit session: ui.Session, edit app: App) -> Frame {
   session.render((edit provider) => with ui.View = edit provider { show(edit app) })
@@ -16,10 +17,20 @@ fn frame_after(keys: Str) -> Frame {
   render(edit session, edit app)
 }
 
-// Whether the example's screen has this text after these keys, whatever its spacing and wrapping.
-fn shows(keys: Str, text: Str) -> Bool {
-  frame_after(keys).text().replace("│", " ").words().list().join(" ").contains(text)
+// The screen's words with single spaces, and a right-hand panel's after all the others.
+fn words_on(frame: Frame) -> Text {
+  var main_side = "", right_side = ""
+  for line in frame.text().lines() {
+    (first, second) = line.cut_text("││")
+    main_side.add("{first} ")
+    right_side.add("{second else ""} ")
+  }
+
+  (main_side + right_side).replace("│", " ").replace("┃", " ").words().list().join(" ")
 }
+
+// Whether the example's screen has this text after these keys, however it's wrapped.
+fn shows(keys: Str, text: Str) -> Bool { words_on(frame_after(keys)).contains(text) }
 
 test "the arrows step through each application, provisional place and displacement" {
   expect shows("", "Nobody has applied yet.")
@@ -49,6 +60,36 @@ test "stepping stops at both ends" {
 }
 
 test "moving in the log moves the matching" {
-  expect shows("{down}{down}", "Ben applies for Robot Vision")
-  expect ui.highlighted_text(frame_after("   ")).contains("Chloe")
+  expect shows("2{down}{down}", "Ben applies for Robot Vision")
+  expect ui.highlighted_text(frame_after("2   ")).contains("Chloe")
+}
+
+test "n and p go between the applications that involve the followed student" {
+  expect shows("{follow_dana}n", "Dana applies for Robot Vision")
+  expect shows("{follow_dana}nn", "Dana (ranked 5th) is displaced")
+  expect shows("{follow_dana}nnn", "Dana applies for Drone Swarms")
+  expect shows("{follow_dana}nnnp", "Dana (ranked 5th) is displaced")
+  expect shows("{follow_dana}nnnnnn", "Finished")
+  expect shows("{follow_dana}npp", "Nobody has applied yet.")
+}
+
+test "a student's story goes only as far as the timeline" {
+  expect shows("{follow_dana}n", "Holds this place.")
+    and not shows("{follow_dana}n", "Displaced by Farid")
+  expect shows("{follow_dana}nn", "Displaced by Farid in round 1")
+  expect shows("{follow_dana}nn", "Ahead: Ben, Farid, Chloe.")
+  expect shows("{follow_dana}e", "(Tiny Compilers, 1 place). Ahead: Eli. Full supervisor too.")
+  expect shows("{follow_dana}nn", "Will apply for this next.")
+}
+
+test "the class list has each student's state" {
+  expect shows(" ", "Amir 1st") and shows(" ", "Ben waiting")
+  expect shows("e", "Dana 4th") and shows("e", "Ines no place")
+}
+
+test "a story says so when a project that was full has room again" {
+  var app = App.new(vacated()), session = ui.Session.new((80, 24))
+  session.send_keys("e")
+  expect words_on(render(edit session, edit app))
+    .contains("The project has room now, but its supervisor is full. Ahead: Cy.")
 }

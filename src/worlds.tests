@@ -10,6 +10,15 @@ pub fn example() -> Course {
   sheets.parse(example_supervisors, example_projects, example_students)
 }
 
+// Bo takes Maps from Ann, and then loses it to Dr Ng's limit, so that it ends up empty.
+pub fn vacated() -> Course {
+  sheets.parse(
+    "supervisor,limit\nDr Ng,1,Cy,Bo,Ann",
+    "project,supervisor,limit\nMaps,Dr Ng,1\nBees,Dr Ng,1",
+    "student\nAnn,Maps\nBo,Maps\nCy,Bees",
+  )
+}
+
 type Small = Int where 0 <= it <= 3
 type Rank = Int where 0 <= it <= 5
 type Wishes = List<Small> where it.size <= 4

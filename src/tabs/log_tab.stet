@@ -27,6 +27,8 @@ pub fn show(edit app: App) {
       styles.muted
     } else if column >= 3 {
       styles.of_outcome(application.outcome)
+    } else if app.followed is some(student) and application.involves(student) {
+      styles.followed
     } else {
       styles.plain
     }

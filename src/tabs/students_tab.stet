@@ -1,0 +1,99 @@
+// The class list, beside the story so far of the student who's being followed.
+import extra/term_ui as ui
+import extra/tui { Style }
+import ../app { App }
+import ../course { StudentId, Wish }
+import ../matching { Matching }
+import ../misses { Miss }
+import ../roster { Limit, competes }
+import ../styles
+import ../wording { limit_name, ordinal, project_name, ranking, student_name, supervisor_name }
+
+pub fn show(edit app: App) {
+  student = app.followed
+    else return ui.panel("Students", height: :fill, () => ui.text("There are no students."))
+  now = app.timeline.now
+  ui.row(() => {
+    ui.panel("Students", width: :percent(32), padding: (1, 0), () => {
+      app.followed = ui.list("students", now.standings.size, student, row => class_row(now, row))
+    })
+
+    ui.panel("{now.course.students[student].name}'s wishes", width: :fill, padding: (1, 0), () => {
+      ui.component("{student}", () => story(now, student))
+    })
+  })
+}
+
+fn class_row(now: Matching, student: StudentId) {
+  (state, style): (Text, Style) = match now.place_of(student) {
+    some(wish) =>
+      (ordinal(wish.choice), if wish.choice == 0 { styles.good } else { styles.notable })
+    none if now.can_apply(student) => ("waiting", styles.muted)
+    none => ("no place", styles.bad)
+  }
+
+  ui.row(gap: 1, () => {
+    ui.label(now.course.students[student].name, width: :fill)
+    ui.label(state, style: style)
+  })
+}
+
+fn story(now: Matching, student: StudentId) {
+  wishes = now.course.students[student].wishes
+  if wishes.is_empty() { return ui.text("No wishes were listed.") }
+
+  missed = misses.of(now, student)
+  if ui.has_changed("current", "{missed.size}") {
+    ui.scroll_to("story", min(missed.size, wishes.size - 1))
+  }
+
+  ui.scroll_list("story", wishes.size, choice => ui.row(gap: 1, () => {
+    wish = wishes[choice]
+    style = if choice > missed.size { styles.muted } else { styles.strong }
+    ui.label(ordinal(choice), style: style, width: :fixed(4))
+    ui.column(width: :fill, () => {
+      ui.text(
+        "{project_name(now.course, wish)} · {ranking(wish)} by {supervisor_name(now.course, wish)}",
+        style: style,
+      )
+      if missed.get(choice) is some(miss) {
+        explain(now, miss)
+      } else if now.place_of(student) == wish {
+        ui.text("Holds this place.", style: styles.good)
+      } else if choice == missed.size {
+        ui.text("Will apply for this next.")
+      }
+    })
+  }))
+}
+
+fn explain(now: Matching, miss: Miss) {
+  limit = limit_name(now.course, miss.wish, miss.limit)
+  if miss.was_displaced {
+    rival = student_name(now.course, now.log[miss.log_position].wish)
+    ui.text("Displaced by {rival} in round {miss.round}, under {limit}.", style: styles.notable)
+  } else {
+    ui.text("Refused in round {miss.round} by {limit}.", style: styles.bad)
+  }
+
+  ui.text(obstacle_now(now, miss), style: styles.muted)
+}
+
+// Says whether the other limit would stop the student too, since a new place wouldn't help then.
+fn obstacle_now(now: Matching, miss: Miss) -> Text {
+  if not miss.still_against.has(miss.limit) {
+    return "The project has room now, but its supervisor is full. {who_fills(now, miss.wish, :supervisor)}"
+  }
+
+  ahead = who_fills(now, miss.wish, miss.limit)
+  other = miss.still_against.first_where(limit => limit != miss.limit) else return ahead
+  "{ahead} Full {other.name} too."
+}
+
+fn who_fills(now: Matching, wish: Wish, limit: Limit) -> Text {
+  var rivals =
+    now.rosters[now.course.supervisor_of(wish)].filter(held => competes(limit, held, wish))
+  if rivals.is_empty() { return "There are no places." }
+  rivals.sort_with((a, b) => a.is_ahead_of(b))
+  "Ahead: {rivals.map(held => student_name(now.course, held)).join(", ")}."
+}
