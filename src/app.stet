@@ -4,13 +4,15 @@ import ./timeline { Timeline }
 
 pub table Tab | key: Char | title: Str {
   students    | '1'       | "Students"
-  log         | '2'       | "Log"
+  places      | '2'       | "Places"
+  log         | '3'       | "Log"
 }
 
 pub data App {
   timeline: Timeline,
   followed: StudentId?,  // This is none only if there are no students.
   tab: Tab = :students,
+  selected_owner: Size = 0,  // a position in the course's `owners()`
 }
 
 pub fn App.new(take course: Course) -> App {

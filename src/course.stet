@@ -37,6 +37,30 @@ pub fn Course.limits_on(self, wish: Wish) -> Limits {
   }
 }
 
+// Whatever has a limit.
+pub type Owner = project(ProjectId) | supervisor(SupervisorId)
+
+// Each supervisor, followed by their projects.
+pub fn Course.owners(self) -> List<Owner> {
+  var groups = List.filled_by(@supervisors.size, id => List.filled(1, Owner.supervisor(id)))
+  for id, project in @projects { groups[project.supervisor].push(:project(id)) }
+  groups.flat_map(group => group)
+}
+
+pub fn Course.name_of(self, owner: Owner) -> Str {
+  match owner {
+    :project(id) => @projects[id].name
+    :supervisor(id) => @supervisors[id].name
+  }
+}
+
+pub fn Course.limit_of(self, owner: Owner) -> Size {
+  match owner {
+    :project(id) => @projects[id].limit
+    :supervisor(id) => @supervisors[id].limit
+  }
+}
+
 // Compares two wishes for projects of one supervisor. Ranked students come first, and the class
 // list settles the order of the rest.
 pub fn Wish.is_ahead_of(self, other: Wish) -> Bool {

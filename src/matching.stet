@@ -2,7 +2,7 @@
 //
 // A round is one pass down the class list, in which each student who has no place when their turn
 // comes applies for their next choice.
-import ./course { Course, Limits, StudentId, Wish }
+import ./course { Course, Limits, Owner, StudentId, Wish }
 import ./roster { Limit, Outcome, has_one_each, is_shut_out, places_taken, shuts_out }
 
 pub data Application { round: Size, wish: Wish, outcome: Outcome }
@@ -122,6 +122,32 @@ pub fn Matching.place_of(self, student: StudentId) -> Wish? {
 pub fn Matching.can_apply(self, student: StudentId) -> Bool {
   standing = @standings[student]
   not standing.is_placed and standing.losses.size < @course.students[student].wishes.size
+}
+
+// The wishes that count toward this owner's limit, the furthest ahead first.
+pub fn Matching.holders(self, owner: Owner) -> List<Wish> {
+  var found = match owner {
+    :project(id) => @rosters[@course.projects[id].supervisor].filter(held => held.project == id)
+    :supervisor(id) => copy @rosters[id]
+  }
+
+  found.sort_with((a, b) => a.is_ahead_of(b))
+  found
+}
+
+// How many refusals and displacements this owner's limit has been responsible for.
+pub fn Matching.losses_to(self, owner: Owner) -> Size {
+  @log.count(
+    application => application.loss() is some((wish, limit))
+      and owner_of(@course, wish, limit) == owner
+  )
+}
+
+pub fn owner_of(course: Course, wish: Wish, limit: Limit) -> Owner {
+  match limit {
+    :project => :project(wish.project)
+    :supervisor => :supervisor(course.supervisor_of(wish))
+  }
 }
 
 // The round of the latest application, which is 0 before the first.

@@ -35,7 +35,7 @@ fn full_limit(roster: [Wish], wish: Wish, limits: Limits) -> Limit? {
 }
 
 // Whether a held wish takes up a place under this limit of another wish.
-pub fn competes(limit: Limit, held: Wish, wish: Wish) -> Bool {
+fn competes(limit: Limit, held: Wish, wish: Wish) -> Bool {
   limit is :supervisor or held.project == wish.project
 }
 

@@ -3,6 +3,7 @@ import extra/term_ui as ui
 import ./app { App, Tab }
 import ./styles
 import ./tabs/log_tab
+import ./tabs/places_tab
 import ./tabs/students_tab
 import ./timeline { Timeline }
 import ./wording
@@ -16,6 +17,7 @@ pub fn show(edit app: App) {
   tab_bar(edit app)
   match app.tab {
     :students => students_tab.show(edit app)
+    :places => ui.panel("", () => places_tab.show(edit app))
     :log => ui.panel("", () => log_tab.show(edit app))
   }
 

@@ -60,8 +60,8 @@ test "stepping stops at both ends" {
 }
 
 test "moving in the log moves the matching" {
-  expect shows("2{down}{down}", "Ben applies for Robot Vision")
-  expect ui.highlighted_text(frame_after("2   ")).contains("Chloe")
+  expect shows("3{down}{down}", "Ben applies for Robot Vision")
+  expect ui.highlighted_text(frame_after("3   ")).contains("Chloe")
 }
 
 test "n and p go between the applications that involve the followed student" {
@@ -92,4 +92,12 @@ test "a story says so when a project that was full has room again" {
   session.send_keys("e")
   expect words_on(render(edit session, edit app))
     .contains("The project has room now, but its supervisor is full. Ahead: Cy.")
+}
+
+test "the places show who holds what at this step, and how many each limit has turned away" {
+  expect shows("2  ", "Dr Okafor 2/3 0 Robot Vision 2/2 full 0 1st Ben, Amir Drone Swarms 0/2 0")
+  expect shows(
+    "{follow_dana}2e",
+    "Dr Okafor 3/3 full 3 Robot Vision 2/2 full 2 1st Hana, Ben Drone Swarms 1/2 0 2nd Farid",
+  )
 }

@@ -3,9 +3,9 @@ import extra/term_ui as ui
 import extra/tui { Style }
 import ../app { App }
 import ../course { StudentId, Wish }
-import ../matching { Matching }
+import ../matching { Matching, owner_of }
 import ../misses { Miss }
-import ../roster { Limit, competes }
+import ../roster { Limit }
 import ../styles
 import ../wording { limit_name, ordinal, project_name, ranking, student_name, supervisor_name }
 
@@ -91,9 +91,7 @@ fn obstacle_now(now: Matching, miss: Miss) -> Text {
 }
 
 fn who_fills(now: Matching, wish: Wish, limit: Limit) -> Text {
-  var rivals =
-    now.rosters[now.course.supervisor_of(wish)].filter(held => competes(limit, held, wish))
+  rivals = now.holders(owner_of(now.course, wish, limit))
   if rivals.is_empty() { return "There are no places." }
-  rivals.sort_with((a, b) => a.is_ahead_of(b))
   "Ahead: {rivals.map(held => student_name(now.course, held)).join(", ")}."
 }

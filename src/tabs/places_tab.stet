@@ -1,0 +1,77 @@
+// Each supervisor and their projects: how full they are, and who holds the places.
+import extra/term_ui as ui
+import extra/tui { Run }
+import ../app { App }
+import ../course { Owner, StudentId }
+import ../matching { Matching }
+import ../styles
+import ../wording { ordinal, student_name }
+
+const columns = [
+  ui.TableColumn { title: "Supervisor / project", width: :weighted(5) },
+  ui.TableColumn { title: "Taken", width: :fixed(14) },
+  ui.TableColumn { title: "Lost", width: :fixed(4), align: :right },
+  ui.TableColumn { title: "Wish", width: :fixed(4) },
+  ui.TableColumn { title: "Held by", width: :weighted(6) },
+]
+
+pub fn show(edit app: App) {
+  owners = app.course().owners()
+  now = app.timeline.now
+  app.selected_owner = ui.table_list(
+    "places",
+    columns,
+    owners.size,
+    app.selected_owner,
+    (row, column) => {
+      owner = owners[row]
+      match column {
+        0 => name_cell(now, owner)
+        1 => taken_cell(app, owner)
+        2 => ui.label("{now.losses_to(owner)}", align: :right)
+        3 => wish_cell(now, owner, app.followed)
+        else => holders_cell(now, owner, app.followed)
+      }
+    },
+  )
+
+  ui.label(
+    "Lost: applications that this limit ended. Wish: the followed student's.",
+    style: styles.muted,
+  )
+}
+
+fn name_cell(now: Matching, owner: Owner) {
+  name = now.course.name_of(owner)
+  match owner {
+    :supervisor(_) => ui.label(name, style: styles.strong)
+    :project(_) => ui.label("  {name}")
+  }
+}
+
+fn taken_cell(app: App, owner: Owner) {
+  (taken, limit) = (app.timeline.now.holders(owner).size, app.course().limit_of(owner))
+  var runs: List<Run> = [Run { text: "{taken}/{limit}" }]
+  if taken == limit { runs.push(Run { text: " full", style: styles.bad }) }
+  ui.styled_text(runs, wraps: false)
+}
+
+fn wish_cell(now: Matching, owner: Owner, followed: StudentId?) {
+  student = followed else return
+  wish = now.course.students[student].wishes.first_where(
+    listed => owner == :project(listed.project)
+  ) else return
+  ui.label(ordinal(wish.choice), style: styles.followed)
+}
+
+fn holders_cell(now: Matching, owner: Owner, followed: StudentId?) {
+  if owner is :supervisor(_) { return }
+  var runs = List<Run>()
+  for held in now.holders(owner) {
+    if not runs.is_empty() { runs.push(Run { text: ", " }) }
+    style = if followed == held.student { styles.followed } else { styles.plain }
+    runs.push(Run { text: student_name(now.course, held), style })
+  }
+
+  ui.styled_text(runs)
+}
