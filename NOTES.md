@@ -20,3 +20,4 @@
 - Names match whatever their case or spacing, so two students with the same name have to be told apart in the files, as by a student number.
 - Nothing is loaded if a name is unknown or repeated, or a list has a gap. A student may have no wishes, and then gets no place.
 - Columns after `limit` in projects.csv are ignored.
+- Adding or removing a place reruns the matching and goes to its end. Only added places can be removed, and a limit isn't raised past the size of the class.

@@ -1,23 +1,92 @@
 // The state of the interface, and what the coordinator can do to it.
-import ./course { Course, StudentId }
+import ./course { Course, Owner, StudentId }
+import ./matching { Matching }
 import ./timeline { Timeline }
+import ./trial { Addition, Move }
+import ./wording
 
-pub table Tab | key: Char | title: Str {
-  students    | '1'       | "Students"
-  places      | '2'       | "Places"
-  log         | '3'       | "Log"
+pub table Tab | key: Char | title: Str | keys: Str {
+  students    | '1'       | "Students" | "↑↓ follow"
+  places      | '2'       | "Places"   | "+/- try a place"
+  log         | '3'       | "Log"      | "↑↓ go to"
+  trial       | '4'       | "Trial"    | "Enter follow  u undo all"
 }
 
 pub data App {
+  as_loaded: Frozen<Matching>,  // The result without any added places.
   timeline: Timeline,
   followed: StudentId?,  // This is none only if there are no students.
   tab: Tab = :students,
   selected_owner: Size = 0,  // a position in the course's `owners()`
+  selected_move: Size = 0,
+  notice: Text = "",  // It's shown until the next key.
 }
 
 pub fn App.new(take course: Course) -> App {
   followed: StudentId? = if course.students.is_empty() { none } else { 0 }
-  App { timeline: Timeline.new(Frozen.of(course)), followed }
+  timeline = Timeline.new(Frozen.of(course))
+  App { as_loaded: timeline.whole, timeline, followed }
 }
 
+// The course with any added places.
 pub fn App.course(self) -> read Course { @timeline.whole.course.value }
+
+pub fn App.additions(self) -> List<Addition> { trial.additions(@as_loaded.course, @course()) }
+
+pub fn App.added_to(self, owner: Owner) -> Size {
+  @course().limit_of(owner) - @as_loaded.course.limit_of(owner)
+}
+
+pub fn App.moves(self) -> List<Move> { trial.moves(@as_loaded, @timeline.whole) }
+
+pub fn App.follow(edit self, student: StudentId) { (@followed, @tab) = (student, :students) }
+
+pub fn App.add_place(edit self, owner: Owner) {
+  limit = @course().limit_of(owner)
+  if limit >= @course().students.size {
+    @notice = "{@course().name_of(owner)} already has room for the whole class."
+  } else {
+    @try_limit(owner, limit + 1)
+  }
+}
+
+pub fn App.remove_place(edit self, owner: Owner) {
+  if @added_to(owner) == 0 {
+    @notice = "{@course().name_of(owner)} has no added place to take away."
+  } else {
+    @try_limit(owner, @course().limit_of(owner) - 1)
+  }
+}
+
+pub fn App.undo_additions(edit self) {
+  if not @additions().is_empty() { @rerun(@as_loaded.course) }
+}
+
+fn App.try_limit(edit self, owner: Owner, limit: Size) {
+  var tried = copy @course()
+  tried.set_limit(owner, limit)
+  @rerun(Frozen.of(tried))
+}
+
+// Other limits give other applications, so the old position means nothing. The end is what she's
+// asking about.
+fn App.rerun(edit self, course: Frozen<Course>) {
+  @timeline = Timeline.new(course)
+  @timeline.go_to_end()
+  @notice = @trial_result()
+}
+
+fn App.trial_result(self) -> Text {
+  added = @additions()
+  if added.is_empty() { return "The limits are as they were loaded." }
+
+  moves = @moves()
+  overall = "With {wording.additions(@course(), added)}: {trial.summary(moves)}"
+  student = @followed else return overall
+  if moves.is_empty() { return overall }
+
+  name = @course().students[student].name
+  move =
+    moves.first_where(each => each.student == student) else return "{overall} {name} doesn't move."
+  "{overall} {name}: {wording.place(@course(), move.from)} → {wording.place(@course(), move.to)}."
+}

@@ -61,6 +61,13 @@ pub fn Course.limit_of(self, owner: Owner) -> Size {
   }
 }
 
+pub fn Course.set_limit(edit self, owner: Owner, limit: Size) {
+  match owner {
+    :project(id) => @projects[id].limit = limit
+    :supervisor(id) => @supervisors[id].limit = limit
+  }
+}
+
 // Compares two wishes for projects of one supervisor. Ranked students come first, and the class
 // list settles the order of the rest.
 pub fn Wish.is_ahead_of(self, other: Wish) -> Bool {

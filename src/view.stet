@@ -5,12 +5,19 @@ import ./styles
 import ./tabs/log_tab
 import ./tabs/places_tab
 import ./tabs/students_tab
+import ./tabs/trial_tab
 import ./timeline { Timeline }
 import ./wording
 
 pub fn show(edit app: App) {
+  ui.intercept_keys(event => {
+    if event is :key(_, _) { app.notice.clear() }
+    false
+  })
+
   ui.row(gap: 2, padding: (1, 0), () => {
     ui.label("Why I Missed My Project", style: styles.strong)
+    if not app.additions().is_empty() { ui.label("TRIAL", style: styles.notable) }
     ui.label(progress(app.timeline), align: :right, width: :fill)
   })
 
@@ -19,12 +26,14 @@ pub fn show(edit app: App) {
     :students => students_tab.show(edit app)
     :places => ui.panel("", () => places_tab.show(edit app))
     :log => ui.panel("", () => log_tab.show(edit app))
+    :trial => ui.panel("", height: :fill, () => trial_tab.show(edit app))
   }
 
   latest_application(app)
-  ui.label(" ←→ step  [ ] round  n/p this student  b/e begin/end  q quit", style: styles.muted)
+  ui.column(padding: (1, 0), () => footer(app))
 
   stepping_keys(edit app)
+  if ui.is_pressed(:char('u')) { app.undo_additions() }
   if ui.is_pressed(:char('q')) { ui.quit() }
 }
 
@@ -79,6 +88,12 @@ fn narrate(app: App) {
   } else {
     ui.text("Nobody has applied yet. Press → to step, or e to go to the end.")
   }
+}
+
+fn footer(app: App) {
+  if not app.notice.is_empty() { return ui.text(app.notice, style: styles.notable) }
+  ui.text("←→ step  [ ] round  n/p this student  b/e begin/end", style: styles.muted)
+  ui.text("{app.tab.keys}  q quit", style: styles.muted)
 }
 
 fn stepping_keys(edit app: App) {

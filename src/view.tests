@@ -101,3 +101,34 @@ test "the places show who holds what at this step, and how many each limit has t
     "Dr Okafor 3/3 full 3 Robot Vision 2/2 full 2 1st Hana, Ben Drone Swarms 1/2 0 2nd Farid",
   )
 }
+
+test "an added place goes to whoever is next in line, and the screen says it's a trial" {
+  keys = "{follow_dana}2+"
+  expect shows(keys, "With Dr Okafor +1: 1 better off, 0 worse off. Dana doesn't move.")
+  expect shows(keys, "TRIAL") and shows(keys, "Dr Okafor 4/4 +1 full")
+  expect shows("{keys}4", "Chloe better 3rd Music Search 1st Drone Swarms")
+}
+
+test "places add up, and the Trial tab leads to each student who moves" {
+  keys = "{follow_dana}2++{down}{down}+"
+  expect shows(keys, "3 better off, 0 worse off. Dana: 4th River Sensors → 2nd Drone Swarms.")
+  expect shows("{keys}4", "Added: Dr Okafor +2, Drone Swarms +1.")
+  expect shows("{keys}4", "Ines better no place 2nd River Sensors")
+  expect shows("{keys}4{down}{down}\r", "Ines's wishes")
+}
+
+test "a place on a project changes nothing while its supervisor is full of better students" {
+  expect shows("2{down}+", "With Robot Vision +1: Nobody moves.")
+}
+
+test "added places can be taken away, but loaded ones can't" {
+  keys = each("2+-", "2++{down}+u")
+  expect shows(keys, "The limits are as they were loaded.") and not shows(keys, "TRIAL")
+  expect shows("2-", "Dr Okafor has no added place to take away.")
+}
+
+test "a limit isn't raised past the size of the class" {
+  expect shows("2++++++++", "Dr Okafor already has room for the whole class.")
+}
+
+test "a notice lasts until the next key" { expect not shows("2-{down}", "no added place") }

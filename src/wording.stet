@@ -2,6 +2,7 @@
 import ./course { Course, Wish }
 import ./matching { Application }
 import ./roster { Limit }
+import ./trial { Addition }
 
 // Counts from 0, as choices and ranks do.
 pub fn ordinal(position: Size) -> Text {
@@ -37,6 +38,18 @@ pub fn supervisor_name(course: Course, wish: Wish) -> Str {
 
 pub fn ranking(wish: Wish) -> Text {
   if wish.rank is some(rank) { "ranked {ordinal(rank)}" } else { "not ranked" }
+}
+
+pub fn place(course: Course, held: Wish?) -> Text {
+  if held is some(wish) {
+    "{ordinal(wish.choice)} {project_name(course, wish)}"
+  } else {
+    "no place"
+  }
+}
+
+pub fn additions(course: Course, added: [Addition]) -> Text {
+  added.map(addition => "{course.name_of(addition.owner)} +{addition.places}").join(", ")
 }
 
 // Names one of the limits on a wish: its kind, whose it is, and its size.

@@ -4,7 +4,7 @@ import ../app { App }
 import ../course { Course }
 import ../matching { Application }
 import ../styles
-import ../wording { ordinal, project_name, student_name }
+import ../wording { place, student_name }
 
 const columns = [
   ui.TableColumn { title: "Round", width: :fixed(5), align: :right },
@@ -44,7 +44,7 @@ fn cell(course: Course, application: Application, column: Size) -> Text {
   match column {
     0 => "{application.round}"
     1 => student_name(course, wish)
-    2 => "{ordinal(wish.choice)} {project_name(course, wish)}"
+    2 => place(course, wish)
     3 => match application.outcome {
       :placed => "held"
       :refused(_) => "refused"

@@ -39,6 +39,10 @@ pub fn show(edit app: App) {
     "Lost: applications that this limit ended. Wish: the followed student's.",
     style: styles.muted,
   )
+
+  selected = owners.get(app.selected_owner) else return
+  if ui.is_pressed(:char('+')) or ui.is_pressed(:char('=')) { app.add_place(selected) }
+  if ui.is_pressed(:char('-')) { app.remove_place(selected) }
 }
 
 fn name_cell(now: Matching, owner: Owner) {
@@ -52,6 +56,8 @@ fn name_cell(now: Matching, owner: Owner) {
 fn taken_cell(app: App, owner: Owner) {
   (taken, limit) = (app.timeline.now.holders(owner).size, app.course().limit_of(owner))
   var runs: List<Run> = [Run { text: "{taken}/{limit}" }]
+  added = app.added_to(owner)
+  if added > 0 { runs.push(Run { text: " +{added}", style: styles.notable }) }
   if taken == limit { runs.push(Run { text: " full", style: styles.bad }) }
   ui.styled_text(runs, wraps: false)
 }
