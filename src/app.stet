@@ -12,10 +12,14 @@ pub table Tab | key: Char | title: Str | keys: Str {
   trial       | '4'       | "Trial"    | "Enter follow  u undo all"
 }
 
+// What has the keys: the tabs, or something that's been opened over them.
+pub type Mode = browsing | reading_letter
+
 pub data App {
   as_loaded: Frozen<Matching>,  // The result without any added places.
   timeline: Timeline,
   followed: StudentId?,  // This is none only if there are no students.
+  mode: Mode = :browsing,
   tab: Tab = :students,
   selected_owner: Size = 0,  // a position in the course's `owners()`
   selected_move: Size = 0,

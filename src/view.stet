@@ -1,6 +1,7 @@
 // What surrounds the tabs, and the keys that work everywhere.
 import extra/term_ui as ui
 import ./app { App, Tab }
+import ./letters
 import ./styles
 import ./tabs/log_tab
 import ./tabs/places_tab
@@ -15,6 +16,32 @@ pub fn show(edit app: App) {
     false
   })
 
+  match app.mode {
+    :browsing => browse(edit app)
+    :reading_letter => letter(edit app)
+  }
+}
+
+// This fills the screen, so that it can be turned toward the student without showing anyone else.
+fn letter(edit app: App) {
+  student = app.followed else panic("a letter is opened only for a followed student")
+  title = if app.additions().is_empty() {
+    "Explanation"
+  } else {
+    "Explanation, with the trial's added places"
+  }
+
+  ui.panel(title, padding: (1, 0), () => {
+    ui.scroll("letter", () => ui.text(letters.for_student(app.timeline.whole, student)))
+  })
+
+  ui.label(" ↑↓ scroll  Esc back", style: styles.muted)
+  if ui.is_pressed(:escape) or ui.is_pressed(:char('l')) or ui.is_pressed(:char('q')) {
+    app.mode = :browsing
+  }
+}
+
+fn browse(edit app: App) {
   ui.row(gap: 2, padding: (1, 0), () => {
     ui.label("Why I Missed My Project", style: styles.strong)
     if not app.additions().is_empty() { ui.label("TRIAL", style: styles.notable) }
@@ -33,6 +60,7 @@ pub fn show(edit app: App) {
   ui.column(padding: (1, 0), () => footer(app))
 
   stepping_keys(edit app)
+  if app.followed is not none and ui.is_pressed(:char('l')) { app.mode = :reading_letter }
   if ui.is_pressed(:char('u')) { app.undo_additions() }
   if ui.is_pressed(:char('q')) { ui.quit() }
 }
@@ -93,7 +121,7 @@ fn narrate(app: App) {
 fn footer(app: App) {
   if not app.notice.is_empty() { return ui.text(app.notice, style: styles.notable) }
   ui.text("←→ step  [ ] round  n/p this student  b/e begin/end", style: styles.muted)
-  ui.text("{app.tab.keys}  q quit", style: styles.muted)
+  ui.text("{app.tab.keys}  l letter  q quit", style: styles.muted)
 }
 
 fn stepping_keys(edit app: App) {

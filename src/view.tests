@@ -132,3 +132,10 @@ test "a limit isn't raised past the size of the class" {
 }
 
 test "a notice lasts until the next key" { expect not shows("2-{down}", "no added place") }
+
+test "l shows the final explanation at any step, with nobody else on the screen" {
+  keys = "{follow_dana}  l"
+  expect shows(keys, "You have River Sensors, with Dr Mehta. It was your 4th choice.")
+  for student in example().students { expect shows(keys, student.name) == (student.name == "Dana") }
+  expect shows("{keys}l", "Dana's wishes")
+}

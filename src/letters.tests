@@ -1,0 +1,108 @@
+import ./sheets
+import ./worlds { World, course_of, example, vacated }
+
+fn result_of(take course: Course) -> Matching { Matching.finished(Frozen.of(course)) }
+
+test "a fourth choice is explained by three limits" {
+  expect for_student(result_of(example()), 3) == """
+    Your project allocation
+    Private to Dana
+
+    You have River Sensors, with Dr Mehta. It was your 4th choice.
+
+    1st choice: Robot Vision, with Dr Okafor
+    You held a place, but were displaced in round 1 by the supervisor limit (Dr Okafor, 3 students). In the end, both the project and its supervisor were full of students who came ahead of you in Dr Okafor's order.
+
+    2nd choice: Drone Swarms, with Dr Okafor
+    You were refused in round 2 by the supervisor limit (Dr Okafor, 3 students). In the end, every place with Dr Okafor, across all of their projects, went to students who came ahead of you in Dr Okafor's order. That's why you couldn't have this project, although it has room.
+
+    3rd choice: Tiny Compilers, with Prof Lindqvist
+    You were refused in round 3 by the project limit (Tiny Compilers, 1 place). In the end, both the project and its supervisor were full of students who came ahead of you in Prof Lindqvist's order.
+
+    {method}
+
+    """
+}
+
+test "a full project alone is named if its supervisor has room" {
+  expect for_student(result_of(example()), 8)
+    .contains("(River Sensors, 2 places). In the end, every place on the project went to")
+}
+
+test "a project that was full and ended up empty is accounted for" {
+  letter = for_student(result_of(vacated()), 0)
+  expect letter.contains("You don't have a project, because none of your choices")
+  expect letter.contains("displaced in round 1 by the project limit (Maps, 1 place)")
+  expect letter.contains("every place with Dr Ng") and letter.contains("although it has room")
+}
+
+test "a limit of 0, a missing rank and an empty list aren't blamed on better students" {
+  matching = result_of(
+    sheets.parse(
+      "supervisor,limit\nDr Ng,1\nDr Oz,0",
+      "project,supervisor,limit\nMaps,Dr Ng,1\nBees,Dr Ng,0\nAnts,Dr Oz,1",
+      "student\nAnn,Maps\nBo,Bees,Ants,Maps\nCy",
+    )
+  )
+  letter = for_student(matching, 1)
+  expect letter.contains("(Bees, 0 places). The project had no places to offer.\n")
+  expect letter.contains("(Dr Oz, 0 students). Dr Oz had no places to offer.\n")
+  expect letter.contains("Dr Ng's ranking didn't include you.")
+  expect for_student(matching, 2).contains("no choices were listed for you")
+}
+
+test "a supervisor is told who they have, and what each limit did" {
+  expect for_supervisor(result_of(example()), 0) == """
+    Your project students
+    Private to Dr Okafor
+
+    You have 3 students, with a limit of 3. That limit turned away 3 applications.
+
+    Robot Vision has 2 students, with a limit of 2. That limit turned away 2 applications.
+    - Hana
+    - Ben
+
+    Drone Swarms has 1 student, with a limit of 2. That limit turned away 0 applications.
+    - Farid
+
+    {method}
+
+    """
+}
+
+test "a student's letter names a limit for each higher choice, and no other student" (
+  world: World,
+) {
+  matching = result_of(course_of(world))
+  for id, student in matching.course.students {
+    letter = for_student(matching, id)
+    higher = matching.place_of(id)?.choice else student.wishes.size
+    expect letter.count("by the project limit") + letter.count("by the supervisor limit") == higher
+    expect not letter.contains("ranked 1st") and not letter.contains("ranked 2nd")
+    for other_id, other in matching.course.students {
+      expect letter.contains(other.name) == (other_id == id)
+    }
+  }
+}
+
+test "a letter says that a project has room only if it has" (world: World) {
+  matching = result_of(course_of(world))
+  for id in 0..matching.course.students.size {
+    for miss in misses.of(matching, id) {
+      taken = matching.holders(:project(miss.wish.project)).size
+      has_room = taken < matching.course.projects[miss.wish.project].limit
+      expect has_room or not explain(matching.course, miss).contains("it has room")
+    }
+  }
+}
+
+test "a supervisor's letter names just their own students" (world: World) {
+  matching = result_of(course_of(world))
+  supervisor = each(0, 1)
+  letter = for_supervisor(matching, supervisor)
+  for id, student in matching.course.students {
+    is_theirs =
+      matching.place_of(id) is some(wish) and matching.course.supervisor_of(wish) == supervisor
+    expect letter.contains(student.name) == is_theirs
+  }
+}
