@@ -21,3 +21,5 @@
 - Nothing is loaded if a name is unknown or repeated, or a list has a gap. A student may have no wishes, and then gets no place.
 - Columns after `limit` in projects.csv are ignored.
 - Adding or removing a place reruns the matching and goes to its end. Only added places can be removed, and a limit isn't raised past the size of the class.
+- A save is always of the final allocation, whichever step is showing. If another copy of the program is saving in the same folder at that moment, it fails and can be tried again.
+- Added places are forgotten at exit. To keep one, change its limit in the sheet.

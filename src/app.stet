@@ -13,7 +13,7 @@ pub table Tab | key: Char | title: Str | keys: Str {
 }
 
 // What has the keys: the tabs, or something that's been opened over them.
-pub type Mode = browsing | reading_letter
+pub type Mode = browsing | reading_letter | confirming_save
 
 pub data App {
   as_loaded: Frozen<Matching>,  // The result without any added places.

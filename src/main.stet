@@ -46,10 +46,10 @@ fn report_mistakes(invalid: sheets.Invalid) -> u8 {
 }
 
 // Takes over the terminal, runs the view until it ends, and then puts the terminal back.
-fn run_on_screen(edit app: App) -> ui.Ending {
+fn run_on_screen(edit app: App, folder: Path) -> ui.Ending {
   (ending, received) = terminal.full_screen(time_to_stop, screen => with ScreenIo = screen.io() {
     ui.run(edit app, (edit draft, edit provider) => with ui.View = edit provider {
-      view.show(edit draft)
+      view.show(edit draft, folder)
     })
   })
 
@@ -60,7 +60,8 @@ fn run_on_screen(edit app: App) -> ui.Ending {
 
 fn main() -> u8 {
   options = cli.read<Options>("missed") catch e { return cli.report(e) }
-  loaded = load(options.folder.path()) catch e {
+  folder = options.folder.path()
+  loaded = load(folder) catch e {
     return match e {
       io.Error(problem) => io.report(1, "missed: {problem}")
       sheets.Invalid(invalid) => report_mistakes(invalid)
@@ -68,7 +69,7 @@ fn main() -> u8 {
   }
 
   var app = App.new(loaded)
-  ending = run_on_screen(edit app) catch e {
+  ending = run_on_screen(edit app, folder) catch e {
     return io.report(1, "missed: can't use the terminal: {e}")
   }
 

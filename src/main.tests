@@ -1,7 +1,7 @@
 // These tests run the real main on a fake terminal. Time is simulated, so waiting takes no time.
 import sockets { FakeSignals }
 import system { FakeDisk, FakeEnv, FakeLog, FakeStdin, FakeStdout }
-import unix { FakeTerminal }
+import unix { FakeProcess, FakeTerminal }
 import ./worlds
 
 fn disk_with_example() -> FakeDisk {
@@ -15,6 +15,7 @@ fn disk_with_example() -> FakeDisk {
 with Env = FakeEnv { vars: Map(), arguments: ["term"] },
   Fs, Disk, FileInfo, FileControl = disk_with_example(),
   Log = FakeLog.new(),
+  Process = FakeProcess.new(),
   Signals = FakeSignals.new(),
   Stdin = FakeStdin { input: [], stays_open: true },
   Stdout, Console = FakeStdout.new(),
@@ -60,4 +61,15 @@ test "mistakes in the sheets are listed, and the screen isn't opened" {
     `missed: students.csv, line 12: "Robot Vison" isn't in projects.csv`,
     "missed: students.csv, line 13: column 2 is blank, where a project should be",
   ]
+}
+
+test "a trial is saved in the folder, and the loaded sheets stay as they were" {
+  run_as_written()
+  Stdin.after(1s, "2+sy")
+  Stdin.after(5s, "q")
+  expect main() == 0
+  expect Fs.files["term/allocation-1/students/003-Chloe.txt"].contains("You have Drone Swarms")
+  expect Fs.files["term/supervisors.csv"] == worlds.example_supervisors
+  expect Fs.files["term/projects.csv"] == worlds.example_projects
+  expect Fs.files["term/students.csv"] == worlds.example_students
 }

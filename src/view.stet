@@ -2,6 +2,7 @@
 import extra/term_ui as ui
 import ./app { App, Tab }
 import ./letters
+import ./saving
 import ./styles
 import ./tabs/log_tab
 import ./tabs/places_tab
@@ -10,14 +11,18 @@ import ./tabs/trial_tab
 import ./timeline { Timeline }
 import ./wording
 
-pub fn show(edit app: App) {
+pub fn show(edit app: App, folder: Path) {
   ui.intercept_keys(event => {
     if event is :key(_, _) { app.notice.clear() }
     false
   })
 
   match app.mode {
-    :browsing => browse(edit app)
+    :browsing => browse(edit app, folder)
+    :confirming_save => {
+      browse(edit app, folder)
+      save_dialog(edit app, folder)
+    }
     :reading_letter => letter(edit app)
   }
 }
@@ -41,7 +46,7 @@ fn letter(edit app: App) {
   }
 }
 
-fn browse(edit app: App) {
+fn browse(edit app: App, folder: Path) {
   ui.row(gap: 2, padding: (1, 0), () => {
     ui.label("Why I Missed My Project", style: styles.strong)
     if not app.additions().is_empty() { ui.label("TRIAL", style: styles.notable) }
@@ -61,8 +66,33 @@ fn browse(edit app: App) {
 
   stepping_keys(edit app)
   if app.followed is not none and ui.is_pressed(:char('l')) { app.mode = :reading_letter }
+  if ui.is_pressed(:char('s')) {
+    if app.additions().is_empty() { save(edit app, folder) } else { app.mode = :confirming_save }
+  }
+
   if ui.is_pressed(:char('u')) { app.undo_additions() }
   if ui.is_pressed(:char('q')) { ui.quit() }
+}
+
+// A place that was only being tried shouldn't be given away by accident.
+fn save_dialog(edit app: App, folder: Path) {
+  ui.dialog("save", "Save with the added places?", gap: 1, () => {
+    ui.text("The allocation and the explanations will count on them.")
+    ui.text(wording.additions(app.course(), app.additions()), style: styles.notable)
+    if ui.is_pressed(:char('y'), help: "save") { save(edit app, folder) }
+    if ui.is_pressed(:char('n'), help: "go back") or ui.is_pressed(:escape) { app.mode = :browsing }
+    ui.key_help()
+  })
+}
+
+fn save(edit app: App, folder: Path) {
+  app.mode = :browsing
+  name = saving.save(folder, app.timeline.whole, app.as_loaded.course) catch e {
+    app.notice = "The save failed: {e}"
+    return
+  }
+
+  app.notice = "Saved the final allocation and each person's explanation in the folder {name}, beside the sheets."
 }
 
 fn progress(timeline: Timeline) -> Text {
@@ -121,7 +151,7 @@ fn narrate(app: App) {
 fn footer(app: App) {
   if not app.notice.is_empty() { return ui.text(app.notice, style: styles.notable) }
   ui.text("←→ step  [ ] round  n/p this student  b/e begin/end", style: styles.muted)
-  ui.text("{app.tab.keys}  l letter  q quit", style: styles.muted)
+  ui.text("{app.tab.keys}  l letter  s save  q quit", style: styles.muted)
 }
 
 fn stepping_keys(edit app: App) {

@@ -1,6 +1,10 @@
 // A Session runs the view with no terminal.
+import system { FakeDisk }
+import unix { FakeProcess }
 import extra/tui { Frame }
 import ./worlds { example, vacated }
+
+with Fs, Disk, FileInfo, FileControl = FakeDisk.new(), Process = FakeProcess.new()
 
 const down = "\x1b[B"
 const right = "\x1b[C"
@@ -8,7 +12,7 @@ const left = "\x1b[D"
 const follow_dana = "\x1b[B\x1b[B\x1b[B"
 
 fn render(edit session: ui.Session, edit app: App) -> Frame {
-  session.render((edit provider) => with ui.View = edit provider { show(edit app) })
+  session.render((edit provider) => with ui.View = edit provider { show(edit app, ".") })
 }
 
 fn frame_after(keys: Str) -> Frame {
@@ -138,4 +142,28 @@ test "l shows the final explanation at any step, with nobody else on the screen"
   expect shows(keys, "You have River Sensors, with Dr Mehta. It was your 4th choice.")
   for student in example().students { expect shows(keys, student.name) == (student.name == "Dana") }
   expect shows("{keys}l", "Dana's wishes")
+}
+
+fn saved(file: Str) -> Text { Fs.files["allocation-1/{file}"].utf8_lossy() }
+
+test "s saves the final allocation, whichever step is showing" {
+  expect shows(
+    "  s",
+    "Saved the final allocation and each person's explanation in the folder allocation-1,",
+  )
+  expect saved("allocation.csv").contains("Dana,River Sensors,Dr Mehta,4,")
+}
+
+test "added places are saved only after a yes" {
+  expect shows("2+s", "Save with the added places?") and shows("2+s", "Dr Okafor +1")
+  expect not shows("2+sn", "Save with the added places?")
+  expect Fs.files.is_empty()
+  expect shows("2+sy", "Saved")
+  expect saved("allocation.csv").contains("Chloe,Drone Swarms,Dr Okafor,1,")
+  expect saved("limits.csv").contains("supervisor,Dr Okafor,3,1,4")
+}
+
+test "a save that fails says so" {
+  Fs.free_bytes = 100
+  expect shows("s", "The save failed") and Fs.files.is_empty()
 }

@@ -1,0 +1,137 @@
+// Saves a finished matching as a new folder beside the loaded sheets.
+import csv
+import file_trees
+import io
+import system
+import unicode
+import ./course { Course }
+import ./letters
+import ./matching { Matching, owner_of }
+import ./wording { project_name, student_name, supervisor_name }
+
+const folder_prefix = "allocation-"
+
+// Most disks allow 255 bytes in a name, and this leaves room for the number and the extension.
+const max_name_bytes = 200
+
+// Returns the new folder's name. It appears whole or not at all, only its owner can read it, and
+// it never takes the place of another. `loaded` is the course without any added places.
+pub fn save(parent: Path, matching: Matching, loaded: Course) -> Text {
+  name = next_name(io.list_names(parent))
+  options = system.TreeOptions { max_total_bytes: Size.largest(), max_entries: Size.largest() }
+  file_trees.save_tree_with("{parent}/{name}", options, (edit tree) => {
+    for (file, text) in contents(matching, loaded) { tree.add_file(file, add => add(text)) }
+  })
+
+  name
+}
+
+// The latest save has the highest number, even if earlier ones have been deleted.
+fn next_name(taken: [Text]) -> Text {
+  numbers = taken.filter_map(name => (try name.strip_prefix(folder_prefix)).to_u64())
+  "{folder_prefix}{i128(numbers.max() else 0) + 1}"
+}
+
+fn contents(matching: Matching, loaded: Course) -> List<(Text, Text)> {
+  var files: List<(Text, Text)> = [
+    ("allocation.csv", allocation(matching)),
+    ("applications.csv", applications(matching)),
+    ("limits.csv", limits(matching, loaded)),
+  ]
+  for id, student in loaded.students {
+    files.push((letter_file("students", id, student.name), letters.for_student(matching, id)))
+  }
+
+  for id, supervisor in loaded.supervisors {
+    files.push(
+      (letter_file("supervisors", id, supervisor.name), letters.for_supervisor(matching, id))
+    )
+  }
+
+  files
+}
+
+// The number keeps two people's files apart even if their names come out the same.
+fn letter_file(folder: Str, id: Size, name: Str) -> Text {
+  words = unicode.split_where(
+    name,
+    char => Int(char) < 128 and not (unicode.is_letter(char) or char.is_digit()),
+  )
+  safe = words.filter(word => not word.is_empty()).join("-")
+  "{folder}/{(id + 1).zero_pad(3)}-{safe.first_bytes(max_name_bytes)}.txt"
+}
+
+fn allocation(matching: Matching) -> Text {
+  course = matching.course
+  var rows: List<List<Text>> = [["student", "project", "supervisor", "choice", "explanation"]]
+  for id, student in course.students {
+    file = letter_file("students", id, student.name)
+    rows.push(match matching.place_of(id) {
+      some(wish) => [
+        student.name,
+        project_name(course, wish),
+        supervisor_name(course, wish),
+        "{wish.choice + 1}",
+        file,
+      ]
+      none => [student.name, "", "", "", file]
+    })
+  }
+
+  spreadsheet(rows)
+}
+
+fn applications(matching: Matching) -> Text {
+  course = matching.course
+  var rows: List<List<Text>> = [
+    [
+      "round", "student", "choice", "project", "result", "displaced student", "displaced from",
+      "limit", "limit of",
+    ],
+  ]
+  for application in matching.log {
+    wish = application.wish
+    made: List<Text> = [
+      "{application.round}",
+      student_name(course, wish),
+      "{wish.choice + 1}",
+      project_name(course, wish),
+    ]
+    result: List<Text> = match application.outcome {
+      :placed => ["held", "", ""]
+      :refused(_) => ["refused", "", ""]
+      :displaced(other, _) => ["held", student_name(course, other), project_name(course, other)]
+    }
+
+    responsible: List<Text> = match application.loss() {
+      some((lost, limit)) => [limit.name, course.name_of(owner_of(course, lost, limit))]
+      none => ["", ""]
+    }
+
+    rows.push(made + result + responsible)
+  }
+
+  spreadsheet(rows)
+}
+
+fn limits(matching: Matching, loaded: Course) -> Text {
+  var rows: List<List<Text>> = [["kind", "name", "loaded limit", "added places", "taken"]]
+  for owner in loaded.owners() {
+    rows.push([
+      if owner is :project(_) { "project" } else { "supervisor" },
+      loaded.name_of(owner),
+      "{loaded.limit_of(owner)}",
+      "{matching.course.limit_of(owner) - loaded.limit_of(owner)}",
+      "{matching.holders(owner).size}",
+    ])
+  }
+
+  spreadsheet(rows)
+}
+
+// Excel needs the byte-order mark to read accents.
+fn spreadsheet(rows: [List<Text>]) -> Text {
+  var writer = csv.Writer.for_people(',')
+  for row in rows { writer.write_row(row) }
+  "\u{feff}{writer.take_text()}"
+}

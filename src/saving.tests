@@ -1,0 +1,124 @@
+import sim
+import system { FakeDisk, FakeLog }
+import tasks
+import unix { FakeProcess }
+import ./sheets
+import ./worlds { example, vacated }
+
+fn disk_with_folder() -> FakeDisk {
+  var disk = FakeDisk.new()
+  disk.write_file("term/students.csv", "as loaded")
+  disk
+}
+
+with Fs, Disk, FileInfo, FileControl = disk_with_folder(),
+  Log = FakeLog.new(),
+  Process = FakeProcess.new()
+
+fn result_of(take course: Course) -> Matching { Matching.finished(Frozen.of(course)) }
+
+fn rows_of(text: Str) -> List<Str> { text.trim_prefix("\u{feff}").lines() }
+
+// Whether this folder has exactly the files that saving the course gives.
+fn holds_whole(folder: Str, course: Course) -> Bool {
+  expected = contents(result_of(course), course)
+  file_count(folder) == expected.size
+    and expected.all(
+      ((file, text)) => Fs.files.get("term/{folder}/{file}") is some(saved) and saved == text.bytes
+    )
+}
+
+fn file_count(folder: Str) -> Int {
+  Fs.files.count((path, _) => path.starts_with("term/{folder}/"))
+}
+
+test "the sheets have the allocation and each limit that was responsible" {
+  matching = result_of(vacated())
+  expect rows_of(allocation(matching)) == [
+    "student,project,supervisor,choice,explanation",
+    "Ann,,,,students/001-Ann.txt",
+    "Bo,,,,students/002-Bo.txt",
+    "Cy,Bees,Dr Ng,1,students/003-Cy.txt",
+  ]
+  expect rows_of(applications(matching)) == [
+    "round,student,choice,project,result,displaced student,displaced from,limit,limit of",
+    "1,Ann,1,Maps,held,,,,",
+    "1,Bo,1,Maps,held,Ann,Maps,project,Maps",
+    "1,Cy,1,Bees,held,Bo,Maps,supervisor,Dr Ng",
+  ]
+  expect rows_of(applications(result_of(example())))
+    .has("2,Dana,2,Drone Swarms,refused,,,supervisor,Dr Okafor")
+}
+
+test "added places are kept apart from the loaded limits" {
+  var tried = vacated()
+  tried.set_limit(:supervisor(0), 2)
+  expect rows_of(limits(result_of(tried), vacated())) == [
+    "kind,name,loaded limit,added places,taken",
+    "supervisor,Dr Ng,1,1,2",
+    "project,Maps,1,0,1",
+    "project,Bees,1,0,1",
+  ]
+}
+
+test "each person's file has their own letter" {
+  course = example()
+  _ = save("term", result_of(course), course)
+  for id, student in course.students {
+    letter = io.read_text("term/allocation-1/students/{(id + 1).zero_pad(3)}-{student.name}.txt")
+    expect letter.contains("Private to {student.name}\n")
+  }
+
+  expect io.read_text("term/allocation-1/supervisors/003-Dr-Mehta.txt")
+    .contains("Private to Dr Mehta")
+}
+
+test "odd names can't choose a path, share a file or run as a formula" {
+  course = sheets.parse(
+    "supervisor,limit",
+    "project,supervisor,limit",
+    "student\n../../x\nx\n=1+1\nZoë O'Neil\n{"é".repeat(300)}",
+  )
+  _ = save("term", result_of(course), course)
+  expect io.list_names("term/allocation-1/students")
+    == ["001-x.txt", "002-x.txt", "003-1-1.txt", "004-Zoë-O-Neil.txt", "005-{"é".repeat(100)}.txt"]
+  expect io.read_text("term/allocation-1/allocation.csv").contains("'=1+1")
+}
+
+test "a later save gets a higher number, and leaves the rest alone" {
+  expect save("term", result_of(vacated()), vacated()) == "allocation-1"
+  expect save("term", result_of(example()), example()) == "allocation-2"
+  expect holds_whole("allocation-1", vacated()) and holds_whole("allocation-2", example())
+  expect Fs.files["term/students.csv"] == "as loaded"
+  expect next_name(["allocation-9", "allocation-10", "allocation-old"]) == "allocation-11"
+}
+
+test "whatever fails, a save is whole or isn't there, and one that succeeded survives" {
+  // One student is few enough files for every fault to be tried.
+  course = sheets.parse("supervisor,limit", "project,supervisor,limit", "student\nAnn")
+  simulate(() => sim.with_crashes(() => {
+    _ = save("term", result_of(course), course) catch _ { return }
+    Log.line("saved")
+  }))
+
+  Disk.restart(Sim.below(9))
+  folders = io.list_names("term").filter(name => name.starts_with("allocation-"))
+  expect folders.all(folder => holds_whole(folder, course))
+  expect Log.lines.is_empty() or not folders.is_empty()
+  expect Fs.files["term/students.csv"] == "as loaded"
+}
+
+test "two saves at once never share a folder" {
+  courses = [vacated(), example()]
+  simulate(only: [], () => {
+    names = tasks.map(courses, course => {
+      name = save("term", result_of(course), course) catch _ { return none }
+      some(name)
+    })
+
+    expect names.any(name => name is not none)
+    for at, name in names {
+      if name is some(folder) { expect holds_whole(folder, courses[at]) }
+    }
+  })
+}
