@@ -1,4 +1,5 @@
 // The state of the interface, and what the coordinator can do to it.
+import unicode
 import ./course { Course, Owner, StudentId }
 import ./matching { Matching }
 import ./timeline { Timeline }
@@ -12,8 +13,10 @@ pub table Tab | key: Char | title: Str | keys: Str {
   trial       | '4'       | "Trial"    | "Enter follow  u undo all"
 }
 
+pub data Search { typed: Text = "", selected: Size = 0 }
+
 // What has the keys: the tabs, or something that's been opened over them.
-pub type Mode = browsing | reading_letter | confirming_save
+pub type Mode = browsing | reading_letter | confirming_save | finding(Search)
 
 pub data App {
   as_loaded: Frozen<Matching>,  // The result without any added places.
@@ -44,6 +47,16 @@ pub fn App.added_to(self, owner: Owner) -> Size {
 pub fn App.moves(self) -> List<Move> { trial.moves(@as_loaded, @timeline.whole) }
 
 pub fn App.follow(edit self, student: StudentId) { (@followed, @tab) = (student, :students) }
+
+pub fn students_named(course: Course, typed: Str) -> List<StudentId> {
+  key = unicode.name_key(typed)
+  var found = List<StudentId>()
+  for id, student in course.students {
+    if unicode.name_key(student.name).contains(key) { found.push(id) }
+  }
+
+  found
+}
 
 pub fn App.add_place(edit self, owner: Owner) {
   limit = @course().limit_of(owner)

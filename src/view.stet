@@ -1,6 +1,6 @@
 // What surrounds the tabs, and the keys that work everywhere.
 import extra/term_ui as ui
-import ./app { App, Tab }
+import ./app { App, Search, Tab, students_named }
 import ./letters
 import ./saving
 import ./styles
@@ -22,6 +22,10 @@ pub fn show(edit app: App, folder: Path) {
     :confirming_save => {
       browse(edit app, folder)
       save_dialog(edit app, folder)
+    }
+    :finding(_) => {
+      browse(edit app, folder)
+      find_dialog(edit app)
     }
     :reading_letter => letter(edit app)
   }
@@ -66,12 +70,38 @@ fn browse(edit app: App, folder: Path) {
 
   stepping_keys(edit app)
   if app.followed is not none and ui.is_pressed(:char('l')) { app.mode = :reading_letter }
+  if ui.is_pressed(:char('/')) { app.mode = :finding(Search {}) }
   if ui.is_pressed(:char('s')) {
     if app.additions().is_empty() { save(edit app, folder) } else { app.mode = :confirming_save }
   }
 
   if ui.is_pressed(:char('u')) { app.undo_additions() }
   if ui.is_pressed(:char('q')) { ui.quit() }
+}
+
+fn find_dialog(edit app: App) {
+  ui.dialog("find", "Follow which student?", () => {
+    course = app.as_loaded.course
+    :finding(search) = edit app.mode else return
+    is_chosen = ui.text_input("name", edit search.typed, placeholder: "part of a name")
+    found = students_named(course, search.typed)
+    if ui.has_changed("typed", search.typed) { search.selected = 0 }
+    search.selected = ui.list(
+      "found",
+      found.size,
+      search.selected,
+      takes_focus: false,
+      height: :fixed(8),
+      row => ui.label(course.students[found[row]].name),
+    )
+
+    if is_chosen and found.get(search.selected) is some(student) {
+      app.follow(student)
+      app.mode = :browsing
+    }
+
+    if ui.is_pressed(:escape) { app.mode = :browsing }
+  })
 }
 
 // A place that was only being tried shouldn't be given away by accident.
@@ -150,8 +180,8 @@ fn narrate(app: App) {
 
 fn footer(app: App) {
   if not app.notice.is_empty() { return ui.text(app.notice, style: styles.notable) }
-  ui.text("←→ step  [ ] round  n/p this student  b/e begin/end", style: styles.muted)
-  ui.text("{app.tab.keys}  l letter  s save  q quit", style: styles.muted)
+  ui.text("←→ step  [ ] round  n/p this student  b/e begin/end  1-4 tabs", style: styles.muted)
+  ui.text("{app.tab.keys}  / find  l letter  s save  q quit", style: styles.muted)
 }
 
 fn stepping_keys(edit app: App) {

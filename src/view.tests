@@ -167,3 +167,11 @@ test "a save that fails says so" {
   Fs.free_bytes = 100
   expect shows("s", "The save failed") and Fs.files.is_empty()
 }
+
+test "/ finds a student by part of a name, in any case" {
+  expect shows("2/DAN\r", "Dana's wishes")
+  expect shows("/ana{down}\r", "Hana's wishes")
+  expect shows("/{down}{down}ana\r", "Dana's wishes")
+  expect shows("/qqq\r", "Follow which student?")
+  expect shows("/dan\x1b", "Amir's wishes") and not shows("/dan\x1b", "Follow which student?")
+}
