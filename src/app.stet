@@ -32,7 +32,21 @@ pub data App {
 pub fn App.new(take course: Course) -> App {
   followed: StudentId? = if course.students.is_empty() { none } else { 0 }
   timeline = Timeline.new(Frozen.of(course))
-  App { as_loaded: timeline.whole, timeline, followed }
+  App {
+    as_loaded: timeline.whole,
+    timeline,
+    followed,
+    notice: unranked_warning(timeline.whole.course),
+  }
+}
+
+// The order of the class list can decide these wishes, which she may not have meant it to.
+fn unranked_warning(course: Course) -> Text {
+  unranked = course.students.flat_map(student => student.wishes.filter(wish => wish.rank is none))
+  first = unranked.first() else return ""
+  example =
+    "{wording.supervisor_name(course, first)} didn't rank {wording.student_name(course, first)}"
+  "{unranked.size.with_noun("wish has", "wishes have")} no rank ({example}). Unranked students come last, in the order of students.csv."
 }
 
 // The course with any added places.

@@ -2,7 +2,8 @@
 import system { FakeDisk }
 import unix { FakeProcess }
 import extra/tui { Frame }
-import ./worlds { example, vacated }
+import ./sheets
+import ./worlds { World, course_of, example, vacated }
 
 with Fs, Disk, FileInfo, FileControl = FakeDisk.new(), Process = FakeProcess.new()
 
@@ -174,4 +175,16 @@ test "/ finds a student by part of a name, in any case" {
   expect shows("/{down}{down}ana\r", "Dana's wishes")
   expect shows("/qqq\r", "Follow which student?")
   expect shows("/dan\x1b", "Amir's wishes") and not shows("/dan\x1b", "Follow which student?")
+}
+
+test "she's warned at the start if a supervisor left out a student who wants their project" {
+  course = sheets.parse(
+    "supervisor,limit\nDr Ng,1,Ann",
+    "project,supervisor,limit\nMaps,Dr Ng,1",
+    "student\nAnn,Maps\nBo,Maps\nCy,Maps\nDi",
+  )
+  var app = App.new(course), session = ui.Session.new((80, 24))
+  expect words_on(render(edit session, edit app))
+    .contains("2 wishes have no rank (Dr Ng didn't rank Bo). Unranked students come last")
+  expect not shows("", "no rank")
 }
