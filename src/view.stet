@@ -13,7 +13,8 @@ import ./wording
 
 pub fn show(edit app: App, folder: Path) {
   ui.intercept_keys(event => {
-    if event is :key(_, _) { app.notice.clear() }
+    // Ctrl-L and Ctrl-Z aren't a sign that she has read it.
+    if event is :key(_, :plain) { app.notice.clear() }
     false
   })
 

@@ -2,6 +2,7 @@
 import system { FakeDisk }
 import unix { FakeProcess }
 import extra/tui { Frame }
+import ./course { Course }
 import ./sheets
 import ./worlds { World, course_of, example, vacated }
 
@@ -136,7 +137,9 @@ test "a limit isn't raised past the size of the class" {
   expect shows("2++++++++", "Dr Okafor already has room for the whole class.")
 }
 
-test "a notice lasts until the next key" { expect not shows("2-{down}", "no added place") }
+test "a notice lasts until the next key, but outlasts a redraw" {
+  expect not shows("2-{down}", "no added place") and shows("2-\x0c", "no added place")
+}
 
 test "l shows the final explanation at any step, with nobody else on the screen" {
   keys = "{follow_dana}  l"
@@ -187,4 +190,37 @@ test "she's warned at the start if a supervisor left out a student who wants the
   expect words_on(render(edit session, edit app))
     .contains("2 wishes have no rank (Dr Ng didn't rank Bo). Unranked students come last")
   expect not shows("", "no rank")
+}
+
+type Choices = List<u8> where it.size <= 30
+
+fn explore(take course: Course, size: (Int, Int), choices: Choices) {
+  var app = App.new(course), session = ui.Session.new(size)
+  _ = render(edit session, edit app)
+  for choice in choices {
+    events = session.active_events()
+    session.send_event(events[choice % events.size])
+    _ = render(edit session, edit app)
+    expect app.timeline.now.course == app.timeline.whole.course
+    expect app.timeline.now.log == app.timeline.whole.log[..app.timeline.position()]
+    expect app.as_loaded.course.value == course
+  }
+}
+
+test "whatever is pressed, the step on screen belongs to the run that would be saved" (
+  world: World,
+  choices: Choices,
+) {
+  explore(course_of(world), (80, 24), choices)
+}
+
+test "a screen of any size can be drawn" (columns: u8, rows: u8, choices: Choices) {
+  explore(example(), (Int(columns) / 2, Int(rows) / 6), choices)
+}
+
+test "every key works on every tab of an empty course" {
+  var app = App.new(Course { supervisors: [], projects: [], students: [] })
+  var session = ui.Session.new((80, 24))
+  session.send_keys("{each("1", "2", "3", "4")}{down} {left}][npbe+-ul\r/\r\x1b")
+  expect words_on(render(edit session, edit app)).contains("No student has a wish")
 }

@@ -1,0 +1,127 @@
+#!/usr/bin/env python3
+"""Drives the built program through a course far larger than a real one, and checks the saved
+allocation against the sheets, using nothing of the program's own."""
+import collections, csv, fcntl, os, pty, random, select, stat, struct, sys, termios, time
+
+STUDENTS = int(sys.argv[1]) if len(sys.argv) > 1 else 3000
+WISHES = 10
+
+rng = random.Random(1)
+students = [f"Student {n}x" for n in range(STUDENTS)]
+supervisor_limit = {f"Dr {n}": rng.randint(3, 7) for n in range(STUDENTS // 5)}
+supervisor_of = {f"Topic {n}": rng.choice(list(supervisor_limit)) for n in range(STUDENTS // 2)}
+projects = list(supervisor_of)
+project_limit = {project: rng.randint(0, 4) for project in projects}
+
+# Earlier projects are more popular, so that there's a real contest.
+wishes = {
+    student: list(dict.fromkeys(projects[int(len(projects) * rng.random() ** 2)] for _ in range(WISHES)))
+    for student in students
+}
+applicants = collections.defaultdict(dict)
+for student in students:
+    for project in wishes[student]:
+        applicants[supervisor_of[project]].setdefault(student, rng.random())
+ranking = {name: sorted(applicants[name], key=applicants[name].get) for name in supervisor_limit}
+
+
+def write(name, header, rows):
+    with open(f"term/{name}.csv", "w", newline="") as file:
+        csv.writer(file).writerows([header, *rows])
+
+
+def read(name):
+    with open(f"term/allocation-1/{name}.csv", encoding="utf-8-sig", newline="") as file:
+        return list(csv.DictReader(file))
+
+
+os.mkdir("term")
+write("students", ["student"], ([name, *wishes[name]] for name in students))
+write("projects", ["project", "supervisor", "limit"],
+      ([name, supervisor_of[name], project_limit[name]] for name in projects))
+write("supervisors", ["supervisor", "limit"],
+      ([name, limit, *ranking[name]] for name, limit in supervisor_limit.items()))
+
+pid, terminal = pty.fork()
+if pid == 0:
+    fcntl.ioctl(0, termios.TIOCSWINSZ, struct.pack("HHHH", 30, 120, 0, 0))
+    os.execve(os.environ["PROGRAM"], ["missed", "term"], {**os.environ, "TERM": "xterm"})
+
+
+def press(keys, expected):
+    # Only changed cells are sent, so Ctrl-L asks for the whole screen.
+    started, output = time.monotonic(), b""
+    os.write(terminal, keys.encode())
+    while expected.encode() not in output:
+        assert time.monotonic() - started < 120, f"{keys!r} didn't show {expected!r}"
+        if select.select([terminal], [], [], 1)[0]:
+            output += os.read(terminal, 1 << 16)
+    print(f"{keys!r}: {time.monotonic() - started:.3f} s")
+
+
+redraw = "\x0c"
+press("", "Nobody has applied yet")
+press("]" + redraw, f"application {STUDENTS} of")
+press("e" + redraw, "Finished")
+press("\x1b[D" + redraw, "· application")
+press("/student 77x\r" + redraw, "Student 77x's wishes")
+press("2+" + redraw, "With Dr 0 +1")
+press("4" + redraw, "Added: Dr 0 +1")
+press("3u" + redraw, "as they were loaded")
+press("s", "Saved")
+os.write(terminal, b"q")
+try:
+    while os.read(terminal, 1 << 16):
+        pass
+except OSError:
+    pass  # Linux reports the terminal's closing as an error.
+_, status, usage = os.wait4(pid, 0)
+assert status == 0, status
+print(f"peak memory: {usage.ru_maxrss // 1024} MB")
+
+allocation = read("allocation")
+assert [row["student"] for row in allocation] == students
+assert stat.S_IMODE(os.stat("term/allocation-1").st_mode) == 0o700
+
+
+def rank(student, project):
+    return applicants[supervisor_of[project]][student]
+
+
+# Replays the saved log. Each loss has to name a limit that's full of better students.
+holders, limits, place, lost = collections.defaultdict(dict), project_limit | supervisor_limit, {}, set()
+
+
+def is_shut_out(student, project, owner):
+    return sum(held < rank(student, project) for held in holders[owner].values()) >= limits[owner]
+
+
+for row in read("applications"):
+    student, project = row["student"], row["project"]
+    owners = project, supervisor_of[project]
+    assert student not in place
+    place[student] = project
+    for owner in owners:
+        holders[owner][student] = rank(student, project)
+    if row["limit"]:
+        loser = row["displaced student"] or student
+        missed = place.pop(loser)
+        del holders[missed][loser], holders[supervisor_of[missed]][loser]
+        assert row["limit of"] == (missed if row["limit"] == "project" else supervisor_of[missed])
+        assert is_shut_out(loser, missed, row["limit of"]), row
+        lost.add((loser, missed))
+    assert all(len(holders[owner]) <= limits[owner] for owner in owners), row
+
+for row in allocation:
+    student = row["student"]
+    assert row["project"] == place.get(student, "")
+    higher = wishes[student][: wishes[student].index(row["project"]) if row["project"] else None]
+    path = f"term/allocation-1/{row['explanation']}"
+    assert stat.S_IMODE(os.stat(path).st_mode) == 0o600
+    with open(path) as file:
+        letter = file.read()
+    assert letter.count("Student ") == 1 and f"Private to {student}\n" in letter
+    assert letter.count(" limit (") == len(higher)
+    for project in higher:
+        assert (student, project) in lost and f"choice: {project}," in letter
+        assert any(is_shut_out(student, project, owner) for owner in (project, supervisor_of[project]))
