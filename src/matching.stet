@@ -29,6 +29,7 @@ pub type Matching {
   pub readonly rosters: List<List<Wish>>,  // by supervisor
   pub readonly standings: List<Standing>,  // by student
   pub readonly log: List<Application>,
+  loss_counts: Map<Owner, Int>,
 }
   claim @rosters.size == @course.supervisors.size and @standings.size == @course.students.size
   claim every student, standing in @standings {
@@ -89,6 +90,7 @@ fn Matching.new(course: Frozen<Course>) -> Matching {
     rosters: List.filled(course.supervisors.size, List<Wish>()),
     standings: List.filled(course.students.size, Standing {}),
     log: [],
+    loss_counts: Map(),
   }
 }
 
@@ -136,12 +138,7 @@ pub fn Matching.holders(self, owner: Owner) -> List<Wish> {
 }
 
 // How many refusals and displacements this owner's limit has been responsible for.
-pub fn Matching.losses_to(self, owner: Owner) -> Size {
-  @log.count(
-    application => application.loss() is some((wish, limit))
-      and owner_of(@course, wish, limit) == owner
-  )
-}
+pub fn Matching.losses_to(self, owner: Owner) -> Int { @loss_counts.get(owner) else 0 }
 
 pub fn owner_of(course: Course, wish: Wish, limit: Limit) -> Owner {
   match limit {
@@ -200,7 +197,8 @@ fn Matching.apply(edit self, student: StudentId, round: Size) {
   application = Application { round, wish, outcome }
 
   @standings[student].is_placed = true
-  if application.loss() is some((lost, _)) {
+  if application.loss() is some((lost, limit)) {
+    @loss_counts.increment(owner_of(@course, lost, limit))
     edit standing = @standings[lost.student]
     standing.is_placed = false
     standing.losses.push(@log.size)
