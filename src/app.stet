@@ -7,7 +7,7 @@ import ./trial { Addition, Move }
 import ./wording
 
 pub table Tab | key: Char | title: Str | keys: Str {
-  students    | '1'       | "Students" | "↑↓ follow"
+  students    | '1'       | "Students" | "↑↓ follow  Tab other panel"
   places      | '2'       | "Places"   | "+/- try a place"
   log         | '3'       | "Log"      | "↑↓ go to"
   trial       | '4'       | "Trial"    | "Enter follow  u undo all"

@@ -133,6 +133,7 @@ fn progress(timeline: Timeline) -> Text {
     return "Finished in round {whole.round()} · {placed} of {whole.standings.size} placed"
   }
 
+  if timeline.position() == 0 { return "Before round 1 · application 0 of {whole.log.size}" }
   "Round {timeline.now.round()} of {whole.round()} · application {timeline.position()} of {whole.log.size}"
 }
 

@@ -45,11 +45,12 @@ pub fn show(edit app: App) {
   if ui.is_pressed(:char('-')) { app.remove_place(selected) }
 }
 
+// Long titles often begin alike, so they wrap and aren't cut short.
 fn name_cell(now: Matching, owner: Owner) {
   name = now.course.name_of(owner)
   match owner {
-    :supervisor(_) => ui.label(name, style: styles.strong)
-    :project(_) => ui.label("  {name}")
+    :supervisor(_) => ui.text(name, style: styles.strong)
+    :project(_) => ui.column(padding: (2, 0), () => ui.text(name))
   }
 }
 
