@@ -117,6 +117,15 @@ pub fn Matching.finished(course: Frozen<Course>) -> Matching {
 }
 
 pub fn Matching.place_of(self, student: StudentId) -> Wish? {
+  // The place that's shown and saved is the one that counts toward the limits, and the only one.
+  claim if result is some(wish) {
+    wish.student == student and @rosters[@course.projects[wish.project].supervisor].has(wish)
+  }
+
+  claim every holders in @rosters {
+    every held in holders { held.student != student or result == held }
+  }
+
   standing = @standings[student]
   if standing.is_placed { @course.students[student].wishes[standing.losses.size] } else { none }
 }
