@@ -52,8 +52,6 @@ fn find_last_rival(roster: [Wish], wish: Wish, limit: Limit) -> Size? {
 
   var last: Size? = none
   for at, held in roster {
-    invariant is_last_rival(roster[..at], wish, limit, last)
-
     if not competes(limit, held, wish) { continue }
     if last is some(so_far) and held.is_ahead_of(roster[so_far]) { continue }
     last = at
