@@ -5,7 +5,7 @@ pub type StudentId = Size
 pub type ProjectId = Size
 pub type SupervisorId = Size
 
-pub data Supervisor { name: Text, limit: Size }
+pub data Supervisor { name: Text, limit: Size, ranking: List<StudentId> }  // the best first
 pub data Project { name: Text, supervisor: SupervisorId, limit: Size }
 pub data Student { name: Text, wishes: List<Wish> }
 
@@ -17,13 +17,86 @@ pub data Wish {
   rank: Size?,  // Where the project's supervisor ranks the student, if at all. 0 is the best.
 }
 
-pub data Course { supervisors: List<Supervisor>, projects: List<Project>, students: List<Student> }
+pub type Course {
+  pub readonly supervisors: List<Supervisor>,
+  pub readonly projects: List<Project>,
+  pub readonly students: List<Student>,
+}
   where every project in projects { project.supervisor < supervisors.size },
     every id, student in students {
       every choice, wish in student.wishes {
         wish.student == id and wish.choice == choice and wish.project < projects.size
       }
     }
+  // A ranking has each student at most once, and a student's list has each project at most once.
+  claim every supervisor in @supervisors { is_preference(supervisor.ranking, @students.size) }
+  claim every student in @students { student.wishes.all_distinct(wish => wish.project) }
+
+  // A wish's rank is the student's position in the ranking of that project's supervisor.
+  claim every student in @students {
+    every wish in student.wishes {
+      is_rank_in(@supervisors[@projects[wish.project].supervisor].ranking, wish.student, wish.rank)
+    }
+  }
+
+// Whether these are positions in a list of this size, with none repeated.
+pub spec fn is_preference(ids: [Size], size: Int) -> Bool {
+  ids.all_distinct(id => id) and every id in ids { id < size }
+}
+
+pub spec fn is_rank_in(ranking: [StudentId], student: StudentId, rank: Size?) -> Bool {
+  if rank is some(at) {
+    at < ranking.size and ranking[at] == student
+  } else {
+    not ranking.has(student)
+  }
+}
+
+// A student as the class list gives them, with their favorite project first.
+pub data Entry { name: Text, projects: List<ProjectId> }
+
+pub fn Course.new(
+  take supervisors: List<Supervisor>,
+  take projects: List<Project>,
+  entries: [Entry],
+) -> Course {
+  proved require every supervisor in supervisors { is_preference(supervisor.ranking, entries.size) }
+  proved require every entry in entries { is_preference(entry.projects, projects.size) }
+  claim result.supervisors == old supervisors and result.projects == old projects
+  claim result.students.size == entries.size
+  claim every id, student in result.students {
+    student.name == entries[id].name
+      and student.wishes.size == entries[id].projects.size
+      and every choice, wish in student.wishes { wish.project == entries[id].projects[choice] }
+  }
+
+  ranks = supervisors.map(supervisor => ranks_in(supervisor.ranking))
+  var students = List<Student>()
+  for student, entry in entries {
+    var wishes = List<Wish>()
+    for choice, project in entry.projects {
+      rank = ranks[projects[project].supervisor].get(student)
+      wishes.push(Wish { student, choice, project, rank })
+    }
+
+    students.push(Student { name: entry.name, wishes })
+  }
+
+  Course { supervisors, projects, students }
+}
+
+fn ranks_in(ranking: [StudentId]) -> Map<StudentId, Size> {
+  claim every student: StudentId { is_rank_in(ranking, student, result.get(student)) }
+
+  var ranks = Map<StudentId, Size>()
+  for rank, student in ranking { ranks[student] = rank }
+  ranks
+}
+
+// Whether this is one of the wishes that were loaded.
+pub spec fn Course.has(self, wish: Wish) -> Bool {
+  wish.student < @students.size and @students[wish.student].wishes.get(wish.choice) == wish
+}
 
 // The two limits that apply to a wish: its project's, and that project's supervisor's.
 pub data Limits { project: Size, supervisor: Size }
@@ -77,6 +150,23 @@ pub fn Wish.is_ahead_of(self, other: Wish) -> Bool {
     (none, some(_)) => false
     else => @student < other.student
   }
+}
+
+// Where a student comes in a supervisor's order, which goes on through the class list where the
+// ranking ends.
+pub spec fn position_in(ranking: [StudentId], student: StudentId) -> Int {
+  ranking.find(student) else ranking.size + student
+}
+
+// Being ahead means coming earlier in that supervisor's order, whichever of their projects the two
+// wishes are for. So a student has one rank with a supervisor, and two students never tie.
+pub proof fn ahead_follows_the_ranking(course: Course, a: Wish, b: Wish) {
+  require course.has(a), course.has(b)
+  require course.projects[a.project].supervisor == course.projects[b.project].supervisor
+
+  spec ranking = course.supervisors[course.projects[a.project].supervisor].ranking
+  claim a.is_ahead_of(b) == (position_in(ranking, a.student) < position_in(ranking, b.student))
+  claim if a.student == b.student { a.rank == b.rank } else { a.is_ahead_of(b) != b.is_ahead_of(a) }
 }
 
 test "a better rank is ahead, then any rank, then the class list" {

@@ -1,29 +1,25 @@
-import ./course { Project, Student, Supervisor }
+import ./course { Entry, Project, Supervisor }
 import ./worlds { World, course_of }
 
 // One supervisor, with a limit of 2, has projects 0 and 1, which have one place and two. Each
 // student is given as their rank and their projects.
 fn small_course(entrants: [(Size, List<Size>)]) -> Frozen<Course> {
-  students = List.filled_by(entrants.size, student => {
-    (rank, projects) = entrants[student]
-    wishes = List.filled_by(projects.size, choice => Wish {
-      student,
-      choice,
-      project: projects[choice],
-      rank,
-    })
-
-    Student { name: "{student}", wishes }
-  })
-
-  Frozen.of(Course {
-    supervisors: [Supervisor { name: "Dr", limit: 2 }],
-    projects: [
-      Project { name: "A", supervisor: 0, limit: 1 },
-      Project { name: "B", supervisor: 0, limit: 2 },
-    ],
-    students,
-  })
+  ranking = List
+    .filled_by(entrants.size, student => Size(student))
+    .sorted_by(student => entrants[student].0)
+  Frozen.of(
+    Course.new(
+      [Supervisor { name: "Dr", limit: 2, ranking }],
+      [
+        Project { name: "A", supervisor: 0, limit: 1 },
+        Project { name: "B", supervisor: 0, limit: 2 },
+      ],
+      List.filled_by(entrants.size, student => Entry {
+        name: "{student}",
+        projects: entrants[student].1,
+      }),
+    )
+  )
 }
 
 fn turns(matching: Matching) -> List<(Size, Size)> {

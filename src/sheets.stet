@@ -1,7 +1,7 @@
 // Reads a Course from the coordinator's three spreadsheets.
 import csv
 import unicode
-import ./course { Course, Project, Student, StudentId, Supervisor, Wish }
+import ./course { Course, Entry, Project, Supervisor, is_preference }
 
 // `headings` are the columns that a sheet has to begin with. `noun` is what each row describes.
 pub table Sheet | file: Str         | noun: Str    | headings: Str {
@@ -24,6 +24,7 @@ fn Row.mistake(self, message: Str) -> Mistake { Mistake { sheet: @sheet, line: @
 
 // A sheet's rows below its header, and the position of each by its name's key.
 type Named { sheet: Sheet, rows: List<Row>, ids: Map<Text, Size> }
+  claim every _, id in @ids { id < @rows.size }
 
 pub fn parse(supervisors_csv: Str, projects_csv: Str, students_csv: Str) -> Course {
   var mistakes = List<Mistake>()
@@ -34,36 +35,40 @@ pub fn parse(supervisors_csv: Str, projects_csv: Str, students_csv: Str) -> Cour
   // If a sheet couldn't be read, every name from it would look unknown.
   if not mistakes.is_empty() { fail Invalid { mistakes } }
 
-  var supervisors = List<Supervisor>(), ranks = List<Map<StudentId, Size>>()
+  var supervisors = List<Supervisor>()
   for row in supervisor_sheet.rows {
+    invariant every supervisor in supervisors {
+      is_preference(supervisor.ranking, student_sheet.rows.size)
+    }
+
     ranking = read_list(row, 2, student_sheet, edit mistakes)
-    ranks.push(Map.of_pairs(List.filled_by(ranking.size, rank => (ranking[rank], Size(rank)))))
     limit = read_limit(row, 1, edit mistakes) else continue
-    supervisors.push(Supervisor { name: row.cell(0), limit })
+    supervisors.push(Supervisor { name: row.cell(0), limit, ranking })
   }
 
   var projects = List<Project>()
-  for row in project_sheet.rows {
+  for at, row in project_sheet.rows {
+    invariant if mistakes.is_empty() { projects.size == at }
+
     supervisor = look_up(row, 1, supervisor_sheet, edit mistakes) else continue
     limit = read_limit(row, 2, edit mistakes) else continue
     projects.push(Project { name: row.cell(0), supervisor, limit })
   }
 
-  wanted = student_sheet.rows.map(row => read_list(row, 1, project_sheet, edit mistakes))
-  if not mistakes.is_empty() { fail Invalid { mistakes } }
+  var entries = List<Entry>()
+  for at, row in student_sheet.rows {
+    invariant entries.size == at
+    invariant every entry in entries { is_preference(entry.projects, project_sheet.rows.size) }
+    invariant if mistakes.is_empty() { projects.size == project_sheet.rows.size }
 
-  var students = List<Student>()
-  for student, row in student_sheet.rows {
-    var wishes = List<Wish>()
-    for choice, project in wanted[student] {
-      rank = ranks[projects[project].supervisor].get(student)
-      wishes.push(Wish { student, choice, project, rank })
-    }
-
-    students.push(Student { name: row.cell(0), wishes })
+    entries.push(Entry {
+      name: row.cell(0),
+      projects: read_list(row, 1, project_sheet, edit mistakes),
+    })
   }
 
-  Course { supervisors, projects, students }
+  if not mistakes.is_empty() { fail Invalid { mistakes } }
+  Course.new(supervisors, projects, entries)
 }
 
 fn read_sheet(sheet: Sheet, text: Str, edit mistakes: List<Mistake>) -> Named {
@@ -89,8 +94,8 @@ fn read_sheet(sheet: Sheet, text: Str, edit mistakes: List<Mistake>) -> Named {
     } else if named.ids.get(key) is some(earlier) {
       mistakes.push(row.mistake("\"{name}\" is already on line {named.rows[earlier].line}"))
     } else {
-      named.ids[key] = named.rows.size
       named.rows.push(row)
+      named.ids[key] = named.rows.size - 1
     }
   }
 
@@ -154,6 +159,8 @@ fn read_list(
   among: Named,
   edit mistakes: List<Mistake>,
 ) -> List<Size> {
+  claim is_preference(result, among.rows.size)
+
   var ids = Set<Size>()
   for column in first_column..row.cells.size {
     id = look_up(row, column, among, edit mistakes) else continue

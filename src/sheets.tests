@@ -1,24 +1,35 @@
+import ./course { Student, Wish }
+
 const supervisors = "supervisor,limit,ranking\nDr Ng,2,Bo,Ann\nDr Oz,1,Ann\n"
 const projects = "project,supervisor,limit\nMaps,Dr Ng,1\nBees,Dr Oz,0\n"
 const students = "student,1st,2nd\nAnn,Maps\nBo,Bees,Maps\nCy\n"
 
-const expected = Course {
-  supervisors: [Supervisor { name: "Dr Ng", limit: 2 }, Supervisor { name: "Dr Oz", limit: 1 }],
-  projects: [
-    Project { name: "Maps", supervisor: 0, limit: 1 },
-    Project { name: "Bees", supervisor: 1, limit: 0 },
-  ],
-  students: [
-    Student { name: "Ann", wishes: [Wish { student: 0, choice: 0, project: 0, rank: 1 }] },
-    Student {
-      name: "Bo",
-      wishes: [
-        Wish { student: 1, choice: 0, project: 1, rank: none },
-        Wish { student: 1, choice: 1, project: 0, rank: 0 },
-      ],
-    },
-    Student { name: "Cy", wishes: [] },
-  ],
+const expected_supervisors: List<Supervisor> = [
+  Supervisor { name: "Dr Ng", limit: 2, ranking: [1, 0] },
+  Supervisor { name: "Dr Oz", limit: 1, ranking: [0] },
+]
+
+const expected_projects: List<Project> = [
+  Project { name: "Maps", supervisor: 0, limit: 1 },
+  Project { name: "Bees", supervisor: 1, limit: 0 },
+]
+
+const expected_students: List<Student> = [
+  Student { name: "Ann", wishes: [Wish { student: 0, choice: 0, project: 0, rank: 1 }] },
+  Student {
+    name: "Bo",
+    wishes: [
+      Wish { student: 1, choice: 0, project: 1, rank: none },
+      Wish { student: 1, choice: 1, project: 0, rank: 0 },
+    ],
+  },
+  Student { name: "Cy", wishes: [] },
+]
+
+fn expect_the_course(course: Course) {
+  expect course.supervisors == expected_supervisors
+  expect course.projects == expected_projects
+  expect course.students == expected_students
 }
 
 fn mistakes_in(
@@ -34,14 +45,15 @@ fn mistakes_in(
 }
 
 test "each wish carries its supervisor's rank of the student" {
-  expect parse(supervisors, projects, students) == expected
+  expect_the_course(parse(supervisors, projects, students))
 }
 
 test "a spreadsheet's marks, separators, blank cells and stray spaces don't matter" {
   untidy = "\u{feff}Student,First,Second,\r\n Ann ,MAPS,,\r\n,,,\r\n\r\n\"Bo\",bees, Maps\r\nCy,,,"
   separator = each(",", ";", "\t")
-  expect parse(supervisors, projects.replace("Dr Ng", "dr  ng"), untidy.replace(",", separator))
-    == expected
+  expect_the_course(
+    parse(supervisors, projects.replace("Dr Ng", "dr  ng"), untidy.replace(",", separator))
+  )
 }
 
 test "a sheet without its headings is refused, so that its first row isn't lost" {

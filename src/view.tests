@@ -219,7 +219,7 @@ test "a screen of any size can be drawn" (columns: u8, rows: u8, choices: Choice
 }
 
 test "every key works on every tab of an empty course" {
-  var app = App.new(Course { supervisors: [], projects: [], students: [] })
+  var app = App.new(Course.new([], [], []))
   var session = ui.Session.new((80, 24))
   session.send_keys("{each("1", "2", "3", "4")}{down} {left}][npbe+-ul\r/\r\x1b")
   expect words_on(render(edit session, edit app)).contains("No student has a wish")

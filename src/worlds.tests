@@ -1,5 +1,5 @@
 // Courses for tests: the example, and small generated ones for what has to hold of any course.
-import ./course { Course, Project, Student, Supervisor, Wish }
+import ./course { Course, Entry, Project, StudentId, Supervisor }
 import ./sheets
 
 pub const example_supervisors: Str = embed "../example/supervisors.csv"
@@ -37,27 +37,31 @@ pub data World {
 // No student's name is part of another name, or of any wording.
 const student_names: List<Text> = ["Qadir", "Xenia", "Yusuf", "Zelda", "Wanjiru"]
 
+// Students who drew the same rank come in the order of the class list.
+fn ranking_by(world: World, supervisor: Size) -> List<StudentId> {
+  List
+    .filled_by(world.entrants.size, student => Size(student))
+    .filter(student => world.entrants[student].ranks[supervisor] is not none)
+    .sorted_by(student => world.entrants[student].ranks[supervisor] else 0)
+}
+
 pub fn course_of(world: World) -> Course {
-  supervisors =
-    List.filled_by(2, id => Supervisor { name: "Dr {id}", limit: world.supervisor_limits[id] })
+  supervisors = List.filled_by(2, id => Supervisor {
+    name: "Dr {id}",
+    limit: world.supervisor_limits[id],
+    ranking: ranking_by(world, id),
+  })
+
   projects = List.filled_by(4, id => Project {
     name: "Topic {id}",
     supervisor: Int(world.is_second_supervisors[id]),
     limit: world.project_limits[id],
   })
 
-  var students = List<Student>()
-  for student, entrant in world.entrants {
-    var wishes = List<Wish>()
+  entries = List.filled_by(world.entrants.size, student => Entry {
+    name: student_names[student],
+    projects: Set.of(world.entrants[student].projects.map(project => Size(project))).keys(),
+  })
 
-    for project in entrant.projects {
-      if wishes.any(wish => wish.project == project) { continue }
-      rank = entrant.ranks[projects[project].supervisor].map(position => Size(position))
-      wishes.push(Wish { student, choice: wishes.size, project, rank })
-    }
-
-    students.push(Student { name: student_names[student], wishes })
-  }
-
-  Course { supervisors, projects, students }
+  Course.new(supervisors, projects, entries)
 }
