@@ -24,9 +24,62 @@ fn Row.mistake(self, message: Str) -> Mistake { Mistake { sheet: @sheet, line: @
 
 // A sheet's rows below its header, and the position of each by its name's key.
 type Named { sheet: Sheet, rows: List<Row>, ids: Map<Text, Size> }
-  claim every _, id in @ids { id < @rows.size }
+  claim every key, id in @ids {
+    id < @rows.size and unicode.name_key(@rows[id].cell(0)) == key
+  }
+  claim every id, row in @rows { @ids.get(unicode.name_key(row.cell(0))) == id }
+
+// Whether this cell has the name that the row at `id` begins with.
+spec fn refers_to(row: Row, column: Size, among: [Row], id: Size) -> Bool {
+  id < among.size and unicode.name_key(row.cell(column)) == unicode.name_key(among[id].cell(0))
+}
+
+// Whether the rest of a row names just these, in this order.
+spec fn lists(row: Row, first_column: Size, among: [Row], ids: [Size]) -> Bool {
+  ids.size == max(row.cells.size - first_column, 0)
+    and every column in first_column..row.cells.size {
+      refers_to(row, column, among, ids[column - first_column])
+    }
+}
+
+spec fn gives_supervisor(row: Row, students: [Row], supervisor: Supervisor) -> Bool {
+  supervisor.name == row.cell(0)
+    and row.cell(1).to_int() == supervisor.limit
+    and lists(row, 2, students, supervisor.ranking)
+}
+
+spec fn gives_project(row: Row, supervisors: [Row], project: Project) -> Bool {
+  project.name == row.cell(0)
+    and refers_to(row, 1, supervisors, project.supervisor)
+    and row.cell(2).to_int() == project.limit
+}
+
+// Whether the course is what these rows say, with none left out or out of order.
+spec fn gives_course(supervisors: [Row], projects: [Row], students: [Row], course: Course) -> Bool {
+  course.supervisors.size == supervisors.size
+    and course.projects.size == projects.size
+    and course.students.size == students.size
+    and every id, row in supervisors { gives_supervisor(row, students, course.supervisors[id]) }
+    and every id, row in projects { gives_project(row, supervisors, course.projects[id]) }
+    and every id, row in students {
+      student = course.students[id]
+      student.name == row.cell(0)
+        and lists(row, 1, projects, student.wishes.map(wish => wish.project))
+    }
+}
 
 pub fn parse(supervisors_csv: Str, projects_csv: Str, students_csv: Str) -> Course {
+  // What's loaded is what the cells below the headings say.
+  // - Splitting the text into cells, and that good sheets are accepted, are only tested.
+  claim if succeeds {
+    gives_course(
+      read_rows(:supervisors, supervisors_csv)[1..],
+      read_rows(:projects, projects_csv)[1..],
+      read_rows(:students, students_csv)[1..],
+      result,
+    )
+  }
+
   var mistakes = List<Mistake>()
   supervisor_sheet = read_sheet(:supervisors, supervisors_csv, edit mistakes)
   project_sheet = read_sheet(:projects, projects_csv, edit mistakes)
@@ -35,43 +88,100 @@ pub fn parse(supervisors_csv: Str, projects_csv: Str, students_csv: Str) -> Cour
   // If a sheet couldn't be read, every name from it would look unknown.
   if not mistakes.is_empty() { fail Invalid { mistakes } }
 
-  var supervisors = List<Supervisor>()
-  for row in supervisor_sheet.rows {
-    invariant every supervisor in supervisors {
-      is_preference(supervisor.ranking, student_sheet.rows.size)
-    }
-
-    ranking = read_list(row, 2, student_sheet, edit mistakes)
-    limit = read_limit(row, 1, edit mistakes) else continue
-    supervisors.push(Supervisor { name: row.cell(0), limit, ranking })
-  }
-
-  var projects = List<Project>()
-  for at, row in project_sheet.rows {
-    invariant if mistakes.is_empty() { projects.size == at }
-
-    supervisor = look_up(row, 1, supervisor_sheet, edit mistakes) else continue
-    limit = read_limit(row, 2, edit mistakes) else continue
-    projects.push(Project { name: row.cell(0), supervisor, limit })
-  }
-
-  var entries = List<Entry>()
-  for at, row in student_sheet.rows {
-    invariant entries.size == at
-    invariant every entry in entries { is_preference(entry.projects, project_sheet.rows.size) }
-    invariant if mistakes.is_empty() { projects.size == project_sheet.rows.size }
-
-    entries.push(Entry {
-      name: row.cell(0),
-      projects: read_list(row, 1, project_sheet, edit mistakes),
-    })
-  }
-
+  supervisors = read_supervisors(supervisor_sheet, student_sheet, edit mistakes)
+  projects = read_projects(project_sheet, supervisor_sheet, edit mistakes)
+  entries = read_entries(student_sheet, project_sheet, edit mistakes)
   if not mistakes.is_empty() { fail Invalid { mistakes } }
   Course.new(supervisors, projects, entries)
 }
 
+fn read_supervisors(
+  sheet: Named,
+  students: Named,
+  edit mistakes: List<Mistake>,
+) -> List<Supervisor> {
+  claim every supervisor in result { is_preference(supervisor.ranking, students.rows.size) }
+  claim if mistakes.is_empty() {
+    (old mistakes).is_empty()
+      and result.size == sheet.rows.size
+      and every id, supervisor in result {
+        gives_supervisor(sheet.rows[id], students.rows, supervisor)
+      }
+  }
+
+  var supervisors = List<Supervisor>()
+  for at, row in sheet.rows {
+    invariant if mistakes.is_empty() {
+      (old mistakes).is_empty() and supervisors.size == at and every id, supervisor in supervisors {
+        gives_supervisor(sheet.rows[id], students.rows, supervisor)
+      }
+    }
+
+    ranking = read_list(row, 2, students, edit mistakes)
+    limit = read_limit(row, 1, edit mistakes) else continue
+    supervisors.push(Supervisor { name: row.cell(0), limit, ranking })
+  }
+
+  supervisors
+}
+
+fn read_projects(sheet: Named, supervisors: Named, edit mistakes: List<Mistake>) -> List<Project> {
+  claim if mistakes.is_empty() {
+    (old mistakes).is_empty()
+      and result.size == sheet.rows.size
+      and every id, project in result { gives_project(sheet.rows[id], supervisors.rows, project) }
+  }
+
+  var projects = List<Project>()
+  for at, row in sheet.rows {
+    invariant if mistakes.is_empty() {
+      (old mistakes).is_empty() and projects.size == at and every id, project in projects {
+        gives_project(sheet.rows[id], supervisors.rows, project)
+      }
+    }
+
+    supervisor = look_up(row, 1, supervisors, edit mistakes) else continue
+    limit = read_limit(row, 2, edit mistakes) else continue
+    projects.push(Project { name: row.cell(0), supervisor, limit })
+  }
+
+  projects
+}
+
+fn read_entries(sheet: Named, projects: Named, edit mistakes: List<Mistake>) -> List<Entry> {
+  claim result.size == sheet.rows.size
+  claim every entry in result { is_preference(entry.projects, projects.rows.size) }
+  claim if mistakes.is_empty() {
+    (old mistakes).is_empty() and every id, entry in result {
+      entry.name == sheet.rows[id].cell(0)
+        and lists(sheet.rows[id], 1, projects.rows, entry.projects)
+    }
+  }
+
+  var entries = List<Entry>()
+  for at, row in sheet.rows {
+    invariant entries.size == at
+    invariant if mistakes.is_empty() {
+      (old mistakes).is_empty() and every id, entry in entries {
+        entry.name == sheet.rows[id].cell(0)
+          and lists(sheet.rows[id], 1, projects.rows, entry.projects)
+      }
+    }
+
+    entries.push(Entry { name: row.cell(0), projects: read_list(row, 1, projects, edit mistakes) })
+  }
+
+  entries
+}
+
 fn read_sheet(sheet: Sheet, text: Str, edit mistakes: List<Mistake>) -> Named {
+  claim if mistakes.is_empty() {
+    (old mistakes).is_empty()
+      and read_rows(sheet, text) returns rows
+      and rows.size > 0
+      and result.rows == rows[1..]
+  }
+
   var named = Named { sheet, rows: [], ids: Map() }
   rows = read_rows(sheet, text) catch e {
     mistakes.push(Mistake { sheet, line: e.line, message: "{e.kind.message()}" })
@@ -84,7 +194,9 @@ fn read_sheet(sheet: Sheet, text: Str, edit mistakes: List<Mistake>) -> Named {
     return named
   }
 
-  for row in rows[1..] {
+  for at, row in rows[1..] {
+    invariant if mistakes.is_empty() { (old mistakes).is_empty() and named.rows == rows[1..at + 1] }
+
     name = row.cell(0)
     key = unicode.name_key(name)
     if name.is_empty() {
@@ -160,9 +272,20 @@ fn read_list(
   edit mistakes: List<Mistake>,
 ) -> List<Size> {
   claim is_preference(result, among.rows.size)
+  claim if mistakes.is_empty() {
+    (old mistakes).is_empty() and lists(row, first_column, among.rows, result)
+  }
 
   var ids = Set<Size>()
   for column in first_column..row.cells.size {
+    invariant if mistakes.is_empty() {
+      (old mistakes).is_empty()
+        and ids.size == column - first_column
+        and every done in first_column..column {
+          refers_to(row, done, among.rows, ids.key_at(done - first_column))
+        }
+    }
+
     id = look_up(row, column, among, edit mistakes) else continue
     if not ids.add(id) {
       mistakes.push(row.mistake("\"{row.cell(column)}\" is listed twice"))

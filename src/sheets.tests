@@ -1,4 +1,5 @@
 import ./course { Student, Wish }
+import ./worlds { World, course_of }
 
 const supervisors = "supervisor,limit,ranking\nDr Ng,2,Bo,Ann\nDr Oz,1,Ann\n"
 const projects = "project,supervisor,limit\nMaps,Dr Ng,1\nBees,Dr Oz,0\n"
@@ -54,6 +55,29 @@ test "a spreadsheet's marks, separators, blank cells and stray spaces don't matt
   expect_the_course(
     parse(supervisors, projects.replace("Dr Ng", "dr  ng"), untidy.replace(",", separator))
   )
+}
+
+test "any course is read back from its sheets" (world: World) {
+  course = course_of(world)
+  var supervisors_csv = "supervisor,limit", projects_csv = "project,supervisor,limit"
+  var students_csv = "student"
+  for supervisor in course.supervisors {
+    supervisors_csv.add("\n{supervisor.name},{supervisor.limit}")
+    for student in supervisor.ranking { supervisors_csv.add(",{course.students[student].name}") }
+  }
+
+  for project in course.projects {
+    projects_csv.add(
+      "\n{project.name},{course.supervisors[project.supervisor].name},{project.limit}"
+    )
+  }
+
+  for student in course.students {
+    students_csv.add("\n{student.name}")
+    for wish in student.wishes { students_csv.add(",{course.projects[wish.project].name}") }
+  }
+
+  expect parse(supervisors_csv, projects_csv, students_csv) == course
 }
 
 test "a sheet without its headings is refused, so that its first row isn't lost" {
