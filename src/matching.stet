@@ -24,6 +24,22 @@ pub fn Application.involves(self, student: StudentId) -> Bool {
 // missed, so the choice that they hold, or will try next, is the one at `losses.size`.
 pub data Standing { losses: List<Size> = [], is_placed: Bool = false }
 
+// How many of their choices the student has applied for.
+spec fn Standing.tried(self) -> Int { @losses.size + Int(@is_placed) }
+
+// Whether one of these applications gave this wish a place.
+pub spec fn was_held(log: [Application], wish: Wish) -> Bool {
+  any application in log {
+    application.wish == wish and application.outcome is not :refused(_)
+  }
+}
+
+// A round goes down the class list, and the next begins on going back up it.
+spec fn round_of(earlier: [Application], student: StudentId) -> Int {
+  latest = earlier.last() else return 1
+  if student > latest.wish.student { latest.round } else { latest.round + 1 }
+}
+
 pub type Matching {
   pub readonly course: Frozen<Course>,
   pub readonly rosters: List<List<Wish>>,  // by supervisor
@@ -33,7 +49,7 @@ pub type Matching {
 }
   claim @rosters.size == @course.supervisors.size and @standings.size == @course.students.size
   claim every student, standing in @standings {
-    standing.losses.size + Int(standing.is_placed) <= @course.students[student].wishes.size
+    standing.tried() <= @course.students[student].wishes.size
   }
 
   // No student holds two projects, or one that they didn't ask for: whatever a roster holds is the
@@ -68,6 +84,35 @@ pub type Matching {
         and @log[at].loss() is some((lost, _))
         and lost == @course.students[student].wishes[choice]
     }
+  }
+
+  // The log has nothing else: each application is for a wish that its student has got to, none is
+  // made twice, and each loss is the one that its student's standing points to.
+  claim every application in @log {
+    @course.has(application.wish)
+      and application.wish.choice < @standings[application.wish.student].tried()
+  }
+
+  claim @log.all_distinct(application => application.wish)
+  claim every at, application in @log {
+    if application.loss() is some((lost, _)) {
+      @course.has(lost) and @standings[lost.student].losses.get(lost.choice) == at
+    }
+  }
+
+  // Whoever has a place was given it, and whoever was displaced had one, and lost it to a student
+  // who's ahead of them.
+  claim every holders in @rosters {
+    every held in holders { was_held(@log, held) }
+  }
+  claim every at, application in @log {
+    if application.outcome is :displaced(other, _) {
+      was_held(@log[..at], other) and application.wish.is_ahead_of(other)
+    }
+  }
+
+  claim every at, application in @log {
+    application.round == round_of(@log[..at], application.wish.student)
   }
 
   // Nobody is passed over: students who are ahead of them still fill one of its limits.
@@ -186,6 +231,7 @@ fn Matching.step(edit self) -> Bool {
 
 fn Matching.apply(edit self, student: StudentId, round: Size) {
   proved require student < @standings.size and @can_apply(student)
+  proved require round == round_of(@log, student)
   claim @course == old @course
   claim @log.size == (old @log).size + 1 and (old @log).is_prefix_of(@log)
 

@@ -80,6 +80,19 @@ pub fn apply(edit roster: List<Wish>, wish: Wish, limits: Limits) -> Outcome {
     }
   }
 
+  // Nobody loses out while there's room, and the project's limit decides if both are full.
+  spec is_project_full = places_taken(old roster, wish.project) >= limits.project
+  claim match result {
+    :placed => not is_project_full and (old roster).size < limits.supervisor
+    :refused(limit) | :displaced(_, limit) => if is_project_full {
+      limit is :project
+    } else {
+      limit is :supervisor and (old roster).size >= limits.supervisor
+    }
+  }
+
+  claim if result is :displaced(other, _) { wish.is_ahead_of(other) }
+
   // No count grows past its limit.
   claim roster.size <= max((old roster).size, limits.supervisor)
   claim places_taken(roster, wish.project)
