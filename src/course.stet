@@ -113,6 +113,14 @@ pub fn Course.limits_on(self, wish: Wish) -> Limits {
 // Whatever has a limit.
 pub type Owner = project(ProjectId) | supervisor(SupervisorId)
 
+// Whether a place for this wish would count toward this owner's limit.
+pub spec fn Course.is_under(self, owner: Owner, wish: Wish) -> Bool {
+  match owner {
+    :project(id) => wish.project == id
+    :supervisor(id) => @projects.get(wish.project)?.supervisor == id
+  }
+}
+
 // Each supervisor, followed by their projects.
 pub fn Course.owners(self) -> List<Owner> {
   var groups = List.filled_by(@supervisors.size, id => List.filled(1, Owner.supervisor(id)))

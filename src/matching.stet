@@ -115,6 +115,11 @@ pub type Matching {
     application.round == round_of(@log[..at], application.wish.student)
   }
 
+  claim every owner: Owner {
+    (@loss_counts.get(owner) else 0)
+      == @log.count(application => blames(@course, application, owner))
+  }
+
   // Nobody is passed over: students who are ahead of them still fill one of its limits.
   claim every student, standing in @standings {
     every choice in 0..standing.losses.size {
@@ -180,8 +185,31 @@ pub fn Matching.can_apply(self, student: StudentId) -> Bool {
   not standing.is_placed and standing.losses.size < @course.students[student].wishes.size
 }
 
+// Whether this wish is its student's place.
+pub spec fn Matching.holds(self, wish: Wish) -> Bool {
+  @course.has(wish)
+    and @standings[wish.student].is_placed
+    and @standings[wish.student].losses.size == wish.choice
+}
+
+// How many of this owner's places are held.
+pub spec fn Matching.taken(self, owner: Owner) -> Int {
+  match owner {
+    :project(id) => places_taken(@rosters[@course.projects[id].supervisor], id)
+    :supervisor(id) => @rosters[id].size
+  }
+}
+
 // The wishes that count toward this owner's limit, the furthest ahead first.
 pub fn Matching.holders(self, owner: Owner) -> List<Wish> {
+  claim every held in result { @holds(held) and @course.is_under(owner, held) }
+  claim every wish: Wish {
+    if @holds(wish) and @course.is_under(owner, wish) { result.has(wish) }
+  }
+
+  claim has_one_each(result) and result.size == @taken(owner) <= @course.limit_of(owner)
+  claim every at in 1..result.size { result[at - 1].is_ahead_of(result[at]) }
+
   var found = match owner {
     :project(id) => @rosters[@course.projects[id].supervisor].filter(held => held.project == id)
     :supervisor(id) => copy @rosters[id]
@@ -192,7 +220,18 @@ pub fn Matching.holders(self, owner: Owner) -> List<Wish> {
 }
 
 // How many refusals and displacements this owner's limit has been responsible for.
-pub fn Matching.losses_to(self, owner: Owner) -> Int { @loss_counts.get(owner) else 0 }
+pub fn Matching.losses_to(self, owner: Owner) -> Int {
+  claim result == @log.count(application => blames(@course, application, owner))
+
+  @loss_counts.get(owner) else 0
+}
+
+// Whether this application ended a wish, and names this owner's limit for it.
+spec fn blames(course: Course, application: Application, owner: Owner) -> Bool {
+  application.loss() is some((lost, limit))
+    and course.is_under(owner, lost)
+    and (limit is :project) == (owner is :project(_))
+}
 
 pub fn owner_of(course: Course, wish: Wish, limit: Limit) -> Owner {
   match limit {
