@@ -134,6 +134,15 @@ pub type Matching {
     }
   }
 
+  // If the supervisor's limit was responsible, it's still in the way.
+  claim every application in @log {
+    if application.loss() is some((lost, :supervisor)) {
+      supervisor = @course.projects[lost.project].supervisor
+      @rosters[supervisor].count(held => held.is_ahead_of(lost))
+        >= @course.supervisors[supervisor].limit
+    }
+  }
+
 fn Matching.new(course: Frozen<Course>) -> Matching {
   Matching {
     course,
@@ -198,6 +207,14 @@ pub spec fn Matching.taken(self, owner: Owner) -> Int {
     :project(id) => places_taken(@rosters[@course.projects[id].supervisor], id)
     :supervisor(id) => @rosters[id].size
   }
+}
+
+// Whether all of this owner's places are held, and all by students who are ahead of the wish.
+pub spec fn Matching.is_filled_against(self, owner: Owner, wish: Wish) -> Bool {
+  @taken(owner) == @course.limit_of(owner)
+    and every held in @rosters[@course.projects[wish.project].supervisor] {
+      if @course.is_under(owner, held) { held.is_ahead_of(wish) }
+    }
 }
 
 // The wishes that count toward this owner's limit, the furthest ahead first.

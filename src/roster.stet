@@ -114,6 +114,14 @@ pub fn apply(edit roster: List<Wish>, wish: Wish, limits: Limits) -> Outcome {
     if is_shut_out(old roster, missed, theirs) { is_shut_out(roster, missed, theirs) }
   }
 
+  // A supervisor who was full of students ahead of someone stays so.
+  claim every missed: Wish {
+    if (old roster).size <= limits.supervisor
+        and shuts_out(:supervisor, old roster, missed, limits) {
+      shuts_out(:supervisor, roster, missed, limits)
+    }
+  }
+
   limit = full_limit(roster, wish, limits) else {
     roster.push(wish)
     return :placed
