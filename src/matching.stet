@@ -94,6 +94,7 @@ pub type Matching {
   }
 
   claim @log.all_distinct(application => application.wish)
+  claim @log.size == @standings.sum(standing => standing.tried())
   claim every at, application in @log {
     if application.loss() is some((lost, _)) {
       @course.has(lost) and @standings[lost.student].losses.get(lost.choice) == at
@@ -113,6 +114,7 @@ pub type Matching {
 
   claim every at, application in @log {
     application.round == round_of(@log[..at], application.wish.student)
+      and application.round <= at + 1
   }
 
   claim every owner: Owner {
@@ -153,9 +155,25 @@ fn Matching.new(course: Frozen<Course>) -> Matching {
   }
 }
 
+// Nobody is left to apply, so a student has no place only after missing every choice.
+pub spec fn Matching.is_finished(self) -> Bool {
+  every student, standing in @standings {
+    standing.is_placed or standing.losses.size == @course.students[student].wishes.size
+  }
+}
+
+// There's at most one application for each wish, which is why the matching ends.
+spec fn Matching.untried_wishes(self) -> Int {
+  claim result >= 0
+
+  @course.students.sum(student => student.wishes.size) - @log.size
+}
+
 // The matching as it stands after this many applications, or at its end if that comes first.
 pub fn Matching.after(course: Frozen<Course>, applications: Size) -> Matching {
+  claim terminates
   claim result.course == course
+  claim result.log.size == applications or (result.log.size < applications and result.is_finished())
 
   var matching = Matching.new(course)
   while matching.log.size < applications and matching.step() {}
@@ -163,15 +181,16 @@ pub fn Matching.after(course: Frozen<Course>, applications: Size) -> Matching {
 }
 
 pub fn Matching.finished(course: Frozen<Course>) -> Matching {
+  claim terminates
+  claim never panics
   claim result.course == course
-
-  // A student is left without a place only after missing every choice.
-  claim every student, standing in result.standings {
-    standing.is_placed or standing.losses.size == course.students[student].wishes.size
-  }
+  claim result.is_finished()
 
   var matching = Matching.new(course)
-  while matching.step() {}
+  while matching.step() {
+    decreases matching.untried_wishes()
+  }
+
   matching
 }
 
@@ -271,8 +290,11 @@ fn Matching.first_applicant_from(self, start: StudentId) -> StudentId? {
 // Makes the next application, or returns false if nobody is left to apply.
 fn Matching.step(edit self) -> Bool {
   claim @course == old @course
-  claim result or every student, standing in @standings {
-    standing.is_placed or standing.losses.size == @course.students[student].wishes.size
+  claim result == not (old self).is_finished()
+  claim if result {
+    @log.size == (old @log).size + 1 and (old @log).is_prefix_of(@log)
+  } else {
+    identical(self, old self)
   }
 
   if @log.last() is some(latest) and @first_applicant_from(latest.wish.student + 1) is some(next) {
