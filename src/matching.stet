@@ -169,10 +169,52 @@ spec fn Matching.untried_wishes(self) -> Int {
   @course.students.sum(student => student.wishes.size) - @log.size
 }
 
+// A course has one run, and this is its matching after this many applications, if it has that many.
+spec fn step_of_run(course: Frozen<Course>, applications: Int) -> Matching? {
+  if applications <= 0 { return start_of_run(course) }
+  (try step_of_run(course, applications - 1)).stepped()
+}
+
+fn start_of_run(course: Frozen<Course>) -> Matching? { Matching.new(course) }
+
+fn Matching.stepped(self) -> Matching? {
+  var next = copy self
+  if next.step() { next } else { none }
+}
+
+pub spec fn Matching.is_on_the_run(self) -> Bool {
+  identical(step_of_run(@course, @log.size), some(self))
+}
+
+// Every step is a beginning of the finished run.
+pub proof fn steps_lead_to_the_end(now: Matching, whole: Matching) {
+  require now.is_on_the_run(),
+    whole.is_on_the_run(),
+    whole.is_finished(),
+    now.course == whole.course
+  claim now.log.is_prefix_of(whole.log)
+  claim now.is_finished() == (now.log.size == whole.log.size)
+  claim if now.log.size == whole.log.size { identical(now, whole) }
+
+  later_steps_extend(now.course, now.log.size, whole.log.size)
+  later_steps_extend(now.course, whole.log.size, now.log.size)
+}
+
+proof fn later_steps_extend(course: Frozen<Course>, earlier: Int, later: Int) {
+  decreases later
+  require earlier >= 0, later >= 0
+  claim if earlier < later and step_of_run(course, later) is some(b) {
+    step_of_run(course, earlier) is some(a) and not a.is_finished() and a.log.is_prefix_of(b.log)
+  }
+
+  if earlier < later { later_steps_extend(course, earlier, later - 1) }
+}
+
 // The matching as it stands after this many applications, or at its end if that comes first.
 pub fn Matching.after(course: Frozen<Course>, applications: Size) -> Matching {
   claim terminates
   claim result.course == course
+  claim result.is_on_the_run()
   claim result.log.size == applications or (result.log.size < applications and result.is_finished())
 
   var matching = Matching.new(course)
@@ -184,7 +226,7 @@ pub fn Matching.finished(course: Frozen<Course>) -> Matching {
   claim terminates
   claim never panics
   claim result.course == course
-  claim result.is_finished()
+  claim result.is_on_the_run() and result.is_finished()
 
   var matching = Matching.new(course)
   while matching.step() {
