@@ -1,7 +1,7 @@
 // The state of the interface, and what the coordinator can do to it.
 import unicode
 import ./course { Course, Owner, StudentId }
-import ./matching { Matching }
+import ./matching { Matching, steps_lead_to_the_end }
 import ./timeline { Timeline }
 import ./trial { Addition, Move }
 import ./wording
@@ -18,18 +18,23 @@ pub data Search { typed: Text = "", selected: Size = 0 }
 // What has the keys: the tabs, or something that's been opened over them.
 pub type Mode = browsing | reading_letter | confirming_save | finding(Search)
 
-pub data App {
-  as_loaded: Frozen<Matching>,  // The result without any added places.
-  timeline: Timeline,
-  followed: StudentId?,  // This is none only if there are no students.
-  mode: Mode = :browsing,
-  tab: Tab = :students,
-  selected_owner: Size = 0,  // a position in the course's `owners()`
-  selected_move: Size = 0,
-  notice: Text = "",  // It's shown until the next key.
+pub type App {
+  pub readonly as_loaded: Frozen<Matching>,  // The result without any added places.
+  pub timeline: Timeline,
+  pub followed: StudentId?,  // This is none only if there are no students.
+  pub mode: Mode = :browsing,
+  pub tab: Tab = :students,
+  pub selected_owner: Size = 0,  // a position in the course's `owners()`
+  pub selected_move: Size = 0,
+  pub notice: Text = "",  // It's shown until the next key.
 }
+  // A trial is always compared with the end of the run that was loaded.
+  claim @as_loaded.is_on_the_run() and @as_loaded.is_finished()
+  claim every method { identical(@as_loaded, old @as_loaded) }
 
 pub fn App.new(take course: Course) -> App {
+  claim result.as_loaded.course.value == old course and result.course() == old course
+
   followed: StudentId? = if course.students.is_empty() { none } else { 0 }
   timeline = Timeline.new(Frozen.of(course))
   App {
@@ -73,6 +78,13 @@ pub fn students_named(course: Course, typed: Str) -> List<StudentId> {
 }
 
 pub fn App.add_place(edit self, owner: Owner) {
+  spec before = old @course()
+  claim if before.limit_of(owner) < before.students.size {
+    @course().is_with_limit(before, owner, before.limit_of(owner) + 1) and @timeline.is_at_end()
+  } else {
+    identical(@timeline, old @timeline)
+  }
+
   limit = @course().limit_of(owner)
   if limit >= @course().students.size {
     @notice = "{@course().name_of(owner)} already has room for the whole class."
@@ -82,6 +94,13 @@ pub fn App.add_place(edit self, owner: Owner) {
 }
 
 pub fn App.remove_place(edit self, owner: Owner) {
+  spec before = old @course()
+  claim if before.limit_of(owner) > @as_loaded.course.limit_of(owner) {
+    @course().is_with_limit(before, owner, before.limit_of(owner) - 1) and @timeline.is_at_end()
+  } else {
+    identical(@timeline, old @timeline)
+  }
+
   if @added_to(owner) == 0 {
     @notice = "{@course().name_of(owner)} has no added place to take away."
   } else {
@@ -90,7 +109,16 @@ pub fn App.remove_place(edit self, owner: Owner) {
 }
 
 pub fn App.undo_additions(edit self) {
-  if not @additions().is_empty() { @rerun(@as_loaded.course) }
+  claim if (old self).additions().is_empty() {
+    identical(@timeline, old @timeline)
+  } else {
+    identical(@timeline.now, @as_loaded) and identical(@timeline.whole, @as_loaded)
+  }
+
+  if @additions().is_empty() { return }
+  @rerun(@as_loaded.course)
+  proof steps_lead_to_the_end(@timeline.whole, @as_loaded)
+  proof steps_lead_to_the_end(@as_loaded, @timeline.whole)
 }
 
 fn App.try_limit(edit self, owner: Owner, limit: Size) {
@@ -102,6 +130,8 @@ fn App.try_limit(edit self, owner: Owner, limit: Size) {
 // Other limits give other applications, so the old position means nothing. The end is what she's
 // asking about.
 fn App.rerun(edit self, course: Frozen<Course>) {
+  claim @timeline.whole.course == course and @timeline.is_at_end()
+
   @timeline = Timeline.new(course)
   @timeline.go_to_end()
   @notice = @trial_result()

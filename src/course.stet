@@ -121,10 +121,28 @@ pub spec fn Course.is_under(self, owner: Owner, wish: Wish) -> Bool {
   }
 }
 
+pub spec fn Course.has_owner(self, owner: Owner) -> Bool {
+  match owner {
+    :project(id) => id < @projects.size
+    :supervisor(id) => id < @supervisors.size
+  }
+}
+
 // Each supervisor, followed by their projects.
 pub fn Course.owners(self) -> List<Owner> {
+  claim every owner in result { @has_owner(owner) }
+  claim every id in 0..@supervisors.size { result.has(:supervisor(id)) }
+  claim every id in 0..@projects.size { result.has(:project(id)) }
+
   var groups = List.filled_by(@supervisors.size, id => List.filled(1, Owner.supervisor(id)))
-  for id, project in @projects { groups[project.supervisor].push(:project(id)) }
+  for id, project in @projects {
+    invariant groups.size == @supervisors.size
+    invariant every supervisor, group in groups { group.has(:supervisor(supervisor)) }
+    invariant every done in 0..id { groups[@projects[done].supervisor].has(:project(done)) }
+
+    groups[project.supervisor].push(:project(id))
+  }
+
   groups.flat_map(group => group)
 }
 
@@ -142,7 +160,26 @@ pub fn Course.limit_of(self, owner: Owner) -> Size {
   }
 }
 
+// Whether this is the other course with this one limit, and nothing else, changed.
+pub spec fn Course.is_with_limit(self, other: Course, owner: Owner, limit: Int) -> Bool {
+  @students == other.students
+    and @projects.size == other.projects.size
+    and @supervisors.size == other.supervisors.size
+    and every id, was in other.projects {
+      now = @projects[id]
+      (now.name, now.supervisor) == (was.name, was.supervisor)
+        and now.limit == if owner == :project(id) { limit } else { was.limit }
+    }
+    and every id, was in other.supervisors {
+      now = @supervisors[id]
+      (now.name, now.ranking) == (was.name, was.ranking)
+        and now.limit == if owner == :supervisor(id) { limit } else { was.limit }
+    }
+}
+
 pub fn Course.set_limit(edit self, owner: Owner, limit: Size) {
+  claim @is_with_limit(old self, owner, limit)
+
   match owner {
     :project(id) => @projects[id].limit = limit
     :supervisor(id) => @supervisors[id].limit = limit

@@ -3,6 +3,7 @@ import system { FakeDisk }
 import unix { FakeProcess }
 import extra/tui { Frame }
 import ./course { Course }
+import ./matching { Matching }
 import ./sheets
 import ./worlds { World, course_of, example, vacated }
 
@@ -123,6 +124,54 @@ test "places add up, and the Trial tab leads to each student who moves" {
   expect shows("{keys}4{down}{down}\r", "Ines's wishes")
 }
 
+// The lines of a screen that's large enough for nothing to wrap, without borders or extra spaces.
+fn lines_after(take course: Course, keys: Str) -> List<Text> {
+  var app = App.new(course), session = ui.Session.new((160, 30))
+  session.send_keys(keys)
+  render(edit session, edit app)
+    .text()
+    .lines()
+    .map(line => line.replace("│", " ").words().list().join(" "))
+}
+
+// A student's final choice, which is the size of their list if they have no place, and its wording.
+fn final_place(course: Course, student: Size) -> (Size, Text) {
+  wishes = course.students[student].wishes
+  choice = Matching.finished(Frozen.of(course)).standings[student].losses.size
+  wish = wishes.get(choice) else return (choice, "no place")
+  (choice, "{wording.ordinal(choice)} {course.projects[wish.project].name}")
+}
+
+test "the Trial tab has just the students who move, each marked better or worse" (world: World) {
+  loaded = course_of(world)
+  row = each(0..6)
+  owner = loaded.owners()[row]
+  var tried = copy loaded
+  tried.set_limit(owner, loaded.limit_of(owner) + 1)
+
+  var expected = List<Text>()
+  for id, student in loaded.students {
+    (was, now) = (final_place(loaded, id), final_place(tried, id))
+    if now == was { continue }
+    expected.push("{student.name} {if now.0 < was.0 { "better" } else { "worse" }} {was.1} {now.1}")
+  }
+
+  listed = lines_after(loaded, "2{down.repeat(row)}+4")
+    .filter(line => loaded.students.any(student => line.starts_with(student.name)))
+    .filter(line => not line.contains("applies for"))
+  expect listed == expected
+}
+
+test "the Trial tab shows a student whom an added place leaves worse off" {
+  course = sheets.parse(
+    "supervisor,limit\nDr Ng,2,Ann,Bo,Cy",
+    "project,supervisor,limit\nMaps,Dr Ng,1\nBees,Dr Ng,1",
+    "student\nAnn,Maps\nBo,Maps\nCy,Bees",
+  )
+  lines = lines_after(course, "2{down}+4")
+  expect lines.has("Bo better no place 1st Maps") and lines.has("Cy worse 1st Bees no place")
+}
+
 test "a place on a project changes nothing while its supervisor is full of better students" {
   expect shows("2{down}+", "With Robot Vision +1: Nobody moves.")
 }
@@ -204,6 +253,13 @@ fn explore(take course: Course, size: (Int, Int), choices: Choices) {
     expect app.timeline.now.course == app.timeline.whole.course
     expect app.timeline.now.log == app.timeline.whole.log[..app.timeline.position()]
     expect app.as_loaded.course.value == course
+
+    var without_additions = copy app.course()
+    for addition in app.additions() {
+      without_additions.set_limit(addition.owner, course.limit_of(addition.owner))
+    }
+
+    expect without_additions == course
   }
 }
 
