@@ -1,35 +1,79 @@
 // The private explanations, one for each student and each supervisor.
-import ./course { Course, Owner, StudentId, SupervisorId }
+import ./course { Course, Owner, StudentId, SupervisorId, Wish }
+import ./disclosure { Disclosure, MissedChoice }
 import ./matching { Matching }
-import ./misses { Miss }
-import ./wording { limit_name, ordinal, project_name, supervisor_name }
+import ./misses
+import ./wording { limit_among, ordinal }
 
 const method = "How the places were given: students applied for their choices in order, in rounds, and held each place provisionally. When a project or a supervisor had too many students, the one who came last in that supervisor's order went on to their next choice."
 
-// This mustn't name another student or give a position in a ranking. So it doesn't read the log or
-// the rosters, but only the student's own place and misses.
 pub fn for_student(matching: Matching, student: StudentId) -> Text {
-  course = matching.course
-  missed = misses.of(matching, student)
-  var paragraphs: List<Text> = [
-    "Your project allocation\nPrivate to {course.students[student].name}",
-  ]
+  write(disclosure.of(matching, student))
+}
 
-  paragraphs.push(match matching.place_of(student) {
-    some(wish) => "You have {project_name(course, wish)}, with {supervisor_name(course, wish)}. It was your {ordinal(wish.choice)} choice."
-    none if missed.is_empty() => "You don't have a project, because no choices were listed for you."
+// Two students get the same letter if they have the same name and the same things happened to them,
+// even in different courses. So a letter doesn't depend on who else is in the class, on what they
+// asked for or got, or on anyone's position in a ranking or in the class list.
+pub proof fn letters_are_private(a: Matching, in_a: StudentId, b: Matching, in_b: StudentId) {
+  require in_a < a.standings.size, in_b < b.standings.size
+  require a.course.students[in_a].name == b.course.students[in_b].name
+  require match (a.place_of(in_a), b.place_of(in_b)) {
+    (some(x), some(y)) => is_same_choice(a.course, x, b.course, y)
+    (none, none) => true
+    else => false
+  }
+
+  require misses.of(a, in_a).size == misses.of(b, in_b).size
+  require every at, x in misses.of(a, in_a) {
+    y = misses.of(b, in_b)[at]
+    is_same_choice(a.course, x.wish, b.course, y.wish)
+      and (x.wish.rank is none) == (y.wish.rank is none)
+      and (x.round, x.was_displaced, x.limit) == (y.round, y.was_displaced, y.limit)
+      and x.still_against == y.still_against
+  }
+
+  claim if for_student(a, in_a) returns letter_a {
+    if for_student(b, in_b) returns letter_b { letter_a == letter_b }
+  }
+
+  // Both letters are written from the same Disclosure.
+  if disclosure.of(a, in_a) returns told_a {
+    if disclosure.of(b, in_b) returns told_b {
+      prove told_a.place == told_b.place
+      prove every at, miss in told_a.missed { miss == told_b.missed[at] }
+      prove identical(told_a, told_b)
+    }
+  }
+}
+
+// Whether two wishes come at the same point in their lists, with the same names and limits.
+spec fn is_same_choice(a: Course, x: Wish, b: Course, y: Wish) -> Bool {
+  (p, q) = (a.projects[x.project], b.projects[y.project])
+  (s, t) = (a.supervisors[p.supervisor], b.supervisors[q.supervisor])
+  x.choice == y.choice
+    and p.name == q.name
+    and p.limit == q.limit
+    and s.name == t.name
+    and s.limit == t.limit
+}
+
+fn write(told: Disclosure) -> Text {
+  var paragraphs: List<Text> = ["Your project allocation\nPrivate to {told.name}"]
+  paragraphs.push(match told.place {
+    some(place) => "You have {place.project}, with {place.supervisor}. It was your {ordinal(place.position)} choice."
+    none if told.missed.is_empty() =>
+      "You don't have a project, because no choices were listed for you."
     none => "You don't have a project, because none of your choices had a place for you."
   })
 
-  for miss in missed { paragraphs.push(explain(course, miss)) }
+  for miss in told.missed { paragraphs.push(explain(miss)) }
   paragraphs.push(method)
   paragraphs.join("\n\n") + "\n"
 }
 
-fn explain(course: Course, miss: Miss) -> Text {
-  wish = miss.wish
-  supervisor = supervisor_name(course, wish)
-  limit = limit_name(course, wish, miss.limit)
+fn explain(miss: MissedChoice) -> Text {
+  (project, supervisor) = (miss.choice.project, miss.choice.supervisor)
+  limit = limit_among(project, supervisor, miss.limits, miss.limit)
   var sentences = List<Text>()
   sentences.push(
     if miss.was_displaced {
@@ -39,26 +83,26 @@ fn explain(course: Course, miss: Miss) -> Text {
     }
   )
 
-  limits = course.limits_on(wish)
-  if limits.project == 0 {
+  if miss.limits.project == 0 {
     sentences.push("The project had no places to offer.")
-  } else if limits.supervisor == 0 {
+  } else if miss.limits.supervisor == 0 {
     sentences.push("{supervisor} had no places to offer.")
   } else {
-    sentences.push(who_got_it(miss, supervisor))
-    if wish.rank is none {
+    sentences.push(who_got_it(miss))
+    if not miss.was_ranked {
       sentences.push(
         "{supervisor}'s ranking didn't include you. Students who weren't ranked came after those who were, in the order of the class list."
       )
     }
   }
 
-  heading = "{ordinal(wish.choice)} choice: {project_name(course, wish)}, with {supervisor}"
+  heading = "{ordinal(miss.choice.position)} choice: {project}, with {supervisor}"
   "{heading}\n{sentences.join(" ")}"
 }
 
 // A student may hear that their project ended up with a free place, so this accounts for that.
-fn who_got_it(miss: Miss, supervisor: Str) -> Text {
+fn who_got_it(miss: MissedChoice) -> Text {
+  supervisor = miss.choice.supervisor
   ahead = "students who came ahead of you in {supervisor}'s order"
   match miss.still_against {
     [:project] => "In the end, every place on the project went to {ahead}."

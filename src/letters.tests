@@ -88,10 +88,11 @@ test "a student's letter names a limit for each higher choice, and no other stud
 test "a letter says that a project has room only if it has" (world: World) {
   matching = result_of(course_of(world))
   for id in 0..matching.course.students.size {
-    for miss in misses.of(matching, id) {
+    told = disclosure.of(matching, id)
+    for at, miss in misses.of(matching, id) {
       taken = matching.holders(:project(miss.wish.project)).size
       has_room = taken < matching.course.projects[miss.wish.project].limit
-      expect has_room or not explain(matching.course, miss).contains("it has room")
+      expect has_room or not explain(told.missed[at]).contains("it has room")
     }
   }
 }

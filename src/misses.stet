@@ -39,6 +39,9 @@ pub spec fn Miss.is_current_in(self, matching: Matching) -> Bool {
 }
 
 pub fn of(matching: Matching, student: StudentId) -> List<Miss> {
+  require student < matching.standings.size
+  claim never panics
+
   // There's one for each choice above the student's current one. It gives the limit that the log
   // does, and at least one limit that's still in the way.
   claim result.size == matching.standings[student].losses.size

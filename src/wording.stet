@@ -1,5 +1,5 @@
 // Phrases about wishes, limits and applications.
-import ./course { Course, Wish }
+import ./course { Course, Limits, Wish }
 import ./matching { Application }
 import ./roster { Limit }
 import ./trial { Addition }
@@ -54,10 +54,19 @@ pub fn additions(course: Course, added: [Addition]) -> Text {
 
 // Names one of the limits on a wish: its kind, whose it is, and its size.
 pub fn limit_name(course: Course, wish: Wish, limit: Limit) -> Text {
-  limits = course.limits_on(wish)
+  limit_among(
+    project_name(course, wish),
+    supervisor_name(course, wish),
+    course.limits_on(wish),
+    limit,
+  )
+}
+
+pub fn limit_among(project: Str, supervisor: Str, limits: Limits, limit: Limit) -> Text {
   match limit {
-    :project => "the project limit ({project_name(course, wish)}, {limits.project.with_noun("place", "places")})"
-    :supervisor => "the supervisor limit ({supervisor_name(course, wish)}, {limits.supervisor.with_noun("student", "students")})"
+    :project => "the project limit ({project}, {limits.project.with_noun("place", "places")})"
+    :supervisor =>
+      "the supervisor limit ({supervisor}, {limits.supervisor.with_noun("student", "students")})"
   }
 }
 

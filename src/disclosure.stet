@@ -1,0 +1,75 @@
+// All that a student is told. Their explanation is written from this alone, so it holds no ids, no
+// ranks and nothing about anyone else.
+import ./course { Course, Limits, StudentId, Wish }
+import ./matching { Matching }
+import ./misses { Miss }
+import ./roster { Limit }
+
+pub data Disclosure { name: Text, place: Choice?, missed: List<MissedChoice> }
+
+// `position` is in the student's own list.
+pub data Choice { position: Size, project: Text, supervisor: Text }
+
+pub data MissedChoice {
+  choice: Choice,
+  limits: Limits,
+  was_ranked: Bool,
+  round: Size,
+  was_displaced: Bool,
+  limit: Limit,
+  still_against: List<Limit>,
+}
+
+spec fn Choice.describes(self, course: Course, wish: Wish) -> Bool {
+  project = course.projects[wish.project]
+  @position == wish.choice
+    and @project == project.name
+    and @supervisor == course.supervisors[project.supervisor].name
+}
+
+spec fn MissedChoice.describes(self, course: Course, miss: Miss) -> Bool {
+  project = course.projects[miss.wish.project]
+  @choice.describes(course, miss.wish)
+    and @limits.project == project.limit
+    and @limits.supervisor == course.supervisors[project.supervisor].limit
+    and @was_ranked == (miss.wish.rank is not none)
+    and (@round, @was_displaced, @limit) == (miss.round, miss.was_displaced, miss.limit)
+    and @still_against == miss.still_against
+}
+
+pub fn of(matching: Matching, student: StudentId) -> Disclosure {
+  // It has the student's own name and place, and each of their misses.
+  claim result.name == matching.course.students[student].name
+  claim match matching.place_of(student) {
+    some(wish) => result.place is some(place) and place.describes(matching.course, wish)
+    none => result.place is none
+  }
+
+  claim result.missed.size == misses.of(matching, student).size
+  claim every at, miss in misses.of(matching, student) {
+    result.missed[at].describes(matching.course, miss)
+  }
+
+  course = matching.course
+  Disclosure {
+    name: course.students[student].name,
+    place: matching.place_of(student).map(wish => choice_of(course, wish)),
+    missed: misses.of(matching, student).map(miss => MissedChoice {
+      choice: choice_of(course, miss.wish),
+      limits: course.limits_on(miss.wish),
+      was_ranked: miss.wish.rank is not none,
+      round: miss.round,
+      was_displaced: miss.was_displaced,
+      limit: miss.limit,
+      still_against: miss.still_against,
+    }),
+  }
+}
+
+fn choice_of(course: Course, wish: Wish) -> Choice {
+  Choice {
+    position: wish.choice,
+    project: course.projects[wish.project].name,
+    supervisor: course.supervisors[course.supervisor_of(wish)].name,
+  }
+}
