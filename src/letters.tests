@@ -1,3 +1,4 @@
+import ./course { Entry, Project, Supervisor }
 import ./sheets
 import ./worlds { World, course_of, example, vacated }
 
@@ -106,4 +107,21 @@ test "a supervisor's letter names just their own students" (world: World) {
       matching.place_of(id) is some(wish) and matching.course.supervisor_of(wish) == supervisor
     expect letter.contains(student.name) == is_theirs
   }
+}
+
+test "a supervisor's letter doesn't show which choice they were" (world: World) {
+  // Everyone first asks for a project that has no places, so each other choice is one lower.
+  course = course_of(world)
+  lowered = Course.new(
+    course.supervisors + [Supervisor { name: "Dr Away", limit: 0, ranking: [] }],
+    course.projects + [Project { name: "Closed", supervisor: course.supervisors.size, limit: 0 }],
+    course.students.map(student => Entry {
+      name: student.name,
+      projects: [course.projects.size] + student.wishes.map(wish => wish.project),
+    }),
+  )
+
+  supervisor = each(0, 1)
+  expect for_supervisor(result_of(lowered), supervisor)
+    == for_supervisor(result_of(course), supervisor)
 }

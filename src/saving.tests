@@ -3,7 +3,7 @@ import system { FakeDisk, FakeLog }
 import tasks
 import unix { FakeProcess }
 import ./sheets
-import ./worlds { example, vacated }
+import ./worlds { World, among_strangers, course_of, example, strangers, vacated }
 
 fn disk_with_folder() -> FakeDisk {
   var disk = FakeDisk.new()
@@ -71,6 +71,21 @@ test "each person's file has their own letter" {
 
   expect io.read_text("term/allocation-1/supervisors/003-Dr-Mehta.txt")
     .contains("Private to Dr Mehta")
+}
+
+fn saved_letter(course: Course, student: Size) -> Text {
+  file = letter_file("students", student, course.students[student].name)
+  (_, text) = contents(result_of(course), course).first_where(((path, _)) => path == file)
+    else panic("each student has a file")
+  text
+}
+
+test "a saved letter is the same whoever else is in the course" (world: World) {
+  course = course_of(world)
+  for student in 0..course.students.size {
+    expect saved_letter(course, student)
+      == saved_letter(among_strangers(course, student), student + strangers)
+  }
 }
 
 test "odd names can't choose a path, share a file or run as a formula" {

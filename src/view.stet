@@ -34,6 +34,11 @@ pub fn show(edit app: App, folder: Path) {
 
 // This fills the screen, so that it can be turned toward the student without showing anyone else.
 fn letter(edit app: App) {
+  claim before ui.text(content, _, _, _) {
+    old app.followed is some(student)
+      and content == letters.for_student(old app.timeline.whole, student)
+  }
+
   student = app.followed else panic("a letter is opened only for a followed student")
   title = if app.additions().is_empty() {
     "Explanation"

@@ -5,7 +5,7 @@ import extra/tui { Frame }
 import ./course { Course }
 import ./matching { Matching }
 import ./sheets
-import ./worlds { World, course_of, example, vacated }
+import ./worlds { World, among_strangers, course_of, example, strangers, vacated }
 
 with Fs, Disk, FileInfo, FileControl = FakeDisk.new(), Process = FakeProcess.new()
 
@@ -195,6 +195,27 @@ test "l shows the final explanation at any step, with nobody else on the screen"
   expect shows(keys, "You have River Sensors, with Dr Mehta. It was your 4th choice.")
   for student in example().students { expect shows(keys, student.name) == (student.name == "Dana") }
   expect shows("{keys}l", "Dana's wishes")
+}
+
+// Opens a student's letter from the Log, where other students are showing, and scrolls through it.
+fn letter_frames(take course: Course, student: Size, size: (Int, Int)) -> List<Frame> {
+  var app = App.new(course), session = ui.Session.new(size)
+  session.send_keys("{down.repeat(student)}3  l")
+  List.filled_by(4, _ => {
+    frame = render(edit session, edit app)
+    session.send_keys("{down}{down}n1/")
+    frame
+  })
+}
+
+test "the screen with a letter on it is the same whoever else is in the course" (world: World) {
+  course = course_of(world)
+  (student, size) = (each(0..5), each((80, 24), (40, 8)))
+  frames = letter_frames(course, student, size)
+  expect frames[0].text().contains("Private to {course.students[student].name}")
+  expect frames.map(frame => frame.runs())
+    == letter_frames(among_strangers(course, student), student + strangers, size)
+      .map(frame => frame.runs())
 }
 
 fn saved(file: Str) -> Text { Fs.files["allocation-1/{file}"].utf8_lossy() }

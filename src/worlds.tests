@@ -65,3 +65,36 @@ pub fn course_of(world: World) -> Course {
 
   Course.new(supervisors, projects, entries)
 }
+
+// How many strangers `among_strangers` puts at the top of the class list.
+pub const strangers = 3
+
+// A course in which the same things happen to this student, though all that they mustn't learn is
+// different. Their classmates have other names and further wishes, and strangers who want another
+// supervisor's project come first in the class list and in every ranking.
+pub fn among_strangers(course: Course, student: StudentId) -> Course {
+  first_ranked = List.filled_by(strangers, id => Size(id))
+  supervisors = course.supervisors.map(supervisor => Supervisor {
+    ..supervisor,
+    ranking: first_ranked + supervisor.ranking.map(id => Size(id + strangers)),
+  })
+
+  elsewhere = course.projects.size
+  var entries = first_ranked.map(id => Entry { name: "Stranger {id}", projects: [elsewhere] })
+  for id, classmate in course.students {
+    projects = classmate.wishes.map(wish => wish.project)
+    entries.push(
+      if id == student {
+        Entry { name: classmate.name, projects }
+      } else {
+        Entry { name: "Somebody {id}", projects: projects + [elsewhere] }
+      }
+    )
+  }
+
+  Course.new(
+    supervisors + [Supervisor { name: "Dr Else", limit: 4, ranking: [] }],
+    course.projects + [Project { name: "Elsewhere", supervisor: supervisors.size, limit: 4 }],
+    entries,
+  )
+}
