@@ -2,6 +2,7 @@
 //
 // Steps through the matching of students to projects, from the spreadsheets in FOLDER.
 import cli
+import file_trees
 import io
 import screen_io { ScreenIo }
 import system
@@ -9,8 +10,18 @@ import terminal
 import extra/term_ui as ui
 import ./app { App }
 import ./course { Course }
+import ./saving
 import ./sheets { Sheet }
 import ./view
+
+// The only way to change a file is to save a new folder whole.
+claim never uses files except [
+  files.read,
+  file_trees.save_tree_with,
+  file_trees.TreeWriter.add_file,
+]
+
+claim never uses file_trees.save_tree_with except [saving.save]
 
 // Steps through the matching of students to course projects. FOLDER holds three spreadsheets, each
 // with a row of headings:

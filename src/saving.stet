@@ -17,6 +17,11 @@ const max_name_bytes = 200
 // Returns the new folder's name. It appears whole or not at all, only its owner can read it, and
 // it never takes the place of another. `loaded` is the course without any added places.
 pub fn save(parent: Path, matching: Matching, loaded: Course) -> Text {
+  proved require matching.is_finished()
+  claim before file_trees.save_tree_with(_, options, _) {
+    not options.replace_target and options.durable and options.mode == 0o600
+  }
+
   name = next_name(io.list_names(parent))
   options = system.TreeOptions { max_total_bytes: Size.largest(), max_entries: Size.largest() }
   file_trees.save_tree_with("{parent}/{name}", options, (edit tree) => {
@@ -33,6 +38,17 @@ fn next_name(taken: [Text]) -> Text {
 }
 
 fn contents(matching: Matching, loaded: Course) -> List<(Text, Text)> {
+  // After the three sheets come the letters, each in the file that's named for its own person.
+  claim result.size == 3 + loaded.students.size + loaded.supervisors.size
+  claim every id, student in loaded.students {
+    result[3 + id] == (letter_file("students", id, student.name), letters.for_student(matching, id))
+  }
+
+  claim every id, supervisor in loaded.supervisors {
+    result[3 + loaded.students.size + id]
+      == (letter_file("supervisors", id, supervisor.name), letters.for_supervisor(matching, id))
+  }
+
   var files: List<(Text, Text)> = [
     ("allocation.csv", allocation(matching)),
     ("applications.csv", applications(matching)),
