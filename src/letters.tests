@@ -1,6 +1,6 @@
 import ./course { Entry, Project, Supervisor }
 import ./sheets
-import ./worlds { World, course_of, example, vacated }
+import ./worlds { World, course_of, delayed, example, vacated }
 
 fn result_of(take course: Course) -> Matching { Matching.finished(Frozen.of(course)) }
 
@@ -19,6 +19,29 @@ test "a fourth choice is explained by three limits" {
 
     3rd choice: Tiny Compilers, with Prof Lindqvist
     You were refused in round 3 by the project limit (Tiny Compilers, 1 place). In the end, both the project and its supervisor were full of students who came ahead of you in Prof Lindqvist's order.
+
+    {method}
+
+    """
+}
+
+test "each loss is told with its own round, and a missing rank with each that it bears on" {
+  ahead = "In the end, every place on the project went to students who came ahead of you in Dr Ng's order."
+  unranked = "Dr Ng's ranking didn't include you. Students who weren't ranked came after those who were, in the order of the class list."
+  expect for_student(result_of(delayed()), 0) == """
+    Your project allocation
+    Private to Ann
+
+    You don't have a project, because none of your choices had a place for you.
+
+    1st choice: Maps, with Dr Ng
+    You held a place, but were displaced in round 2 by the project limit (Maps, 1 place). {ahead} {unranked}
+
+    2nd choice: Bees, with Dr Ng
+    You were refused in round 3 by the project limit (Bees, 1 place). {ahead} {unranked}
+
+    3rd choice: Ants, with Dr Oz
+    You were refused in round 4 by the supervisor limit (Dr Oz, 0 students). Dr Oz had no places to offer.
 
     {method}
 

@@ -3,7 +3,7 @@ import system { FakeDisk, FakeLog }
 import tasks
 import unix { FakeProcess }
 import ./sheets
-import ./worlds { World, among_strangers, course_of, example, strangers, vacated }
+import ./worlds { World, among_strangers, course_of, delayed, example, strangers, vacated }
 
 fn disk_with_folder() -> FakeDisk {
   var disk = FakeDisk.new()
@@ -48,6 +48,22 @@ test "the sheets have the allocation and each limit that was responsible" {
   ]
   expect rows_of(applications(result_of(example())))
     .has("2,Dana,2,Drone Swarms,refused,,,supervisor,Dr Okafor")
+}
+
+test "the sheets have each application's own round, and the places that were really taken" {
+  matching = result_of(delayed())
+  expect rows_of(applications(matching))[4..] == [
+    "2,Bo,2,Maps,held,Ann,Maps,project,Maps",
+    "3,Ann,2,Bees,refused,,,project,Bees",
+    "4,Ann,3,Ants,refused,,,supervisor,Dr Oz",
+  ]
+  expect rows_of(limits(matching, delayed()))[1..] == [
+    "supervisor,Dr Ng,3,0,2",
+    "project,Maps,1,0,1",
+    "project,Bees,1,0,1",
+    "supervisor,Dr Oz,0,0,0",
+    "project,Ants,1,0,0",
+  ]
 }
 
 test "added places are kept apart from the loaded limits" {

@@ -5,7 +5,7 @@ import extra/tui { Frame }
 import ./course { Course }
 import ./matching { Matching }
 import ./sheets
-import ./worlds { World, among_strangers, course_of, example, strangers, vacated }
+import ./worlds { World, among_strangers, course_of, delayed, example, strangers, vacated }
 
 with Fs, Disk, FileInfo, FileControl = FakeDisk.new(), Process = FakeProcess.new()
 
@@ -39,6 +39,16 @@ fn words_on(frame: Frame) -> Text {
 // Whether the example's screen has this text after these keys, however it's wrapped.
 fn shows(keys: Str, text: Str) -> Bool { words_on(frame_after(keys)).contains(text) }
 
+// The lines of a screen that's large enough for nothing to wrap, without borders or extra spaces.
+fn lines_after(take course: Course, keys: Str) -> List<Text> {
+  var app = App.new(course), session = ui.Session.new((160, 30))
+  session.send_keys(keys)
+  render(edit session, edit app)
+    .text()
+    .lines()
+    .map(line => line.replace("│", " ").words().list().join(" "))
+}
+
 test "the arrows step through each application, provisional place and displacement" {
   expect shows("", "Nobody has applied yet.")
   expect shows(right, "Amir applies for Robot Vision (1st choice), ranked 6th by Dr Okafor.")
@@ -71,6 +81,19 @@ test "moving in the log moves the matching" {
   expect ui.highlighted_text(frame_after("3   ")).contains("Chloe")
 }
 
+test "the log has each application's round, student, choice, result and limit" {
+  expect lines_after(delayed(), "3")
+      .filter(line => line.bytes.first() is some('1'..='9') and not line.contains("Students"))
+    == [
+      "1 Ann 1st Maps held",
+      "1 Bo 1st Bees held",
+      "1 Cy 1st Bees displaces Bo project",
+      "2 Bo 2nd Maps displaces Ann project",
+      "3 Ann 2nd Bees refused project",
+      "4 Ann 3rd Ants refused supervisor",
+    ]
+}
+
 test "n and p go between the applications that involve the followed student" {
   expect shows("{follow_dana}n", "Dana applies for Robot Vision")
   expect shows("{follow_dana}nn", "Dana (ranked 5th) is displaced")
@@ -89,6 +112,21 @@ test "a student's story goes only as far as the timeline" {
   expect shows("{follow_dana}nn", "Will apply for this next.")
 }
 
+test "a story has each wish's rank, and the round, the rival and the limit of each loss" {
+  var app = App.new(delayed()), session = ui.Session.new((160, 30))
+  session.send_keys("e")
+  expect words_on(render(edit session, edit app)).contains(
+    [
+      "1st Maps · not ranked by Dr Ng",
+      "Displaced by Bo in round 2, under the project limit (Maps, 1 place). Ahead: Bo.",
+      "2nd Bees · not ranked by Dr Ng",
+      "Refused in round 3 by the project limit (Bees, 1 place). Ahead: Cy.",
+      "3rd Ants · ranked 1st by Dr Oz",
+      "Refused in round 4 by the supervisor limit (Dr Oz, 0 students). There are no places.",
+    ].join(" ")
+  )
+}
+
 test "the class list has each student's state" {
   expect shows(" ", "Amir 1st") and shows(" ", "Ben waiting")
   expect shows("e", "Dana 4th") and shows("e", "Ines no place")
@@ -97,8 +135,9 @@ test "the class list has each student's state" {
 test "a story says so when a project that was full has room again" {
   var app = App.new(vacated()), session = ui.Session.new((80, 24))
   session.send_keys("e")
-  expect words_on(render(edit session, edit app))
-    .contains("The project has room now, but its supervisor is full. Ahead: Cy.")
+  words = words_on(render(edit session, edit app))
+  expect words.contains("Displaced by Bo in round 1, under the project limit (Maps, 1 place).")
+  expect words.contains("The project has room now, but its supervisor is full. Ahead: Cy.")
 }
 
 test "the places show who holds what at this step, and how many each limit has turned away" {
@@ -122,16 +161,6 @@ test "places add up, and the Trial tab leads to each student who moves" {
   expect shows("{keys}4", "Added: Dr Okafor +2, Drone Swarms +1.")
   expect shows("{keys}4", "Ines better no place 2nd River Sensors")
   expect shows("{keys}4{down}{down}\r", "Ines's wishes")
-}
-
-// The lines of a screen that's large enough for nothing to wrap, without borders or extra spaces.
-fn lines_after(take course: Course, keys: Str) -> List<Text> {
-  var app = App.new(course), session = ui.Session.new((160, 30))
-  session.send_keys(keys)
-  render(edit session, edit app)
-    .text()
-    .lines()
-    .map(line => line.replace("│", " ").words().list().join(" "))
 }
 
 // A student's final choice, which is the size of their list if they have no place, and its wording.
@@ -172,6 +201,17 @@ test "the Trial tab shows a student whom an added place leaves worse off" {
   expect lines.has("Bo better no place 1st Maps") and lines.has("Cy worse 1st Bees no place")
 }
 
+test "a later choice is marked worse too, and a trial compares final places at any step" {
+  course = sheets.parse(
+    "supervisor,limit\nDr Ng,3,Ann,Bo,Cy,Di,Ed\nDr Oz,1,Di",
+    "project,supervisor,limit\nMaps,Dr Ng,1\nBees,Dr Ng,2\nAnts,Dr Oz,1",
+    "student\nAnn,Maps\nBo,Maps\nCy,Maps\nDi,Bees,Ants\nEd,Bees",
+  )
+  lines = lines_after(course, "2{down}++4{each("", "b", left)}")
+  expect lines.has("Added: Maps +2. 2 better off, 2 worse off.")
+  expect lines.has("Di worse 1st Bees 2nd Ants")
+}
+
 test "a place on a project changes nothing while its supervisor is full of better students" {
   expect shows("2{down}+", "With Robot Vision +1: Nobody moves.")
 }
@@ -195,6 +235,12 @@ test "l shows the final explanation at any step, with nobody else on the screen"
   expect shows(keys, "You have River Sensors, with Dr Mehta. It was your 4th choice.")
   for student in example().students { expect shows(keys, student.name) == (student.name == "Dana") }
   expect shows("{keys}l", "Dana's wishes")
+}
+
+test "a letter says so if it counts on added places" {
+  keys = "{down}{down}2+l"
+  expect shows(keys, "with the trial's added places") and shows(keys, "You have Drone Swarms")
+  expect not shows("2+ul", "added places")
 }
 
 // Opens a student's letter from the Log, where other students are showing, and scrolls through it.

@@ -19,6 +19,16 @@ pub fn vacated() -> Course {
   )
 }
 
+// Ann, whom Dr Ng didn't rank, keeps her first choice into round 2. So unlike in the example, the
+// round of each of her losses differs from the number of the choice.
+pub fn delayed() -> Course {
+  sheets.parse(
+    "supervisor,limit\nDr Ng,3,Cy,Bo\nDr Oz,0,Ann",
+    "project,supervisor,limit\nMaps,Dr Ng,1\nBees,Dr Ng,1\nAnts,Dr Oz,1",
+    "student\nAnn,Maps,Bees,Ants\nBo,Bees,Maps\nCy,Bees",
+  )
+}
+
 type Small = Int where 0 <= it <= 3
 type Rank = Int where 0 <= it <= 5
 type Wishes = List<Small> where it.size <= 4
