@@ -1,7 +1,7 @@
 #!/usr/bin/env python3
 """Drives the built program through a course far larger than a real one, and checks the saved
 allocation against the sheets, using nothing of the program's own."""
-import collections, csv, fcntl, os, pty, random, select, stat, struct, sys, termios, time
+import collections, csv, fcntl, os, pty, random, re, select, stat, struct, sys, termios, time
 
 STUDENTS = int(sys.argv[1]) if len(sys.argv) > 1 else 3000
 WISHES = 10
@@ -89,7 +89,9 @@ def rank(student, project):
 
 
 # Replays the saved log. Each loss has to name a limit that's full of better students.
-holders, limits, place, lost = collections.defaultdict(dict), project_limit | supervisor_limit, {}, set()
+holders, limits, place, lost = collections.defaultdict(dict), project_limit | supervisor_limit, {}, {}
+turned_away, round_number, latest = collections.Counter(), 1, -1
+turn = {student: at for at, student in enumerate(students)}
 
 
 def is_shut_out(student, project, owner):
@@ -100,6 +102,9 @@ for row in read("applications"):
     student, project = row["student"], row["project"]
     owners = project, supervisor_of[project]
     assert student not in place
+    round_number += turn[student] <= latest
+    latest = turn[student]
+    assert int(row["round"]) == round_number, row
     place[student] = project
     for owner in owners:
         holders[owner][student] = rank(student, project)
@@ -109,7 +114,9 @@ for row in read("applications"):
         del holders[missed][loser], holders[supervisor_of[missed]][loser]
         assert row["limit of"] == (missed if row["limit"] == "project" else supervisor_of[missed])
         assert is_shut_out(loser, missed, row["limit of"]), row
-        lost.add((loser, missed))
+        how = "You were refused" if loser == student else "You held a place, but were displaced"
+        lost[loser, missed] = f"{how} in round {round_number} by the {row['limit']} limit ({row['limit of']}, "
+        turned_away[row["limit of"]] += 1
     assert all(len(holders[owner]) <= limits[owner] for owner in owners), row
 
 for row in allocation:
@@ -123,5 +130,22 @@ for row in allocation:
     assert letter.count("Student ") == 1 and f"Private to {student}\n" in letter
     assert letter.count(" limit (") == len(higher)
     for project in higher:
-        assert (student, project) in lost and f"choice: {project}," in letter
+        assert f"choice: {project}, with {supervisor_of[project]}\n{lost[student, project]}" in letter
         assert any(is_shut_out(student, project, owner) for owner in (project, supervisor_of[project]))
+
+assert {row["name"]: int(row["taken"]) for row in read("limits")} == {owner: len(holders[owner]) for owner in limits}
+
+# A supervisor's letter has their own figures and then each project's, and just their own students.
+offered = collections.defaultdict(list)
+for project in projects:
+    offered[supervisor_of[project]].append(project)
+for number, supervisor in enumerate(supervisor_limit, 1):
+    with open(f"term/allocation-1/supervisors/{number:03}-{supervisor.replace(' ', '-')}.txt") as file:
+        letter = file.read()
+    figures = re.findall(r"(\d+) students?, with a limit of (\d+)\. That limit turned away (\d+)", letter)
+    assert [tuple(map(int, each)) for each in figures] == [
+        (len(holders[owner]), limits[owner], turned_away[owner]) for owner in [supervisor, *offered[supervisor]]
+    ], letter
+    assert re.findall(r"Student \d+x", letter) == [
+        student for project in offered[supervisor] for student in sorted(holders[project], key=holders[project].get)
+    ], letter
