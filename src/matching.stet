@@ -339,6 +339,18 @@ fn Matching.step(edit self) -> Bool {
     identical(self, old self)
   }
 
+  // Nobody's turn is skipped: whoever else could have applied comes later in this round or the
+  // next.
+  claim if result {
+    made = @log[@log.size - 1]
+    every other in 0..@standings.size {
+      if (old self).can_apply(other) {
+        round = round_of(old @log, other)
+        made.round < round or (made.round == round and made.wish.student <= other)
+      }
+    }
+  }
+
   if @log.last() is some(latest) and @first_applicant_from(latest.wish.student + 1) is some(next) {
     @apply(next, latest.round)
     return true
@@ -354,6 +366,7 @@ fn Matching.apply(edit self, student: StudentId, round: Size) {
   proved require round == round_of(@log, student)
   claim @course == old @course
   claim @log.size == (old @log).size + 1 and (old @log).is_prefix_of(@log)
+  claim @log[@log.size - 1].wish.student == student
 
   // The limit that's recorded is filled, at that moment, by students ahead of the one who lost.
   claim if @log[@log.size - 1].loss() is some((lost, limit)) {
