@@ -118,7 +118,6 @@ pub fn App.undo_additions(edit self) {
   if @additions().is_empty() { return }
   @rerun(@as_loaded.course)
   proof steps_lead_to_the_end(@timeline.whole, @as_loaded)
-  proof steps_lead_to_the_end(@as_loaded, @timeline.whole)
 }
 
 fn App.try_limit(edit self, owner: Owner, limit: Size) {

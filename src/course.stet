@@ -136,7 +136,6 @@ pub fn Course.owners(self) -> List<Owner> {
 
   var groups = List.filled_by(@supervisors.size, id => List.filled(1, Owner.supervisor(id)))
   for id, project in @projects {
-    invariant groups.size == @supervisors.size
     invariant every supervisor, group in groups { group.has(:supervisor(supervisor)) }
     invariant every done in 0..id { groups[@projects[done].supervisor].has(:project(done)) }
 

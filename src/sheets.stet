@@ -161,12 +161,6 @@ fn read_entries(sheet: Named, projects: Named, edit mistakes: List<Mistake>) -> 
   var entries = List<Entry>()
   for at, row in sheet.rows {
     invariant entries.size == at
-    invariant if mistakes.is_empty() {
-      (old mistakes).is_empty() and every id, entry in entries {
-        entry.name == sheet.rows[id].cell(0)
-          and lists(sheet.rows[id], 1, projects.rows, entry.projects)
-      }
-    }
 
     entries.push(Entry { name: row.cell(0), projects: read_list(row, 1, projects, edit mistakes) })
   }

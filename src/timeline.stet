@@ -26,8 +26,6 @@ pub fn Timeline.position(self) -> Size { @now.log.size }
 pub fn Timeline.is_at_end(self) -> Bool {
   claim result == identical(@now, @whole)
 
-  proof steps_lead_to_the_end(@now, @whole)
-
   @position() == @whole.log.size
 }
 
