@@ -142,9 +142,10 @@ for project in projects:
 for number, supervisor in enumerate(supervisor_limit, 1):
     with open(f"term/allocation-1/supervisors/{number:03}-{supervisor.replace(' ', '-')}.txt") as file:
         letter = file.read()
-    figures = re.findall(r"(\d+) students?, with a limit of (\d+)\. That limit turned away (\d+)", letter)
-    assert [tuple(map(int, each)) for each in figures] == [
-        (len(holders[owner]), limits[owner], turned_away[owner]) for owner in [supervisor, *offered[supervisor]]
+    figures = re.findall(r"(\d+) students?, with a limit of (\d+)\. That limit turned away ([\d,]+)", letter)
+    assert figures == [
+        (f"{len(holders[owner])}", f"{limits[owner]}", f"{turned_away[owner]:,}")
+        for owner in [supervisor, *offered[supervisor]]
     ], letter
     assert re.findall(r"Student \d+x", letter) == [
         student for project in offered[supervisor] for student in sorted(holders[project], key=holders[project].get)
