@@ -3,7 +3,8 @@
 ## Open questions about the spec
 - **What happens to a student whom a supervisor didn't rank?** The spec says that every missed choice is down to a limit, so being unranked isn't a refusal. Such students come after all the ranked ones, in the order of the class list. That order can decide a place, so the coordinator is warned, and the student's explanation says so.
 - **Who is "each person"?** Each student gets an explanation, and so does each supervisor.
-- **What does "private" rule out?** A student's explanation names no other student and gives no position in a ranking. A supervisor's names only the students placed with them, and doesn't say which choice it was.
+- **What does "private" rule out?** A student's explanation names no other student and gives no position in a ranking. It does give the round of each loss, which limits are full of students ahead, and whether the student was ranked at all. A supervisor's names only the students placed with them, and doesn't say which choice it was.
+- **May a student learn their row in the class list?** An explanation's file name begins with that number, to keep similar names apart. The class list orders the unranked students, so if it's confidential, send the text and not the file.
 
 ## Rules that must always hold
 1. No student holds two projects, or one that they didn't ask for.

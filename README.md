@@ -43,19 +43,39 @@ Each save makes a new folder beside the sheets, allocation-1, allocation-2 and s
 - applications.csv has every application, and limits.csv the limits with any added places. Like allocation.csv, they're for the coordinator.
 
 ## What's proved
-For any course, with or without added places, and after every application:
+**Loading.** If the sheets load, the course is what their cells say: every row's name, limit, supervisor and list, in order. No list has a student or a project twice. A student is ahead of another exactly when they come earlier in that supervisor's row, with unranked students last in class order. The proof starts from the cells, and takes the library's word for when two names match.
+
+**The matching,** for any course, with or without added places, and after every application:
 
 - No student holds two projects, or one that they didn't ask for.
 - No project or supervisor is over its limit.
-- Every higher choice that a student missed has a recorded refusal or displacement. When it's recorded, the limit that it names is filled by students who are ahead of them.
+- Every higher choice that a student missed has a recorded refusal or displacement, and no other loss is recorded. When it's recorded, the limit that it names is filled by students who are ahead of them.
 - Nobody is passed over: from then on, that project or its supervisor stays full of students who are ahead of them.
-- At the end, a student has no place only if they missed every choice.
+- Students apply in turn, and nobody's turn is skipped.
+- The matching ends, without a crash unless memory runs out. A student then has no place only if they missed every choice.
+
+**The facts that are shown and saved.** These proofs stop before the facts are put into words or drawn.
+
+- Each miss has the log's round and limit, and counts as a displacement exactly when the student had held the place. The limits said to be still in the way are just those that are full of students ahead. If that's only the supervisor's, the project has room.
+- A limit's holders are just the students placed under it, the furthest ahead first. Its count of applications turned away is the log's.
+- Stepping by an application, a round or a student reaches the step that was asked for, and that step is part of the run that would be saved.
+- Adding or removing a place changes that one limit by one, and nothing else in the course. Taking them all back gives the loaded result.
+- A trial's moves are just the students whose place differs between two results. One marked better misses fewer of their choices, and one marked worse misses more.
+
+**Privacy.** A student's explanation depends only on their own name, place and misses. For each of those choices, that's the project's and the supervisor's names and limits. For a miss, it's also the round, whether it was a displacement, the limit responsible, the limits still in the way and whether the student was ranked at all. With those the same, no other student's name, wishes or place, and no position in a ranking, can change a word. The text that `l` shows is the followed student's final explanation, and the list of files to save pairs each explanation with its own person's file name.
+
+**Saving.** Only a finished matching is saved. The program changes files only by the library's call that makes a whole folder, and never asks that to replace one.
+
+## What's checked at run time
+That each wish and project refers to something real is checked whenever a course is made. Outside the matching, some indexes and sums are checked as they're used.
 
 ## What's only tested
-- Reading the sheets, and working out from them who is ahead of whom. That each wish and project refers to something real is also checked at run time.
-- That the matching ends, and gives each student the best choice that any stable allocation would. Small generated courses are compared with every possible allocation.
-- The screen, the keys and the comparison of a trial with the loaded limits.
-- The wording of the explanations, and that a student's names no other student.
-- That a save is private, is whole or absent after a crash or a failing disk, and leaves the sheets and earlier saves alone.
+- Splitting the sheets into cells, that good sheets are accepted, and the messages for bad ones.
+- That each student gets the best choice that any stable allocation would give. Small generated courses are compared with every possible allocation.
+- Which key does what, which applications count as involving a student, which two results the Trial tab compares, and how the tabs are drawn.
+- The wording of the explanations, and the contents of the saved sheets.
+- That the rest of the screen around an explanation gives nothing away. That screen and the saved text are compared with those from a course where the classmates' names, wishes and positions differ.
+- That a supervisor's explanation names only their own students, and doesn't show which choice they were.
+- That a save has each of those files, under a name of its own, is readable only by you, is whole or absent after a crash or a failing disk, and leaves the sheets and earlier saves alone.
 
-test/large.py runs the built program on 3,000 students, and checks what it saves against the sheets. With 30,000, a key takes up to a quarter of a second, and a save about two seconds.
+test/large.py runs the built program on 3,000 students, and checks what it saves against the sheets, down to the round and the limit in each explanation. With 30,000, a key takes up to a quarter of a second, and a save about two seconds.
