@@ -175,6 +175,7 @@ spec fn step_of_run(course: Frozen<Course>, applications: Int) -> Matching? {
   (try step_of_run(course, applications - 1)).stepped()
 }
 
+// Only proofs call these two. Their results are optional, so that a proof needn't show they return.
 fn start_of_run(course: Frozen<Course>) -> Matching? { Matching.new(course) }
 
 fn Matching.stepped(self) -> Matching? {

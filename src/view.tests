@@ -255,6 +255,7 @@ fn letter_frames(take course: Course, student: Size, size: (Int, Int)) -> List<F
 }
 
 test "the screen with a letter on it is the same whoever else is in the course" (world: World) {
+  set_time_limit(120s)  // Each course draws 80 screens.
   course = course_of(world)
   (student, size) = (each(0..5), each((80, 24), (40, 8)))
   frames = letter_frames(course, student, size)
