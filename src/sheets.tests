@@ -57,6 +57,17 @@ test "a spreadsheet's marks, separators, blank cells and stray spaces don't matt
   )
 }
 
+test "a comma in a name isn't taken for the separator when there's only one heading" {
+  sheet = each(
+    "student\nLee, Ann;Maps\nYu, Bo;Bees;Maps",
+    "student\n\"Lee, Ann\"\tMaps\n\"Yu, Bo\"\tBees\tMaps",
+    "student\n\"Oz, Cy\"\nAnn Lee\tMaps\nBo Yu\tBees\tMaps",
+  )
+  course = parse("supervisor,limit\nDr Ng,2\nDr Oz,1", projects, sheet)
+  expect course.students.last_items(2).map(student => student.wishes.map(wish => wish.project))
+    == [[0], [1, 0]]
+}
+
 test "any course is read back from its sheets" (world: World) {
   course = course_of(world)
   var supervisors_csv = "supervisor,limit", projects_csv = "project,supervisor,limit"
