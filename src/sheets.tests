@@ -91,6 +91,55 @@ test "any course is read back from its sheets" (world: World) {
   expect parse(supervisors_csv, projects_csv, students_csv) == course
 }
 
+type Mark = Int where 0 <= it <= 3
+
+// What may come between the two words of a name.
+const marks: List<Text> = [" ", ", ", "; ", ","]
+
+// Cells are quoted only where they have to be, unless `quotes_all`.
+fn sheet_of(rows: [List<Text>], separator: Str, quotes_all: Bool) -> Text {
+  rows
+    .map(
+      cells => cells
+        .map(cell => if quotes_all or cell.contains(separator) { "\"{cell}\"" } else { cell })
+        .join(separator)
+    )
+    .join("\n")
+}
+
+test "every student's wishes are read, whatever the separator, the headings and the names" (
+  world: World,
+  student_marks: [Mark; 5],
+  project_marks: [Mark; 4],
+  quotes_all: Bool,
+) {
+  separator = each(",", ";", "\t")
+  titles = List.filled_by(4, id => "Topic{marks[project_marks[id]]}{id}")
+  var project_rows: List<List<Text>> = [["project", "supervisor", "limit"]]
+  for title in titles { project_rows.push([title, "Dr Ng", "1"]) }
+
+  // Someone has a wish, since otherwise the sheet has no separator to find.
+  var class_rows = List<List<Text>>()
+  for id, student in course_of(world).students {
+    name: List<Text> = ["{student.name}{marks[student_marks[id]]}J"]
+    class_rows.push(name + student.wishes.map(wish => titles[wish.project]))
+  }
+
+  class_rows.push(["Last", titles[0]])
+  headings: List<List<Text>> = if each(true, false) { [["student"]] } else { [["student", "1st"]] }
+  course = parse(
+    "supervisor,limit\nDr Ng,1",
+    sheet_of(project_rows, each(",", ";"), quotes_all),
+    sheet_of(headings + class_rows, separator, quotes_all),
+  )
+
+  expect course.students.size == class_rows.size
+  for id, student in course.students {
+    expect student.name == class_rows[id][0]
+    expect student.wishes.map(wish => titles[wish.project]) == class_rows[id][1..]
+  }
+}
+
 test "a sheet without its headings is refused, so that its first row isn't lost" {
   expect mistakes_in(students_csv: each("Ann,Maps\n", ""))
     == ["students.csv 1: the first row has to begin with the headings student"]
