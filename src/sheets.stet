@@ -10,6 +10,8 @@ pub table Sheet | file: Str         | noun: Str    | headings: Str {
   students      | "students.csv"    | "student"    | "student"
 }
 
+const separators: [csv.Separator; 3] = [',', ';', '\t']
+
 pub data Mistake { sheet: Sheet, line: Size, message: Text }
 
 // Holds all the mistakes that were found, so that they can be mended in one go.
@@ -73,17 +75,23 @@ pub fn parse(supervisors_csv: Str, projects_csv: Str, students_csv: Str) -> Cour
   // - Splitting the text into cells, and that good sheets are accepted, are only tested.
   claim if succeeds {
     gives_course(
-      read_rows(:supervisors, supervisors_csv)[1..],
-      read_rows(:projects, projects_csv)[1..],
-      read_rows(:students, students_csv)[1..],
+      read_rows(:supervisors, supervisors_csv, first_separator(supervisors_csv))[1..],
+      read_rows(:projects, projects_csv, first_separator(projects_csv))[1..],
+      read_rows(:students, students_csv, class_list_separator(students_csv, projects_csv))[1..],
       result,
     )
   }
 
   var mistakes = List<Mistake>()
-  supervisor_sheet = read_sheet(:supervisors, supervisors_csv, edit mistakes)
-  project_sheet = read_sheet(:projects, projects_csv, edit mistakes)
-  student_sheet = read_sheet(:students, students_csv, edit mistakes)
+  supervisor_sheet =
+    read_sheet(:supervisors, supervisors_csv, first_separator(supervisors_csv), edit mistakes)
+  project_sheet = read_sheet(:projects, projects_csv, first_separator(projects_csv), edit mistakes)
+  student_sheet = read_sheet(
+    :students,
+    students_csv,
+    class_list_separator(students_csv, projects_csv),
+    edit mistakes,
+  )
 
   // If a sheet couldn't be read, every name from it would look unknown.
   if not mistakes.is_empty() { fail Invalid { mistakes } }
@@ -168,16 +176,21 @@ fn read_entries(sheet: Named, projects: Named, edit mistakes: List<Mistake>) -> 
   entries
 }
 
-fn read_sheet(sheet: Sheet, text: Str, edit mistakes: List<Mistake>) -> Named {
+fn read_sheet(
+  sheet: Sheet,
+  text: Str,
+  separator: csv.Separator,
+  edit mistakes: List<Mistake>,
+) -> Named {
   claim if mistakes.is_empty() {
     (old mistakes).is_empty()
-      and read_rows(sheet, text) returns rows
+      and read_rows(sheet, text, separator) returns rows
       and rows.size > 0
       and result.rows == rows[1..]
   }
 
   var named = Named { sheet, rows: [], ids: Map() }
-  rows = read_rows(sheet, text) catch e {
+  rows = read_rows(sheet, text, separator) catch e {
     mistakes.push(Mistake { sheet, line: e.line, message: "{e.kind.message()}" })
     return named
   }
@@ -208,8 +221,8 @@ fn read_sheet(sheet: Sheet, text: Str, edit mistakes: List<Mistake>) -> Named {
   named
 }
 
-fn read_rows(sheet: Sheet, text: Str) -> List<Row> {
-  var reader = csv.reader(text, separator_of(text)), rows = List<Row>()
+fn read_rows(sheet: Sheet, text: Str, separator: csv.Separator) -> List<Row> {
+  var reader = csv.reader(text, separator), rows = List<Row>()
   while reader.next() {
     var cells = reader.row.map(cell => unicode.words(cell).join(" "))
     while cells.last() is some(last) and last.is_empty() { _ = cells.pop() }
@@ -220,13 +233,34 @@ fn read_rows(sheet: Sheet, text: Str) -> List<Row> {
 }
 
 // Rows are often longer than the header, which misleads `csv.guess_separator`. But the first
-// heading is one known word, so what follows it is the separator.
-fn separator_of(text: Str) -> csv.Separator {
+// heading is one known word, so if there's a second, the separator is what comes between them.
+fn first_separator(text: Str) -> csv.Separator {
   match text.bytes.first_where(byte => byte is ',' | ';' | '\t') {
     some(';') => ';'
     some('\t') => '\t'
     else => ','
   }
+}
+
+// The class list needs only one heading, so its first comma may be in a name such as "Lee, Ann".
+// Its separator is the one that finds the most wishes. A sheet that can't be split finds none here,
+// and `read_sheet` reports it.
+fn class_list_separator(students_csv: Str, projects_csv: Str) -> csv.Separator {
+  first = first_separator(students_csv)
+  projects = read_rows(:projects, projects_csv, first_separator(projects_csv)) catch _ {
+    return first
+  }
+
+  titles = Set.of(projects.map(row => unicode.name_key(row.cell(0))))
+  separators.max_by(
+    separator => (count_wishes(students_csv, separator, titles), separator == first)
+  ) else panic("there are three separators")
+}
+
+fn count_wishes(students_csv: Str, separator: csv.Separator, titles: Set<Text>) -> Int {
+  rows = read_rows(:students, students_csv, separator) catch _ { return 0 }
+  if not (rows.first() is some(header) and has_headings(header)) { return 0 }
+  rows[1..].sum(row => row.cells[1..].count(cell => titles.has(unicode.name_key(cell))))
 }
 
 fn has_headings(header: Row) -> Bool {

@@ -91,6 +91,12 @@ test "any course is read back from its sheets" (world: World) {
   expect parse(supervisors_csv, projects_csv, students_csv) == course
 }
 
+test "a class list with one heading still has its mistakes reported" {
+  separator = each(",", ";", "\t")
+  expect mistakes_in(students_csv: "student\nAnn{separator}Mops\nBo")
+    == ["students.csv 2: \"Mops\" isn't in projects.csv"]
+}
+
 type Mark = Int where 0 <= it <= 3
 
 // What may come between the two words of a name.
