@@ -309,6 +309,21 @@ test "she's warned at the start if a supervisor left out a student who wants the
   expect not shows("", "no rank")
 }
 
+fn first_screen(take course: Course) -> Text {
+  var app = App.new(course), session = ui.Session.new((80, 24))
+  words_on(render(edit session, edit app))
+}
+
+test "she's warned at the start if a pasted row has left a student without their wishes" {
+  course = sheets.parse(
+    "supervisor,limit\nDr Ng,2,Ann",
+    "project,supervisor,limit\nMaps,Dr Ng,1\nBees,Dr Ng,1",
+    "student,1st,2nd\nAnn,Maps\nKim\tBees\tMaps",
+  )
+  expect first_screen(course).contains(`1 student has no wishes ("Kim Bees Maps")`)
+  expect not shows("", "no wishes")
+}
+
 type Choices = List<u8> where it.size <= 30
 
 fn explore(take course: Course, size: (Int, Int), choices: Choices) {
