@@ -324,6 +324,42 @@ test "she's warned at the start if a pasted row has left a student without their
   expect not shows("", "no wishes")
 }
 
+type Typing = commas | semicolons | tabs | spaces | one_cell
+
+test "however the rows are typed, she's told how many students came out with no wishes" (
+  world: World,
+  typings: [Typing; 5],
+) {
+  meant = course_of(world)
+  var students_csv = "student,1st", without_wishes = 0
+  for id, student in meant.students {
+    cells = [student.name] + student.wishes.map(wish => meant.projects[wish.project].name)
+    students_csv.add(match typings[id] {
+      :commas => "\n{cells.join(",")}"
+      :semicolons => "\n{cells.join(";")}"
+      :tabs => "\n{cells.join("\t")}"
+      :spaces => "\n{cells.join(" ")}"
+      :one_cell => "\n\"{cells.join(",")}\""
+    })
+
+    if typings[id] is not :commas or student.wishes.is_empty() { without_wishes += 1 }
+  }
+
+  project_rows = meant.projects.map(project => "\n{project.name},Dr Ng,1").join("")
+  screen = first_screen(
+    sheets.parse(
+      "supervisor,limit\nDr Ng,1",
+      "project,supervisor,limit{project_rows}",
+      students_csv,
+    )
+  )
+  if without_wishes == 0 {
+    expect not screen.contains("no wishes")
+  } else {
+    expect screen.contains("{without_wishes.with_noun("student has", "students have")} no wishes")
+  }
+}
+
 type Choices = List<u8> where it.size <= 30
 
 fn explore(take course: Course, size: (Int, Int), choices: Choices) {
