@@ -19,7 +19,9 @@
 - A limit may be 0. It then refuses everyone.
 - A round is one pass down the class list. A student who's displaced before their turn applies in that round, and otherwise in the next.
 - Names match whatever their case or spacing, so two students with the same name have to be told apart in the files, as by a student number.
-- Nothing is loaded if a name is unknown or repeated, or a list has a gap. A student may have no wishes, and then gets no place.
+- Nothing is loaded if a name is unknown or repeated, or a list has a gap.
+- A student may have no wishes, and then gets no place. The coordinator is warned at the start, since a row that's typed with another separator is read as one long name.
+- If students.csv has just one heading, its separator is the one that finds the most wishes.
 - Columns after `limit` in projects.csv are ignored.
 - Adding or removing a place reruns the matching and goes to its end. Only added places can be removed, and a limit isn't raised past the size of the class.
 - A save is always of the final allocation, whichever step is showing. If another copy of the program is saving in the same folder at that moment, it fails and can be tried again.

@@ -37,12 +37,22 @@ pub fn App.new(take course: Course) -> App {
 
   followed: StudentId? = if course.students.is_empty() { none } else { 0 }
   timeline = Timeline.new(Frozen.of(course))
-  App {
-    as_loaded: timeline.whole,
-    timeline,
-    followed,
-    notice: unranked_warning(timeline.whole.course),
-  }
+  App { as_loaded: timeline.whole, timeline, followed, notice: warnings(timeline.whole.course) }
+}
+
+fn warnings(course: Course) -> Text {
+  [no_wishes_warning(course), unranked_warning(course)]
+    .filter(text => not text.is_empty())
+    .join("\n")
+}
+
+// A row that's typed with another separator is read as one long name, which she'll see here.
+fn no_wishes_warning(course: Course) -> Text {
+  without = course.students.filter(student => student.wishes.is_empty())
+  if without.is_empty() { return "" }
+  examples = without.first_items(3).map(student => "\"{student.name}\"").join(", ")
+  more = if without.size > 3 { " and others" } else { "" }
+  "{without.size.with_noun("student has", "students have")} no wishes ({examples}{more}), and will get no place."
 }
 
 // The order of the class list can decide these wishes, which she may not have meant it to.
