@@ -2,7 +2,7 @@
 import system { FakeDisk }
 import unix { FakeProcess }
 import extra/tui { Frame }
-import ./course { Course }
+import ./course { Course, Entry, Project, Supervisor }
 import ./matching { Matching }
 import ./sheets
 import ./worlds { World, among_strangers, course_of, delayed, example, strangers, vacated }
@@ -38,6 +38,12 @@ fn words_on(frame: Frame) -> Text {
 
 // Whether the example's screen has this text after these keys, however it's wrapped.
 fn shows(keys: Str, text: Str) -> Bool { words_on(frame_after(keys)).contains(text) }
+
+fn words_after(take course: Course, keys: Str) -> Text {
+  var app = App.new(course), session = ui.Session.new((80, 24))
+  session.send_keys(keys)
+  words_on(render(edit session, edit app))
+}
 
 // The lines of a screen that's large enough for nothing to wrap, without borders or extra spaces.
 fn lines_after(take course: Course, keys: Str) -> List<Text> {
@@ -212,6 +218,24 @@ test "a later choice is marked worse too, and a trial compares final places at a
   expect lines.has("Di worse 1st Bees 2nd Ants")
 }
 
+// Each student wants a project of their own, which has no places.
+fn all_closed(students: Size, title: Str) -> Course {
+  Course.new(
+    [Supervisor { name: "Dr Ng", limit: students, ranking: [] }],
+    List.filled_by(students, id => Project { name: "{title} {id}", supervisor: 0, limit: 0 }),
+    List.filled_by(students, id => Entry { name: "Student {id}", projects: [id] }),
+  )
+}
+
+// The keys that add a place to each of the first projects.
+fn opening(projects: Size) -> Text { "2" + "{down}+".repeat(projects) }
+
+test "a dozen added places don't hide who moves" {
+  course =
+    all_closed(12, "Machine learning for the detection of anomalies in sensor networks, part")
+  expect words_after(course, "{opening(12)}4").contains("Student 0 better no place")
+}
+
 test "a place on a project changes nothing while its supervisor is full of better students" {
   expect shows("2{down}+", "With Robot Vision +1: Nobody moves.")
 }
@@ -309,18 +333,13 @@ test "she's warned at the start if a supervisor left out a student who wants the
   expect not shows("", "no rank")
 }
 
-fn first_screen(take course: Course) -> Text {
-  var app = App.new(course), session = ui.Session.new((80, 24))
-  words_on(render(edit session, edit app))
-}
-
 test "she's warned at the start if a pasted row has left a student without their wishes" {
   course = sheets.parse(
     "supervisor,limit\nDr Ng,2,Ann",
     "project,supervisor,limit\nMaps,Dr Ng,1\nBees,Dr Ng,1",
     "student,1st,2nd\nAnn,Maps\nKim\tBees\tMaps",
   )
-  expect first_screen(course).contains(`1 student has no wishes ("Kim Bees Maps")`)
+  expect words_after(course, "").contains(`1 student has no wishes ("Kim Bees Maps")`)
   expect not shows("", "no wishes")
 }
 
@@ -346,13 +365,12 @@ test "however the rows are typed, she's told how many students came out with no 
   }
 
   project_rows = meant.projects.map(project => "\n{project.name},Dr Ng,1").join("")
-  screen = first_screen(
-    sheets.parse(
-      "supervisor,limit\nDr Ng,1",
-      "project,supervisor,limit{project_rows}",
-      students_csv,
-    )
+  course = sheets.parse(
+    "supervisor,limit\nDr Ng,1",
+    "project,supervisor,limit{project_rows}",
+    students_csv,
   )
+  screen = words_after(course, "")
   if without_wishes == 0 {
     expect not screen.contains("no wishes")
   } else {
