@@ -236,6 +236,30 @@ test "a dozen added places don't hide who moves" {
   expect words_after(course, "{opening(12)}4").contains("Student 0 better no place")
 }
 
+type Added = Int where 1 <= it <= 20
+type TitleWords = Int where 1 <= it <= 12
+
+test "however much is added, the result, the moves and the way to save stay in sight" (
+  added: Added,
+  title_words: TitleWords,
+) {
+  set_time_limit(120s)  // Each course draws up to 40 screens.
+  var app = App.new(all_closed(added, "Lengthy ".repeat(title_words).trim()))
+  var session = ui.Session.new((80, 24))
+  result = "{added} better off, 0 worse off."
+
+  session.send_keys(opening(added))
+  places = words_on(render(edit session, edit app))
+  expect places.contains("{result} Student 0: no place → 1st") and places.contains("1/1 +1 full")
+
+  session.send_keys("4")
+  trial = words_on(render(edit session, edit app))
+  expect trial.contains(result) and trial.contains("Student 0 better no place")
+
+  session.send_keys("s")
+  expect words_on(render(edit session, edit app)).contains("y save n go back")
+}
+
 test "a place on a project changes nothing while its supervisor is full of better students" {
   expect shows("2{down}+", "With Robot Vision +1: Nobody moves.")
 }
