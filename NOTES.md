@@ -24,5 +24,6 @@
 - If students.csv has just one heading, its separator is the one that finds the most wishes.
 - Columns after `limit` in projects.csv are ignored.
 - Adding or removing a place reruns the matching and goes to its end. Only added places can be removed, and a limit isn't raised past the size of the class.
+- If the list of added places is long, the screen gives just their number. Places marks each one, and the question before a save lists them all.
 - A save is always of the final allocation, whichever step is showing. If another copy of the program is saving in the same folder at that moment, it fails and can be tried again.
 - Added places are forgotten at exit. To keep one, change its limit in the sheet.

@@ -151,7 +151,7 @@ fn App.trial_result(self) -> Text {
   if added.is_empty() { return "The limits are as they were loaded." }
 
   moves = @moves()
-  overall = "With {wording.additions(@course(), added)}: {trial.summary(moves)}"
+  overall = "With {wording.brief_additions(@course(), added)}: {trial.summary(moves)}"
   student = @followed else return overall
   if moves.is_empty() { return overall }
 

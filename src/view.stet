@@ -114,7 +114,10 @@ fn find_dialog(edit app: App) {
 fn save_dialog(edit app: App, folder: Path) {
   ui.dialog("save", "Save with the added places?", gap: 1, () => {
     ui.text("The allocation and the explanations will count on them.")
-    ui.text(wording.additions(app.course(), app.additions()), style: styles.notable)
+    ui.scroll("added", height: :at_most(10), () => {
+      ui.text(wording.additions(app.course(), app.additions()), style: styles.notable)
+    })
+
     if ui.is_pressed(:char('y'), help: "save") { save(edit app, folder) }
     if ui.is_pressed(:char('n'), help: "go back") or ui.is_pressed(:escape) { app.mode = :browsing }
     ui.key_help()

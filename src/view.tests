@@ -236,6 +236,14 @@ test "a dozen added places don't hide who moves" {
   expect words_after(course, "{opening(12)}4").contains("Student 0 better no place")
 }
 
+test "a long list of added places is counted, and the question before a save has all of it" {
+  course = all_closed(12, "Machine learning for sensor networks, part")
+  keys = "{opening(12)}+4"
+  expect words_after(course, keys).contains("Added: 13 extra places. 12 better off")
+  expect not words_after(course, "{keys}s").contains("11 +2")
+  expect words_after(course, "{keys}s{down.repeat(9)}").contains("11 +2")
+}
+
 type Added = Int where 1 <= it <= 20
 type TitleWords = Int where 1 <= it <= 12
 

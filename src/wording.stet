@@ -52,6 +52,15 @@ pub fn additions(course: Course, added: [Addition]) -> Text {
   added.map(addition => "{course.name_of(addition.owner)} +{addition.places}").join(", ")
 }
 
+// A longer list would crowd out the result that it introduces.
+const max_brief_chars = 120
+
+pub fn brief_additions(course: Course, added: [Addition]) -> Text {
+  listed = additions(course, added)
+  if listed.char_count() <= max_brief_chars { return listed }
+  added.sum(addition => addition.places).with_noun("extra place", "extra places")
+}
+
 // Names one of the limits on a wish: its kind, whose it is, and its size.
 pub fn limit_name(course: Course, wish: Wish, limit: Limit) -> Text {
   limit_among(

@@ -22,7 +22,7 @@ pub fn show(edit app: App) {
 
   moves = app.moves()
   ui.text(
-    "Added: {wording.additions(app.course(), added)}. {trial.summary(moves)}",
+    "Added: {wording.brief_additions(app.course(), added)}. {trial.summary(moves)}",
     style: styles.strong,
   )
   if moves.is_empty() { return }
