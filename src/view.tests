@@ -154,6 +154,21 @@ test "the places show who holds what at this step, and how many each limit has t
   )
 }
 
+// Everyone gets the one project.
+fn one_team(students: Size, first_name: Str) -> Course {
+  Course.new(
+    [Supervisor { name: "Dr Ng", limit: students, ranking: [] }],
+    [Project { name: "Maps", supervisor: 0, limit: students }],
+    List.filled_by(students, id => Entry { name: "{first_name}-{id}x", projects: [0] }),
+  )
+}
+
+test "the holders of a large project can be seen, though they don't fit in its row" {
+  course = one_team(15, "Maximiliana-Featherstone")
+  expect words_after(course, "e2{down}").contains("…")
+  expect words_after(course, "e2{down}\r{down.repeat(15)}").contains("Featherstone-13x")
+}
+
 test "an added place goes to whoever is next in line, and the screen says it's a trial" {
   keys = "{follow_dana}2+"
   expect shows(keys, "With Dr Okafor +1: 1 better off, 0 worse off. Dana doesn't move.")
