@@ -169,6 +169,26 @@ test "the holders of a large project can be seen, though they don't fit in its r
   expect words_after(course, "e2{down}\r{down.repeat(15)}").contains("Featherstone-13x")
 }
 
+type TeamSize = Int where 1 <= it <= 30
+type NameLength = Int where 1 <= it <= 30
+
+test "Places leads to every holder of a limit, however many there are" (
+  students: TeamSize,
+  name_length: NameLength,
+) {
+  set_time_limit(120s)  // Each course draws up to 60 screens.
+  var app = App.new(one_team(students, "N".repeat(name_length)))
+  var session = ui.Session.new((80, 24)), seen = ""
+
+  session.send_keys("e2{each("", down)}\r")
+  for _ in 0..students {
+    seen.add(render(edit session, edit app).text())
+    session.send_keys(down)
+  }
+
+  for student in app.course().students { expect seen.contains(student.name) }
+}
+
 test "an added place goes to whoever is next in line, and the screen says it's a trial" {
   keys = "{follow_dana}2+"
   expect shows(keys, "With Dr Okafor +1: 1 better off, 0 worse off. Dana doesn't move.")
