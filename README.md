@@ -31,6 +31,7 @@ In each round, students without a place apply in turn for their next choice, and
 | `1` to `4` | the tabs: Students, Places, Log, Trial |
 | ↑ ↓, `/` | choose a row, or find a student to follow by name |
 | `+`, `-` | in Places, add a place to the chosen project or supervisor, or take it back |
+| Enter | in Places, list all who hold a place with the chosen project or supervisor. In Trial, follow the chosen student |
 | `u` | take back all added places |
 | `l` | the followed student's explanation, with nobody else on the screen |
 | `s`, `q` | save, quit |

@@ -8,7 +8,7 @@ import ./wording
 
 pub table Tab | key: Char | title: Str | keys: Str {
   students    | '1'       | "Students" | "↑↓ follow  Tab other panel"
-  places      | '2'       | "Places"   | "+/- try a place"
+  places      | '2'       | "Places"   | "+/- try a place  Enter holders"
   log         | '3'       | "Log"      | "↑↓ go to"
   trial       | '4'       | "Trial"    | "Enter follow  u undo all"
 }
@@ -16,7 +16,12 @@ pub table Tab | key: Char | title: Str | keys: Str {
 pub data Search { typed: Text = "", selected: Size = 0 }
 
 // What has the keys: the tabs, or something that's been opened over them.
-pub type Mode = browsing | reading_letter | confirming_save | finding(Search)
+pub type Mode =
+  | browsing
+  | reading_letter
+  | confirming_save
+  | finding(Search)
+  | listing_holders(Owner)
 
 pub type App {
   pub readonly as_loaded: Frozen<Matching>,  // The result without any added places.

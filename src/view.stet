@@ -28,6 +28,10 @@ pub fn show(edit app: App, folder: Path) {
       browse(edit app, folder)
       find_dialog(edit app)
     }
+    :listing_holders(owner) => {
+      browse(edit app, folder)
+      places_tab.holders_dialog(edit app, owner)
+    }
     :reading_letter => letter(edit app)
   }
 }

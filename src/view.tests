@@ -165,8 +165,18 @@ fn one_team(students: Size, first_name: Str) -> Course {
 
 test "the holders of a large project can be seen, though they don't fit in its row" {
   course = one_team(15, "Maximiliana-Featherstone")
-  expect words_after(course, "e2{down}").contains("…")
+  expect words_after(course, "e2{down}").contains("… Lost: applications")
   expect words_after(course, "e2{down}\r{down.repeat(15)}").contains("Featherstone-13x")
+}
+
+test "Enter lists who holds a limit's places at this step, the furthest ahead first" {
+  lines = lines_after(example(), "2  \r")
+  title = lines.find_where(line => line.contains("Places under Dr Okafor")) else panic("no dialog")
+  expect lines[title + 1].ends_with("Ben (ranked 2nd), for Robot Vision")
+  expect lines[title + 2].ends_with("Amir (ranked 6th), for Robot Vision")
+  expect lines.count(line => line.contains(", for ")) == 2
+  expect shows("2\r", "Nobody holds one.")
+  expect not shows("2\r{each("\r", "\x1b")}", "Places under")
 }
 
 type TeamSize = Int where 1 <= it <= 30

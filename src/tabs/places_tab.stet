@@ -5,7 +5,7 @@ import ../app { App }
 import ../course { Owner, StudentId }
 import ../matching { Matching }
 import ../styles
-import ../wording { ordinal, student_name }
+import ../wording { ordinal, project_name, ranking, student_name }
 
 const columns = [
   ui.TableColumn { title: "Supervisor / project", width: :weighted(5) },
@@ -18,22 +18,29 @@ const columns = [
 pub fn show(edit app: App) {
   owners = app.course().owners()
   now = app.timeline.now
-  app.selected_owner = ui.table_list(
-    "places",
-    columns,
-    owners.size,
-    app.selected_owner,
-    (row, column) => {
-      owner = owners[row]
-      match column {
-        0 => name_cell(now, owner)
-        1 => taken_cell(app, owner)
-        2 => ui.label("{now.losses_to(owner)}", align: :right)
-        3 => wish_cell(now, owner, app.followed)
-        else => holders_cell(now, owner, app.followed)
-      }
-    },
-  )
+  ui.with_size((_, height) => {
+    app.selected_owner = ui.table_list(
+      "places",
+      columns,
+      owners.size,
+      app.selected_owner,
+      (row, column) => {
+        owner = owners[row]
+        match column {
+          0 => name_cell(now, owner)
+          1 => taken_cell(app, owner)
+          2 => ui.label("{now.losses_to(owner)}", align: :right)
+          3 => wish_cell(now, owner, app.followed)
+          // A row can't be scrolled within, so one that's taller than the table ends in an
+          // ellipsis.
+          else => ui.column(
+            height: :at_most(max(height - 1, 1)),
+            () => holders_cell(now, owner, app.followed),
+          )
+        }
+      },
+    )
+  })
 
   ui.label(
     "Lost: applications that this limit ended. Wish: the followed student's.",
@@ -43,6 +50,25 @@ pub fn show(edit app: App) {
   selected = owners.get(app.selected_owner) else return
   if ui.is_pressed(:char('+')) or ui.is_pressed(:char('=')) { app.add_place(selected) }
   if ui.is_pressed(:char('-')) { app.remove_place(selected) }
+  if ui.is_pressed(:enter) { app.mode = :listing_holders(selected) }
+}
+
+pub fn holders_dialog(edit app: App, owner: Owner) {
+  now = app.timeline.now
+  holders = now.holders(owner)
+  ui.dialog("holders", "Places under {now.course.name_of(owner)}", width: :percent(90), () => {
+    if holders.is_empty() { ui.text("Nobody holds one.") }
+    ui.scroll_list("holders", holders.size, height: :fixed(12), row => {
+      held = holders[row]
+      ui.text(
+        "{student_name(now.course, held)} ({ranking(held)}), for {project_name(now.course, held)}",
+        style: if app.followed == held.student { styles.followed } else { styles.plain },
+      )
+    })
+
+    ui.label("↑↓ scroll  Esc back", style: styles.muted)
+    if ui.is_pressed(:escape) or ui.is_pressed(:enter) { app.mode = :browsing }
+  })
 }
 
 // Long titles often begin alike, so they wrap and aren't cut short.
