@@ -398,6 +398,12 @@ test "/ finds a student by part of a name, in any case" {
   expect shows("/dan\x1b", "Amir's wishes") and not shows("/dan\x1b", "Follow which student?")
 }
 
+test "/ finds a student by their name as the sheet spaces it" {
+  name = "Ann{each(" ", "  ", "\u{a0}", "\u{3000}")}Lee"
+  course = sheets.parse("supervisor,limit", "project,supervisor,limit", "student\nBo\n{name}")
+  expect words_after(course, "/{name}\r").contains("Following Ann Lee")
+}
+
 test "she's warned at the start if a supervisor left out a student who wants their project" {
   course = sheets.parse(
     "supervisor,limit\nDr Ng,1,Ann",
