@@ -83,7 +83,7 @@ pub fn App.moves(self) -> List<Move> { trial.moves(@as_loaded, @timeline.whole) 
 pub fn App.follow(edit self, student: StudentId) { (@followed, @tab) = (student, :students) }
 
 pub fn students_named(course: Course, typed: Str) -> List<StudentId> {
-  key = unicode.name_key(typed)
+  key = unicode.name_key(unicode.words(typed).join(" "))
   var found = List<StudentId>()
   for id, student in course.students {
     if unicode.name_key(student.name).contains(key) { found.push(id) }
