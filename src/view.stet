@@ -129,6 +129,11 @@ fn save_dialog(edit app: App, folder: Path) {
 }
 
 fn save(edit app: App, folder: Path) {
+  // What's saved is the run on the screen, with any added places.
+  claim before saving.save(_, matching, loaded) {
+    identical(matching, old app.timeline.whole.value) and loaded == old app.as_loaded.course.value
+  }
+
   app.mode = :browsing
   name = saving.save(folder, app.timeline.whole, app.as_loaded.course) catch e {
     app.notice = "The save failed: {e}"
