@@ -65,18 +65,18 @@ Each save makes a new folder beside the sheets, allocation-1, allocation-2 and s
 
 **Privacy.** A student's explanation depends only on their own name, place and misses. For each of those choices, that's the project's and the supervisor's names and limits. For a miss, it's also the round, whether it was a displacement, the limit responsible, the limits still in the way and whether the student was ranked at all. With those the same, no other student's name, wishes or place, and no position in a ranking, can change a word. The text that `l` shows is the followed student's final explanation, and the list of files to save pairs each explanation with its own person's file name.
 
-**Saving.** Only a finished matching is saved. The program changes files only by the library's call that makes a whole folder, and never asks that to replace one.
+**Saving.** What's saved is the end of the run on the screen, with any added places. The program changes files only by the library's call that makes a whole folder, and never asks that to replace one.
 
 ## What's checked at run time
 That each wish and project refers to something real is checked whenever a course is made. Outside the matching, some indexes and sums are checked as they're used.
 
 ## What's only tested
-- Splitting the sheets into cells, that good sheets are accepted, and the messages for bad ones.
+- Finding a sheet's separator and splitting it into cells, that good sheets are accepted, the messages for bad ones, and the warnings at the start.
 - That each student gets the best choice that any stable allocation would give. Small generated courses are compared with every possible allocation.
 - Which key does what, which applications count as involving a student, which two results the Trial tab compares, and how the tabs are drawn.
 - The wording of the explanations, and the contents of the saved sheets.
 - That the rest of the screen around an explanation gives nothing away. That screen and the saved text are compared with those from a course where the classmates' names, wishes and positions differ.
 - That a supervisor's explanation names only their own students, and doesn't show which choice they were.
-- That a save has each of those files, under a name of its own, is readable only by you, is whole or absent after a crash or a failing disk, and leaves the sheets and earlier saves alone.
+- That a save writes each file on that list, with its own text and under a name of its own. Also that it's readable only by you, is whole or absent after a crash or a failing disk, and leaves the sheets and earlier saves alone.
 
-test/large.py runs the built program on 3,000 students, and checks what it saves against the sheets, down to the round and the limit in each explanation. With 30,000, a key takes up to a quarter of a second, and a save about two seconds.
+test/large.py runs the built program on 3,000 students, and checks what it saves against the sheets, down to the round and the limit in each explanation. With 30,000, a key takes about a tenth of a second, or half a second if each supervisor has hundreds of students, and a save under two seconds.
