@@ -1,32 +1,47 @@
 # Notes
 
 ## Open questions about the spec
-- **What happens to a student whom a supervisor didn't rank?** The spec says that every missed choice is down to a limit, so being unranked isn't a refusal. Such students come after all the ranked ones, in the order of the class list. That order can decide a place, so the coordinator is warned, and the student's explanation says so.
-- **Who is "each person"?** Each student gets an explanation, and so does each supervisor.
-- **What does "private" rule out?** A student's explanation names no other student and gives no position in a ranking. It does give the round of each loss, which limits are full of students ahead, and whether the student was ranked at all. A supervisor's names only the students placed with them, and doesn't say which choice it was.
-- **May a student learn their row in the class list?** An explanation's file name begins with that number, to keep similar names apart. The class list orders the unranked students, so 004-Dana.txt tells Dana that she's fourth with any supervisor who ranked nobody, and fourth in the class if the list is sorted by marks. If that's confidential, send the text and not the file. The alternative is to number only the names that clash.
-- **Should a save notice that the sheets have changed?** They're read once, at the start. After an edit, a save still uses what was loaded, with no warning, until the program is started again. The alternative is to read them again before each save, and ask if they differ.
+None.
 
 ## Rules that must always hold
-1. No student holds two projects, or one that they didn't ask for.
-2. No project or supervisor is over its limit, after any application, and so at the end of any round.
+1. No student holds two projects, counting places by hand. Only by hand can a student get a project that they didn't ask for.
+2. No project or supervisor is over its limit, after any application, and so at the end of any round. The same goes for the end, counting places by hand.
 3. Every higher choice that a student missed has a recorded refusal or displacement, and the limit that it names really was filled by students ahead of them.
 4. Nobody is passed over: a choice that a student missed never ends up with room for them, or with someone behind them in the place that they could have had.
 5. Nobody learns about another student from their own explanation.
 6. Trying a place or saving never changes the loaded files or an earlier save, and a save is whole or isn't there.
+7. Giving a place by hand never changes the matching, another student's place, or a word of another student's explanation.
 
 ## Other rules
+- Being unranked isn't a refusal. Students whom a supervisor didn't rank come after all the ranked ones, in the order of the class list. That order can decide a place, so the coordinator is warned, and the student's explanation says so.
+- Each student gets an explanation, and so does each supervisor.
+- A student's explanation names no other student and gives no position in a ranking. It does give the round of each loss, which limits are full of students ahead, and whether the student was ranked at all. A supervisor's names only the students placed with them, and doesn't say which choice it was.
+- An explanation's file name begins with the person's row in their sheet, to keep similar names apart. So a student who's sent the file learns their row in the class list.
+- The sheets are read once, at the start. After an edit, a save still uses what was loaded, with no warning, until the program is started again.
 - If a project and its supervisor are both full, the project's limit decides the application and is the one recorded.
 - A limit may be 0. It then refuses everyone.
 - A round is one pass down the class list. A student who's displaced before their turn applies in that round, and otherwise in the next.
 - Names match whatever their case or spacing, so two students with the same name have to be told apart in the files, as by a student number.
 - Nothing is loaded if a name is unknown or repeated, or a list has a gap.
-- A student may have no wishes, and then gets no place. The coordinator is warned at the start, since a row that's typed with another separator is read as one long name.
+- A student may have no wishes, and then gets no place from the matching. The coordinator is warned at the start, since a row that's typed with another separator is read as one long name.
 - If students.csv has just one heading, its separator is the one that finds the most wishes.
 - A sheet that's a link to a file outside the folder is refused. The folder itself may be a link.
-- Columns after `limit` in projects.csv are ignored.
+- Columns after `limit` in projects.csv, and after `project` in by-hand.csv, are ignored.
 - Adding or removing a place reruns the matching and goes to its end. Only added places can be removed, and a limit isn't raised past the size of the class.
 - If the list of added places is long, the screen gives just their number. Places marks each one, and the question before a save lists them all.
 - A save is always of the final allocation, whichever step is showing. If another copy of the program is saving in the same folder at that moment, it fails and can be tried again.
 - A save that's killed leaves a private folder, .partial-tree-of-allocation-N, which the next save of that number removes.
 - Added places are forgotten at exit. To keep one, change its limit in the sheet.
+
+### Places by hand
+- `o` narrows the Students tab to those whom the finished matching leaves out, with any added places and whatever has been given by hand. It opens that tab, follows the first of them unless she's following one already, and stays at the same step.
+- Everyone is shown again as soon as the followed student isn't left out, whether she followed someone else or a change of limits placed them.
+- `g` offers the projects that have room under both limits, counting the places by hand that stand. If it has nothing to offer, it says why and stays at the same step.
+- A student has at most one place by hand, even if it's set aside. To give another, she takes that one back first. `x` stays at the same step.
+- Places by hand come after the last application, and the matching takes no notice of them. Nor do "better off" and "worse off".
+- They're taken in the order given. One is set aside if its student has a matched place, or else if the project is full, or else if the supervisor is. It stands again whenever it can. `x` removes it, and `u` doesn't.
+- The Trial tab and the question before a save list all that are set aside. The first screen and the result of a trial say how many there are.
+- Among a limit's holders, a student who was placed by hand comes at their own position in the supervisor's order. So a supervisor's explanation doesn't mark them by listing them last.
+- Only places that stand are saved, and a save has a by-hand.csv only if one does.
+- A by-hand.csv beside the sheets is loaded as places given in its order. Nothing is loaded if it has an unknown name, a repeated student or a row without a project. The ' that a save puts before a name such as =x is taken off again.
+- `q` asks first if a place has been given or taken back since loading or the last save that succeeded, even if the changes cancel out. Ctrl-C doesn't ask.
