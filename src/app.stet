@@ -27,6 +27,8 @@ pub type App {
   pub readonly as_loaded: Frozen<Matching>,  // The result without any added places.
   pub timeline: Timeline,
   pub followed: StudentId?,  // This is none only if there are no students.
+  // to the students who are left out, as `followed` is then
+  pub readonly is_narrowed: Bool = false,
   pub mode: Mode = :browsing,
   pub tab: Tab = :students,
   pub selected_owner: Size = 0,  // a position in the course's `owners()`
@@ -80,7 +82,33 @@ pub fn App.added_to(self, owner: Owner) -> Size {
 
 pub fn App.moves(self) -> List<Move> { trial.moves(@as_loaded, @timeline.whole) }
 
-pub fn App.follow(edit self, student: StudentId) { (@followed, @tab) = (student, :students) }
+pub fn App.follow(edit self, student: StudentId) {
+  (@followed, @tab) = (student, :students)
+  @keep_followed_listed()
+}
+
+// The rows of the Students tab.
+pub fn App.listed_students(self) -> List<StudentId> {
+  if @is_narrowed { return @timeline.whole.unplaced() }
+  List.filled_by(@course().students.size, student => StudentId(student))
+}
+
+pub fn App.toggle_left_out(edit self) {
+  left_out = @timeline.whole.unplaced()
+  if left_out.is_empty() {
+    @notice = "The matching leaves nobody out."
+    return
+  }
+
+  (@is_narrowed, @tab) = (not @is_narrowed, :students)
+  if not left_out.any(student => @followed == student) { @followed = left_out[0] }
+}
+
+fn App.keep_followed_listed(edit self) {
+  if @followed is some(student) and @timeline.whole.place_of(student) is not none {
+    @is_narrowed = false
+  }
+}
 
 pub fn students_named(course: Course, typed: Str) -> List<StudentId> {
   key = unicode.name_key(unicode.words(typed).join(" "))
@@ -148,6 +176,7 @@ fn App.rerun(edit self, course: Frozen<Course>) {
 
   @timeline = Timeline.new(course)
   @timeline.go_to_end()
+  @keep_followed_listed()
   @notice = @trial_result()
 }
 

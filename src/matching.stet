@@ -251,6 +251,22 @@ pub fn Matching.place_of(self, student: StudentId) -> Wish? {
   if standing.is_placed { @course.students[student].wishes[standing.losses.size] } else { none }
 }
 
+// The students who have no place, in the order of the class list.
+pub fn Matching.unplaced(self) -> List<StudentId> {
+  claim every student in result {
+    student < @standings.size and not @standings[student].is_placed
+  }
+
+  claim every student, standing in @standings { standing.is_placed or result.has(student) }
+
+  var found = List<StudentId>()
+  for student, standing in @standings {
+    if not standing.is_placed { found.push(student) }
+  }
+
+  found
+}
+
 pub fn Matching.can_apply(self, student: StudentId) -> Bool {
   standing = @standings[student]
   not standing.is_placed and standing.losses.size < @course.students[student].wishes.size

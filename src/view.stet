@@ -85,6 +85,7 @@ fn browse(edit app: App, folder: Path) {
     if app.additions().is_empty() { save(edit app, folder) } else { app.mode = :confirming_save }
   }
 
+  if ui.is_pressed(:char('o')) { app.toggle_left_out() }
   if ui.is_pressed(:char('u')) { app.undo_additions() }
   if ui.is_pressed(:char('q')) { ui.quit() }
 }
@@ -199,7 +200,10 @@ fn narrate(app: App) {
 
 fn footer(app: App) {
   if not app.notice.is_empty() { return ui.text(app.notice, style: styles.notable) }
-  ui.text("←→ step  [ ] round  n/p this student  b/e begin/end  1-4 tabs", style: styles.muted)
+  ui.text(
+    "←→ step  [ ] round  n/p this student  b/e begin/end  1-4 tabs  o left out",
+    style: styles.muted,
+  )
   ui.text("{app.tab.keys}  / find  l letter  s save  q quit", style: styles.muted)
 }
 

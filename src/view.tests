@@ -5,7 +5,7 @@ import extra/tui { Frame }
 import ./course { Course, Entry, Project, Supervisor }
 import ./matching { Matching }
 import ./sheets
-import ./worlds { World, among_strangers, course_of, delayed, example, strangers, vacated }
+import ./worlds { World, among_strangers, course_of, crowded, delayed, example, strangers, vacated }
 
 with Fs, Disk, FileInfo, FileControl = FakeDisk.new(), Process = FakeProcess.new()
 
@@ -461,6 +461,42 @@ test "however the rows are typed, she's told how many students came out with no 
   }
 }
 
+// The rows of the Students tab's list, such as "Dana 4th".
+fn class_list_after(take course: Course, keys: Str) -> List<Text> {
+  var app = App.new(course), session = ui.Session.new((80, 24))
+  session.send_keys(keys)
+  render(edit session, edit app)
+    .text()
+    .lines()
+    .filter(line => line.contains("││"))
+    .map(line => line.cut_text("││").0.replace("│", " ").words().list().join(" "))
+    .filter(row => not row.is_empty())
+}
+
+test "o lists those whom the finished matching leaves out, from any tab and at any step" {
+  expect class_list_after(example(), each("eo", "e3o")) == ["Ines no place"]
+  expect class_list_after(example(), "o") == ["Ines waiting"] and shows("o", "Following Ines")
+  expect class_list_after(crowded(), "eo") == ["Quin no place", "Raj no place", "Sam no place"]
+  expect words_after(crowded(), each("o{down}", "{down}{down}o")).contains("Raj's wishes")
+}
+
+test "o again shows everyone, as does following someone who isn't left out" {
+  keys = each("oo", "o/dana\r", "o2+4\r")
+  expect class_list_after(example(), keys).size == 10
+  expect class_list_after(crowded(), "o/sam\r").size == 3
+}
+
+test "the students who are left out change with the added places" {
+  expect class_list_after(crowded(), "o{down}2{down}+1") == ["Raj no place", "Sam no place"]
+  expect class_list_after(crowded(), "o2{down}+1").size == 4  // She was following Quin.
+}
+
+test "o just says so if nobody is left out" {
+  words = words_after(one_team(2, "Ann"), "2o")
+  expect words.contains("The matching leaves nobody out.") and words.contains("Held by")
+  expect class_list_after(one_team(2, "Ann"), "o").size == 2
+}
+
 type Choices = List<u8> where it.size <= 30
 
 fn explore(take course: Course, size: (Int, Int), choices: Choices) {
@@ -497,6 +533,6 @@ test "a screen of any size can be drawn" (columns: u8, rows: u8, choices: Choice
 test "every key works on every tab of an empty course" {
   var app = App.new(Course.new([], [], []))
   var session = ui.Session.new((80, 24))
-  session.send_keys("{each("1", "2", "3", "4")}{down} {left}][npbe+-ul\r/\r\x1b")
+  session.send_keys("{each("1", "2", "3", "4")}{down} {left}][npbe+-uol\r/\r\x1b")
   expect words_on(render(edit session, edit app)).contains("No student has a wish")
 }

@@ -29,6 +29,15 @@ pub fn delayed() -> Course {
   )
 }
 
+// Pia gets Bees, and the other three are left out. Dr Wu has room for two of them, on Maps.
+pub fn crowded() -> Course {
+  sheets.parse(
+    "supervisor,limit\nDr Wu,3,Pia,Quin,Raj,Sam",
+    "project,supervisor,limit\nBees,Dr Wu,1\nMaps,Dr Wu,3",
+    "student\nPia,Bees\nQuin,Bees\nRaj,Bees\nSam",
+  )
+}
+
 type Small = Int where 0 <= it <= 3
 type Rank = Int where 0 <= it <= 5
 type Wishes = List<Small> where it.size <= 4

@@ -13,9 +13,13 @@ pub fn show(edit app: App) {
   student = app.followed
     else return ui.panel("Students", height: :fill, () => ui.text("There are no students."))
   now = app.timeline.now
+  listed = app.listed_students()
+  selected = listed.find(student) else panic("the followed student is always listed")
+  title = if app.is_narrowed { "Left out: {listed.size}" } else { "Students" }
   ui.row(() => {
-    ui.panel("Students", width: :percent(32), padding: (1, 0), () => {
-      app.followed = ui.list("students", now.standings.size, student, row => class_row(now, row))
+    ui.panel(title, width: :percent(32), padding: (1, 0), () => {
+      chosen = ui.list("students", listed.size, selected, row => class_row(now, listed[row]))
+      if chosen != selected { app.followed = listed[chosen] }
     })
 
     ui.panel("{now.course.students[student].name}'s wishes", width: :fill, padding: (1, 0), () => {
