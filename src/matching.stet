@@ -287,6 +287,15 @@ pub spec fn Matching.taken(self, owner: Owner) -> Int {
   }
 }
 
+pub fn Matching.count_holders(self, owner: Owner) -> Size {
+  claim result == @taken(owner)
+
+  match owner {
+    :project(id) => places_taken(@rosters[@course.projects[id].supervisor], id)
+    :supervisor(id) => @rosters[id].size
+  }
+}
+
 // Whether all of this owner's places are held, and all by students who are ahead of the wish.
 pub spec fn Matching.is_filled_against(self, owner: Owner, wish: Wish) -> Bool {
   @taken(owner) == @course.limit_of(owner)

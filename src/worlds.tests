@@ -1,5 +1,7 @@
 // Courses for tests: the example, and small generated ones for what has to hold of any course.
+import ./allocation { Allocation, Gift }
 import ./course { Course, Entry, Project, StudentId, Supervisor }
+import ./matching { Matching }
 import ./sheets
 
 pub const example_supervisors: Str = embed "../example/supervisors.csv"
@@ -83,6 +85,20 @@ pub fn course_of(world: World) -> Course {
   })
 
   Course.new(supervisors, projects, entries)
+}
+
+// For each of a World's students, a project that may be given by hand, and when in the order.
+pub data Gifts { projects: [Small?; 5], turns: [Rank; 5] }
+
+pub fn gifts_of(gifts: Gifts) -> List<Gift> {
+  List
+    .filled_by(5, student => Size(student))
+    .sorted_by(student => gifts.turns[student])
+    .filter_map(student => Gift { student, project: try gifts.projects[student] })
+}
+
+pub fn allocation_of(take course: Course, given: [Gift] = []) -> Allocation {
+  Allocation.new(Frozen.of(Matching.finished(Frozen.of(course))), given)
 }
 
 // How many strangers `among_strangers` puts at the top of the class list.

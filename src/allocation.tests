@@ -1,0 +1,87 @@
+import ./worlds { Gifts, World, allocation_of, course_of, crowded, example, gifts_of }
+
+const pia = 0
+const quin = 1
+const raj = 2
+const sam = 3
+const bees = 0
+const maps = 1
+
+const sam_then_raj: List<Gift> = [
+  Gift { student: sam, project: maps },
+  Gift { student: raj, project: maps },
+]
+
+fn obstacles(allocation: Allocation) -> List<(StudentId, Obstacle)> {
+  allocation.set_aside.map(aside => (aside.gift.student, aside.obstacle))
+}
+
+test "a project with room isn't offered if its supervisor is full" {
+  expect allocation_of(example()).offers() == [Offer { project: 5, room: 1 }]
+}
+
+test "an offer has the room under the tighter limit, counting the places by hand" {
+  expect allocation_of(crowded()).offers() == [Offer { project: maps, room: 2 }]
+  expect allocation_of(crowded(), sam_then_raj[..1]).offers() == [Offer { project: maps, room: 1 }]
+  expect allocation_of(crowded(), sam_then_raj).offers().is_empty()
+}
+
+test "the matching comes first, and then the places by hand in the order given" {
+  var course = crowded()
+  course.set_limit(:project(bees), 2)
+  expect allocation_of(course, sam_then_raj).by_hand == sam_then_raj[..1]
+  expect obstacles(allocation_of(course, sam_then_raj)) == [(raj, :supervisor_full)]
+
+  course.set_limit(:project(bees), 3)
+  expect obstacles(allocation_of(course, sam_then_raj))
+    == [(sam, :supervisor_full), (raj, :matched)]
+}
+
+test "the first reason that applies is given, and a place that's set aside takes no room" {
+  too_late = [Gift { student: pia, project: bees }, Gift { student: quin, project: bees }]
+  allocation = allocation_of(crowded(), each(too_late + sam_then_raj, sam_then_raj + too_late))
+  expect allocation.by_hand == sam_then_raj
+  expect obstacles(allocation) == [(pia, :matched), (quin, :project_full)]
+}
+
+// The model has just each student's project, and counts them afresh each time.
+fn model_room(course: Course, places: [Size?], project: Size) -> (Int, Int) {
+  supervisor = course.projects[project].supervisor
+  held = places.filter_map(place => place)
+  (
+    course.projects[project].limit - held.count(other => other == project),
+    course.supervisors[supervisor].limit
+      - held.count(other => course.projects[other].supervisor == supervisor),
+  )
+}
+
+test "what stands, what's set aside and what's offered match a plain model" (
+  world: World,
+  gifts: Gifts,
+) {
+  (course, given) = (course_of(world), gifts_of(gifts))
+  matching = Matching.finished(Frozen.of(course))
+  var places: List<Size?> = List.filled_by(5, student => matching.place_of(student)?.project)
+  var standing = List<Gift>(), set_aside = List<(StudentId, Obstacle)>()
+  for gift in given {
+    match model_room(course, places, gift.project) {
+      _ if places[gift.student] is not none => set_aside.push((gift.student, :matched))
+      (0, _) => set_aside.push((gift.student, :project_full))
+      (_, 0) => set_aside.push((gift.student, :supervisor_full))
+      else => {
+        places[gift.student] = gift.project
+        standing.push(gift)
+      }
+    }
+  }
+
+  allocation = allocation_of(course, given)
+  expect allocation.by_hand == standing and obstacles(allocation) == set_aside
+  expect allocation.offers()
+    == List
+      .filled_by(4, project => {
+        (own, supervisors) = model_room(course, places, project)
+        Offer { project, room: min(own, supervisors) }
+      })
+      .filter(offer => offer.room != 0)
+}
