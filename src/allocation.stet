@@ -1,15 +1,16 @@
 // A matching, with the places that the coordinator has given by hand after it.
-import ./course { Course, Owner, ProjectId, StudentId }
+import ./course { Course, Owner, ProjectId, StudentId, is_rank_in, position_in }
 import ./matching { Matching }
 
 // A place given by hand.
 pub data Gift { student: StudentId, project: ProjectId }
 
 // Whether this place would count toward this owner's limit.
-pub spec fn Gift.is_under(self, course: Course, owner: Owner) -> Bool {
+pub fn Gift.is_under(self, course: Course, owner: Owner) -> Bool {
   match owner {
     :project(id) => @project == id
-    :supervisor(id) => course.projects.get(@project)?.supervisor == id
+    :supervisor(id) =>
+      @project < course.projects.size and course.projects[@project].supervisor == id
   }
 }
 
@@ -24,6 +25,9 @@ pub data SetAside { gift: Gift, obstacle: Obstacle }
 
 // A project, and how many more students it can take under both limits.
 pub data Offer { project: ProjectId, room: Int }
+
+// A student who has a place, with their rank from its supervisor.
+pub data Holder { student: StudentId, project: ProjectId, rank: Size?, is_by_hand: Bool }
 
 pub type Allocation {
   pub readonly matching: Frozen<Matching>,
@@ -83,6 +87,36 @@ fn Allocation.obstacle_to(self, gift: Gift) -> Obstacle? {
   if @room_under(:project(gift.project)) <= 0 { return :project_full }
   if @room_under(:supervisor(supervisor)) <= 0 { return :supervisor_full }
   none
+}
+
+// The project that this student has by hand, if that place stands.
+pub fn Allocation.by_hand_for(self, student: StudentId) -> ProjectId? {
+  claim if result is some(project) { @by_hand.has(Gift { student, project }) }
+  claim every gift in @by_hand { gift.student != student or result == gift.project }
+
+  @by_hand.first_where(gift => gift.student == student)?.project
+}
+
+// All who count toward this owner's limit. They're in the supervisor's order however they got their
+// places, so that the order doesn't show who was placed by hand.
+pub fn Allocation.holders(self, owner: Owner) -> List<Holder> {
+  course = @matching.course
+  ranking = course.supervisors[course.supervisor_over(owner)].ranking
+  var found = @matching.holders(owner).map(held => Holder {
+    student: held.student,
+    project: held.project,
+    rank: held.rank,
+    is_by_hand: false,
+  })
+
+  for gift in @by_hand {
+    if not gift.is_under(course, owner) { continue }
+    rank = ranking.find(gift.student)
+    found.push(Holder { student: gift.student, project: gift.project, rank, is_by_hand: true })
+  }
+
+  found.sort_by(holder => holder.rank else ranking.size + holder.student)
+  found
 }
 
 pub fn Allocation.taken(self, owner: Owner) -> Int {

@@ -1,5 +1,6 @@
 // The state of the interface, and what the coordinator can do to it.
 import unicode
+import ./allocation { Allocation, Gift }
 import ./course { Course, Owner, StudentId }
 import ./matching { Matching, steps_lead_to_the_end }
 import ./timeline { Timeline }
@@ -26,7 +27,8 @@ pub type Mode =
 pub type App {
   pub readonly as_loaded: Frozen<Matching>,  // The result without any added places.
   pub timeline: Timeline,
-  pub followed: StudentId?,  // This is none only if there are no students.
+  pub readonly given: List<Gift> = [],  // The places by hand in order, whether or not they stand.
+  pub followed: StudentId?,             // This is none only if there are no students.
   // to the students who are left out, as `followed` is then
   pub readonly is_narrowed: Bool = false,
   pub mode: Mode = :browsing,
@@ -38,6 +40,7 @@ pub type App {
   // A trial is always compared with the end of the run that was loaded.
   claim @as_loaded.is_on_the_run() and @as_loaded.is_finished()
   claim every method { identical(@as_loaded, old @as_loaded) }
+  claim @given.all_distinct(gift => gift.student)
 
 pub fn App.new(take course: Course) -> App {
   claim result.as_loaded.course.value == old course and result.course() == old course
@@ -73,6 +76,10 @@ fn unranked_warning(course: Course) -> Text {
 
 // The course with any added places.
 pub fn App.course(self) -> read Course { @timeline.whole.course.value }
+
+// The end of the run, with the places by hand. It's worked out afresh, so call it once for a whole
+// table.
+pub fn App.allocation(self) -> Allocation { Allocation.new(@timeline.whole, @given) }
 
 pub fn App.additions(self) -> List<Addition> { trial.additions(@as_loaded.course, @course()) }
 

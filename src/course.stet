@@ -152,6 +152,14 @@ pub fn Course.name_of(self, owner: Owner) -> Str {
   }
 }
 
+// The project's supervisor, or else the supervisor themself.
+pub fn Course.supervisor_over(self, owner: Owner) -> SupervisorId {
+  match owner {
+    :project(id) => @projects[id].supervisor
+    :supervisor(id) => id
+  }
+}
+
 pub fn Course.limit_of(self, owner: Owner) -> Size {
   match owner {
     :project(id) => @projects[id].limit

@@ -1,11 +1,13 @@
 // All that a student is told. Their explanation is written from this alone, so it holds no ids, no
 // ranks and nothing about anyone else.
-import ./course { Course, Limits, StudentId, Wish }
-import ./matching { Matching }
+import ./allocation { Allocation }
+import ./course { Course, Limits, ProjectId, StudentId, Wish }
 import ./misses { Miss }
 import ./roster { Limit }
 
-pub data Disclosure { name: Text, place: Choice?, missed: List<MissedChoice> }
+pub data Disclosure { name: Text, place: Choice?, by_hand: GivenPlace?, missed: List<MissedChoice> }
+
+pub data GivenPlace { project: Text, supervisor: Text }
 
 // `position` is in the student's own list.
 pub data Choice { position: Size, project: Text, supervisor: Text }
@@ -27,6 +29,11 @@ spec fn Choice.describes(self, course: Course, wish: Wish) -> Bool {
     and @supervisor == course.supervisors[project.supervisor].name
 }
 
+spec fn GivenPlace.describes(self, course: Course, id: ProjectId) -> Bool {
+  project = course.projects[id]
+  @project == project.name and @supervisor == course.supervisors[project.supervisor].name
+}
+
 spec fn MissedChoice.describes(self, course: Course, miss: Miss) -> Bool {
   project = course.projects[miss.wish.project]
   @choice.describes(course, miss.wish)
@@ -37,7 +44,9 @@ spec fn MissedChoice.describes(self, course: Course, miss: Miss) -> Bool {
     and @still_against == miss.still_against
 }
 
-pub fn of(matching: Matching, student: StudentId) -> Disclosure {
+pub fn of(allocation: Allocation, student: StudentId) -> Disclosure {
+  spec matching = allocation.matching
+
   // It has the student's own name and place, and each of their misses.
   claim result.name == matching.course.students[student].name
   claim match matching.place_of(student) {
@@ -45,16 +54,25 @@ pub fn of(matching: Matching, student: StudentId) -> Disclosure {
     none => result.place is none
   }
 
+  claim match allocation.by_hand_for(student) {
+    some(project) => result.by_hand is some(place) and place.describes(matching.course, project)
+    none => result.by_hand is none
+  }
+
   claim result.missed.size == misses.of(matching, student).size
   claim every at, miss in misses.of(matching, student) {
     result.missed[at].describes(matching.course, miss)
   }
 
-  course = matching.course
+  course = allocation.matching.course
   Disclosure {
     name: course.students[student].name,
-    place: matching.place_of(student).map(wish => choice_of(course, wish)),
-    missed: misses.of(matching, student).map(miss => MissedChoice {
+    place: allocation.matching.place_of(student).map(wish => choice_of(course, wish)),
+    by_hand: allocation.by_hand_for(student).map(project => GivenPlace {
+      project: course.projects[project].name,
+      supervisor: course.supervisors[course.projects[project].supervisor].name,
+    }),
+    missed: misses.of(allocation.matching, student).map(miss => MissedChoice {
       choice: choice_of(course, miss.wish),
       limits: course.limits_on(miss.wish),
       was_ranked: miss.wish.rank is not none,

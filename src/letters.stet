@@ -1,24 +1,38 @@
 // The private explanations, one for each student and each supervisor.
-import ./course { Course, Owner, StudentId, SupervisorId, Wish }
+import ./allocation { Allocation }
+import ./course { Course, Owner, ProjectId, StudentId, SupervisorId, Wish }
 import ./disclosure { Disclosure, MissedChoice }
-import ./matching { Matching }
 import ./misses
 import ./wording { limit_among, ordinal }
 
 const method = "How the places were given: students applied for their choices in order, in rounds, and held each place provisionally. When a project or a supervisor had too many students, the one who came last in that supervisor's order went on to their next choice."
 
-pub fn for_student(matching: Matching, student: StudentId) -> Text {
-  write(disclosure.of(matching, student))
+pub fn for_student(allocation: Allocation, student: StudentId) -> Text {
+  write(disclosure.of(allocation, student))
 }
 
 // Two students get the same letter if they have the same name and the same things happened to them,
 // even in different courses. So a letter doesn't depend on who else is in the class, on what they
 // asked for or got, or on anyone's position in a ranking or in the class list.
-pub proof fn letters_are_private(a: Matching, in_a: StudentId, b: Matching, in_b: StudentId) {
+pub proof fn letters_are_private(
+  one: Allocation,
+  in_a: StudentId,
+  other: Allocation,
+  in_b: StudentId,
+) {
+  spec a = one.matching
+  spec b = other.matching
+
   require in_a < a.standings.size, in_b < b.standings.size
   require a.course.students[in_a].name == b.course.students[in_b].name
   require match (a.place_of(in_a), b.place_of(in_b)) {
     (some(x), some(y)) => is_same_choice(a.course, x, b.course, y)
+    (none, none) => true
+    else => false
+  }
+
+  require match (one.by_hand_for(in_a), other.by_hand_for(in_b)) {
+    (some(x), some(y)) => has_same_names(a.course, x, b.course, y)
     (none, none) => true
     else => false
   }
@@ -32,13 +46,13 @@ pub proof fn letters_are_private(a: Matching, in_a: StudentId, b: Matching, in_b
       and x.still_against == y.still_against
   }
 
-  claim if for_student(a, in_a) returns letter_a {
-    if for_student(b, in_b) returns letter_b { letter_a == letter_b }
+  claim if for_student(one, in_a) returns letter_a {
+    if for_student(other, in_b) returns letter_b { letter_a == letter_b }
   }
 
   // Both letters are written from the same Disclosure.
-  if disclosure.of(a, in_a) returns told_a {
-    if disclosure.of(b, in_b) returns told_b {
+  if disclosure.of(one, in_a) returns told_a {
+    if disclosure.of(other, in_b) returns told_b {
       prove told_a.place == told_b.place
       prove every at, miss in told_a.missed { miss == told_b.missed[at] }
       prove identical(told_a, told_b)
@@ -57,18 +71,31 @@ spec fn is_same_choice(a: Course, x: Wish, b: Course, y: Wish) -> Bool {
     and s.limit == t.limit
 }
 
-fn write(told: Disclosure) -> Text {
-  var paragraphs: List<Text> = ["Your project allocation\nPrivate to {told.name}"]
-  paragraphs.push(match told.place {
-    some(place) => "You have {place.project}, with {place.supervisor}. It was your {ordinal(place.position)} choice."
-    none if told.missed.is_empty() =>
-      "You don't have a project, because no choices were listed for you."
-    none => "You don't have a project, because none of your choices had a place for you."
-  })
+spec fn has_same_names(a: Course, x: ProjectId, b: Course, y: ProjectId) -> Bool {
+  (p, q) = (a.projects[x], b.projects[y])
+  p.name == q.name and a.supervisors[p.supervisor].name == b.supervisors[q.supervisor].name
+}
 
+fn write(told: Disclosure) -> Text {
+  var paragraphs: List<Text> = ["Your project allocation\nPrivate to {told.name}", outcome(told)]
   for miss in told.missed { paragraphs.push(explain(miss)) }
   paragraphs.push(method)
   paragraphs.join("\n\n") + "\n"
+}
+
+fn outcome(told: Disclosure) -> Text {
+  if told.place is some(place) {
+    return "You have {place.project}, with {place.supervisor}. It was your {ordinal(place.position)} choice."
+  }
+
+  why = if told.missed.is_empty() {
+    "no choices were listed for you"
+  } else {
+    "none of your choices had a place for you"
+  }
+
+  given = told.by_hand else return "You don't have a project, because {why}."
+  "You have {given.project}, with {given.supervisor}. The coordinator gave it to you after the matching, because {why}."
 }
 
 fn explain(miss: MissedChoice) -> Text {
@@ -111,18 +138,19 @@ fn who_got_it(miss: MissedChoice) -> Text {
   }
 }
 
-// This names only the supervisor's own students, and doesn't say which choice they got.
-pub fn for_supervisor(matching: Matching, supervisor: SupervisorId) -> Text {
-  course = matching.course
+// This names only the supervisor's own students, and doesn't say which choice they got, or who was
+// placed by hand.
+pub fn for_supervisor(allocation: Allocation, supervisor: SupervisorId) -> Text {
+  course = allocation.matching.course
   var paragraphs: List<Text> = [
     "Your project students\nPrivate to {course.supervisors[supervisor].name}",
   ]
 
-  paragraphs.push("You have {usage(matching, :supervisor(supervisor))}")
+  paragraphs.push("You have {usage(allocation, :supervisor(supervisor))}")
   for id, project in course.projects {
     if project.supervisor != supervisor { continue }
-    var lines: List<Text> = ["{project.name} has {usage(matching, :project(id))}"]
-    for held in matching.holders(:project(id)) {
+    var lines: List<Text> = ["{project.name} has {usage(allocation, :project(id))}"]
+    for held in allocation.holders(:project(id)) {
       lines.push("- {course.students[held.student].name}")
     }
 
@@ -133,8 +161,9 @@ pub fn for_supervisor(matching: Matching, supervisor: SupervisorId) -> Text {
   paragraphs.join("\n\n") + "\n"
 }
 
-fn usage(matching: Matching, owner: Owner) -> Text {
-  students = matching.holders(owner).size.with_noun("student", "students")
+fn usage(allocation: Allocation, owner: Owner) -> Text {
+  matching = allocation.matching
+  students = allocation.taken(owner).with_noun("student", "students")
   lost = matching.losses_to(owner).with_noun("application", "applications")
   "{students}, with a limit of {matching.course.limit_of(owner)}. That limit turned away {lost}."
 }

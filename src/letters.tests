@@ -1,11 +1,12 @@
+import ./allocation { Gift }
 import ./course { Entry, Project, Supervisor }
 import ./sheets
-import ./worlds { World, course_of, delayed, example, vacated }
-
-fn result_of(take course: Course) -> Matching { Matching.finished(Frozen.of(course)) }
+import ./worlds {
+  Gifts, World, allocation_of, course_of, crowded, delayed, example, gifts_of, vacated,
+}
 
 test "a fourth choice is explained by three limits" {
-  expect for_student(result_of(example()), 3) == """
+  expect for_student(allocation_of(example()), 3) == """
     Your project allocation
     Private to Dana
 
@@ -28,7 +29,7 @@ test "a fourth choice is explained by three limits" {
 test "each loss is told with its own round, and a missing rank with each that it bears on" {
   ahead = "In the end, every place on the project went to students who came ahead of you in Dr Ng's order."
   unranked = "Dr Ng's ranking didn't include you. Students who weren't ranked came after those who were, in the order of the class list."
-  expect for_student(result_of(delayed()), 0) == """
+  expect for_student(allocation_of(delayed()), 0) == """
     Your project allocation
     Private to Ann
 
@@ -49,34 +50,34 @@ test "each loss is told with its own round, and a missing rank with each that it
 }
 
 test "a full project alone is named if its supervisor has room" {
-  expect for_student(result_of(example()), 8)
+  expect for_student(allocation_of(example()), 8)
     .contains("(River Sensors, 2 places). In the end, every place on the project went to")
 }
 
 test "a project that was full and ended up empty is accounted for" {
-  letter = for_student(result_of(vacated()), 0)
+  letter = for_student(allocation_of(vacated()), 0)
   expect letter.contains("You don't have a project, because none of your choices")
   expect letter.contains("displaced in round 1 by the project limit (Maps, 1 place)")
   expect letter.contains("every place with Dr Ng") and letter.contains("although it has room")
 }
 
 test "a limit of 0, a missing rank and an empty list aren't blamed on better students" {
-  matching = result_of(
+  allocation = allocation_of(
     sheets.parse(
       "supervisor,limit\nDr Ng,1\nDr Oz,0",
       "project,supervisor,limit\nMaps,Dr Ng,1\nBees,Dr Ng,0\nAnts,Dr Oz,1",
       "student\nAnn,Maps\nBo,Bees,Ants,Maps\nCy",
     )
   )
-  letter = for_student(matching, 1)
+  letter = for_student(allocation, 1)
   expect letter.contains("(Bees, 0 places). The project had no places to offer.\n")
   expect letter.contains("(Dr Oz, 0 students). Dr Oz had no places to offer.\n")
   expect letter.contains("Dr Ng's ranking didn't include you.")
-  expect for_student(matching, 2).contains("no choices were listed for you")
+  expect for_student(allocation, 2).contains("no choices were listed for you")
 }
 
 test "a supervisor is told who they have, and what each limit did" {
-  expect for_supervisor(result_of(example()), 0) == """
+  expect for_supervisor(allocation_of(example()), 0) == """
     Your project students
     Private to Dr Okafor
 
@@ -96,10 +97,12 @@ test "a supervisor is told who they have, and what each limit did" {
 
 test "a student's letter names a limit for each higher choice, and no other student" (
   world: World,
+  gifts: Gifts,
 ) {
-  matching = result_of(course_of(world))
+  allocation = allocation_of(course_of(world), gifts_of(gifts))
+  matching = allocation.matching
   for id, student in matching.course.students {
-    letter = for_student(matching, id)
+    letter = for_student(allocation, id)
     higher = matching.place_of(id)?.choice else student.wishes.size
     expect letter.count("by the project limit") + letter.count("by the supervisor limit") == higher
     expect not letter.contains("ranked 1st") and not letter.contains("ranked 2nd")
@@ -109,25 +112,28 @@ test "a student's letter names a limit for each higher choice, and no other stud
   }
 }
 
-test "a letter says that a project has room only if it has" (world: World) {
-  matching = result_of(course_of(world))
+test "a letter says that a project has room only if it has" (world: World, gifts: Gifts) {
+  allocation = allocation_of(course_of(world), gifts_of(gifts))
+  matching = allocation.matching
   for id in 0..matching.course.students.size {
-    told = disclosure.of(matching, id)
+    told = disclosure.of(allocation, id)
     for at, miss in misses.of(matching, id) {
-      taken = matching.holders(:project(miss.wish.project)).size
+      taken = allocation.holders(:project(miss.wish.project)).size
       has_room = taken < matching.course.projects[miss.wish.project].limit
       expect has_room or not explain(told.missed[at]).contains("it has room")
     }
   }
 }
 
-test "a supervisor's letter names just their own students" (world: World) {
-  matching = result_of(course_of(world))
+test "a supervisor's letter names just their own students" (world: World, gifts: Gifts) {
+  allocation = allocation_of(course_of(world), gifts_of(gifts))
+  matching = allocation.matching
   supervisor = each(0, 1)
-  letter = for_supervisor(matching, supervisor)
+  letter = for_supervisor(allocation, supervisor)
   for id, student in matching.course.students {
+    place = matching.place_of(id)?.project else allocation.by_hand_for(id)
     is_theirs =
-      matching.place_of(id) is some(wish) and matching.course.supervisor_of(wish) == supervisor
+      place is some(project) and matching.course.projects[project].supervisor == supervisor
     expect letter.contains(student.name) == is_theirs
   }
 }
@@ -145,6 +151,61 @@ test "a supervisor's letter doesn't show which choice they were" (world: World) 
   )
 
   supervisor = each(0, 1)
-  expect for_supervisor(result_of(lowered), supervisor)
-    == for_supervisor(result_of(course), supervisor)
+  expect for_supervisor(allocation_of(lowered), supervisor)
+    == for_supervisor(allocation_of(course), supervisor)
+}
+
+test "a place by hand is told, and every missed choice is still explained" {
+  letter = for_student(allocation_of(example(), [Gift { student: 8, project: 5 }]), 8)
+  expect letter == for_student(allocation_of(example()), 8).replace(
+    "You don't have a project, because",
+    "You have Music Search, with Dr Mehta. The coordinator gave it to you after the matching, because",
+  )
+  expect letter.contains(
+    "Secure Voting, with Prof Lindqvist\nYou held a place, but were displaced in round 2 by the supervisor limit"
+  )
+  expect letter.contains(
+    "River Sensors, with Dr Mehta\nYou held a place, but were displaced in round 4 by the project limit"
+  )
+}
+
+test "a student with no wishes is told of a place by hand" {
+  expect for_student(allocation_of(crowded(), [Gift { student: 3, project: 1 }]), 3) == """
+    Your project allocation
+    Private to Sam
+
+    You have Maps, with Dr Wu. The coordinator gave it to you after the matching, because no choices were listed for you.
+
+    {method}
+
+    """
+}
+
+test "a place by hand changes only its own student's letter, and only if it stands" (
+  world: World,
+  gifts: Gifts,
+) {
+  (without, given) =
+    (allocation_of(course_of(world)), allocation_of(course_of(world), gifts_of(gifts)))
+  for id in 0..5 {
+    expect (for_student(given, id) != for_student(without, id))
+      == given.by_hand.any(gift => gift.student == id)
+  }
+}
+
+test "a supervisor's letter reads as if those who were placed by hand had been matched" {
+  two_matched = sheets.parse(
+    "supervisor,limit\nDr Ng,4,Di,Bo",
+    "project,supervisor,limit\nMaps,Dr Ng,4",
+    "student\nAnn\nBo,Maps\nCy,Maps\nDi",
+  )
+  all_matched = sheets.parse(
+    "supervisor,limit\nDr Ng,4,Di,Bo",
+    "project,supervisor,limit\nMaps,Dr Ng,4",
+    "student\nAnn,Maps\nBo,Maps\nCy,Maps\nDi,Maps",
+  )
+  given = [Gift { student: 0, project: 0 }, Gift { student: 3, project: 0 }]
+  letter = for_supervisor(allocation_of(two_matched, given), 0)
+  expect letter == for_supervisor(allocation_of(all_matched), 0)
+  expect letter.contains("- Di\n- Bo\n- Ann\n- Cy\n")
 }

@@ -1,9 +1,10 @@
-// Saves a finished matching as a new folder beside the loaded sheets.
+// Saves a finished allocation as a new folder beside the loaded sheets.
 import csv
 import file_trees
 import io
 import system
 import unicode
+import ./allocation { Allocation }
 import ./course { Course }
 import ./letters
 import ./matching { Matching, owner_of }
@@ -16,8 +17,8 @@ const max_name_bytes = 200
 
 // Returns the new folder's name. It appears whole or not at all, only its owner can read it, and
 // it never takes the place of another. `loaded` is the course without any added places.
-pub fn save(parent: Path, matching: Matching, loaded: Course) -> Text {
-  proved require matching.is_finished()
+pub fn save(parent: Path, allocation: Allocation, loaded: Course) -> Text {
+  proved require allocation.matching.is_finished()
   claim before file_trees.save_tree_with(_, options, _) {
     not options.replace_target and options.durable and options.mode == 0o600
   }
@@ -25,7 +26,7 @@ pub fn save(parent: Path, matching: Matching, loaded: Course) -> Text {
   name = next_name(io.list_names(parent))
   options = system.TreeOptions { max_total_bytes: Size.largest(), max_entries: Size.largest() }
   file_trees.save_tree_with("{parent}/{name}", options, (edit tree) => {
-    for (file, text) in contents(matching, loaded) { tree.add_file(file, add => add(text)) }
+    for (file, text) in contents(allocation, loaded) { tree.add_file(file, add => add(text)) }
   })
 
   name
@@ -37,33 +38,37 @@ fn next_name(taken: [Text]) -> Text {
   "{folder_prefix}{i128(numbers.max() else 0) + 1}"
 }
 
-fn contents(matching: Matching, loaded: Course) -> List<(Text, Text)> {
+fn contents(allocation: Allocation, loaded: Course) -> List<(Text, Text)> {
   // After the three sheets come the letters, each in the file that's named for its own person.
-  claim result.size == 3 + loaded.students.size + loaded.supervisors.size
+  // by-hand.csv is last, if there is one.
+  claim result.size
+    == 3 + loaded.students.size + loaded.supervisors.size + Int(not allocation.by_hand.is_empty())
   claim every id, student in loaded.students {
-    result[3 + id] == (letter_file("students", id, student.name), letters.for_student(matching, id))
+    result[3 + id]
+      == (letter_file("students", id, student.name), letters.for_student(allocation, id))
   }
 
   claim every id, supervisor in loaded.supervisors {
     result[3 + loaded.students.size + id]
-      == (letter_file("supervisors", id, supervisor.name), letters.for_supervisor(matching, id))
+      == (letter_file("supervisors", id, supervisor.name), letters.for_supervisor(allocation, id))
   }
 
   var files: List<(Text, Text)> = [
-    ("allocation.csv", allocation(matching)),
-    ("applications.csv", applications(matching)),
-    ("limits.csv", limits(matching, loaded)),
+    ("allocation.csv", places(allocation)),
+    ("applications.csv", applications(allocation.matching)),
+    ("limits.csv", limits(allocation, loaded)),
   ]
   for id, student in loaded.students {
-    files.push((letter_file("students", id, student.name), letters.for_student(matching, id)))
+    files.push((letter_file("students", id, student.name), letters.for_student(allocation, id)))
   }
 
   for id, supervisor in loaded.supervisors {
     files.push(
-      (letter_file("supervisors", id, supervisor.name), letters.for_supervisor(matching, id))
+      (letter_file("supervisors", id, supervisor.name), letters.for_supervisor(allocation, id))
     )
   }
 
+  if not allocation.by_hand.is_empty() { files.push(("by-hand.csv", by_hand(allocation))) }
   files
 }
 
@@ -77,12 +82,12 @@ fn letter_file(folder: Str, id: Size, name: Str) -> Text {
   "{folder}/{(id + 1).zero_pad(3)}-{safe.first_bytes(max_name_bytes)}.txt"
 }
 
-fn allocation(matching: Matching) -> Text {
-  course = matching.course
+fn places(allocation: Allocation) -> Text {
+  course = allocation.matching.course
   var rows: List<List<Text>> = [["student", "project", "supervisor", "choice", "explanation"]]
   for id, student in course.students {
     file = letter_file("students", id, student.name)
-    rows.push(match matching.place_of(id) {
+    rows.push(match allocation.matching.place_of(id) {
       some(wish) => [
         student.name,
         project_name(course, wish),
@@ -90,8 +95,22 @@ fn allocation(matching: Matching) -> Text {
         "{wish.choice + 1}",
         file,
       ]
+      none if allocation.by_hand_for(id) is some(given) => {
+        project = course.projects[given]
+        [student.name, project.name, course.supervisors[project.supervisor].name, "by hand", file]
+      }
       none => [student.name, "", "", "", file]
     })
+  }
+
+  spreadsheet(rows)
+}
+
+fn by_hand(allocation: Allocation) -> Text {
+  course = allocation.matching.course
+  var rows: List<List<Text>> = [["student", "project"]]
+  for gift in allocation.by_hand {
+    rows.push([course.students[gift.student].name, course.projects[gift.project].name])
   }
 
   spreadsheet(rows)
@@ -130,15 +149,15 @@ fn applications(matching: Matching) -> Text {
   spreadsheet(rows)
 }
 
-fn limits(matching: Matching, loaded: Course) -> Text {
+fn limits(allocation: Allocation, loaded: Course) -> Text {
   var rows: List<List<Text>> = [["kind", "name", "loaded limit", "added places", "taken"]]
   for owner in loaded.owners() {
     rows.push([
       if owner is :project(_) { "project" } else { "supervisor" },
       loaded.name_of(owner),
       "{loaded.limit_of(owner)}",
-      "{matching.course.limit_of(owner) - loaded.limit_of(owner)}",
-      "{matching.holders(owner).size}",
+      "{allocation.matching.course.limit_of(owner) - loaded.limit_of(owner)}",
+      "{allocation.taken(owner)}",
     ])
   }
 

@@ -2,8 +2,11 @@ import sim
 import system { FakeDisk, FakeLog }
 import tasks
 import unix { FakeProcess }
+import ./allocation { Gift }
 import ./sheets
-import ./worlds { World, among_strangers, course_of, delayed, example, strangers, vacated }
+import ./worlds {
+  World, allocation_of, among_strangers, course_of, crowded, delayed, example, strangers, vacated,
+}
 
 fn disk_with_folder() -> FakeDisk {
   var disk = FakeDisk.new()
@@ -15,13 +18,11 @@ with Fs, Disk, FileInfo, FileControl = disk_with_folder(),
   Log = FakeLog.new(),
   Process = FakeProcess.new()
 
-fn result_of(take course: Course) -> Matching { Matching.finished(Frozen.of(course)) }
-
 fn rows_of(text: Str) -> List<Str> { text.trim_prefix("\u{feff}").lines() }
 
 // Whether this folder has exactly the files that saving the course gives.
 fn holds_whole(folder: Str, course: Course) -> Bool {
-  expected = contents(result_of(course), course)
+  expected = contents(allocation_of(course), course)
   file_count(folder) == expected.size
     and expected.all(
       ((file, text)) => Fs.files.get("term/{folder}/{file}") is some(saved) and saved == text.bytes
@@ -33,31 +34,31 @@ fn file_count(folder: Str) -> Int {
 }
 
 test "the sheets have the allocation and each limit that was responsible" {
-  matching = result_of(vacated())
-  expect rows_of(allocation(matching)) == [
+  allocation = allocation_of(vacated())
+  expect rows_of(places(allocation)) == [
     "student,project,supervisor,choice,explanation",
     "Ann,,,,students/001-Ann.txt",
     "Bo,,,,students/002-Bo.txt",
     "Cy,Bees,Dr Ng,1,students/003-Cy.txt",
   ]
-  expect rows_of(applications(matching)) == [
+  expect rows_of(applications(allocation.matching)) == [
     "round,student,choice,project,result,displaced student,displaced from,limit,limit of",
     "1,Ann,1,Maps,held,,,,",
     "1,Bo,1,Maps,held,Ann,Maps,project,Maps",
     "1,Cy,1,Bees,held,Bo,Maps,supervisor,Dr Ng",
   ]
-  expect rows_of(applications(result_of(example())))
+  expect rows_of(applications(allocation_of(example()).matching))
     .has("2,Dana,2,Drone Swarms,refused,,,supervisor,Dr Okafor")
 }
 
 test "the sheets have each application's own round, and the places that were really taken" {
-  matching = result_of(delayed())
-  expect rows_of(applications(matching))[4..] == [
+  allocation = allocation_of(delayed())
+  expect rows_of(applications(allocation.matching))[4..] == [
     "2,Bo,2,Maps,held,Ann,Maps,project,Maps",
     "3,Ann,2,Bees,refused,,,project,Bees",
     "4,Ann,3,Ants,refused,,,supervisor,Dr Oz",
   ]
-  expect rows_of(limits(matching, delayed()))[1..] == [
+  expect rows_of(limits(allocation, delayed()))[1..] == [
     "supervisor,Dr Ng,3,0,2",
     "project,Maps,1,0,1",
     "project,Bees,1,0,1",
@@ -69,7 +70,7 @@ test "the sheets have each application's own round, and the places that were rea
 test "added places are kept apart from the loaded limits" {
   var tried = vacated()
   tried.set_limit(:supervisor(0), 2)
-  expect rows_of(limits(result_of(tried), vacated())) == [
+  expect rows_of(limits(allocation_of(tried), vacated())) == [
     "kind,name,loaded limit,added places,taken",
     "supervisor,Dr Ng,1,1,2",
     "project,Maps,1,0,1",
@@ -77,9 +78,38 @@ test "added places are kept apart from the loaded limits" {
   ]
 }
 
+test "a place by hand is saved, and changes just the files that concern it" {
+  before = Map.of_pairs(contents(allocation_of(example()), example()))
+  after =
+    Map.of_pairs(contents(allocation_of(example(), [Gift { student: 8, project: 5 }]), example()))
+  expect after.keys().filter(file => before.get(file) != after[file]) == [
+    "allocation.csv", "limits.csv", "students/009-Ines.txt", "supervisors/003-Dr-Mehta.txt",
+    "by-hand.csv",
+  ]
+  expect not before.has("by-hand.csv")
+  expect rows_of(after["by-hand.csv"]) == ["student,project", "Ines,Music Search"]
+  expect rows_of(after["allocation.csv"])
+    .has("Ines,Music Search,Dr Mehta,by hand,students/009-Ines.txt")
+  expect rows_of(after["limits.csv"]).last_items(3)
+    == ["supervisor,Dr Mehta,4,0,4", "project,River Sensors,2,0,2", "project,Music Search,2,0,2"]
+  expect after["supervisors/003-Dr-Mehta.txt"].contains("You have 4 students")
+  expect after["supervisors/003-Dr-Mehta.txt"].contains(
+    "Music Search has 2 students, with a limit of 2. That limit turned away 0 applications.\n- Chloe\n- Ines\n"
+  )
+}
+
+test "only the places by hand that stand are saved, in the order given" {
+  matched = Gift { student: 0, project: 1 }
+  given = [Gift { student: 3, project: 1 }, matched, Gift { student: 2, project: 1 }]
+  expect rows_of(by_hand(allocation_of(crowded(), given)))
+    == ["student,project", "Sam,Maps", "Raj,Maps"]
+  expect contents(allocation_of(crowded(), [matched]), crowded())
+    == contents(allocation_of(crowded()), crowded())
+}
+
 test "each person's file has their own letter" {
   course = example()
-  _ = save("term", result_of(course), course)
+  _ = save("term", allocation_of(course), course)
   for id, student in course.students {
     letter = io.read_text("term/allocation-1/students/{(id + 1).zero_pad(3)}-{student.name}.txt")
     expect letter.contains("Private to {student.name}\n")
@@ -91,7 +121,7 @@ test "each person's file has their own letter" {
 
 fn saved_letter(course: Course, student: Size) -> Text {
   file = letter_file("students", student, course.students[student].name)
-  (_, text) = contents(result_of(course), course).first_where(((path, _)) => path == file)
+  (_, text) = contents(allocation_of(course), course).first_where(((path, _)) => path == file)
     else panic("each student has a file")
   text
 }
@@ -110,15 +140,15 @@ test "odd names can't choose a path, share a file or run as a formula" {
     "project,supervisor,limit",
     "student\n../../x\nx\n=1+1\nZoë O'Neil\n{"é".repeat(300)}",
   )
-  _ = save("term", result_of(course), course)
+  _ = save("term", allocation_of(course), course)
   expect io.list_names("term/allocation-1/students")
     == ["001-x.txt", "002-x.txt", "003-1-1.txt", "004-Zoë-O-Neil.txt", "005-{"é".repeat(100)}.txt"]
   expect io.read_text("term/allocation-1/allocation.csv").contains("'=1+1")
 }
 
 test "a later save gets a higher number, and leaves the rest alone" {
-  expect save("term", result_of(vacated()), vacated()) == "allocation-1"
-  expect save("term", result_of(example()), example()) == "allocation-2"
+  expect save("term", allocation_of(vacated()), vacated()) == "allocation-1"
+  expect save("term", allocation_of(example()), example()) == "allocation-2"
   expect holds_whole("allocation-1", vacated()) and holds_whole("allocation-2", example())
   expect Fs.files["term/students.csv"] == "as loaded"
   expect next_name(["allocation-9", "allocation-10", "allocation-old"]) == "allocation-11"
@@ -128,7 +158,7 @@ test "whatever fails, a save is whole or isn't there, and one that succeeded sur
   // One student is few enough files for every fault to be tried.
   course = sheets.parse("supervisor,limit", "project,supervisor,limit", "student\nAnn")
   simulate(() => sim.with_crashes(() => {
-    _ = save("term", result_of(course), course) catch _ { return }
+    _ = save("term", allocation_of(course), course) catch _ { return }
     Log.line("saved")
   }))
 
@@ -143,7 +173,7 @@ test "two saves at once never share a folder" {
   courses = [vacated(), example()]
   simulate(only: [], () => {
     names = tasks.map(courses, course => {
-      name = save("term", result_of(course), course) catch _ { return none }
+      name = save("term", allocation_of(course), course) catch _ { return none }
       some(name)
     })
 

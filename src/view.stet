@@ -40,7 +40,7 @@ pub fn show(edit app: App, folder: Path) {
 fn letter(edit app: App) {
   claim before ui.text(content, _, _, _) {
     old app.followed is some(student)
-      and content == letters.for_student(old app.timeline.whole, student)
+      and content == letters.for_student((old app).allocation(), student)
   }
 
   student = app.followed else panic("a letter is opened only for a followed student")
@@ -51,7 +51,7 @@ fn letter(edit app: App) {
   }
 
   ui.panel(title, padding: (1, 0), () => {
-    ui.scroll("letter", () => ui.text(letters.for_student(app.timeline.whole, student)))
+    ui.scroll("letter", () => ui.text(letters.for_student(app.allocation(), student)))
   })
 
   ui.label(" ↑↓ scroll  Esc back", style: styles.muted)
@@ -130,13 +130,15 @@ fn save_dialog(edit app: App, folder: Path) {
 }
 
 fn save(edit app: App, folder: Path) {
-  // What's saved is the run on the screen, with any added places.
-  claim before saving.save(_, matching, loaded) {
-    identical(matching, old app.timeline.whole.value) and loaded == old app.as_loaded.course.value
+  // What's saved is the run on the screen, with any added places and places by hand.
+  claim before saving.save(_, allocation, loaded) {
+    identical(allocation.matching, old app.timeline.whole)
+      and identical(allocation, (old app).allocation())
+      and loaded == old app.as_loaded.course.value
   }
 
   app.mode = :browsing
-  name = saving.save(folder, app.timeline.whole, app.as_loaded.course) catch e {
+  name = saving.save(folder, app.allocation(), app.as_loaded.course) catch e {
     app.notice = "The save failed: {e}"
     return
   }
