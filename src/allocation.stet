@@ -97,6 +97,10 @@ pub fn Allocation.by_hand_for(self, student: StudentId) -> ProjectId? {
   @by_hand.first_where(gift => gift.student == student)?.project
 }
 
+pub fn Allocation.placed(self) -> Int {
+  @matching.standings.count(standing => standing.is_placed) + @by_hand.size
+}
+
 // All who count toward this owner's limit. They're in the supervisor's order however they got their
 // places, so that the order doesn't show who was placed by hand.
 pub fn Allocation.holders(self, owner: Owner) -> List<Holder> {

@@ -1,7 +1,7 @@
 // The state of the interface, and what the coordinator can do to it.
 import unicode
 import ./allocation { Allocation, Gift }
-import ./course { Course, Owner, StudentId }
+import ./course { Course, Owner, ProjectId, StudentId }
 import ./matching { Matching, steps_lead_to_the_end }
 import ./timeline { Timeline }
 import ./trial { Addition, Move }
@@ -23,6 +23,7 @@ pub type Mode =
   | confirming_save
   | finding(Search)
   | listing_holders(Owner)
+  | offering(StudentId, selected: Size)
 
 pub type App {
   pub readonly as_loaded: Frozen<Matching>,  // The result without any added places.
@@ -81,6 +82,11 @@ pub fn App.course(self) -> read Course { @timeline.whole.course.value }
 // table.
 pub fn App.allocation(self) -> Allocation { Allocation.new(@timeline.whole, @given) }
 
+// The step on the screen. Places by hand come after the last application.
+pub fn App.shown(self) -> Allocation {
+  if @timeline.is_at_end() { @allocation() } else { Allocation.new(@timeline.now, []) }
+}
+
 pub fn App.additions(self) -> List<Addition> { trial.additions(@as_loaded.course, @course()) }
 
 pub fn App.added_to(self, owner: Owner) -> Size {
@@ -125,6 +131,45 @@ pub fn students_named(course: Course, typed: Str) -> List<StudentId> {
   }
 
   found
+}
+
+// Offers the projects that have room, or says why the student can't be given one.
+pub fn App.offer_places(edit self, student: StudentId) {
+  course = @timeline.whole.course
+  name = course.students[student].name
+  if @timeline.whole.place_of(student) is some(wish) {
+    @notice = "{name} has a matched place in the end, on {wording.project_name(course, wish)}."
+  } else if @given.any(gift => gift.student == student) {
+    @notice = "{name} already has a place by hand. Press x to take it back."
+  } else if @allocation().offers().is_empty() {
+    @notice = "Nothing has room under both its own and its supervisor's limit."
+  } else {
+    @timeline.go_to_end()
+    @mode = :offering(student, 0)
+  }
+}
+
+pub fn App.give(edit self, student: StudentId, project: ProjectId) {
+  require every gift in @given { gift.student != student }
+  claim @given == old @given + [Gift { student, project }]
+  claim identical(@timeline, old @timeline)
+
+  @given.push(Gift { student, project })
+  @notice = "{@course().students[student].name} has {@course().projects[project].name}, by hand."
+}
+
+pub fn App.take_back(edit self, student: StudentId) {
+  claim @given == (old @given).filter(gift => gift.student != student)
+  claim identical(@timeline, old @timeline)
+
+  name = @course().students[student].name
+  at = @given.find_where(gift => gift.student == student) else {
+    @notice = "{name} has no place by hand to take back."
+    return
+  }
+
+  @notice = "{name}'s place by hand on {@course().projects[@given[at].project].name} is taken back."
+  @given.retain(gift => gift.student != student)
 }
 
 pub fn App.add_place(edit self, owner: Owner) {

@@ -1,6 +1,7 @@
 // What surrounds the tabs, and the keys that work everywhere.
 import extra/term_ui as ui
 import ./app { App, Search, Tab, students_named }
+import ./course { StudentId }
 import ./letters
 import ./saving
 import ./styles
@@ -8,7 +9,6 @@ import ./tabs/log_tab
 import ./tabs/places_tab
 import ./tabs/students_tab
 import ./tabs/trial_tab
-import ./timeline { Timeline }
 import ./wording
 
 pub fn show(edit app: App, folder: Path) {
@@ -31,6 +31,10 @@ pub fn show(edit app: App, folder: Path) {
     :listing_holders(owner) => {
       browse(edit app, folder)
       places_tab.holders_dialog(edit app, owner)
+    }
+    :offering(student, selected) => {
+      browse(edit app, folder)
+      offer_dialog(edit app, student, selected)
     }
     :reading_letter => letter(edit app)
   }
@@ -64,7 +68,7 @@ fn browse(edit app: App, folder: Path) {
   ui.row(gap: 2, padding: (1, 0), () => {
     ui.label("Why I Missed My Project", style: styles.strong)
     if not app.additions().is_empty() { ui.label("TRIAL", style: styles.notable) }
-    ui.label(progress(app.timeline), align: :right, width: :fill)
+    ui.label(progress(app), align: :right, width: :fill)
   })
 
   tab_bar(edit app)
@@ -83,6 +87,11 @@ fn browse(edit app: App, folder: Path) {
   if ui.is_pressed(:char('/')) { app.mode = :finding(Search {}) }
   if ui.is_pressed(:char('s')) {
     if app.additions().is_empty() { save(edit app, folder) } else { app.mode = :confirming_save }
+  }
+
+  if app.followed is some(student) {
+    if ui.is_pressed(:char('g')) { app.offer_places(student) }
+    if ui.is_pressed(:char('x')) { app.take_back(student) }
   }
 
   if ui.is_pressed(:char('o')) { app.toggle_left_out() }
@@ -108,6 +117,27 @@ fn find_dialog(edit app: App) {
 
     if is_chosen and found.get(search.selected) is some(student) {
       app.follow(student)
+      app.mode = :browsing
+    }
+
+    if ui.is_pressed(:escape) { app.mode = :browsing }
+  })
+}
+
+fn offer_dialog(edit app: App, student: StudentId, selected: Size) {
+  course = app.timeline.whole.course
+  offers = app.allocation().offers()
+  ui.dialog("offers", "Give {course.students[student].name} a place", width: :percent(90), () => {
+    chosen = ui.list("offers", offers.size, selected, height: :at_most(12), row => {
+      project = course.projects[offers[row].project]
+      supervisor = course.supervisors[project.supervisor].name
+      ui.text("{project.name}, with {supervisor}, can take {offers[row].room} more")
+    })
+
+    ui.label("↑↓ choose  Enter give  Esc cancel", style: styles.muted)
+    if chosen != selected { app.mode = :offering(student, chosen) }
+    if ui.is_pressed(:enter) {
+      app.give(student, offers[chosen].project)
       app.mode = :browsing
     }
 
@@ -146,10 +176,11 @@ fn save(edit app: App, folder: Path) {
   app.notice = "Saved the final allocation and each person's explanation in the folder {name}, beside the sheets."
 }
 
-fn progress(timeline: Timeline) -> Text {
+fn progress(app: App) -> Text {
+  timeline = app.timeline
   whole = timeline.whole
   if timeline.is_at_end() {
-    placed = whole.standings.count(standing => standing.is_placed)
+    placed = app.allocation().placed()
     return "Finished in round {whole.round()} · {placed} of {whole.standings.size} placed"
   }
 
@@ -206,7 +237,7 @@ fn footer(app: App) {
     "←→ step  [ ] round  n/p this student  b/e begin/end  1-4 tabs  o left out",
     style: styles.muted,
   )
-  ui.text("{app.tab.keys}  / find  l letter  s save  q quit", style: styles.muted)
+  ui.text("{app.tab.keys}  g/x by hand  / find  l letter  s save  q quit", style: styles.muted)
 }
 
 fn stepping_keys(edit app: App) {

@@ -497,6 +497,81 @@ test "o just says so if nobody is left out" {
   expect class_list_after(one_team(2, "Ann"), "o").size == 2
 }
 
+const give_ines = "og\r"
+const give_sam_then_raj = "o/sam\rg\r/raj\rg\r"
+
+fn offers_after(take course: Course, keys: Str) -> List<Text> {
+  lines_after(course, keys).filter(line => line.contains("can take"))
+}
+
+test "g goes to the end, and offers just the projects with room under both limits" {
+  offers = offers_after(example(), "og")
+  expect offers.size == 1 and offers[0].contains("Music Search, with Dr Mehta, can take 1 more")
+  expect shows("og", "Give Ines a place") and shows("og", "Finished in round 4")
+  expect shows("og\x1b", "9 of 10 placed") and not shows("og\x1b", "Give Ines")
+}
+
+test "a place by hand counts at the end, and is marked" {
+  expect shows(give_ines, "10 of 10 placed")
+  expect class_list_after(example(), give_ines) == ["Ines by hand"]
+  expect shows(give_ines, "Has Music Search, with Dr Mehta, by hand.")
+  expect shows("{give_ines}2", "Dr Mehta 4/4 full")
+  expect shows("{give_ines}2", "Music Search 2/2 full 0 Chloe, Ines (by hand)")
+  expect shows(
+    "{give_ines}2{down.repeat(each(6, 8))}\r",
+    "Ines (ranked 4th), for Music Search (by hand)",
+  )
+  expect shows("{give_ines}bl", "You have Music Search, with Dr Mehta. The coordinator gave")
+}
+
+test "earlier steps and the Log don't show a place by hand" {
+  expect class_list_after(example(), "{give_ines}{left}") == ["Ines 2nd"]
+  expect shows("{give_ines}{left}2", "Music Search 1/2")
+  keys = each("{left}1", "{left}2", "{left}2{down.repeat(8)}\r", "3")
+  expect lines_after(example(), "{give_ines}{keys}")[1..] == lines_after(example(), "oe{keys}")[1..]
+}
+
+test "g says why it has nothing to offer, and changes nothing" {
+  expect shows("{give_ines}{left}/dana\rg", "Dana has a matched place")
+  expect shows("{give_ines}{left}g", "Ines already has a place by hand")
+  expect shows("{give_ines}{left}{each("", "/dana\r")}g", "application 19 of 20")
+  words = words_after(crowded(), "{give_sam_then_raj}/quin\rg")
+  expect words.contains("Nothing has room") and words.contains("3 of 4 placed")
+}
+
+test "each place by hand leaves less to offer" {
+  expect words_after(crowded(), "o/sam\rg").contains("Maps, with Dr Wu, can take 2 more")
+  expect words_after(crowded(), "o/sam\rg\r/raj\rg").contains("Maps, with Dr Wu, can take 1 more")
+}
+
+// Nobody has a wish, and each project has one place.
+fn all_open(projects: Size) -> Course {
+  Course.new(
+    [Supervisor { name: "Dr Ng", limit: projects, ranking: [] }],
+    List.filled_by(projects, id => Project { name: "Topic {id}x", supervisor: 0, limit: 1 }),
+    List.filled_by(projects, id => Entry { name: "Student {id}x", projects: [] }),
+  )
+}
+
+test "the arrows reach every offer, in the sheet's order" {
+  row = each(0, 1, 29)
+  expect words_after(all_open(30), "g{down.repeat(row)}").contains("Topic {row}x, with Dr Ng")
+  expect words_after(all_open(30), "g{down.repeat(row)}\r").contains("Has Topic {row}x,")
+}
+
+test "x takes back the followed student's place by hand, and no other" {
+  expect shows("{give_ines}x", "9 of 10 placed")
+  expect shows("{give_ines}/dana\rx", "Dana has no place by hand to take back.")
+  expect class_list_after(crowded(), "{give_sam_then_raj}x")
+    == ["Quin no place", "Raj no place", "Sam by hand"]
+}
+
+test "s saves a place by hand, whichever step is showing" {
+  expect shows("{give_ines}bs", "Saved")
+  expect saved("allocation.csv").contains("Ines,Music Search,Dr Mehta,by hand,")
+  expect saved("by-hand.csv") == "\u{feff}student,project\r\nInes,Music Search\r\n"
+}
+
 type Choices = List<u8> where it.size <= 30
 
 fn explore(take course: Course, size: (Int, Int), choices: Choices) {
@@ -533,6 +608,6 @@ test "a screen of any size can be drawn" (columns: u8, rows: u8, choices: Choice
 test "every key works on every tab of an empty course" {
   var app = App.new(Course.new([], [], []))
   var session = ui.Session.new((80, 24))
-  session.send_keys("{each("1", "2", "3", "4")}{down} {left}][npbe+-uol\r/\r\x1b")
+  session.send_keys("{each("1", "2", "3", "4")}{down} {left}][npbe+-uogxl\r/\r\x1b")
   expect words_on(render(edit session, edit app)).contains("No student has a wish")
 }

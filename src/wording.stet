@@ -36,8 +36,8 @@ pub fn supervisor_name(course: Course, wish: Wish) -> Str {
   course.supervisors[course.supervisor_of(wish)].name
 }
 
-pub fn ranking(wish: Wish) -> Text {
-  if wish.rank is some(rank) { "ranked {ordinal(rank)}" } else { "not ranked" }
+pub fn ranking(rank: Size?) -> Text {
+  if rank is some(position) { "ranked {ordinal(position)}" } else { "not ranked" }
 }
 
 pub fn place(course: Course, held: Wish?) -> Text {
@@ -81,7 +81,7 @@ pub fn limit_among(project: Str, supervisor: Str, limits: Limits, limit: Limit) 
 
 pub fn application_made(course: Course, wish: Wish) -> Text {
   name = student_name(course, wish)
-  "{name} applies for {project_name(course, wish)} ({ordinal(wish.choice)} choice), {ranking(wish)} by {supervisor_name(course, wish)}."
+  "{name} applies for {project_name(course, wish)} ({ordinal(wish.choice)} choice), {ranking(wish.rank)} by {supervisor_name(course, wish)}."
 }
 
 pub fn application_result(course: Course, application: Application) -> Text {
@@ -90,7 +90,7 @@ pub fn application_result(course: Course, application: Application) -> Text {
     :placed => "There's room under both limits, so the place is held for now."
     :refused(limit) => "Refused by {limit_name(course, wish, limit)}."
     :displaced(other, limit) => {
-      loser = "{student_name(course, other)} ({ranking(other)})"
+      loser = "{student_name(course, other)} ({ranking(other.rank)})"
       "Held for now. {loser} is displaced from {project_name(course, other)} by {limit_name(course, other, limit)}."
     }
   }

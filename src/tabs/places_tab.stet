@@ -1,11 +1,12 @@
 // Each supervisor and their projects: how full they are, and who holds the places.
 import extra/term_ui as ui
 import extra/tui { Run }
+import ../allocation { Allocation, Holder }
 import ../app { App }
 import ../course { Owner, StudentId }
 import ../matching { Matching }
 import ../styles
-import ../wording { ordinal, project_name, ranking, student_name }
+import ../wording { ordinal, ranking }
 
 const columns = [
   ui.TableColumn { title: "Supervisor / project", width: :weighted(5) },
@@ -17,7 +18,7 @@ const columns = [
 
 pub fn show(edit app: App) {
   owners = app.course().owners()
-  now = app.timeline.now
+  (now, shown) = (app.timeline.now, app.shown())
   ui.with_size((_, height) => {
     app.selected_owner = ui.table_list(
       "places",
@@ -28,14 +29,14 @@ pub fn show(edit app: App) {
         owner = owners[row]
         match column {
           0 => name_cell(now, owner)
-          1 => taken_cell(app, owner)
+          1 => taken_cell(app, shown, owner)
           2 => ui.label("{now.losses_to(owner)}", align: :right)
           3 => wish_cell(now, owner, app.followed)
           // A row can't be scrolled within, so one that's taller than the table ends in an
           // ellipsis.
           else => ui.column(
             height: :at_most(max(height - 1, 1)),
-            () => holders_cell(now, owner, app.followed),
+            () => holders_cell(shown, owner, app.followed),
           )
         }
       },
@@ -54,14 +55,15 @@ pub fn show(edit app: App) {
 }
 
 pub fn holders_dialog(edit app: App, owner: Owner) {
-  now = app.timeline.now
-  holders = now.holders(owner)
-  ui.dialog("holders", "Places under {now.course.name_of(owner)}", width: :percent(90), () => {
+  course = app.timeline.now.course
+  holders = app.shown().holders(owner)
+  ui.dialog("holders", "Places under {course.name_of(owner)}", width: :percent(90), () => {
     if holders.is_empty() { ui.text("Nobody holds one.") }
     ui.scroll_list("holders", holders.size, height: :fixed(12), row => {
       held = holders[row]
+      (student, project) = (course.students[held.student], course.projects[held.project])
       ui.text(
-        "{student_name(now.course, held)} ({ranking(held)}), for {project_name(now.course, held)}",
+        "{student.name} ({ranking(held.rank)}), for {project.name}{mark(held)}",
         style: if app.followed == held.student { styles.followed } else { styles.plain },
       )
     })
@@ -80,8 +82,8 @@ fn name_cell(now: Matching, owner: Owner) {
   }
 }
 
-fn taken_cell(app: App, owner: Owner) {
-  (taken, limit) = (app.timeline.now.holders(owner).size, app.course().limit_of(owner))
+fn taken_cell(app: App, shown: Allocation, owner: Owner) {
+  (taken, limit) = (shown.taken(owner), app.course().limit_of(owner))
   var runs: List<Run> = [Run { text: "{taken}/{limit}" }]
   added = app.added_to(owner)
   if added > 0 { runs.push(Run { text: " +{added}", style: styles.notable }) }
@@ -97,14 +99,21 @@ fn wish_cell(now: Matching, owner: Owner, followed: StudentId?) {
   ui.label(ordinal(wish.choice), style: styles.followed)
 }
 
-fn holders_cell(now: Matching, owner: Owner, followed: StudentId?) {
+fn holders_cell(shown: Allocation, owner: Owner, followed: StudentId?) {
   if owner is :supervisor(_) { return }
   var runs = List<Run>()
-  for held in now.holders(owner) {
+  for held in shown.holders(owner) {
     if not runs.is_empty() { runs.push(Run { text: ", " }) }
     style = if followed == held.student { styles.followed } else { styles.plain }
-    runs.push(Run { text: student_name(now.course, held), style })
+    runs.push(Run {
+      text: "{shown.matching.course.students[held.student].name}{mark(held)}",
+      style,
+    })
   }
 
   ui.styled_text(runs)
+}
+
+fn mark(holder: Holder) -> Str {
+  if holder.is_by_hand { " (by hand)" } else { "" }
 }

@@ -1,6 +1,7 @@
 // The class list, beside the story so far of the student who's being followed.
 import extra/term_ui as ui
 import extra/tui { Style }
+import ../allocation { Allocation }
 import ../app { App }
 import ../course { StudentId, Wish }
 import ../matching { Matching, owner_of }
@@ -12,27 +13,30 @@ import ../wording { limit_name, ordinal, project_name, ranking, student_name, su
 pub fn show(edit app: App) {
   student = app.followed
     else return ui.panel("Students", height: :fill, () => ui.text("There are no students."))
-  now = app.timeline.now
+  (now, shown) = (app.timeline.now, app.shown())
   listed = app.listed_students()
   selected = listed.find(student) else panic("the followed student is always listed")
   title = if app.is_narrowed { "Left out: {listed.size}" } else { "Students" }
   ui.row(() => {
     ui.panel(title, width: :percent(32), padding: (1, 0), () => {
-      chosen = ui.list("students", listed.size, selected, row => class_row(now, listed[row]))
+      chosen = ui.list("students", listed.size, selected, row => class_row(shown, listed[row]))
       if chosen != selected { app.followed = listed[chosen] }
     })
 
     ui.panel("{now.course.students[student].name}'s wishes", width: :fill, padding: (1, 0), () => {
+      place_by_hand(shown, student)
       ui.component("{student}", () => story(now, student))
     })
   })
 }
 
-fn class_row(now: Matching, student: StudentId) {
+fn class_row(shown: Allocation, student: StudentId) {
+  now = shown.matching
   (state, style): (Text, Style) = match now.place_of(student) {
     some(wish) =>
       (ordinal(wish.choice), if wish.choice == 0 { styles.good } else { styles.notable })
     none if now.can_apply(student) => ("waiting", styles.muted)
+    none if shown.by_hand_for(student) is not none => ("by hand", styles.notable)
     none => ("no place", styles.bad)
   }
 
@@ -40,6 +44,13 @@ fn class_row(now: Matching, student: StudentId) {
     ui.label(now.course.students[student].name, width: :fill)
     ui.label(state, style: style)
   })
+}
+
+fn place_by_hand(shown: Allocation, student: StudentId) {
+  course = shown.matching.course
+  project = course.projects[shown.by_hand_for(student) else return]
+  supervisor = course.supervisors[project.supervisor].name
+  ui.text("Has {project.name}, with {supervisor}, by hand.", style: styles.good)
 }
 
 fn story(now: Matching, student: StudentId) {
@@ -57,7 +68,7 @@ fn story(now: Matching, student: StudentId) {
     ui.label(ordinal(choice), style: style, width: :fixed(4))
     ui.column(width: :fill, () => {
       ui.text(
-        "{project_name(now.course, wish)} · {ranking(wish)} by {supervisor_name(now.course, wish)}",
+        "{project_name(now.course, wish)} · {ranking(wish.rank)} by {supervisor_name(now.course, wish)}",
         style: style,
       )
       if missed.get(choice) is some(miss) {
