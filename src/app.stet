@@ -11,7 +11,7 @@ pub table Tab | key: Char | title: Str | keys: Str {
   students    | '1'       | "Students" | "↑↓ follow  Tab other panel"
   places      | '2'       | "Places"   | "+/- try a place  Enter holders"
   log         | '3'       | "Log"      | "↑↓ go to"
-  trial       | '4'       | "Trial"    | "Enter follow  u undo all"
+  trial       | '4'       | "Trial"    | "Enter follow  u undo added"
 }
 
 pub data Search { typed: Text = "", selected: Size = 0 }
@@ -36,6 +36,7 @@ pub type App {
   pub tab: Tab = :students,
   pub selected_owner: Size = 0,  // a position in the course's `owners()`
   pub selected_move: Size = 0,
+  pub selected_set_aside: Size = 0,
   pub notice: Text = "",  // It's shown until the next key.
 }
   // A trial is always compared with the end of the run that was loaded.
@@ -52,9 +53,14 @@ pub fn App.new(take course: Course) -> App {
 }
 
 fn warnings(course: Course) -> Text {
-  [no_wishes_warning(course), unranked_warning(course)]
-    .filter(text => not text.is_empty())
-    .join("\n")
+  lines_of([no_wishes_warning(course), unranked_warning(course)])
+}
+
+fn lines_of(texts: [Text]) -> Text { texts.filter(text => not text.is_empty()).join("\n") }
+
+fn set_aside_warning(allocation: Allocation) -> Text {
+  if allocation.set_aside.is_empty() { return "" }
+  "{wording.set_aside_count(allocation.set_aside.size)}. The Trial tab says why."
 }
 
 // A row that's typed with another separator is read as one long name, which she'll see here.
@@ -169,7 +175,16 @@ pub fn App.take_back(edit self, student: StudentId) {
   }
 
   @notice = "{name}'s place by hand on {@course().projects[@given[at].project].name} is taken back."
+  was_set_aside = @allocation().set_aside
   @given.retain(gift => gift.student != student)
+
+  // The room that it leaves may go to a place that was set aside.
+  allocation = @allocation()
+  for aside in was_set_aside {
+    if allocation.by_hand_for(aside.gift.student) is not none {
+      @notice.add(" {@course().students[aside.gift.student].name}'s now stands.")
+    }
+  }
 }
 
 pub fn App.add_place(edit self, owner: Owner) {
@@ -229,7 +244,7 @@ fn App.rerun(edit self, course: Frozen<Course>) {
   @timeline = Timeline.new(course)
   @timeline.go_to_end()
   @keep_followed_listed()
-  @notice = @trial_result()
+  @notice = lines_of([@trial_result(), set_aside_warning(@allocation())])
 }
 
 fn App.trial_result(self) -> Text {

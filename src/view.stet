@@ -76,7 +76,7 @@ fn browse(edit app: App, folder: Path) {
     :students => students_tab.show(edit app)
     :places => ui.panel("", () => places_tab.show(edit app))
     :log => ui.panel("", () => log_tab.show(edit app))
-    :trial => ui.panel("", height: :fill, () => trial_tab.show(edit app))
+    :trial => trial_tab.show(edit app)
   }
 
   latest_application(app)
@@ -86,7 +86,8 @@ fn browse(edit app: App, folder: Path) {
   if app.followed is not none and ui.is_pressed(:char('l')) { app.mode = :reading_letter }
   if ui.is_pressed(:char('/')) { app.mode = :finding(Search {}) }
   if ui.is_pressed(:char('s')) {
-    if app.additions().is_empty() { save(edit app, folder) } else { app.mode = :confirming_save }
+    is_plain = app.additions().is_empty() and app.allocation().set_aside.is_empty()
+    if is_plain { save(edit app, folder) } else { app.mode = :confirming_save }
   }
 
   if app.followed is some(student) {
@@ -145,12 +146,29 @@ fn offer_dialog(edit app: App, student: StudentId, selected: Size) {
   })
 }
 
-// A place that was only being tried shouldn't be given away by accident.
+// A place that was only being tried shouldn't be given away by accident, nor one by hand be lost.
 fn save_dialog(edit app: App, folder: Path) {
-  ui.dialog("save", "Save with the added places?", gap: 1, () => {
-    ui.text("The allocation and the explanations will count on them.")
-    ui.scroll("added", height: :at_most(10), () => {
-      ui.text(wording.additions(app.course(), app.additions()), style: styles.notable)
+  (added, set_aside) = (app.additions(), app.allocation().set_aside)
+  title = if added.is_empty() {
+    "Save without what's set aside?"
+  } else {
+    "Save with the added places?"
+  }
+
+  var items = set_aside.map(aside => wording.set_aside(app.course(), aside))
+  if not added.is_empty() { items.insert(0, wording.additions(app.course(), added)) }
+
+  ui.dialog("save", title, gap: 1, () => {
+    if not added.is_empty() {
+      ui.text("The allocation and the explanations will count on them.")
+    }
+
+    if not set_aside.is_empty() {
+      ui.text("{wording.set_aside_count(set_aside.size)}, and won't be saved.")
+    }
+
+    ui.scroll_list("items", items.size, height: :at_most(10), row => {
+      ui.text(items[row], style: styles.notable)
     })
 
     if ui.is_pressed(:char('y'), help: "save") { save(edit app, folder) }

@@ -572,6 +572,81 @@ test "s saves a place by hand, whichever step is showing" {
   expect saved("by-hand.csv") == "\u{feff}student,project\r\nInes,Music Search\r\n"
 }
 
+test "a place by hand is set aside while its student has a matched place" {
+  keys = "{give_ines}2{down.repeat(7)}+"
+  expect shows(keys, "Ines: no place → 2nd River Sensors. 1 place by hand is set aside.")
+  expect shows(keys, "Music Search 1/2")
+  expect shows("{keys}4", "Ines better no place 2nd River Sensors")
+  expect shows("{keys}4", "Ines, Music Search: the student has a matched place")
+  expect shows("{keys}1", "A place by hand on Music Search is set aside: the student has a")
+  expect shows("{keys}u1", "Has Music Search, with Dr Mehta, by hand.")
+  expect shows("{keys}{each("ux", "xu")}", "9 of 10 placed")
+
+  expect shows("{keys}s", "River Sensors +1 Ines, Music Search: the student has a matched place")
+  expect Fs.files.is_empty()
+  expect shows("{keys}sy", "Saved") and not Fs.files.has("allocation-1/by-hand.csv")
+  expect saved("allocation.csv").contains("Ines,River Sensors,Dr Mehta,2,")
+}
+
+fn set_aside_after(take course: Course, keys: Str) -> List<Text> {
+  lines_after(course, "{keys}4").filter(line => line.contains(": the "))
+}
+
+test "places by hand give way to the matching, the latest first, and stand again after u" {
+  keys = "{give_sam_then_raj}2{down}+"
+  expect set_aside_after(crowded(), keys) == ["Raj, Maps: the supervisor is full"]
+  expect class_list_after(crowded(), "{keys}1") == ["Raj no place", "Sam by hand"]
+  expect set_aside_after(crowded(), "{keys}+")
+    == ["Sam, Maps: the supervisor is full", "Raj, Maps: the student has a matched place"]
+  expect set_aside_after(crowded(), "{keys}+u").is_empty()
+  expect words_after(crowded(), "{keys}+us").contains("Saved")
+  expect saved("by-hand.csv").lines()[1..] == ["Sam,Maps", "Raj,Maps"]
+}
+
+test "a place that's set aside is still the student's one, and stands when another is taken back" {
+  keys = "{give_sam_then_raj}2{down}+"
+  expect words_after(crowded(), "{keys}g").contains("Raj already has a place by hand")
+  expect words_after(crowded(), "{keys}/sam\rx").contains("is taken back. Raj's now stands.")
+}
+
+test "Enter in the Trial tab follows the student who's chosen in either panel" {
+  keys = "{give_sam_then_raj}2{down}+4"
+  expect words_after(crowded(), "{keys}\r").contains("Quin's wishes")
+  expect words_after(crowded(), "{keys}\t\r").contains("Raj's wishes")
+}
+
+test "a save asks about a place that's set aside, even with no added places" {
+  // The place is given on an added one, which is then taken away.
+  var course = crowded()
+  course.set_limit(:supervisor(0), 1)
+  keys = "2+og\ru"
+  expect set_aside_after(course, keys) == ["Quin, Maps: the supervisor is full"]
+  expect words_after(course, "{keys}s").contains("Quin, Maps: the supervisor is full")
+  expect words_after(course, "{keys}sn").contains("1 of 4 placed") and Fs.files.is_empty()
+}
+
+type SetAsideCount = Int where 1 <= it <= 30
+
+test "the Trial tab and the question before a save lead to every place that's set aside" (
+  students: SetAsideCount,
+  title_words: TitleWords,
+  has_trial: Bool,
+) {
+  set_time_limit(120s)  // Each course draws up to 120 screens.
+  var app = App.new(all_closed(students, "Lengthy ".repeat(title_words).trim()))
+  for student in 0..students { app.give(student, 0) }
+  var session = ui.Session.new((80, 24)), seen = ""
+
+  if has_trial { session.send_keys(opening(1)) }
+  session.send_keys(each("4\t", "s"))
+  for _ in 0..students * 4 {
+    seen.add(words_on(render(edit session, edit app)))
+    session.send_keys(down)
+  }
+
+  for student in 0..students { expect seen.contains("Student {student}, Lengthy") }
+}
+
 type Choices = List<u8> where it.size <= 30
 
 fn explore(take course: Course, size: (Int, Int), choices: Choices) {

@@ -1,4 +1,5 @@
 // Phrases about wishes, limits and applications.
+import ./allocation { SetAside }
 import ./course { Course, Limits, Wish }
 import ./matching { Application }
 import ./roster { Limit }
@@ -59,6 +60,15 @@ pub fn brief_additions(course: Course, added: [Addition]) -> Text {
   listed = additions(course, added)
   if listed.char_count() <= max_brief_chars { return listed }
   added.sum(addition => addition.places).with_noun("extra place", "extra places")
+}
+
+pub fn set_aside_count(count: Size) -> Text {
+  "{count.with_noun("place by hand is", "places by hand are")} set aside"
+}
+
+pub fn set_aside(course: Course, aside: SetAside) -> Text {
+  (student, project) = (course.students[aside.gift.student], course.projects[aside.gift.project])
+  "{student.name}, {project.name}: {aside.obstacle.reason}"
 }
 
 // Names one of the limits on a wish: its kind, whose it is, and its size.

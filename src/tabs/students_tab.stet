@@ -48,6 +48,13 @@ fn class_row(shown: Allocation, student: StudentId) {
 
 fn place_by_hand(shown: Allocation, student: StudentId) {
   course = shown.matching.course
+  if shown.set_aside.first_where(each => each.gift.student == student) is some(aside) {
+    return ui.text(
+      "A place by hand on {course.projects[aside.gift.project].name} is set aside: {aside.obstacle.reason}.",
+      style: styles.notable,
+    )
+  }
+
   project = course.projects[shown.by_hand_for(student) else return]
   supervisor = course.supervisors[project.supervisor].name
   ui.text("Has {project.name}, with {supervisor}, by hand.", style: styles.good)

@@ -1,5 +1,7 @@
-// The places that are being tried, and whose final project they change.
+// The places that are being tried, whose final project they change, and the places by hand that are
+// set aside.
 import extra/term_ui as ui
+import ../allocation { SetAside }
 import ../app { App }
 import ../styles
 import ../trial
@@ -13,6 +15,30 @@ const columns = [
 ]
 
 pub fn show(edit app: App) {
+  set_aside = app.allocation().set_aside
+  if set_aside.is_empty() {
+    return ui.panel("", height: :fill, () => added_places(edit app))
+  }
+
+  has_moves = not app.moves().is_empty()
+  if not app.additions().is_empty() {
+    ui.panel("", height: if has_moves { :fill } else { :fit }, () => added_places(edit app))
+  }
+
+  title = wording.set_aside_count(set_aside.size)
+    + if has_moves { " · Tab other panel" } else { "" }
+  ui.panel(title, () => set_aside_list(edit app, set_aside))
+}
+
+fn set_aside_list(edit app: App, set_aside: [SetAside]) {
+  app.selected_set_aside = ui.list("set aside", set_aside.size, app.selected_set_aside, row => {
+    ui.text(wording.set_aside(app.course(), set_aside[row]))
+  })
+
+  if ui.is_pressed(:enter) { app.follow(set_aside[app.selected_set_aside].gift.student) }
+}
+
+fn added_places(edit app: App) {
   added = app.additions()
   if added.is_empty() {
     return ui.text(
