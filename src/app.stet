@@ -21,6 +21,7 @@ pub type Mode =
   | browsing
   | reading_letter
   | confirming_save
+  | confirming_quit
   | finding(Search)
   | listing_holders(Owner)
   | offering(StudentId, selected: Size)
@@ -28,8 +29,9 @@ pub type Mode =
 pub type App {
   pub readonly as_loaded: Frozen<Matching>,  // The result without any added places.
   pub timeline: Timeline,
-  pub readonly given: List<Gift> = [],  // The places by hand in order, whether or not they stand.
-  pub followed: StudentId?,             // This is none only if there are no students.
+  pub readonly given: List<Gift> = [],    // The places by hand in order, whether or not they stand.
+  pub has_unsaved_by_hand: Bool = false,  // since loading or the last save
+  pub followed: StudentId?,               // This is none only if there are no students.
   // to the students who are left out, as `followed` is then
   pub readonly is_narrowed: Bool = false,
   pub mode: Mode = :browsing,
@@ -161,6 +163,7 @@ pub fn App.give(edit self, student: StudentId, project: ProjectId) {
   claim identical(@timeline, old @timeline)
 
   @given.push(Gift { student, project })
+  @has_unsaved_by_hand = true
   @notice = "{@course().students[student].name} has {@course().projects[project].name}, by hand."
 }
 
@@ -177,6 +180,7 @@ pub fn App.take_back(edit self, student: StudentId) {
   @notice = "{name}'s place by hand on {@course().projects[@given[at].project].name} is taken back."
   was_set_aside = @allocation().set_aside
   @given.retain(gift => gift.student != student)
+  @has_unsaved_by_hand = true
 
   // The room that it leaves may go to a place that was set aside.
   allocation = @allocation()

@@ -24,6 +24,10 @@ pub fn show(edit app: App, folder: Path) {
       browse(edit app, folder)
       save_dialog(edit app, folder)
     }
+    :confirming_quit => {
+      browse(edit app, folder)
+      quit_dialog(edit app)
+    }
     :finding(_) => {
       browse(edit app, folder)
       find_dialog(edit app)
@@ -97,7 +101,9 @@ fn browse(edit app: App, folder: Path) {
 
   if ui.is_pressed(:char('o')) { app.toggle_left_out() }
   if ui.is_pressed(:char('u')) { app.undo_additions() }
-  if ui.is_pressed(:char('q')) { ui.quit() }
+  if ui.is_pressed(:char('q')) {
+    if app.has_unsaved_by_hand { app.mode = :confirming_quit } else { ui.quit() }
+  }
 }
 
 fn find_dialog(edit app: App) {
@@ -177,6 +183,15 @@ fn save_dialog(edit app: App, folder: Path) {
   })
 }
 
+fn quit_dialog(edit app: App) {
+  ui.dialog("quit", "Quit without saving?", gap: 1, () => {
+    ui.text("Your changes to the places by hand will be lost.")
+    if ui.is_pressed(:char('y'), help: "quit") { ui.quit() }
+    if ui.is_pressed(:char('n'), help: "go back") or ui.is_pressed(:escape) { app.mode = :browsing }
+    ui.key_help()
+  })
+}
+
 fn save(edit app: App, folder: Path) {
   // What's saved is the run on the screen, with any added places and places by hand.
   claim before saving.save(_, allocation, loaded) {
@@ -191,6 +206,7 @@ fn save(edit app: App, folder: Path) {
     return
   }
 
+  app.has_unsaved_by_hand = false
   app.notice = "Saved the final allocation and each person's explanation in the folder {name}, beside the sheets."
 }
 

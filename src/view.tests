@@ -647,6 +647,29 @@ test "the Trial tab and the question before a save lead to every place that's se
   for student in 0..students { expect seen.contains("Student {student}, Lengthy") }
 }
 
+fn quits_after(keys: Str) -> Bool {
+  var app = App.new(example()), session = ui.Session.new((80, 24))
+  session.send_keys(keys, uses_alt: false)
+  _ = render(edit session, edit app)
+  session.has_quit()
+}
+
+test "q asks first if a place has been given or taken back since the last save" {
+  keys = give_ines + each("", "x", "sx", "2+sn")
+  expect shows("{keys}q", "Quit without saving?") and not quits_after("{keys}q")
+  expect quits_after("{keys}qy")
+  expect not quits_after("{keys}qn") and not shows("{keys}q{each("n", "\x1b")}", "Quit without")
+}
+
+test "q doesn't ask after a save, or after keys that gave and took nothing" {
+  expect quits_after(each("{give_ines}s", "{give_ines}sg", "og\x1b", "ox", "g", "2+") + "q")
+}
+
+test "q still asks after a save that failed" {
+  Fs.free_bytes = 100
+  expect shows("{give_ines}sq", "Quit without saving?")
+}
+
 type Choices = List<u8> where it.size <= 30
 
 fn explore(take course: Course, size: (Int, Int), choices: Choices) {
