@@ -46,16 +46,23 @@ pub type App {
   claim every method { identical(@as_loaded, old @as_loaded) }
   claim @given.all_distinct(gift => gift.student)
 
-pub fn App.new(take course: Course) -> App {
+pub fn App.new(take course: Course, take given: List<Gift> = []) -> App {
+  proved require given.all_distinct(gift => gift.student)
+  claim result.given == old given
   claim result.as_loaded.course.value == old course and result.course() == old course
 
   followed: StudentId? = if course.students.is_empty() { none } else { 0 }
   timeline = Timeline.new(Frozen.of(course))
-  App { as_loaded: timeline.whole, timeline, followed, notice: warnings(timeline.whole.course) }
+  notice = warnings(Allocation.new(timeline.whole, given))
+  App { as_loaded: timeline.whole, timeline, given, followed, notice }
 }
 
-fn warnings(course: Course) -> Text {
-  lines_of([no_wishes_warning(course), unranked_warning(course)])
+fn warnings(allocation: Allocation) -> Text {
+  lines_of([
+    set_aside_warning(allocation),
+    no_wishes_warning(allocation),
+    unranked_warning(allocation.matching.course),
+  ])
 }
 
 fn lines_of(texts: [Text]) -> Text { texts.filter(text => not text.is_empty()).join("\n") }
@@ -66,12 +73,15 @@ fn set_aside_warning(allocation: Allocation) -> Text {
 }
 
 // A row that's typed with another separator is read as one long name, which she'll see here.
-fn no_wishes_warning(course: Course) -> Text {
+fn no_wishes_warning(allocation: Allocation) -> Text {
+  course = allocation.matching.course
   without = course.students.filter(student => student.wishes.is_empty())
   if without.is_empty() { return "" }
   examples = without.first_items(3).map(student => "\"{student.name}\"").join(", ")
   more = if without.size > 3 { " and others" } else { "" }
-  "{without.size.with_noun("student has", "students have")} no wishes ({examples}{more}), and will get no place."
+  has_place = allocation.by_hand.any(gift => course.students[gift.student].wishes.is_empty())
+  source = if has_place { " from the matching" } else { "" }
+  "{without.size.with_noun("student has", "students have")} no wishes ({examples}{more}), and will get no place{source}."
 }
 
 // The order of the class list can decide these wishes, which she may not have meant it to.

@@ -9,7 +9,6 @@ import system
 import terminal
 import extra/term_ui as ui
 import ./app { App }
-import ./course { Course }
 import ./saving
 import ./sheets { Sheet }
 import ./view
@@ -29,6 +28,8 @@ claim never uses file_trees.save_tree_with except [saving.save]
 //   supervisors.csv  supervisor, limit, and then students, the best first
 //   projects.csv     project, supervisor, limit
 //   students.csv     student, and then projects, the favorite first
+//
+// It may also hold the by-hand.csv from a save, with a student and a project in each row.
 data Options { folder: cli.File }
 
 Options is cli.Cli { folder as "FOLDER" }
@@ -38,12 +39,19 @@ const time_to_stop = 5s
 
 fn read_sheet(folder: Path, sheet: Sheet) -> Text { io.read_text("{folder}/{sheet.file}") }
 
-fn load(folder: Path) -> Course {
-  sheets.parse(
+fn load(folder: Path) -> App {
+  course = sheets.parse(
     read_sheet(folder, :supervisors),
     read_sheet(folder, :projects),
     read_sheet(folder, :students),
   )
+
+  by_hand = read_sheet(folder, :by_hand) catch io.Error { reason: :missing, .. } {
+    return App.new(course)
+  }
+
+  given = sheets.parse_by_hand(course, by_hand)
+  App.new(course, given)
 }
 
 fn report_mistakes(invalid: sheets.Invalid) -> u8 {
@@ -72,14 +80,13 @@ fn run_on_screen(edit app: App, folder: Path) -> ui.Ending {
 fn main() -> u8 {
   options = cli.read<Options>("missed") catch e { return cli.report(e) }
   folder = options.folder.path()
-  loaded = load(folder) catch e {
+  var app = load(folder) catch e {
     return match e {
       io.Error(problem) => io.report(1, "missed: {problem}")
       sheets.Invalid(invalid) => report_mistakes(invalid)
     }
   }
 
-  var app = App.new(loaded)
   ending = run_on_screen(edit app, folder) catch e {
     return io.report(1, "missed: can't use the terminal: {e}")
   }

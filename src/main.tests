@@ -73,3 +73,31 @@ test "a trial is saved in the folder, and the loaded sheets stay as they were" {
   expect Fs.files["term/projects.csv"] == worlds.example_projects
   expect Fs.files["term/students.csv"] == worlds.example_students
 }
+
+test "a saved by-hand.csv carries the places over to another day" {
+  run_as_written()
+  Stdin.after(1s, "og\rs")
+  Stdin.after(5s, "q")
+  expect main() == 0
+
+  Fs.write_file("term/by-hand.csv", Fs.files["term/allocation-1/by-hand.csv"].utf8_lossy())
+  Stdin.after(10s, "s")
+  Stdin.after(15s, "q")
+  expect main() == 0
+  expect Fs.files["term/allocation-2/allocation.csv"].contains(
+    "Ines,Music Search,Dr Mehta,by hand,"
+  )
+}
+
+test "a mistake in by-hand.csv is listed, and the screen isn't opened" {
+  run_as_written()
+  Fs.write_file("term/by-hand.csv", "student,project\nInes,Chess")
+  expect main() == 1 and Stdout.out.is_empty()
+  expect Log.lines == [`missed: by-hand.csv, line 2: "Chess" isn't in projects.csv`]
+}
+
+test "a by-hand.csv that can't be read isn't taken for a missing one" {
+  run_as_written()
+  Fs.files["term/by-hand.csv"] = [0xff]
+  expect main() == 1 and Log.lines.any(line => line.contains("term/by-hand.csv"))
+}

@@ -3,6 +3,7 @@ import system { FakeDisk, FakeLog }
 import tasks
 import unix { FakeProcess }
 import ./allocation { Gift }
+import ./course { Entry, Project, Supervisor }
 import ./sheets
 import ./worlds {
   World, allocation_of, among_strangers, course_of, crowded, delayed, example, strangers, vacated,
@@ -105,6 +106,24 @@ test "only the places by hand that stand are saved, in the order given" {
     == ["student,project", "Sam,Maps", "Raj,Maps"]
   expect contents(allocation_of(crowded(), [matched]), crowded())
     == contents(allocation_of(crowded()), crowded())
+}
+
+const name_parts: List<Text> = ["'", "=", "-", "+", "@", ",", ";", "\"", "a b", "é", "007", "true"]
+
+type NamePart = Int where 0 <= it < 12
+type OddName = List<NamePart> where 1 <= it.size <= 4
+
+test "a saved by-hand.csv loads again, whatever the names" (parts: OddName) {
+  name = parts.map(part => name_parts[part]).join("")
+  names: List<Text> = [name, "'{name}"]  // A save may write the first as the second.
+  course = Course.new(
+    [Supervisor { name: "Dr Ng", limit: 2, ranking: [] }],
+    names.map(title => Project { name: title, supervisor: 0, limit: 1 }),
+    names.map(student => Entry { name: student, projects: [] }),
+  )
+
+  given = [Gift { student: 1, project: 0 }, Gift { student: 0, project: 1 }]
+  expect sheets.parse_by_hand(course, by_hand(allocation_of(course, given))) == given
 }
 
 test "each person's file has their own letter" {

@@ -1,13 +1,15 @@
-// Reads a Course from the coordinator's three spreadsheets.
+// Reads a Course from the coordinator's three spreadsheets, and any places by hand from a fourth.
 import csv
 import unicode
-import ./course { Course, Entry, Project, Supervisor, is_preference }
+import ./allocation { Gift }
+import ./course { Course, Entry, Project, StudentId, Supervisor, is_preference }
 
 // `headings` are the columns that a sheet has to begin with. `noun` is what each row describes.
 pub table Sheet | file: Str         | noun: Str    | headings: Str {
   supervisors   | "supervisors.csv" | "supervisor" | "supervisor,limit"
   projects      | "projects.csv"    | "project"    | "project,supervisor,limit"
   students      | "students.csv"    | "student"    | "student"
+  by_hand       | "by-hand.csv"     | "student"    | "student,project"
 }
 
 const separators: [csv.Separator; 3] = [',', ';', '\t']
@@ -23,6 +25,17 @@ type Row { sheet: Sheet, line: Size, cells: List<Text> }
 fn Row.cell(self, column: Size) -> Str { @cells.get(column) else "" }
 
 fn Row.mistake(self, message: Str) -> Mistake { Mistake { sheet: @sheet, line: @line, message } }
+
+fn Row.repeats(self, line: Size) -> Mistake { @mistake("\"{@cell(0)}\" is already on line {line}") }
+
+fn Row.names_nothing(self, column: Size, among: Sheet) -> Mistake {
+  name = @cell(column)
+  if name.is_empty() {
+    return @mistake("column {column + 1} is blank, where a {among.noun} should be")
+  }
+
+  @mistake("\"{name}\" isn't in {among.file}")
+}
 
 // A sheet's rows below its header, and the position of each by its name's key.
 type Named { sheet: Sheet, rows: List<Row>, ids: Map<Text, Size> }
@@ -101,6 +114,53 @@ pub fn parse(supervisors_csv: Str, projects_csv: Str, students_csv: Str) -> Cour
   entries = read_entries(student_sheet, project_sheet, edit mistakes)
   if not mistakes.is_empty() { fail Invalid { mistakes } }
   Course.new(supervisors, projects, entries)
+}
+
+// The places by hand, in the order of their rows.
+pub fn parse_by_hand(course: Course, text: Str) -> List<Gift> {
+  claim if succeeds { result.all_distinct(gift => gift.student) }
+
+  var mistakes = List<Mistake>(), given = List<Gift>(), lines = Map<StudentId, Size>()
+  sheet = read_sheet(:by_hand, text, first_separator(text), edit mistakes)
+  students = ids_by_name(course.students.map(student => student.name))
+  projects = ids_by_name(course.projects.map(project => project.name))
+  for row in sheet.rows {
+    student = look_up_saved(row, 0, :students, students, edit mistakes) else continue
+    project = look_up_saved(row, 1, :projects, projects, edit mistakes) else continue
+    if lines.get(student) is some(earlier) {
+      mistakes.push(row.repeats(earlier))
+    } else {
+      lines[student] = row.line
+      given.push(Gift { student, project })
+    }
+  }
+
+  if not mistakes.is_empty() {
+    fail Invalid { mistakes: mistakes.sorted_by(mistake => mistake.line) }
+  }
+
+  given
+}
+
+fn ids_by_name(names: [Text]) -> Map<Text, Size> {
+  var ids = Map<Text, Size>()
+  for id, name in names { ids[unicode.name_key(name)] = id }
+  ids
+}
+
+// A save puts ' before a name that a spreadsheet would run as a formula. A typed name may begin
+// with a ' of its own.
+fn look_up_saved(
+  row: Row,
+  column: Size,
+  among: Sheet,
+  ids: Map<Text, Size>,
+  edit mistakes: List<Mistake>,
+) -> Size? {
+  name = row.cell(column)
+  found = ids.get(unicode.name_key(csv.unescape_formula(name))) else ids.get(unicode.name_key(name))
+  if found is none { mistakes.push(row.names_nothing(column, among)) }
+  found
 }
 
 fn read_supervisors(
@@ -211,7 +271,7 @@ fn read_sheet(
     } else if name.chars.any(char => char.is_unsafe_to_print()) {
       mistakes.push(row.mistake("the {sheet.noun}'s name has a control character in it"))
     } else if named.ids.get(key) is some(earlier) {
-      mistakes.push(row.mistake("\"{name}\" is already on line {named.rows[earlier].line}"))
+      mistakes.push(row.repeats(named.rows[earlier].line))
     } else {
       named.rows.push(row)
       named.ids[key] = named.rows.size - 1
@@ -278,17 +338,8 @@ fn read_limit(row: Row, column: Size, edit mistakes: List<Mistake>) -> Size? {
 }
 
 fn look_up(row: Row, column: Size, among: Named, edit mistakes: List<Mistake>) -> Size? {
-  name = row.cell(column)
-  if among.ids.get(unicode.name_key(name)) is some(id) { return id }
-  mistakes.push(
-    row.mistake(
-      if name.is_empty() {
-        "column {column + 1} is blank, where a {among.sheet.noun} should be"
-      } else {
-        "\"{name}\" isn't in {among.sheet.file}"
-      }
-    )
-  )
+  if among.ids.get(unicode.name_key(row.cell(column))) is some(id) { return id }
+  mistakes.push(row.names_nothing(column, among.sheet))
   none
 }
 

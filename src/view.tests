@@ -2,10 +2,13 @@
 import system { FakeDisk }
 import unix { FakeProcess }
 import extra/tui { Frame }
+import ./allocation { Gift }
 import ./course { Course, Entry, Project, Supervisor }
 import ./matching { Matching }
 import ./sheets
-import ./worlds { World, among_strangers, course_of, crowded, delayed, example, strangers, vacated }
+import ./worlds {
+  Gifts, World, among_strangers, course_of, crowded, delayed, example, gifts_of, strangers, vacated,
+}
 
 with Fs, Disk, FileInfo, FileControl = FakeDisk.new(), Process = FakeProcess.new()
 
@@ -633,8 +636,8 @@ test "the Trial tab and the question before a save lead to every place that's se
   has_trial: Bool,
 ) {
   set_time_limit(120s)  // Each course draws up to 120 screens.
-  var app = App.new(all_closed(students, "Lengthy ".repeat(title_words).trim()))
-  for student in 0..students { app.give(student, 0) }
+  given = List.filled_by(students, student => Gift { student, project: 0 })
+  var app = App.new(all_closed(students, "Lengthy ".repeat(title_words).trim()), given)
   var session = ui.Session.new((80, 24)), seen = ""
 
   if has_trial { session.send_keys(opening(1)) }
@@ -645,6 +648,30 @@ test "the Trial tab and the question before a save lead to every place that's se
   }
 
   for student in 0..students { expect seen.contains("Student {student}, Lengthy") }
+}
+
+fn words_with_loaded(by_hand: Str, keys: Str) -> Text {
+  var app = App.new(crowded(), sheets.parse_by_hand(crowded(), "student,project\n{by_hand}"))
+  var session = ui.Session.new((80, 24))
+  session.send_keys(keys)
+  words_on(render(edit session, edit app))
+}
+
+test "loaded places that can't stand are set aside, and the first screen says how many" {
+  rows = "Pia,Maps\nQuin,Bees\nSam,Maps\nRaj,Maps"
+  expect words_with_loaded(rows, "").contains("2 places by hand are set aside.")
+  expect words_with_loaded(rows, "4")
+    .contains("Pia, Maps: the student has a matched place Quin, Bees: the project is full")
+  expect words_with_loaded(rows, "e").contains("3 of 4 placed")
+  expect words_with_loaded(rows, "2e").contains("1st Pia Maps 2/3 0 Raj (by hand), Sam (by hand)")
+  expect not words_with_loaded(rows, "q").contains("Quit without")
+  expect words_with_loaded(rows, "xq").contains("Quit without")
+  expect not words_with_loaded("Sam,Maps", "").contains("set aside")
+}
+
+test "the first screen doesn't say that a student with a place by hand will have none" {
+  expect words_with_loaded("Sam,Maps", "").contains("will get no place from the matching.")
+  expect words_with_loaded("Raj,Maps", "").contains("will get no place.")
 }
 
 fn quits_after(keys: Str) -> Bool {
@@ -672,8 +699,8 @@ test "q still asks after a save that failed" {
 
 type Choices = List<u8> where it.size <= 30
 
-fn explore(take course: Course, size: (Int, Int), choices: Choices) {
-  var app = App.new(course), session = ui.Session.new(size)
+fn explore(take course: Course, size: (Int, Int), choices: Choices, given: [Gift] = []) {
+  var app = App.new(course, given), session = ui.Session.new(size)
   _ = render(edit session, edit app)
   for choice in choices {
     events = session.active_events()
@@ -697,6 +724,15 @@ test "whatever is pressed, the step on screen belongs to the run that would be s
   choices: Choices,
 ) {
   explore(course_of(world), (80, 24), choices)
+}
+
+test "the same holds with places by hand, on a screen of any size" (
+  world: World,
+  gifts: Gifts,
+  size: (u8, u8),
+  choices: Choices,
+) {
+  explore(course_of(world), (Int(size.0) / 2, Int(size.1) / 6), choices, gifts_of(gifts))
 }
 
 test "a screen of any size can be drawn" (columns: u8, rows: u8, choices: Choices) {
