@@ -1,7 +1,7 @@
 #!/usr/bin/env python3
 """Drives the built program through a course far larger than a real one, and checks the saved
 allocation against the sheets, using nothing of the program's own."""
-import collections, csv, fcntl, os, pty, random, re, select, stat, struct, sys, termios, time
+import collections, csv, fcntl, os, pathlib, pty, random, re, select, stat, struct, sys, termios, time
 
 STUDENTS = int(sys.argv[1]) if len(sys.argv) > 1 else 3000
 WISHES = 10
@@ -18,6 +18,13 @@ wishes = {
     student: list(dict.fromkeys(projects[int(len(projects) * rng.random() ** 2)] for _ in range(WISHES)))
     for student in students
 }
+
+# Nobody asks for these, so that there's room to give by hand.
+for n in range(STUDENTS // 10):
+    supervisor_limit[f"Dr Spare {n // 2}"] = 3
+    supervisor_of[f"Spare {n}"], project_limit[f"Spare {n}"] = f"Dr Spare {n // 2}", 2
+projects = list(supervisor_of)
+
 applicants = collections.defaultdict(dict)
 for student in students:
     for project in wishes[student]:
@@ -30,8 +37,8 @@ def write(name, header, rows):
         csv.writer(file).writerows([header, *rows])
 
 
-def read(name):
-    with open(f"term/allocation-1/{name}.csv", encoding="utf-8-sig", newline="") as file:
+def read(name, save=1):
+    with open(f"term/allocation-{save}/{name}.csv", encoding="utf-8-sig", newline="") as file:
         return list(csv.DictReader(file))
 
 
@@ -42,10 +49,13 @@ write("projects", ["project", "supervisor", "limit"],
 write("supervisors", ["supervisor", "limit"],
       ([name, limit, *ranking[name]] for name, limit in supervisor_limit.items()))
 
-pid, terminal = pty.fork()
-if pid == 0:
-    fcntl.ioctl(0, termios.TIOCSWINSZ, struct.pack("HHHH", 30, 120, 0, 0))
-    os.execve(os.environ["PROGRAM"], ["missed", "term"], {**os.environ, "TERM": "xterm"})
+
+def start():
+    pid, terminal = pty.fork()
+    if pid == 0:
+        fcntl.ioctl(0, termios.TIOCSWINSZ, struct.pack("HHHH", 30, 120, 0, 0))
+        os.execve(os.environ["PROGRAM"], ["missed", "term"], {**os.environ, "TERM": "xterm"})
+    return pid, terminal
 
 
 def press(keys, expected):
@@ -59,7 +69,20 @@ def press(keys, expected):
     print(f"{keys!r}: {time.monotonic() - started:.3f} s")
 
 
+def finish():
+    os.write(terminal, b"q")
+    try:
+        while os.read(terminal, 1 << 16):
+            pass
+    except OSError:
+        pass  # Linux reports the terminal's closing as an error.
+    _, status, usage = os.wait4(pid, 0)
+    assert status == 0, status
+    print(f"peak memory: {usage.ru_maxrss // 1024} MB")
+
+
 redraw = "\x0c"
+pid, terminal = start()
 press("", "Nobody has applied yet")
 press("]" + redraw, f"application {STUDENTS} of")
 press("e" + redraw, "Finished")
@@ -69,15 +92,7 @@ press("2+" + redraw, "With Dr 0 +1")
 press("4" + redraw, "Added: Dr 0 +1")
 press("3u" + redraw, "as they were loaded")
 press("s", "Saved")
-os.write(terminal, b"q")
-try:
-    while os.read(terminal, 1 << 16):
-        pass
-except OSError:
-    pass  # Linux reports the terminal's closing as an error.
-_, status, usage = os.wait4(pid, 0)
-assert status == 0, status
-print(f"peak memory: {usage.ru_maxrss // 1024} MB")
+finish()
 
 allocation = read("allocation")
 assert [row["student"] for row in allocation] == students
@@ -150,3 +165,54 @@ for number, supervisor in enumerate(supervisor_limit, 1):
     assert re.findall(r"Student \d+x", letter) == [
         student for project in offered[supervisor] for student in sorted(holders[project], key=holders[project].get)
     ], letter
+
+# Another day, with a place by hand for everyone but one student, who's then given one at the keys.
+left_out = [student for student in students if student not in place]
+taken, standing = collections.Counter({owner: len(holders[owner]) for owner in limits}), {}
+
+
+def room(project):
+    return min(limits[owner] - taken[owner] for owner in (project, supervisor_of[project]))
+
+
+def give(student, project):
+    if student not in place and room(project) > 0:
+        standing[student] = project
+        taken.update([project, supervisor_of[project]])
+
+
+# Half are on projects that have room. One supervisor gets none, so that there's something to offer.
+with_room = [project for project in projects if room(project) > 0]
+pools = [[project for project in pool if supervisor_of[project] != supervisor_of[with_room[-1]]]
+         for pool in (projects, with_room)]
+given = [(student, rng.choice(rng.choice(pools))) for student in rng.sample(students, STUDENTS) if student != left_out[0]]
+write("by-hand", ["student", "project"], given)
+for student, project in given:
+    give(student, project)
+set_aside = f"{len(given) - len(standing):,} places by hand are set aside"
+offered_first = next(project for project in projects if room(project) > 0)
+
+pid, terminal = start()
+press("", set_aside)
+press("4" + redraw, next(f"{student}, {project}: the" for student, project in given if student not in standing))
+press("2e" + redraw, f"{len(place) + len(standing)} of {STUDENTS} placed")
+press("o" + redraw, f"Left out: {len(left_out)}")
+press("g" + redraw, f"{offered_first}, with {supervisor_of[offered_first]}, can take {room(offered_first)} more")
+press("\rx" + redraw, "is taken back")
+press("g\r" + redraw, f"{left_out[0]} has {offered_first}, by hand")
+give(left_out[0], offered_first)
+press("s" + redraw, "Save without what's set aside?")
+press("y", "Saved")
+finish()
+
+assert [(row["student"], row["project"]) for row in read("by-hand", 2)] == list(standing.items())
+assert {row["name"]: int(row["taken"]) for row in read("limits", 2)} == {owner: taken[owner] for owner in limits}
+assert read("applications", 2) == read("applications")
+for before, after in zip(allocation, read("allocation", 2), strict=True):
+    letters = [pathlib.Path(f"term/allocation-{save}/{before['explanation']}").read_text() for save in (1, 2)]
+    if project := standing.get(before["student"]):
+        assert after == before | {"project": project, "supervisor": supervisor_of[project], "choice": "by hand"}
+        told = f"You have {project}, with {supervisor_of[project]}. The coordinator gave it to you after the matching,"
+        assert letters[1] == letters[0].replace("You don't have a project,", told) != letters[0]
+    else:
+        assert after == before and letters[0] == letters[1]
