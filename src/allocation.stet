@@ -1,5 +1,5 @@
 // A matching, with the places that the coordinator has given by hand after it.
-import ./course { Course, Owner, ProjectId, StudentId, is_rank_in, position_in }
+import ./course { Course, Owner, ProjectId, StudentId, Wish, is_rank_in, position_in }
 import ./matching { Matching }
 
 // A place given by hand.
@@ -62,17 +62,69 @@ pub spec fn taken_with(matching: Matching, by_hand: [Gift], owner: Owner) -> Int
   matching.taken(owner) + by_hand.count(gift => gift.is_under(matching.course, owner))
 }
 
+// How many more students a project can take under both limits.
+pub spec fn room_on(matching: Matching, by_hand: [Gift], id: ProjectId) -> Int {
+  project = matching.course.projects.get(id) else return 0
+  supervisor = matching.course.supervisors[project.supervisor]
+  min(
+    project.limit - taken_with(matching, by_hand, :project(id)),
+    supervisor.limit - taken_with(matching, by_hand, :supervisor(project.supervisor)),
+  )
+}
+
+// The first reason, if any, why a place can't stand after the ones that do so far.
+pub spec fn obstacle_after(matching: Matching, by_hand: [Gift], gift: Gift) -> Obstacle? {
+  if matching.standings.get(gift.student)?.is_placed == true { return :matched }
+  if room_on(matching, by_hand, gift.project) > 0 { return none }
+  project = matching.course.projects.get(gift.project) else return :project_full
+  is_full = taken_with(matching, by_hand, :project(gift.project)) >= project.limit
+  if is_full { :project_full } else { :supervisor_full }
+}
+
+// Of the places that were given in this order, those that stand, and those that don't.
+pub spec fn standing_of(matching: Matching, given: [Gift]) -> [Gift] {
+  claim every gift in result { given.has(gift) }
+
+  last = given.last() else return []
+  earlier = standing_of(matching, given[..given.size - 1])
+  if obstacle_after(matching, earlier, last) is none { earlier + [last] } else { earlier }
+}
+
+pub spec fn set_aside_of(matching: Matching, given: [Gift]) -> [SetAside] {
+  gift = given.last() else return []
+  earlier = given[..given.size - 1]
+  obstacle = obstacle_after(matching, standing_of(matching, earlier), gift)
+    else return set_aside_of(matching, earlier)
+  set_aside_of(matching, earlier) + [SetAside { gift, obstacle }]
+}
+
 // Takes the places by hand in order, and sets aside each one that can't stand.
 pub fn Allocation.new(matching: Frozen<Matching>, given: [Gift]) -> Allocation {
   proved require given.all_distinct(gift => gift.student)
+  claim identical(result.matching, matching)
+  claim result.by_hand == standing_of(matching, given)
+  claim result.set_aside == set_aside_of(matching, given)
 
   var allocation = Allocation { matching, by_hand: [], set_aside: [], by_hand_counts: Map() }
-  for gift in given { allocation.add(gift) }
+  for at, gift in given {
+    invariant identical(allocation.matching, matching)
+    invariant allocation.by_hand == standing_of(matching, given[..at])
+    invariant allocation.set_aside == set_aside_of(matching, given[..at])
+
+    allocation.add(gift)
+  }
+
   allocation
 }
 
 fn Allocation.add(edit self, gift: Gift) {
   proved require every earlier in @by_hand { earlier.student != gift.student }
+  claim identical(@matching, old @matching)
+  claim match obstacle_after(@matching, old @by_hand, gift) {
+    some(obstacle) =>
+      @by_hand == old @by_hand and @set_aside == old @set_aside + [SetAside { gift, obstacle }]
+    none => @by_hand == old @by_hand + [gift] and @set_aside == old @set_aside
+  }
 
   if @obstacle_to(gift) is some(obstacle) { return @set_aside.push(SetAside { gift, obstacle }) }
 
@@ -104,6 +156,26 @@ pub fn Allocation.placed(self) -> Int {
 // All who count toward this owner's limit. They're in the supervisor's order however they got their
 // places, so that the order doesn't show who was placed by hand.
 pub fn Allocation.holders(self, owner: Owner) -> List<Holder> {
+  claim every holder in result {
+    if holder.is_by_hand {
+      gift = Gift { student: holder.student, project: holder.project }
+      @by_hand.has(gift) and gift.is_under(@matching.course, owner)
+    } else {
+      any held in @matching.holders(owner) {
+        (held.student, held.project) == (holder.student, holder.project)
+      }
+    }
+  }
+
+  claim result.size == taken_with(@matching, @by_hand, owner)
+
+  // Each comes later in the supervisor's order than the one before, so none is there twice.
+  spec order = @matching.course.supervisors[@matching.course.supervisor_over(owner)].ranking
+  claim every holder in result { is_rank_in(order, holder.student, holder.rank) }
+  claim every at in 1..result.size {
+    position_in(order, result[at - 1].student) < position_in(order, result[at].student)
+  }
+
   course = @matching.course
   ranking = course.supervisors[course.supervisor_over(owner)].ranking
   var found = @matching.holders(owner).map(held => Holder {
@@ -113,7 +185,13 @@ pub fn Allocation.holders(self, owner: Owner) -> List<Holder> {
     is_by_hand: false,
   })
 
-  for gift in @by_hand {
+  for at, gift in @by_hand {
+    invariant found.all_distinct(holder => holder.student)
+    invariant every holder in found {
+      is_rank_in(ranking, holder.student, holder.rank)
+        and every later in @by_hand[at..] { later.student != holder.student }
+    }
+
     if not gift.is_under(course, owner) { continue }
     rank = ranking.find(gift.student)
     found.push(Holder { student: gift.student, project: gift.project, rank, is_by_hand: true })
@@ -135,6 +213,16 @@ fn Allocation.room_under(self, owner: Owner) -> Int {
 
 // The projects that have room, in the order of their sheet.
 pub fn Allocation.offers(self) -> List<Offer> {
+  claim every offer in result {
+    0 < offer.room == room_on(@matching, @by_hand, offer.project)
+  }
+
+  claim every id in 0..@matching.course.projects.size {
+    room_on(@matching, @by_hand, id) == 0 or any offer in result { offer.project == id }
+  }
+
+  claim every at in 1..result.size { result[at - 1].project < result[at].project }
+
   var offers = List<Offer>()
   for id, project in @matching.course.projects {
     room = min(@room_under(:project(id)), @room_under(:supervisor(project.supervisor)))
@@ -142,4 +230,12 @@ pub fn Allocation.offers(self) -> List<Offer> {
   }
 
   offers
+}
+
+// A harm to rule out: a project goes by hand to one student, though another was told that it had no
+// place for them.
+pub proof fn nobody_is_passed_over_by_hand(allocation: Allocation, missed: Wish) {
+  require allocation.matching.course.has(missed)
+  require missed.choice < allocation.matching.standings[missed.student].losses.size
+  claim every gift in allocation.by_hand { gift.project != missed.project }
 }

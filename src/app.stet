@@ -1,6 +1,6 @@
 // The state of the interface, and what the coordinator can do to it.
 import unicode
-import ./allocation { Allocation, Gift }
+import ./allocation { Allocation, Gift, set_aside_of, standing_of }
 import ./course { Course, Owner, ProjectId, StudentId }
 import ./matching { Matching, steps_lead_to_the_end }
 import ./timeline { Timeline }
@@ -98,10 +98,20 @@ pub fn App.course(self) -> read Course { @timeline.whole.course.value }
 
 // The end of the run, with the places by hand. It's worked out afresh, so call it once for a whole
 // table.
-pub fn App.allocation(self) -> Allocation { Allocation.new(@timeline.whole, @given) }
+pub fn App.allocation(self) -> Allocation {
+  claim identical(result.matching, @timeline.whole)
+  claim result.by_hand == standing_of(@timeline.whole, @given)
+  claim result.set_aside == set_aside_of(@timeline.whole, @given)
+
+  Allocation.new(@timeline.whole, @given)
+}
 
 // The step on the screen. Places by hand come after the last application.
 pub fn App.shown(self) -> Allocation {
+  claim identical(result.matching, @timeline.now)
+  claim result.by_hand
+    == if @timeline.is_at_end() { standing_of(@timeline.whole, @given) } else { [] }
+
   if @timeline.is_at_end() { @allocation() } else { Allocation.new(@timeline.now, []) }
 }
 
@@ -202,6 +212,7 @@ pub fn App.take_back(edit self, student: StudentId) {
 }
 
 pub fn App.add_place(edit self, owner: Owner) {
+  claim @given == old @given
   spec before = old @course()
   claim if before.limit_of(owner) < before.students.size {
     @course().is_with_limit(before, owner, before.limit_of(owner) + 1) and @timeline.is_at_end()
@@ -218,6 +229,7 @@ pub fn App.add_place(edit self, owner: Owner) {
 }
 
 pub fn App.remove_place(edit self, owner: Owner) {
+  claim @given == old @given
   spec before = old @course()
   claim if before.limit_of(owner) > @as_loaded.course.limit_of(owner) {
     @course().is_with_limit(before, owner, before.limit_of(owner) - 1) and @timeline.is_at_end()
@@ -233,6 +245,7 @@ pub fn App.remove_place(edit self, owner: Owner) {
 }
 
 pub fn App.undo_additions(edit self) {
+  claim @given == old @given
   claim if (old self).additions().is_empty() {
     identical(@timeline, old @timeline)
   } else {

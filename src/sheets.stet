@@ -116,15 +116,43 @@ pub fn parse(supervisors_csv: Str, projects_csv: Str, students_csv: Str) -> Cour
   Course.new(supervisors, projects, entries)
 }
 
+// Whether this cell has this name, as it's typed or as it's saved.
+spec fn has_name(row: Row, column: Size, name: Str) -> Bool {
+  unicode.name_key(name) == unicode.name_key(row.cell(column))
+    or unicode.name_key(name) == unicode.name_key(csv.unescape_formula(row.cell(column)))
+}
+
+spec fn gives_gift(row: Row, course: Course, gift: Gift) -> Bool {
+  gift.student < course.students.size
+    and gift.project < course.projects.size
+    and has_name(row, 0, course.students[gift.student].name)
+    and has_name(row, 1, course.projects[gift.project].name)
+}
+
 // The places by hand, in the order of their rows.
 pub fn parse_by_hand(course: Course, text: Str) -> List<Gift> {
   claim if succeeds { result.all_distinct(gift => gift.student) }
+
+  // There's one for each row below the headings, with the student and the project that it names.
+  claim if succeeds {
+    rows = read_rows(:by_hand, text, first_separator(text))[1..]
+    result.size == rows.size and every at, gift in result { gives_gift(rows[at], course, gift) }
+  }
 
   var mistakes = List<Mistake>(), given = List<Gift>(), lines = Map<StudentId, Size>()
   sheet = read_sheet(:by_hand, text, first_separator(text), edit mistakes)
   students = ids_by_name(course.students.map(student => student.name))
   projects = ids_by_name(course.projects.map(project => project.name))
-  for row in sheet.rows {
+  spec was_read = mistakes.is_empty()
+  for at, row in sheet.rows {
+    invariant given.all_distinct(gift => gift.student)
+    invariant every gift in given { lines.has(gift.student) }
+    invariant if mistakes.is_empty() {
+      was_read
+        and given.size == at
+        and every done, gift in given { gives_gift(sheet.rows[done], course, gift) }
+    }
+
     student = look_up_saved(row, 0, :students, students, edit mistakes) else continue
     project = look_up_saved(row, 1, :projects, projects, edit mistakes) else continue
     if lines.get(student) is some(earlier) {
@@ -143,6 +171,8 @@ pub fn parse_by_hand(course: Course, text: Str) -> List<Gift> {
 }
 
 fn ids_by_name(names: [Text]) -> Map<Text, Size> {
+  claim every key, id in result { id < names.size and unicode.name_key(names[id]) == key }
+
   var ids = Map<Text, Size>()
   for id, name in names { ids[unicode.name_key(name)] = id }
   ids

@@ -144,6 +144,7 @@ fn offer_dialog(edit app: App, student: StudentId, selected: Size) {
     ui.label("↑↓ choose  Enter give  Esc cancel", style: styles.muted)
     if chosen != selected { app.mode = :offering(student, chosen) }
     if ui.is_pressed(:enter) {
+      // allow(slow-guard): it runs once for each place that she gives.
       app.give(student, offers[chosen].project)
       app.mode = :browsing
     }
