@@ -107,9 +107,7 @@ pub fn Allocation.new(matching: Frozen<Matching>, given: [Gift]) -> Allocation {
 
   var allocation = Allocation { matching, by_hand: [], set_aside: [], by_hand_counts: Map() }
   for at, gift in given {
-    invariant identical(allocation.matching, matching)
     invariant allocation.by_hand == standing_of(matching, given[..at])
-    invariant allocation.set_aside == set_aside_of(matching, given[..at])
 
     allocation.add(gift)
   }

@@ -32,7 +32,8 @@ pub type App {
   pub readonly given: List<Gift> = [],    // The places by hand in order, whether or not they stand.
   pub has_unsaved_by_hand: Bool = false,  // since loading or the last save
   pub followed: StudentId?,               // This is none only if there are no students.
-  // to the students who are left out, as `followed` is then
+
+  // Whether the Students tab lists just those who are left out. `followed` is then one of them.
   pub readonly is_narrowed: Bool = false,
   pub mode: Mode = :browsing,
   pub tab: Tab = :students,

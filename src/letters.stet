@@ -77,6 +77,7 @@ pub proof fn giving_affects_nobody_else(
     if for_student(after, other) returns now { now == was }
   }
 
+  // All that their letter depends on is as it was.
   letters_are_private(before, other, after, other)
 }
 

@@ -145,7 +145,6 @@ pub fn parse_by_hand(course: Course, text: Str) -> List<Gift> {
   projects = ids_by_name(course.projects.map(project => project.name))
   spec was_read = mistakes.is_empty()
   for at, row in sheet.rows {
-    invariant given.all_distinct(gift => gift.student)
     invariant every gift in given { lines.has(gift.student) }
     invariant if mistakes.is_empty() {
       was_read
