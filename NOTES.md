@@ -37,7 +37,7 @@ None.
 - `o` narrows the Students tab to those whom the finished matching leaves out, with any added places and whatever has been given by hand. It opens that tab, follows the first of them unless she's following one already, and stays at the same step.
 - Everyone is shown again as soon as the followed student isn't left out, whether she followed someone else or a change of limits placed them.
 - `g` offers the projects that have room under both limits, counting the places by hand that stand. If it has nothing to offer, it says why and stays at the same step.
-- A student has at most one place by hand, even if it's set aside. To give another, she takes that one back first. `x` stays at the same step.
+- A student has at most one place by hand, even if it's set aside. To give another, she takes that one back first. `x` stays at the same step, and says so if another student's place now stands.
 - Places by hand come after the last application, and the matching takes no notice of them. Nor do "better off" and "worse off".
 - They're taken in the order given. One is set aside if its student has a matched place, or else if the project is full, or else if the supervisor is. It stands again whenever it can. `x` removes it, and `u` doesn't.
 - The Trial tab and the question before a save list all that are set aside. The first screen and the result of a trial say how many there are.
