@@ -2,12 +2,23 @@
 // ranks and nothing about anyone else.
 import ./allocation { Allocation }
 import ./course { Course, Limits, ProjectId, StudentId, Wish }
+import ./matching { Matching }
 import ./misses { Miss }
 import ./roster { Limit }
 
-pub data Disclosure { name: Text, place: Choice?, by_hand: GivenPlace?, missed: List<MissedChoice> }
+const max_listed = 200
 
-pub data GivenPlace { project: Text, supervisor: Text }
+pub data Disclosure {
+  name: Text,
+  place: Choice?,
+  by_hand: NamedProject?,
+  missed: List<MissedChoice>,
+}
+
+pub data NamedProject { project: Text, supervisor: Text }
+
+// The projects that a student who has none is pointed to.
+pub data RoomLeft { listed: List<NamedProject>, has_more: Bool }
 
 // `position` is in the student's own list.
 pub data Choice { position: Size, project: Text, supervisor: Text }
@@ -29,7 +40,7 @@ spec fn Choice.describes(self, course: Course, wish: Wish) -> Bool {
     and @supervisor == course.supervisors[project.supervisor].name
 }
 
-spec fn GivenPlace.describes(self, course: Course, id: ProjectId) -> Bool {
+spec fn NamedProject.describes(self, course: Course, id: ProjectId) -> Bool {
   project = course.projects[id]
   @project == project.name and @supervisor == course.supervisors[project.supervisor].name
 }
@@ -68,10 +79,7 @@ pub fn of(allocation: Allocation, student: StudentId) -> Disclosure {
   Disclosure {
     name: course.students[student].name,
     place: allocation.matching.place_of(student).map(wish => choice_of(course, wish)),
-    by_hand: allocation.by_hand_for(student).map(project => GivenPlace {
-      project: course.projects[project].name,
-      supervisor: course.supervisors[course.projects[project].supervisor].name,
-    }),
+    by_hand: allocation.by_hand_for(student).map(project => names_of(course, project)),
     missed: misses.of(allocation.matching, student).map(miss => MissedChoice {
       choice: choice_of(course, miss.wish),
       limits: course.limits_on(miss.wish),
@@ -82,6 +90,20 @@ pub fn of(allocation: Allocation, student: StudentId) -> Disclosure {
       still_against: miss.still_against,
     }),
   }
+}
+
+// Places by hand aren't counted, or giving one would change other students' explanations.
+pub fn room_left(matching: Frozen<Matching>) -> RoomLeft {
+  offers = Allocation.new(matching, []).offers()
+  RoomLeft {
+    listed: offers.first_items(max_listed).map(offer => names_of(matching.course, offer.project)),
+    has_more: offers.size > max_listed,
+  }
+}
+
+fn names_of(course: Course, id: ProjectId) -> NamedProject {
+  project = course.projects[id]
+  NamedProject { project: project.name, supervisor: course.supervisors[project.supervisor].name }
 }
 
 fn choice_of(course: Course, wish: Wish) -> Choice {

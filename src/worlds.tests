@@ -40,6 +40,24 @@ pub fn crowded() -> Course {
   )
 }
 
+// Pia gets Bees, and Quin and Sam are left out. Kelp has no places, and nor has Moss's supervisor.
+pub fn roomy() -> Course {
+  sheets.parse(
+    "supervisor,limit\nDr Wu,2,Pia,Quin\nDr Fox,1\nDr Ash,0",
+    "project,supervisor,limit\nMaps,Dr Wu,3\nOwls,Dr Fox,1\nBees,Dr Wu,1\nAnts,Dr Wu,1\nKelp,Dr Fox,0\nMoss,Dr Ash,2",
+    "student\nPia,Bees\nQuin,Bees\nSam",
+  )
+}
+
+// Sam has no wishes, so P1, P2 and the rest all have room.
+pub fn unwanted(projects: Size) -> Course {
+  Course.new(
+    [Supervisor { name: "Dr Wu", limit: 1, ranking: [] }],
+    List.filled_by(projects, id => Project { name: "P{id + 1}", supervisor: 0, limit: 1 }),
+    [Entry { name: "Sam", projects: [] }],
+  )
+}
+
 type Small = Int where 0 <= it <= 3
 type Rank = Int where 0 <= it <= 5
 type Wishes = List<Small> where it.size <= 4
