@@ -147,6 +147,10 @@ pub fn Allocation.by_hand_for(self, student: StudentId) -> ProjectId? {
   @by_hand.first_where(gift => gift.student == student)?.project
 }
 
+pub fn Allocation.has_project(self, student: StudentId) -> Bool {
+  @matching.standings[student].is_placed or @by_hand_for(student) is not none
+}
+
 pub fn Allocation.placed(self) -> Int {
   @matching.standings.count(standing => standing.is_placed) + @by_hand.size
 }

@@ -13,6 +13,7 @@ pub data Disclosure {
   place: Choice?,
   by_hand: NamedProject?,
   missed: List<MissedChoice>,
+  room: RoomLeft?,  // Only a student who has no project is told.
 }
 
 pub data NamedProject { project: Text, supervisor: Text }
@@ -89,6 +90,7 @@ pub fn of(allocation: Allocation, student: StudentId) -> Disclosure {
       limit: miss.limit,
       still_against: miss.still_against,
     }),
+    room: if allocation.has_project(student) { none } else { room_left(allocation.matching) },
   }
 }
 

@@ -1,7 +1,7 @@
 // The private explanations, one for each student and each supervisor.
 import ./allocation { Allocation, Gift, standing_of }
 import ./course { Course, Owner, ProjectId, StudentId, SupervisorId, Wish }
-import ./disclosure { Disclosure, MissedChoice }
+import ./disclosure { Disclosure, MissedChoice, RoomLeft }
 import ./misses
 import ./wording { limit_among, ordinal }
 
@@ -100,6 +100,7 @@ spec fn has_same_names(a: Course, x: ProjectId, b: Course, y: ProjectId) -> Bool
 fn write(told: Disclosure) -> Text {
   var paragraphs: List<Text> = ["Your project allocation\nPrivate to {told.name}", outcome(told)]
   for miss in told.missed { paragraphs.push(explain(miss)) }
+  if told.room is some(room) { paragraphs.push(where_to_go(room)) }
   paragraphs.push(method)
   paragraphs.join("\n\n") + "\n"
 }
@@ -157,6 +158,20 @@ fn who_got_it(miss: MissedChoice) -> Text {
     [:supervisor] => "In the end, every place with {supervisor}, across all of their projects, went to {ahead}. That's why you couldn't have this project, although it has room."
     else => "In the end, both the project and its supervisor were full of {ahead}."
   }
+}
+
+fn where_to_go(room: RoomLeft) -> Text {
+  if room.listed.is_empty() {
+    return "No project had room left at the end of the matching. Please contact the coordinator."
+  }
+
+  var paragraph = "These projects had room left at the end of the matching. Tell the coordinator which you'd like."
+  for listed in room.listed {
+    paragraph.add("\n- {listed.project}, with {listed.supervisor}")
+  }
+
+  if room.has_more { paragraph.add("\nThere are more. Ask the coordinator.") }
+  paragraph
 }
 
 // This names only the supervisor's own students, and doesn't say which choice they got, or who was

@@ -2,8 +2,15 @@ import ./allocation { Gift }
 import ./course { Entry, Project, Supervisor }
 import ./sheets
 import ./worlds {
-  Gifts, World, allocation_of, course_of, crowded, delayed, example, gifts_of, vacated,
+  Gifts, World, allocation_of, course_of, crowded, delayed, example, gifts_of, roomy, unwanted,
+  vacated,
 }
+
+const some_room =
+  "These projects had room left at the end of the matching. Tell the coordinator which you'd like."
+
+const no_room =
+  "No project had room left at the end of the matching. Please contact the coordinator."
 
 test "a fourth choice is explained by three limits" {
   expect for_student(allocation_of(example()), 3) == """
@@ -43,6 +50,8 @@ test "each loss is told with its own round, and a missing rank with each that it
 
     3rd choice: Ants, with Dr Oz
     You were refused in round 4 by the supervisor limit (Dr Oz, 0 students). Dr Oz had no places to offer.
+
+    {no_room}
 
     {method}
 
@@ -157,10 +166,13 @@ test "a supervisor's letter doesn't show which choice they were" (world: World) 
 
 test "a place by hand is told, and every missed choice is still explained" {
   letter = for_student(allocation_of(example(), [Gift { student: 8, project: 5 }]), 8)
-  expect letter == for_student(allocation_of(example()), 8).replace(
-    "You don't have a project, because",
-    "You have Music Search, with Dr Mehta. The coordinator gave it to you after the matching, because",
-  )
+  expect letter
+    == for_student(allocation_of(example()), 8)
+      .replace(
+        "You don't have a project, because",
+        "You have Music Search, with Dr Mehta. The coordinator gave it to you after the matching, because",
+      )
+      .replace("{some_room}\n- Music Search, with Dr Mehta\n\n", "")
   expect letter.contains(
     "Secure Voting, with Prof Lindqvist\nYou held a place, but were displaced in round 2 by the supervisor limit"
   )
@@ -208,4 +220,83 @@ test "a supervisor's letter reads as if those who were placed by hand had been m
   letter = for_supervisor(allocation_of(two_matched, given), 0)
   expect letter == for_supervisor(allocation_of(all_matched), 0)
   expect letter.contains("- Di\n- Bo\n- Ann\n- Cy\n")
+}
+
+test "a student who's left out is told where there's room, after their missed choices" {
+  // Her place by hand on Robot Vision is set aside.
+  given: List<Gift> = each([], [Gift { student: 8, project: 0 }])
+  paragraphs = for_student(allocation_of(example(), given), 8).split_text("\n\n").list()
+  expect paragraphs[3].starts_with("2nd choice: River Sensors")
+  expect paragraphs[4..] == ["{some_room}\n- Music Search, with Dr Mehta", "{method}\n"]
+}
+
+test "a student with no wishes is told too, but not one who has a project" {
+  allocation = allocation_of(roomy())
+  list = "{some_room}\n- Maps, with Dr Wu\n- Owls, with Dr Fox\n- Ants, with Dr Wu"
+  expect for_student(allocation, 2) == """
+    Your project allocation
+    Private to Sam
+
+    You don't have a project, because no choices were listed for you.
+
+    {list}
+
+    {method}
+
+    """
+  expect for_student(allocation, 1).ends_with("\n\n{list}\n\n{method}\n")
+  expect not for_student(allocation, 0).contains("room left")
+}
+
+test "a student who's left out is told if no project has room" {
+  var course = roomy()
+  course.set_limit(:supervisor(0), 1)
+  course.set_limit(:supervisor(1), 0)
+  expect for_student(allocation_of(course), each(1, 2)).ends_with("\n\n{no_room}\n\n{method}\n")
+}
+
+test "after 200 projects, a line says if there are more" {
+  lines = List.filled_by(200, id => "- P{id + 1}, with Dr Wu").join("\n")
+  expect for_student(allocation_of(unwanted(200)), 0)
+    .ends_with("\n\n{some_room}\n{lines}\n\n{method}\n")
+  expect for_student(allocation_of(unwanted(201)), 0)
+    .ends_with("\n\n{some_room}\n{lines}\nThere are more. Ask the coordinator.\n\n{method}\n")
+}
+
+test "a project stays on other students' lists after it's been filled by hand" {
+  quin_has_owls = allocation_of(roomy(), [Gift { student: 1, project: 1 }])
+  expect quin_has_owls.offers().all(offer => offer.project != 1)
+  expect for_student(quin_has_owls, 2).contains("- Owls, with Dr Fox")
+  expect for_student(quin_has_owls, 2) == for_student(allocation_of(roomy()), 2)
+}
+
+test "just those with no project are told of room, and never on a project that they asked for" (
+  world: World,
+  gifts: Gifts,
+) {
+  course = course_of(world)
+  allocation = allocation_of(course, gifts_of(gifts))
+  held = List.filled_by(5, id => allocation.matching.place_of(id)?.project).filter_map(id => id)
+  var expected = List<Text>()
+  for id, project in course.projects {
+    supervisor = course.supervisors[project.supervisor]
+    supervised = held.count(other => course.projects[other].supervisor == project.supervisor)
+    if held.count(other => other == id) < project.limit and supervised < supervisor.limit {
+      expected.push("- {project.name}, with {supervisor.name}")
+    }
+  }
+
+  for id, student in course.students {
+    letter = for_student(allocation, id)
+    listed = letter.lines().filter(line => line.starts_with("- "))
+    if letter.contains("You don't have a project") {
+      expect listed.join("\n") == expected.join("\n")
+      expect letter.contains(if expected.is_empty() { no_room } else { some_room })
+      for wish in student.wishes {
+        expect not letter.contains("- {course.projects[wish.project].name},")
+      }
+    } else {
+      expect listed.is_empty() and not letter.contains("room left")
+    }
+  }
 }

@@ -7,7 +7,8 @@ import ./course { Course, Entry, Project, Supervisor }
 import ./matching { Matching }
 import ./sheets
 import ./worlds {
-  Gifts, World, among_strangers, course_of, crowded, delayed, example, gifts_of, strangers, vacated,
+  Gifts, World, among_strangers, course_of, crowded, delayed, example, gifts_of, roomy, strangers,
+  unwanted, vacated,
 }
 
 with Fs, Disk, FileInfo, FileControl = FakeDisk.new(), Process = FakeProcess.new()
@@ -672,6 +673,35 @@ test "loaded places that can't stand are set aside, and the first screen says ho
 test "the first screen doesn't say that a student with a place by hand will have none" {
   expect words_with_loaded("Sam,Maps", "").contains("will get no place from the matching.")
   expect words_with_loaded("Raj,Maps", "").contains("will get no place.")
+}
+
+// The projects that the letter on the screen points to.
+fn pointed_to(take course: Course, keys: Str) -> List<Text> {
+  lines_after(course, "{keys}l").filter(line => line.starts_with("- "))
+}
+
+test "l and a save say where there's room, at any step, unless the student has a place by hand" {
+  expect pointed_to(example(), each("o", "oe", "{give_ines}x")) == ["- Music Search, with Dr Mehta"]
+  expect pointed_to(example(), give_ines).is_empty()
+  expect shows("s", "Saved")
+  expect saved("students/009-Ines.txt").contains("you'd like.\n- Music Search, with Dr Mehta\n\n")
+}
+
+test "the projects with room change with the added places" {
+  (quin, sam) = ("/quin\r", "/sam\r")
+  more_bees = "2{down}{down}+"
+  more_ash = "{down.repeat(5)}+"
+  expect pointed_to(roomy(), "{more_bees}{quin}").is_empty()
+  expect pointed_to(roomy(), "{more_bees}{sam}") == ["- Owls, with Dr Fox"]
+  expect pointed_to(roomy(), "{more_bees}{more_ash}{sam}")
+    == ["- Owls, with Dr Fox", "- Moss, with Dr Ash"]
+  expect pointed_to(roomy(), "{more_bees}{more_ash}u{each(quin, sam)}")
+    == ["- Maps, with Dr Wu", "- Owls, with Dr Fox", "- Ants, with Dr Wu"]
+}
+
+test "the arrows reach the end of the longest list of projects" {
+  expect words_after(unwanted(201), "l{down.repeat(220)}")
+    .contains("- P200, with Dr Wu There are more. Ask the coordinator. How the places were given")
 }
 
 fn quits_after(keys: Str) -> Bool {

@@ -145,6 +145,10 @@ pub fn among_strangers(course: Course, student: StudentId) -> Course {
     )
   }
 
+  // If no classmate takes its last place, this one does. Otherwise it would be listed as having
+  // room.
+  entries.push(Entry { name: "Latecomer", projects: [elsewhere] })
+
   Course.new(
     supervisors + [Supervisor { name: "Dr Else", limit: 4, ranking: [] }],
     course.projects + [Project { name: "Elsewhere", supervisor: supervisors.size, limit: 4 }],

@@ -134,6 +134,15 @@ for row in read("applications"):
         turned_away[row["limit of"]] += 1
     assert all(len(holders[owner]) <= limits[owner] for owner in owners), row
 
+# Those who are left out are pointed to the first 200 projects with room. Places by hand don't change it.
+vacant = [f"- {project}, with {supervisor_of[project]}" for project in projects
+          if all(len(holders[owner]) < limits[owner] for owner in (project, supervisor_of[project]))]
+where_to_go = "\n".join([
+    "These projects had room left at the end of the matching. Tell the coordinator which you'd like.",
+    *vacant[:200],
+    *["There are more. Ask the coordinator."] * (len(vacant) > 200),
+]) + "\n\n"
+
 for row in allocation:
     student = row["student"]
     assert row["project"] == place.get(student, "")
@@ -144,6 +153,7 @@ for row in allocation:
         letter = file.read()
     assert letter.count("Student ") == 1 and f"Private to {student}\n" in letter
     assert letter.count(" limit (") == len(higher)
+    assert "room left" not in letter if student in place else f"\n\n{where_to_go}How the places" in letter
     for project in higher:
         assert f"choice: {project}, with {supervisor_of[project]}\n{lost[student, project]}" in letter
         assert any(is_shut_out(student, project, owner) for owner in (project, supervisor_of[project]))
@@ -197,7 +207,8 @@ press("", set_aside)
 press("4" + redraw, next(f"{student}, {project}: the" for student, project in given if student not in standing))
 press("2e" + redraw, f"{len(place) + len(standing)} of {STUDENTS} placed")
 press("o" + redraw, f"Left out: {len(left_out)}")
-press("g" + redraw, f"{offered_first}, with {supervisor_of[offered_first]}, can take {room(offered_first)} more")
+press("l" + redraw, f"Private to {left_out[0]}")
+press("lg" + redraw, f"{offered_first}, with {supervisor_of[offered_first]}, can take {room(offered_first)} more")
 press("\rx" + redraw, "is taken back")
 press("g\r" + redraw, f"{left_out[0]} has {offered_first}, by hand")
 give(left_out[0], offered_first)
@@ -213,6 +224,6 @@ for before, after in zip(allocation, read("allocation", 2), strict=True):
     if project := standing.get(before["student"]):
         assert after == before | {"project": project, "supervisor": supervisor_of[project], "choice": "by hand"}
         told = f"You have {project}, with {supervisor_of[project]}. The coordinator gave it to you after the matching,"
-        assert letters[1] == letters[0].replace("You don't have a project,", told) != letters[0]
+        assert letters[1] == letters[0].replace("You don't have a project,", told).replace(where_to_go, "") != letters[0]
     else:
         assert after == before and letters[0] == letters[1]
