@@ -56,7 +56,8 @@ spec fn MissedChoice.describes(self, course: Course, miss: Miss) -> Bool {
     and @still_against == miss.still_against
 }
 
-pub fn of(allocation: Allocation, student: StudentId) -> Disclosure {
+// Finding the room goes through every project, so a caller with many students passes it in.
+pub fn of(allocation: Allocation, student: StudentId, known_room: RoomLeft? = none) -> Disclosure {
   spec matching = allocation.matching
 
   // It has the student's own name and place, and each of their misses.
@@ -90,7 +91,11 @@ pub fn of(allocation: Allocation, student: StudentId) -> Disclosure {
       limit: miss.limit,
       still_against: miss.still_against,
     }),
-    room: if allocation.has_project(student) { none } else { room_left(allocation.matching) },
+    room: if allocation.has_project(student) {
+      none
+    } else {
+      known_room else room_left(allocation.matching)
+    },
   }
 }
 

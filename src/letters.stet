@@ -11,6 +11,17 @@ pub fn for_student(allocation: Allocation, student: StudentId) -> Text {
   write(disclosure.of(allocation, student))
 }
 
+// In the order of the class list.
+pub fn for_all_students(allocation: Allocation) -> List<Text> {
+  room = disclosure.room_left(allocation.matching)
+  var written = List<Text>()
+  for student in 0..allocation.matching.course.students.size {
+    written.push(write(disclosure.of(allocation, student, room)))
+  }
+
+  written
+}
+
 // Two students get the same letter if they have the same name and the same things happened to them,
 // even in different courses. So a letter doesn't depend on who else is in the class, on what they
 // asked for or got, or on anyone's position in a ranking or in the class list.

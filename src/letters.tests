@@ -300,3 +300,11 @@ test "just those with no project are told of room, and never on a project that t
     }
   }
 }
+
+test "letters that are written together are the same as one at a time" (
+  world: World,
+  gifts: Gifts,
+) {
+  allocation = allocation_of(course_of(world), gifts_of(gifts))
+  expect for_all_students(allocation) == List.filled_by(5, id => for_student(allocation, id))
+}

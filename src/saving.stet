@@ -58,8 +58,9 @@ fn contents(allocation: Allocation, loaded: Course) -> List<(Text, Text)> {
     ("applications.csv", applications(allocation.matching)),
     ("limits.csv", limits(allocation, loaded)),
   ]
-  for id, student in loaded.students {
-    files.push((letter_file("students", id, student.name), letters.for_student(allocation, id)))
+  student_letters = letters.for_all_students(allocation)
+  for id, letter in take student_letters {
+    files.push((letter_file("students", id, loaded.students[id].name), letter))
   }
 
   for id, supervisor in loaded.supervisors {
