@@ -72,6 +72,11 @@ pub spec fn room_on(matching: Matching, by_hand: [Gift], id: ProjectId) -> Int {
   )
 }
 
+// The projects that have room under both limits, of those that come before `end` in their sheet.
+pub spec fn with_room_before(matching: Matching, by_hand: [Gift], end: Int) -> [Int] {
+  range_list(0, end).filter(id => room_on(matching, by_hand, id) > 0)
+}
+
 // The first reason, if any, why a place can't stand after the ones that do so far.
 pub spec fn obstacle_after(matching: Matching, by_hand: [Gift], gift: Gift) -> Obstacle? {
   if matching.standings.get(gift.student)?.is_placed == true { return :matched }
@@ -225,8 +230,16 @@ pub fn Allocation.offers(self) -> List<Offer> {
 
   claim every at in 1..result.size { result[at - 1].project < result[at].project }
 
+  spec ids = with_room_before(@matching, @by_hand, @matching.course.projects.size)
+  claim result.size == ids.size and every at, offer in result { offer.project == ids[at] }
+
   var offers = List<Offer>()
   for id, project in @matching.course.projects {
+    invariant offers.size == with_room_before(@matching, @by_hand, id).size
+    invariant every at, offer in offers {
+      offer.project == with_room_before(@matching, @by_hand, id)[at]
+    }
+
     room = min(@room_under(:project(id)), @room_under(:supervisor(project.supervisor)))
     if room > 0 { offers.push(Offer { project: id, room }) }
   }

@@ -1,6 +1,6 @@
 // All that a student is told. Their explanation is written from this alone, so it holds no ids, no
 // ranks and nothing about anyone else.
-import ./allocation { Allocation }
+import ./allocation { Allocation, with_room_before }
 import ./course { Course, Limits, ProjectId, StudentId, Wish }
 import ./matching { Matching }
 import ./misses { Miss }
@@ -56,9 +56,23 @@ spec fn MissedChoice.describes(self, course: Course, miss: Miss) -> Bool {
     and @still_against == miss.still_against
 }
 
+// The projects that the matching leaves with room under both limits, in the order of their sheet.
+pub spec fn with_room(matching: Matching) -> [Int] {
+  with_room_before(matching, [], matching.course.projects.size)
+}
+
+spec fn RoomLeft.describes(self, matching: Matching) -> Bool {
+  ids = with_room(matching)
+  @listed.size == min(ids.size, 200)
+    and @has_more == (ids.size > 200)
+    and every at, listed in @listed { listed.describes(matching.course, ids[at]) }
+}
+
 // Finding the room goes through every project, so a caller with many students passes it in.
 pub fn of(allocation: Allocation, student: StudentId, known_room: RoomLeft? = none) -> Disclosure {
   spec matching = allocation.matching
+
+  proved require if known_room is some(room) { room.describes(matching) }
 
   // It has the student's own name and place, and each of their misses.
   claim result.name == matching.course.students[student].name
@@ -75,6 +89,13 @@ pub fn of(allocation: Allocation, student: StudentId, known_room: RoomLeft? = no
   claim result.missed.size == misses.of(matching, student).size
   claim every at, miss in misses.of(matching, student) {
     result.missed[at].describes(matching.course, miss)
+  }
+
+  // It says where there's room just if they have no project.
+  claim if result.place is none and result.by_hand is none {
+    result.room is some(room) and room.describes(matching)
+  } else {
+    result.room is none
   }
 
   course = allocation.matching.course
@@ -101,10 +122,26 @@ pub fn of(allocation: Allocation, student: StudentId, known_room: RoomLeft? = no
 
 // Places by hand aren't counted, or giving one would change other students' explanations.
 pub fn room_left(matching: Frozen<Matching>) -> RoomLeft {
+  claim result.describes(matching)
+
   offers = Allocation.new(matching, []).offers()
   RoomLeft {
     listed: offers.first_items(max_listed).map(offer => names_of(matching.course, offer.project)),
     has_more: offers.size > max_listed,
+  }
+}
+
+// A harm to rule out: a student is sent to ask for a project that they've been told they missed.
+// Sheets that load never have two projects of one name.
+pub proof fn nobody_is_pointed_to_a_miss(allocation: Allocation, student: StudentId) {
+  require student < allocation.matching.standings.size
+  require allocation.matching.course.projects.all_distinct(project => project.name)
+  claim if of(allocation, student) returns told {
+    if told.room is some(room) {
+      every listed in room.listed {
+        every miss in told.missed { listed.project != miss.choice.project }
+      }
+    }
   }
 }
 

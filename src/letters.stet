@@ -1,7 +1,8 @@
 // The private explanations, one for each student and each supervisor.
 import ./allocation { Allocation, Gift, standing_of }
 import ./course { Course, Owner, ProjectId, StudentId, SupervisorId, Wish }
-import ./disclosure { Disclosure, MissedChoice, RoomLeft }
+import ./disclosure { Disclosure, MissedChoice, RoomLeft, with_room }
+import ./matching { Matching }
 import ./misses
 import ./wording { limit_among, ordinal }
 
@@ -13,6 +14,9 @@ pub fn for_student(allocation: Allocation, student: StudentId) -> Text {
 
 // In the order of the class list.
 pub fn for_all_students(allocation: Allocation) -> List<Text> {
+  claim result.size == allocation.matching.course.students.size
+  claim every student, letter in result { letter == for_student(allocation, student) }
+
   room = disclosure.room_left(allocation.matching)
   var written = List<Text>()
   for student in 0..allocation.matching.course.students.size {
@@ -24,7 +28,8 @@ pub fn for_all_students(allocation: Allocation) -> List<Text> {
 
 // Two students get the same letter if they have the same name and the same things happened to them,
 // even in different courses. So a letter doesn't depend on who else is in the class, on what they
-// asked for or got, or on anyone's position in a ranking or in the class list.
+// asked for or got, or on anyone's position in a ranking or in the class list. The one
+// exception is that a student who has no project is told which projects have room.
 pub proof fn letters_are_private(
   one: Allocation,
   in_a: StudentId,
@@ -47,6 +52,8 @@ pub proof fn letters_are_private(
     (none, none) => true
     else => false
   }
+
+  require if a.place_of(in_a) is none and one.by_hand_for(in_a) is none { has_same_room(a, b) }
 
   require misses.of(a, in_a).size == misses.of(b, in_b).size
   require every at, x in misses.of(a, in_a) {
@@ -106,6 +113,13 @@ spec fn is_same_choice(a: Course, x: Wish, b: Course, y: Wish) -> Bool {
 spec fn has_same_names(a: Course, x: ProjectId, b: Course, y: ProjectId) -> Bool {
   (p, q) = (a.projects[x], b.projects[y])
   p.name == q.name and a.supervisors[p.supervisor].name == b.supervisors[q.supervisor].name
+}
+
+// Whether the first 200 projects with room have the same names, and both or neither have more.
+spec fn has_same_room(a: Matching, b: Matching) -> Bool {
+  (xs, ys) = (with_room(a), with_room(b))
+  min(xs.size, 201) == min(ys.size, 201)
+    and every at in 0..min(xs.size, 200) { has_same_names(a.course, xs[at], b.course, ys[at]) }
 }
 
 fn write(told: Disclosure) -> Text {

@@ -39,6 +39,8 @@ fn next_name(taken: [Text]) -> Text {
 }
 
 fn contents(allocation: Allocation, loaded: Course) -> List<(Text, Text)> {
+  require loaded.students.size == allocation.matching.course.students.size
+
   // After the three sheets come the letters, each in the file that's named for its own person.
   // by-hand.csv is last, if there is one.
   claim result.size

@@ -95,6 +95,8 @@ pub fn parse(supervisors_csv: Str, projects_csv: Str, students_csv: Str) -> Cour
     )
   }
 
+  claim if succeeds { result.projects.all_distinct(project => project.name) }
+
   var mistakes = List<Mistake>()
   supervisor_sheet =
     read_sheet(:supervisors, supervisors_csv, first_separator(supervisors_csv), edit mistakes)
