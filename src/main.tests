@@ -89,6 +89,17 @@ test "a saved by-hand.csv carries the places over to another day" {
   )
 }
 
+test "a student whose loaded place by hand is set aside is still told where there's room" {
+  run_as_written()
+  Fs.write_file("term/by-hand.csv", "student,project\nInes,Robot Vision")
+  Stdin.after(1s, "sy")
+  Stdin.after(5s, "q")
+  expect main() == 0
+  expect Fs.files["term/allocation-1/students/009-Ines.txt"].contains(
+    "Tell the coordinator which you'd like.\n- Music Search, with Dr Mehta\n\nHow the places"
+  )
+}
+
 test "a mistake in by-hand.csv is listed, and the screen isn't opened" {
   run_as_written()
   Fs.write_file("term/by-hand.csv", "student,project\nInes,Chess")
