@@ -22,6 +22,8 @@ Students whom a supervisor didn't rank come last, in the order of students.csv.
 ## How places are given
 In each round, students without a place apply in turn for their next choice, and hold it provisionally. If that puts the project over its limit, its lowest-ranked student loses out. Otherwise, if it puts the supervisor over theirs, the supervisor's lowest-ranked student does, from any of their projects. That's a refusal if it's the applicant, and a displacement if it's someone else. So an added place can also leave somebody worse off, and the Trial tab shows who.
 
+A student who ends up with no project is told in their explanation which projects had room left under both limits, up to 200 of them. That counts any added places, but not the places given by hand, so a project stays on the list even if you've since filled it.
+
 ## Places by hand
 A student whom the matching leaves out can be given any project that has room under both limits. These places come after the last application, so they show only at the end, marked "by hand".
 
@@ -56,7 +58,7 @@ Each save makes a new folder beside the sheets, allocation-1, allocation-2 and s
 - by-hand.csv has the places by hand that stand, in the order given, if there are any.
 
 ## What's proved
-**Loading.** If the sheets load, the course is what their cells say: every row's name, limit, supervisor and list, in order. No list has a student or a project twice. A student is ahead of another exactly when they come earlier in that supervisor's row, with unranked students last in class order. If by-hand.csv loads, the places given are its rows, in order, with no student twice. The proof starts from the cells, and takes the library's word for when two names match.
+**Loading.** If the sheets load, the course is what their cells say: every row's name, limit, supervisor and list, in order. No list has a student or a project twice, and no two projects have the same name. A student is ahead of another exactly when they come earlier in that supervisor's row, with unranked students last in class order. If by-hand.csv loads, the places given are its rows, in order, with no student twice. The proof starts from the cells, and takes the library's word for when two names match.
 
 **The matching,** for any course, with or without added places, and after every application:
 
@@ -79,12 +81,13 @@ Each save makes a new folder beside the sheets, allocation-1, allocation-2 and s
 **The facts that are shown and saved.** These proofs stop before the facts are put into words or drawn.
 
 - Each miss has the log's round and limit, and counts as a displacement exactly when the student had held the place. The limits said to be still in the way are just those that are full of students ahead. If that's only the supervisor's, the project has room.
+- A student is told where there's room exactly when they have no project, by the matching or by hand. The list is the first 200 projects that the matching leaves with room under both limits, in the sheet's order, and is marked as having more exactly when there are. It never has a project that they're told they missed.
 - A limit's holders are just the students placed under it, by the matching or by hand, the furthest ahead first. Its count of applications turned away is the log's.
 - Stepping by an application, a round or a student reaches the step that was asked for, and that step is part of the run that would be saved.
 - Adding or removing a place changes that one limit by one, and nothing else in the course. Taking them all back gives the loaded result.
 - A trial's moves are just the students whose place differs between two results. One marked better misses fewer of their choices, and one marked worse misses more.
 
-**Privacy.** A student's explanation depends only on their own name, place and misses. For a place by hand, that's the project's and the supervisor's names. For each of their choices, it's the project's and the supervisor's names and limits. For a miss, it's also the round, whether it was a displacement, the limit responsible, the limits still in the way and whether the student was ranked at all. With those the same, no other student's name, wishes or place, and no position in a ranking, can change a word. The text that `l` shows is the followed student's final explanation, and the list of files to save pairs each explanation with its own person's file name.
+**Privacy.** A student's explanation depends only on their own name, place and misses, and if they have no project, on the list of those with room. For that list, it's the projects' and the supervisors' names, and whether there are more. For a place by hand, that's the project's and the supervisor's names. For each of their choices, it's the project's and the supervisor's names and limits. For a miss, it's also the round, whether it was a displacement, the limit responsible, the limits still in the way and whether the student was ranked at all. With those the same, no other student's name, wishes or place, and no position in a ranking, can change a word. The text that `l` shows is the followed student's final explanation, and the list of files to save pairs each explanation with its own person's file name.
 
 **Saving.** What's saved is the end of the run on the screen, with any added places and the places by hand that stand. The program changes files only by the library's call that makes a whole folder, and never asks that to replace one.
 
@@ -100,4 +103,4 @@ That each wish and project refers to something real is checked whenever a course
 - That a supervisor's explanation names only their own students, and doesn't show which choice they were or who was placed by hand.
 - That a save writes each file on that list, with its own text and under a name of its own. Also that it's readable only by you, is whole or absent after a crash or a failing disk, and leaves the sheets and earlier saves alone.
 
-test/large.py runs the built program on 3,000 students, and checks what it saves against the sheets, down to the round and the limit in each explanation. It then starts again with a place by hand for every student, and checks that save too. With 30,000, a key takes about a tenth of a second, or half a second if each supervisor has hundreds of students, and a save about two seconds, or three and a half if everyone is placed by hand.
+test/large.py runs the built program on 3,000 students, and checks what it saves against the sheets, down to the round and the limit in each explanation, and the projects that it says have room. It then starts again with a place by hand for every student, and checks that save too. With 30,000, a key takes about a tenth of a second, or half a second if each supervisor has hundreds of students, and a save about two seconds, or three and a half if everyone is placed by hand.
