@@ -58,7 +58,7 @@ Each save makes a new folder beside the sheets, allocation-1, allocation-2 and s
 - by-hand.csv has the places by hand that stand, in the order given, if there are any.
 
 ## What's proved
-**Loading.** If the sheets load, the course is what their cells say: every row's name, limit, supervisor and list, in order. No list has a student or a project twice, and no two projects have the same name. A student is ahead of another exactly when they come earlier in that supervisor's row, with unranked students last in class order. If by-hand.csv loads, the places given are its rows, in order, with no student twice. The proof starts from the cells, and takes the library's word for when two names match.
+**Loading.** If the sheets load, the course is what their cells say: every row's name, limit, supervisor and list, in order. No list has a student or a project twice, and no two projects have the same name. A student is ahead of another exactly when they come earlier in that supervisor's row, with unranked students last in class order. If by-hand.csv loads, the places given are its rows, in order, with no student twice. The proof starts from the cells. It doesn't cover when two spellings count as the same name, so one person who's listed under two spellings can count as two students.
 
 **The matching,** for any course, with or without added places, and after every application:
 
@@ -75,21 +75,29 @@ Each save makes a new folder beside the sheets, allocation-1, allocation-2 and s
 - They're taken in the order given. Each stands if its student has no matched place and both limits have room, and is otherwise set aside for the first reason that applies. At a step before the end, none stands.
 - Giving one never changes the matching, another student's place, or a word of another student's explanation.
 - None that stands is on a project that any student missed.
-- The offers are just the projects with room under both limits, in the sheet's order, each with the smaller of the two amounts of room.
+- The projects on offer are just those with room under both limits, counting the places by hand that stand. They're in the sheet's order, each with how many more students it can take.
 - Taking one back removes just that one, and adding or removing added places forgets none.
 
 **The facts that are shown and saved.** These proofs stop before the facts are put into words or drawn.
 
 - Each miss has the log's round and limit, and counts as a displacement exactly when the student had held the place. The limits said to be still in the way are just those that are full of students ahead. If that's only the supervisor's, the project has room.
-- A student is told where there's room exactly when they have no project, by the matching or by hand. The list is the first 200 projects that the matching leaves with room under both limits, in the sheet's order, and is marked as having more exactly when there are. It never has a project that they're told they missed.
+- A student gets the list of projects with room exactly when they have neither a matched place nor one by hand that stands. It never has a project that they're told they missed.
+- That list is the first 200 projects with room under both limits, in the sheet's order, and says whether there are more. It doesn't count places by hand.
 - A limit's holders are just the students placed under it, by the matching or by hand, the furthest ahead first. Its count of applications turned away is the log's.
 - Stepping by an application, a round or a student reaches the step that was asked for, and that step is part of the run that would be saved.
 - Adding or removing a place changes that one limit by one, and nothing else in the course. Taking them all back gives the loaded result.
-- A trial's moves are just the students whose place differs between two results. One marked better misses fewer of their choices, and one marked worse misses more.
+- A trial lists just the students whose matched place differs between the two results that it compares. One marked better misses fewer of their choices, and one marked worse misses more. Losing a place by hand doesn't count as worse.
 
-**Privacy.** A student's explanation depends only on their own name, place and misses, and if they have no project, on the list of those with room. For that list, it's the projects' and the supervisors' names, and whether there are more. For a place by hand, that's the project's and the supervisor's names. For each of their choices, it's the project's and the supervisor's names and limits. For a miss, it's also the round, whether it was a displacement, the limit responsible, the limits still in the way and whether the student was ranked at all. With those the same, no other student's name, wishes or place, and no position in a ranking, can change a word. The text that `l` shows is the followed student's final explanation, and the list of files to save pairs each explanation with its own person's file name.
+**Privacy.** The text of a student's explanation depends only on:
 
-**Saving.** What's saved is the end of the run on the screen, with any added places and the places by hand that stand. The program changes files only by the library's call that makes a whole folder, and never asks that to replace one.
+- Their name and, if they have a project, its name, its supervisor and whether it was given by hand.
+- The choices that they applied for, with each project's and supervisor's name and limit.
+- For each miss, the round, whether it was a displacement, the limit responsible, the limits still in the way, and whether they were ranked at all.
+- If they have no project, the names on the list of projects with room, and whether there are more.
+
+With those the same, no other student's name, wishes or place, and no position in a ranking, can change a word. `l` shows that text for the followed student. The file's name isn't covered: it gives the student's row in the class list, which is also the order of unranked students.
+
+**Saving.** A save starts from the end of the run on the screen, with any added places and the places by hand that stand. Its list of files pairs each explanation with its own person's file name. Writing the sheets and the files is only tested. The program changes files only by asking for a whole new folder, and never asks to replace one.
 
 ## What's checked at run time
 That each wish and project refers to something real is checked whenever a course is made. Outside the matching, some indexes and sums are checked as they're used.
@@ -101,6 +109,6 @@ That each wish and project refers to something real is checked whenever a course
 - The wording of the explanations, and the contents of the saved sheets, including that a saved by-hand.csv loads again.
 - That the rest of the screen around an explanation gives nothing away. That screen and the saved text are compared with those from a course where the classmates' names, wishes and positions differ.
 - That a supervisor's explanation names only their own students, and doesn't show which choice they were or who was placed by hand.
-- That a save writes each file on that list, with its own text and under a name of its own. Also that it's readable only by you, is whole or absent after a crash or a failing disk, and leaves the sheets and earlier saves alone.
+- That a save writes each file on its list, with its own text and under a name of its own. Also that it's readable only by you, is whole or absent after a crash or a failing disk, and leaves the sheets and earlier saves alone.
 
 test/large.py runs the built program on 3,000 students, and checks what it saves against the sheets, down to the round and the limit in each explanation, and the projects that it says have room. It then starts again with a place by hand for every student, and checks that save too. With 30,000, a key takes about a tenth of a second, or half a second if each supervisor has hundreds of students, and a save about two seconds, or three and a half if everyone is placed by hand.
