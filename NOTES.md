@@ -1,7 +1,7 @@
 # Notes
 
 ## Open questions about the spec
-- Should the list of projects with room count the places given by hand? It doesn't, since it speaks of "the end of the matching", and counting them would break rule 7. So a student can be pointed to a project that has since been filled by hand, and that `g` no longer offers.
+None.
 
 ## Rules that must always hold
 1. No student holds two projects, counting places by hand. Only by hand can a student get a project that they didn't ask for.
@@ -18,6 +18,7 @@
 - Each student gets an explanation, and so does each supervisor.
 - A student's explanation names no other student and gives no position in a ranking. It does give the round of each loss, which limits are full of students ahead, and whether the student was ranked at all. A supervisor's names only the students placed with them, and doesn't say which choice it was.
 - A student who has no project, by the matching or by a place by hand that stands, is also told which projects had room under both limits at the end of the matching, counting any added places, or else that none had. That comes after their missed choices. It's the first 200 in the sheet's order, and a line says if there are more.
+- That list doesn't count places by hand, as rule 7 needs. So a student can be pointed to a project that has since been filled by hand, and that `g` no longer offers.
 - That list is the same for all who get it, and has no numbers of places. A student who knows all the projects can tell from it which were full, but isn't told who has them.
 - An explanation's file name begins with the person's row in their sheet, to keep similar names apart. So a student who's sent the file learns their row in the class list.
 - The sheets are read once, at the start. After an edit, a save still uses what was loaded, with no warning, until the program is started again.
