@@ -89,6 +89,52 @@ test "a saved by-hand.csv carries the places over to another day" {
   )
 }
 
+// Starts the program, presses these keys, and quits.
+fn use_for_a_day(keys: Str) {
+  Stdin.after(1s, keys)
+  Stdin.after(5s, "q")
+  expect main() == 0
+}
+
+fn saved(number: Int, file: Str) -> Text {
+  path = "term/allocation-{number}/{file}"
+  expect Fs.files.has(path)
+  Fs.files[path].utf8_lossy()
+}
+
+test "raising a limit by its added places, with the saved by-hand.csv, gives the same save" {
+  run_as_written()
+  use_for_a_day("2+og\rsy")
+  Fs.write_file("term/by-hand.csv", saved(1, "by-hand.csv"))
+  Fs.write_file("term/supervisors.csv", worlds.example_supervisors.replace("Okafor,3", "Okafor,4"))
+  use_for_a_day("s")
+
+  expect saved(2, "allocation.csv").contains("Chloe,Drone Swarms,")
+  expect saved(2, "allocation.csv").contains("Ines,Music Search,")
+  for path in Fs.files.keys() {
+    file = path.strip_prefix("term/allocation-1/") else continue
+    expect saved(2, file) == saved(1, file).replace("Dr Okafor,3,1,4", "Dr Okafor,4,0,4")
+  }
+}
+
+test "a place by hand that was taken back doesn't come back the next day" {
+  run_as_written()
+  Fs.write_file("term/by-hand.csv", "student,project\nInes,Music Search")
+  use_for_a_day("oxs")
+  expect saved(1, "by-hand.csv") == "\u{feff}student,project\r\n"
+
+  Fs.write_file("term/by-hand.csv", saved(1, "by-hand.csv"))
+  use_for_a_day("s")
+  expect saved(2, "allocation.csv").contains("Ines,,,,")
+}
+
+test "a save's by-hand.csv has only its headings if the one place is set aside" {
+  run_as_written()
+  Fs.write_file("term/by-hand.csv", "student,project\nAmir,Music Search")
+  use_for_a_day("sy")
+  expect saved(1, "by-hand.csv") == "\u{feff}student,project\r\n"
+}
+
 test "a student whose loaded place by hand is set aside is still told where there's room" {
   run_as_written()
   Fs.write_file("term/by-hand.csv", "student,project\nInes,Robot Vision")

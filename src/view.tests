@@ -704,6 +704,15 @@ test "the arrows reach the end of the longest list of projects" {
     .contains("- P200, with Dr Wu There are more. Ask the coordinator. How the places were given")
 }
 
+const how_to_keep =
+  "They're forgotten when you quit. To keep them, raise these limits in the sheets."
+
+test "the question before a save says how to keep added places, if there are any" {
+  expect shows("2+{give_ines}s", how_to_keep) and shows("2+{give_ines}s", "Dr Okafor +1")
+  words = words_with_loaded("Pia,Maps", "s")
+  expect words.contains("Save without what's set aside?") and not words.contains("forgotten")
+}
+
 fn quits_after(keys: Str) -> Bool {
   var app = App.new(example()), session = ui.Session.new((80, 24))
   session.send_keys(keys, uses_alt: false)
