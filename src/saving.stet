@@ -42,9 +42,9 @@ fn contents(allocation: Allocation, loaded: Course) -> List<(Text, Text)> {
   require loaded.students.size == allocation.matching.course.students.size
 
   // After the three sheets come the letters, each in the file that's named for its own person.
-  // by-hand.csv is last, if there is one.
-  claim result.size
-    == 3 + loaded.students.size + loaded.supervisors.size + Int(not allocation.by_hand.is_empty())
+  // by-hand.csv is last. It's there even if it has no rows, to be copied over an older one.
+  claim result.size == 4 + loaded.students.size + loaded.supervisors.size
+  claim result[result.size - 1] == ("by-hand.csv", by_hand(allocation))
   claim every id, student in loaded.students {
     result[3 + id]
       == (letter_file("students", id, student.name), letters.for_student(allocation, id))

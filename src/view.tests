@@ -1,5 +1,6 @@
 // A Session runs the view with no terminal.
 import system { FakeDisk }
+import unicode
 import unix { FakeProcess }
 import extra/tui { Frame }
 import ./allocation { Gift }
@@ -14,6 +15,7 @@ import ./worlds {
 with Fs, Disk, FileInfo, FileControl = FakeDisk.new(), Process = FakeProcess.new()
 
 const down = "\x1b[B"
+const home = "\x1b[H"
 const right = "\x1b[C"
 const left = "\x1b[D"
 const follow_dana = "\x1b[B\x1b[B\x1b[B"
@@ -38,6 +40,17 @@ fn words_on(frame: Frame) -> Text {
   }
 
   (main_side + right_side).replace("│", " ").replace("┃", " ").words().list().join(" ")
+}
+
+// The words in the columns that a question covers, without those of the tab on either side of it.
+fn question_on(frame: Frame) -> Text {
+  frame.text()
+    .lines()
+    .map(line => unicode.first_graphemes(line, 64).trim_prefix(unicode.first_graphemes(line, 16)))
+    .join(" ")
+    .words()
+    .list()
+    .join(" ")
 }
 
 // Whether the example's screen has this text after these keys, however it's wrapped.
@@ -314,7 +327,8 @@ test "however much is added, the result, the moves and the way to save stay in s
   expect trial.contains(result) and trial.contains("Student 0 better no place")
 
   session.send_keys("s")
-  expect words_on(render(edit session, edit app)).contains("y save n go back")
+  question = question_on(render(edit session, edit app))
+  expect question.contains("y save n go back") and question.contains(how_to_keep)
 }
 
 test "a place on a project changes nothing while its supervisor is full of better students" {
@@ -708,9 +722,61 @@ const how_to_keep =
   "They're forgotten when you quit. To keep them, raise these limits in the sheets."
 
 test "the question before a save says how to keep added places, if there are any" {
-  expect shows("2+{give_ines}s", how_to_keep) and shows("2+{give_ines}s", "Dr Okafor +1")
+  question = question_on(frame_after("2+{give_ines}s"))
+  expect question.contains(how_to_keep) and question.contains("Dr Okafor +1")
   words = words_with_loaded("Pia,Maps", "s")
   expect words.contains("Save without what's set aside?") and not words.contains("forgotten")
+}
+
+type LimitRow = Int where 0 <= it < 6
+type Student = Int where 0 <= it < 5
+type Change = add_place(LimitRow) | give(Student) | take_back(Student)
+type Changes = List<Change> where it.size <= 6
+
+fn keys_for(change: Change, course: Course) -> Text {
+  match change {
+    :add_place(row) => "2{home}{down.repeat(row)}+"
+    :give(student) => "/{course.students[student].name}\rg\r"
+    :take_back(student) => "/{course.students[student].name}\rx"
+  }
+}
+
+// All of a save but limits.csv, which tells loaded limits from added places.
+fn results_in(folder: Str) -> Map<Text, List<u8>> {
+  Map.of_pairs(Fs.files.filter_map((path, bytes) => {
+    file = try path.strip_prefix("{folder}/")
+    if file == "limits.csv" { none } else { (copy file, copy bytes) }
+  }))
+}
+
+test "whatever was changed, doing as she's told gives the same projects and letters the next day" (
+  world: World,
+  gifts: Gifts,
+  changes: Changes,
+) {
+  var course = course_of(world), given = gifts_of(gifts)
+  var app = App.new(course, given), session = ui.Session.new((80, 24))
+  session.send_keys(changes.map(change => keys_for(change, course)).join("") + "s")
+  question = question_on(render(edit session, edit app))
+  session.send_keys("y")
+  _ = render(edit session, edit app)
+
+  if question.contains(how_to_keep) {
+    for row in saved("limits.csv").lines()[1..] {
+      [_, name, limit, added, _] = row.split(',').list() else panic("it has five columns")
+      owner = course.owners().first_where(each => course.name_of(each) == name) else panic("known")
+      course.set_limit(owner, [limit, added].sum(cell => cell.to_int() else panic("a number")))
+    }
+  }
+
+  if Fs.files.has("allocation-1/by-hand.csv") {
+    given = sheets.parse_by_hand(course, saved("by-hand.csv"))
+  }
+
+  (app, session) = (App.new(course, given), ui.Session.new((80, 24)))
+  session.send_keys("s")
+  expect words_on(render(edit session, edit app)).contains("allocation-2")
+  expect results_in("allocation-2") == results_in("allocation-1")
 }
 
 fn quits_after(keys: Str) -> Bool {
