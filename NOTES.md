@@ -12,6 +12,7 @@ None.
 6. Trying a place or saving never changes the loaded files or an earlier save, and a save is whole or isn't there.
 7. Giving a place by hand never changes the matching, another student's place, or a word of another student's explanation.
 8. A student is never pointed to a project that their explanation says they missed.
+9. If a save's by-hand.csv is copied beside the sheets, and the limits are raised by its added places, the next save gives everyone the same project and explanation.
 
 ## Other rules
 - Being unranked isn't a refusal. Students whom a supervisor didn't rank come after all the ranked ones, in the order of the class list. That order can decide a place, so the coordinator is warned, and the student's explanation says so.
@@ -35,7 +36,7 @@ None.
 - If the list of added places is long, the screen gives just their number. Places marks each one, and the question before a save lists them all.
 - A save is always of the final allocation, whichever step is showing. If another copy of the program is saving in the same folder at that moment, it fails and can be tried again.
 - A save that's killed leaves a private folder, .partial-tree-of-allocation-N, which the next save of that number removes.
-- Added places are forgotten at exit. To keep one, change its limit in the sheet.
+- Added places are forgotten at exit. Whenever the question before a save lists any, it says so, and how to keep them, without scrolling.
 
 ### Places by hand
 - `o` narrows the Students tab to those whom the finished matching leaves out, with any added places and whatever has been given by hand. It opens that tab, follows the first of them unless she's following one already, and stays at the same step.
@@ -46,6 +47,5 @@ None.
 - They're taken in the order given. One is set aside if its student has a matched place, or else if the project is full, or else if the supervisor is. It stands again whenever it can. `x` removes it, and `u` doesn't.
 - The Trial tab and the question before a save list all that are set aside. The first screen and the result of a trial say how many there are.
 - Among a limit's holders, a student who was placed by hand comes at their own position in the supervisor's order. So a supervisor's explanation doesn't mark them by listing them last.
-- Only places that stand are saved, and a save has a by-hand.csv only if one does.
 - A by-hand.csv beside the sheets is loaded as places given in its order. Nothing is loaded if it has an unknown name, a repeated student or a row without a project. The ' that a save puts before a name such as =x is taken off again.
 - `q` asks first if a place has been given or taken back since loading or the last save that succeeded, even if the changes cancel out. Ctrl-C doesn't ask.

@@ -29,7 +29,13 @@ A student whom the matching leaves out can be given any project that has room un
 
 The matching always runs without regard to them, and they're then taken in the order given. One is set aside if its student has a matched place, or its project or supervisor is full, as can happen with added places. It stands again whenever it can. The Trial tab lists those that are set aside, with the reasons.
 
-To carry on another day, save, and copy that save's by-hand.csv beside the three sheets.
+## Carrying on another day
+Save, and then do both of these before you start again. Otherwise a student's project may change.
+
+1. Copy that save's by-hand.csv beside the three sheets, over any that's there, even if it has only its headings.
+2. Raise the limits in supervisors.csv and projects.csv by the added places, which are forgotten when you quit. The save's limits.csv lists them.
+
+The next save then gives everyone the same project and explanation.
 
 ## Keys
 | Key | What it does |
@@ -55,7 +61,7 @@ Each save makes a new folder beside the sheets, allocation-1, allocation-2 and s
 - students/ and supervisors/ have one explanation for each person, to send to just that person.
 - allocation.csv has each student's project, and the name of their explanation.
 - applications.csv has every application, and limits.csv the limits with any added places. Like allocation.csv, they're for the coordinator.
-- by-hand.csv has the places by hand that stand, in the order given, if there are any.
+- by-hand.csv has the places by hand that stand, in the order given. It has only its headings if none does.
 
 ## What's proved
 **Loading.** If the sheets load, the course is what their cells say: every row's name, limit, supervisor and list, in order. No list has a student or a project twice, and no two projects have the same name. A student is ahead of another exactly when they come earlier in that supervisor's row, with unranked students last in class order. If by-hand.csv loads, the places given are its rows, in order, with no student twice. The proof starts from the cells. It doesn't cover when two spellings count as the same name, so one person who's listed under two spellings can count as two students.

@@ -71,7 +71,7 @@ fn contents(allocation: Allocation, loaded: Course) -> List<(Text, Text)> {
     )
   }
 
-  if not allocation.by_hand.is_empty() { files.push(("by-hand.csv", by_hand(allocation))) }
+  files.push(("by-hand.csv", by_hand(allocation)))
   files
 }
 

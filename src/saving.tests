@@ -87,7 +87,7 @@ test "a place by hand is saved, and changes just the files that concern it" {
     "allocation.csv", "limits.csv", "students/009-Ines.txt", "supervisors/003-Dr-Mehta.txt",
     "by-hand.csv",
   ]
-  expect not before.has("by-hand.csv")
+  expect rows_of(before["by-hand.csv"]) == ["student,project"]
   expect rows_of(after["by-hand.csv"]) == ["student,project", "Ines,Music Search"]
   expect rows_of(after["allocation.csv"])
     .has("Ines,Music Search,Dr Mehta,by hand,students/009-Ines.txt")

@@ -168,6 +168,7 @@ fn save_dialog(edit app: App, folder: Path) {
   ui.dialog("save", title, gap: 1, () => {
     if not added.is_empty() {
       ui.text("The allocation and the explanations will count on them.")
+      ui.text("They're forgotten when you quit. To keep them, raise these limits in the sheets.")
     }
 
     if not set_aside.is_empty() {

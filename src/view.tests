@@ -600,9 +600,10 @@ test "a place by hand is set aside while its student has a matched place" {
   expect shows("{keys}u1", "Has Music Search, with Dr Mehta, by hand.")
   expect shows("{keys}{each("ux", "xu")}", "9 of 10 placed")
 
-  expect shows("{keys}s", "River Sensors +1 Ines, Music Search: the student has a matched place")
+  expect question_on(frame_after("{keys}s"))
+    .contains("River Sensors +1 Ines, Music Search: the student has a matched place")
   expect Fs.files.is_empty()
-  expect shows("{keys}sy", "Saved") and not Fs.files.has("allocation-1/by-hand.csv")
+  expect shows("{keys}sy", "Saved") and saved("by-hand.csv").lines()[1..].is_empty()
   expect saved("allocation.csv").contains("Ines,River Sensors,Dr Mehta,2,")
 }
 
@@ -726,6 +727,16 @@ test "the question before a save says how to keep added places, if there are any
   expect question.contains(how_to_keep) and question.contains("Dr Okafor +1")
   words = words_with_loaded("Pia,Maps", "s")
   expect words.contains("Save without what's set aside?") and not words.contains("forgotten")
+}
+
+test "the fullest question before a save still has all of its advice, and its keys" {
+  var app =
+    App.new(all_closed(30, "Topic"), List.filled_by(30, id => Gift { student: id, project: 0 }))
+  var session = ui.Session.new((80, 24))
+  session.send_keys("{opening(20)}s")
+  question = question_on(render(edit session, edit app))
+  expect question.contains("{how_to_keep} 30 places by hand are set aside, and won't be saved.")
+  expect question.contains("y save n go back")
 }
 
 type LimitRow = Int where 0 <= it < 6
