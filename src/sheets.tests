@@ -161,6 +161,20 @@ test "names have to be there, printable and different" {
   ]
 }
 
+fn mistakes_in_class(first: Str, second: Str) -> List<Text> {
+  mistakes_in(
+    "supervisor,limit\nW,2",
+    "project,supervisor,limit\nA,W,1\nB,W,1",
+    "student\n{first},A,B\n{second},A,B",
+  )
+}
+
+test "I, ı, İ and i are one letter in the class list, but other accents make another name" {
+  (first, second) = each(("Işık", "IŞIK"), ("İpek", "ipek"), ("Sıla", "Sila"))
+  expect mistakes_in_class(first, second) == ["students.csv 3: \"{second}\" is already on line 2"]
+  expect mistakes_in_class("Zoe", "Zoé").is_empty()
+}
+
 test "every wrong reference is reported at once" {
   expect mistakes_in(
     "{supervisors}Dr Po,1,Ann,Di,ann\n",

@@ -422,6 +422,25 @@ test "/ finds a student by their name as the sheet spaces it" {
   expect words_after(course, "/{name}\r").contains("Following Ann Lee")
 }
 
+test "a Turkish name is loaded and found in any case, and saved as the class list spells it" {
+  course = sheets.parse(
+    worlds.example_supervisors.replace("Ines", "İPEK IŞIK"),
+    worlds.example_projects,
+    worlds.example_students.replace("Ines", "İpek Işık"),
+  )
+  expect words_after(course, "/{each("ipek", "ışık", "IŞIK")}\r").contains("Following İpek Işık")
+
+  var app = App.new(course, sheets.parse_by_hand(course, "student,project\nipek ışık,MUSİC SEARCH"))
+  var session = ui.Session.new((80, 24))
+  expect app.notice.is_empty()
+  session.send_keys("s")
+  _ = render(edit session, edit app)
+  expect shows("{give_ines}s", "allocation-2")
+  expect saved("allocation.csv").contains("İpek Işık,Music Search,Dr Mehta,by hand,")
+  expect saved("allocation.csv").replace("İpek Işık", "Ines").replace("İpek-Işık", "Ines")
+    == Fs.files["allocation-2/allocation.csv"].utf8_lossy()
+}
+
 test "she's warned at the start if a supervisor left out a student who wants their project" {
   course = sheets.parse(
     "supervisor,limit\nDr Ng,1,Ann",
