@@ -1,3 +1,4 @@
+import ./app { students_named }
 import ./course { Student, Wish }
 import ./worlds { World, course_of, example }
 
@@ -173,6 +174,61 @@ test "I, ı, İ and i are one letter in the class list, but other accents make a
   (first, second) = each(("Işık", "IŞIK"), ("İpek", "ipek"), ("Sıla", "Sila"))
   expect mistakes_in_class(first, second) == ["students.csv 3: \"{second}\" is already on line 2"]
   expect mistakes_in_class("Zoe", "Zoé").is_empty()
+}
+
+test "nobody can be listed in both capitals and small letters, in any alphabet" {
+  for code in 0..0x20000 {  // No later character has a case.
+    char = Char.of(u32(code)) else continue
+    name = "A{char}"
+    if unicode.upper(name) == name and unicode.lower(name) == "a{char}" { continue }
+    for other in [unicode.upper(name), unicode.lower(name), unicode.nfd(name)] {
+      expect mistakes_in_class(name, other) == ["students.csv 3: \"{other}\" is already on line 2"]
+    }
+  }
+}
+
+// Each row has the ways to write one letter.
+const spellings: List<List<Text>> = [
+  ["i", "I", "ı", "İ", "I\u{307}", "i\u{307}"],
+  ["í", "Í", "ı\u{301}", "İ\u{301}"],
+  ["į", "Į", "ı\u{328}", "İ\u{328}"],
+  ["î", "Î"],
+  ["z", "Z"],
+  ["ż", "Ż", "z\u{307}"],
+]
+
+type Letter = Int where 0 <= it < 6
+type Word = List<Letter> where 1 <= it.size <= 3
+
+fn spell(word: Word, way: u8) -> Text {
+  var name = "N"
+  for at, letter in word {
+    name.add(spellings[letter][(Int(way) + at) % spellings[letter].size])
+  }
+
+  name
+}
+
+test "two names are the same just if their letters are" (one: Word, other: Word, ways: [u8; 2]) {
+  second = each(one, other)
+  expect mistakes_in_class(spell(one, ways[0]), spell(second, ways[1])).size == Int(one == second)
+}
+
+test "each sheet and the search may spell a name their own way" (word: Word, ways: [u8; 9]) {
+  names = ways.map(way => spell(word, way))
+  course = parse(
+    "supervisor,limit\nDr {names[0]},1,\"Lee, {names[1]}\"",
+    "project,supervisor,limit\nOn {names[2]},Dr {names[3]},1",
+    "student\nLee, {names[4]};On {names[5]}",
+  )
+  expect course.supervisors == [Supervisor { name: "Dr {names[0]}", limit: 1, ranking: [0] }]
+  expect course.projects == [Project { name: "On {names[2]}", supervisor: 0, limit: 1 }]
+  wish = Wish { student: 0, choice: 0, project: 0, rank: 0 }
+  expect course.students == [Student { name: "Lee, {names[4]}", wishes: [wish] }]
+
+  expect parse_by_hand(course, "student;project\nLee, {names[6]};On {names[7]}")
+    == [Gift { student: 0, project: 0 }]
+  expect students_named(course, names[8]) == [0]
 }
 
 test "every wrong reference is reported at once" {
