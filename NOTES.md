@@ -13,6 +13,7 @@ None.
 7. Giving a place by hand never changes the matching, another student's place, or a word of another student's explanation.
 8. A student is never pointed to a project that their explanation says they missed.
 9. If a save's by-hand.csv is copied beside the sheets, and the limits are raised by its added places, the next save gives everyone the same project and explanation.
+10. Nobody gets two projects by being listed in both capitals and small letters, with the same accents.
 
 ## Other rules
 - Being unranked isn't a refusal. Students whom a supervisor didn't rank come after all the ranked ones, in the order of the class list. That order can decide a place, so the coordinator is warned, and the student's explanation says so.
@@ -26,7 +27,6 @@ None.
 - If a project and its supervisor are both full, the project's limit decides the application and is the one recorded.
 - A limit may be 0. It then refuses everyone.
 - A round is one pass down the class list. A student who's displaced before their turn applies in that round, and otherwise in the next.
-- Names match whatever their case or spacing, so two students with the same name have to be told apart in the files, as by a student number.
 - Nothing is loaded if a name is unknown or repeated, or a list has a gap.
 - A student may have no wishes, and then gets no place from the matching. The coordinator is warned at the start, since a row that's typed with another separator is read as one long name.
 - If students.csv has just one heading, its separator is the one that finds the most wishes.

@@ -19,6 +19,11 @@ A folder with three UTF-8 CSV files, like those in example/, and perhaps a by-ha
 
 Students whom a supervisor didn't rank come last, in the order of students.csv.
 
+Names of students, projects and supervisors match whatever their case or spacing, in the sheets and at `/`. They're shown and saved as their own sheet spells them. That has two limits:
+
+- I, ı, İ and i count as one letter. So Sıla and Sila are the same name, and like any two students with one name they have to be told apart in the sheets, as by a student number.
+- Any other accent makes a different name. So Zoe and Zoé are two students, and one person who's listed both ways can get two projects.
+
 ## How places are given
 In each round, students without a place apply in turn for their next choice, and hold it provisionally. If that puts the project over its limit, its lowest-ranked student loses out. Otherwise, if it puts the supervisor over theirs, the supervisor's lowest-ranked student does, from any of their projects. That's a refusal if it's the applicant, and a displacement if it's someone else. So an added place can also leave somebody worse off, and the Trial tab shows who.
 

@@ -3,6 +3,7 @@ import unicode
 import ./allocation { Allocation, Gift, set_aside_of, standing_of }
 import ./course { Course, Owner, ProjectId, StudentId }
 import ./matching { Matching, steps_lead_to_the_end }
+import ./names
 import ./timeline { Timeline }
 import ./trial { Addition, Move }
 import ./wording
@@ -153,10 +154,10 @@ fn App.keep_followed_listed(edit self) {
 }
 
 pub fn students_named(course: Course, typed: Str) -> List<StudentId> {
-  key = unicode.name_key(unicode.words(typed).join(" "))
+  key = names.key(unicode.words(typed).join(" "))
   var found = List<StudentId>()
   for id, student in course.students {
-    if unicode.name_key(student.name).contains(key) { found.push(id) }
+    if names.key(student.name).contains(key) { found.push(id) }
   }
 
   found

@@ -3,6 +3,7 @@ import csv
 import unicode
 import ./allocation { Gift }
 import ./course { Course, Entry, Project, StudentId, Supervisor, is_preference }
+import ./names
 
 // `headings` are the columns that a sheet has to begin with. `noun` is what each row describes.
 pub table Sheet | file: Str         | noun: Str    | headings: Str {
@@ -39,14 +40,12 @@ fn Row.names_nothing(self, column: Size, among: Sheet) -> Mistake {
 
 // A sheet's rows below its header, and the position of each by its name's key.
 type Named { sheet: Sheet, rows: List<Row>, ids: Map<Text, Size> }
-  claim every key, id in @ids {
-    id < @rows.size and unicode.name_key(@rows[id].cell(0)) == key
-  }
-  claim every id, row in @rows { @ids.get(unicode.name_key(row.cell(0))) == id }
+  claim every key, id in @ids { id < @rows.size and names.key(@rows[id].cell(0)) == key }
+  claim every id, row in @rows { @ids.get(names.key(row.cell(0))) == id }
 
 // Whether this cell has the name that the row at `id` begins with.
 spec fn refers_to(row: Row, column: Size, among: [Row], id: Size) -> Bool {
-  id < among.size and unicode.name_key(row.cell(column)) == unicode.name_key(among[id].cell(0))
+  id < among.size and names.key(row.cell(column)) == names.key(among[id].cell(0))
 }
 
 // Whether the rest of a row names just these, in this order.
@@ -120,8 +119,8 @@ pub fn parse(supervisors_csv: Str, projects_csv: Str, students_csv: Str) -> Cour
 
 // Whether this cell has this name, as it's typed or as it's saved.
 spec fn has_name(row: Row, column: Size, name: Str) -> Bool {
-  unicode.name_key(name) == unicode.name_key(row.cell(column))
-    or unicode.name_key(name) == unicode.name_key(csv.unescape_formula(row.cell(column)))
+  names.key(name) == names.key(row.cell(column))
+    or names.key(name) == names.key(csv.unescape_formula(row.cell(column)))
 }
 
 spec fn gives_gift(row: Row, course: Course, gift: Gift) -> Bool {
@@ -171,11 +170,11 @@ pub fn parse_by_hand(course: Course, text: Str) -> List<Gift> {
   given
 }
 
-fn ids_by_name(names: [Text]) -> Map<Text, Size> {
-  claim every key, id in result { id < names.size and unicode.name_key(names[id]) == key }
+fn ids_by_name(listed: [Text]) -> Map<Text, Size> {
+  claim every key, id in result { id < listed.size and names.key(listed[id]) == key }
 
   var ids = Map<Text, Size>()
-  for id, name in names { ids[unicode.name_key(name)] = id }
+  for id, name in listed { ids[names.key(name)] = id }
   ids
 }
 
@@ -189,7 +188,7 @@ fn look_up_saved(
   edit mistakes: List<Mistake>,
 ) -> Size? {
   name = row.cell(column)
-  found = ids.get(unicode.name_key(csv.unescape_formula(name))) else ids.get(unicode.name_key(name))
+  found = ids.get(names.key(csv.unescape_formula(name))) else ids.get(names.key(name))
   if found is none { mistakes.push(row.names_nothing(column, among)) }
   found
 }
@@ -296,7 +295,7 @@ fn read_sheet(
     invariant if mistakes.is_empty() { (old mistakes).is_empty() and named.rows == rows[1..at + 1] }
 
     name = row.cell(0)
-    key = unicode.name_key(name)
+    key = names.key(name)
     if name.is_empty() {
       mistakes.push(row.mistake("the {sheet.noun} has no name"))
     } else if name.chars.any(char => char.is_unsafe_to_print()) {
@@ -342,7 +341,7 @@ fn class_list_separator(students_csv: Str, projects_csv: Str) -> csv.Separator {
     return first
   }
 
-  titles = Set.of(projects.map(row => unicode.name_key(row.cell(0))))
+  titles = Set.of(projects.map(row => names.key(row.cell(0))))
   separators.max_by(
     separator => (count_wishes(students_csv, separator, titles), separator == first)
   ) else panic("there are three separators")
@@ -351,7 +350,7 @@ fn class_list_separator(students_csv: Str, projects_csv: Str) -> csv.Separator {
 fn count_wishes(students_csv: Str, separator: csv.Separator, titles: Set<Text>) -> Int {
   rows = read_rows(:students, students_csv, separator) catch _ { return 0 }
   if not (rows.first() is some(header) and has_headings(header)) { return 0 }
-  rows[1..].sum(row => row.cells[1..].count(cell => titles.has(unicode.name_key(cell))))
+  rows[1..].sum(row => row.cells[1..].count(cell => titles.has(names.key(cell))))
 }
 
 fn has_headings(header: Row) -> Bool {
@@ -369,7 +368,7 @@ fn read_limit(row: Row, column: Size, edit mistakes: List<Mistake>) -> Size? {
 }
 
 fn look_up(row: Row, column: Size, among: Named, edit mistakes: List<Mistake>) -> Size? {
-  if among.ids.get(unicode.name_key(row.cell(column))) is some(id) { return id }
+  if among.ids.get(names.key(row.cell(column))) is some(id) { return id }
   mistakes.push(row.names_nothing(column, among.sheet))
   none
 }

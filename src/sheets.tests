@@ -215,20 +215,20 @@ test "two names are the same just if their letters are" (one: Word, other: Word,
 }
 
 test "each sheet and the search may spell a name their own way" (word: Word, ways: [u8; 9]) {
-  names = ways.map(way => spell(word, way))
+  typed = ways.map(way => spell(word, way))
   course = parse(
-    "supervisor,limit\nDr {names[0]},1,\"Lee, {names[1]}\"",
-    "project,supervisor,limit\nOn {names[2]},Dr {names[3]},1",
-    "student\nLee, {names[4]};On {names[5]}",
+    "supervisor,limit\nDr {typed[0]},1,\"Lee, {typed[1]}\"",
+    "project,supervisor,limit\nOn {typed[2]},Dr {typed[3]},1",
+    "student\nLee, {typed[4]};On {typed[5]}",
   )
-  expect course.supervisors == [Supervisor { name: "Dr {names[0]}", limit: 1, ranking: [0] }]
-  expect course.projects == [Project { name: "On {names[2]}", supervisor: 0, limit: 1 }]
+  expect course.supervisors == [Supervisor { name: "Dr {typed[0]}", limit: 1, ranking: [0] }]
+  expect course.projects == [Project { name: "On {typed[2]}", supervisor: 0, limit: 1 }]
   wish = Wish { student: 0, choice: 0, project: 0, rank: 0 }
-  expect course.students == [Student { name: "Lee, {names[4]}", wishes: [wish] }]
+  expect course.students == [Student { name: "Lee, {typed[4]}", wishes: [wish] }]
 
-  expect parse_by_hand(course, "student;project\nLee, {names[6]};On {names[7]}")
+  expect parse_by_hand(course, "student;project\nLee, {typed[6]};On {typed[7]}")
     == [Gift { student: 0, project: 0 }]
-  expect students_named(course, names[8]) == [0]
+  expect students_named(course, typed[8]) == [0]
 }
 
 test "every wrong reference is reported at once" {
