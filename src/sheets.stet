@@ -82,16 +82,51 @@ spec fn gives_course(supervisors: [Row], projects: [Row], students: [Row], cours
     }
 }
 
+spec fn is_read_from(
+  supervisors_csv: Str,
+  projects_csv: Str,
+  students_csv: Str,
+  class_separator: csv.Separator,
+  course: Course,
+) -> Bool {
+  read_rows(:supervisors, supervisors_csv, first_separator(supervisors_csv)) returns supervisors
+    and read_rows(:projects, projects_csv, first_separator(projects_csv)) returns projects
+    and read_rows(:students, students_csv, class_separator) returns students
+    and supervisors.size > 0
+    and projects.size > 0
+    and students.size > 0
+    and gives_course(supervisors[1..], projects[1..], students[1..], course)
+}
+
 pub fn parse(supervisors_csv: Str, projects_csv: Str, students_csv: Str) -> Course {
   // What's loaded is what the cells below the headings say.
   // - Splitting the text into cells, and that good sheets are accepted, are only tested.
   claim if succeeds {
-    gives_course(
-      read_rows(:supervisors, supervisors_csv, first_separator(supervisors_csv))[1..],
-      read_rows(:projects, projects_csv, first_separator(projects_csv))[1..],
-      read_rows(:students, students_csv, class_list_separator(students_csv, projects_csv))[1..],
-      result,
-    )
+    any is_any_i in [false, true] {
+      separator = class_list_separator(students_csv, projects_csv, is_any_i)
+      is_read_from(supervisors_csv, projects_csv, students_csv, separator, result)
+    }
+  }
+
+  claim if succeeds { result.projects.all_distinct(project => project.name) }
+
+  // A wish that matches its title only by another kind of i mustn't change how sheets are split if
+  // they load without it, since letters may have gone out from that reading.
+  strict = class_list_separator(students_csv, projects_csv, is_any_i: false)
+  parse_with(supervisors_csv, projects_csv, students_csv, strict) catch _ {
+    loose = class_list_separator(students_csv, projects_csv, is_any_i: true)
+    parse_with(supervisors_csv, projects_csv, students_csv, loose)
+  }
+}
+
+fn parse_with(
+  supervisors_csv: Str,
+  projects_csv: Str,
+  students_csv: Str,
+  class_separator: csv.Separator,
+) -> Course {
+  claim if succeeds {
+    is_read_from(supervisors_csv, projects_csv, students_csv, class_separator, result)
   }
 
   claim if succeeds { result.projects.all_distinct(project => project.name) }
@@ -100,12 +135,7 @@ pub fn parse(supervisors_csv: Str, projects_csv: Str, students_csv: Str) -> Cour
   supervisor_sheet =
     read_sheet(:supervisors, supervisors_csv, first_separator(supervisors_csv), edit mistakes)
   project_sheet = read_sheet(:projects, projects_csv, first_separator(projects_csv), edit mistakes)
-  student_sheet = read_sheet(
-    :students,
-    students_csv,
-    class_list_separator(students_csv, projects_csv),
-    edit mistakes,
-  )
+  student_sheet = read_sheet(:students, students_csv, class_separator, edit mistakes)
 
   // If a sheet couldn't be read, every name from it would look unknown.
   if not mistakes.is_empty() { fail Invalid { mistakes } }
@@ -335,22 +365,31 @@ fn first_separator(text: Str) -> csv.Separator {
 // The class list needs only one heading, so its first comma may be in a name such as "Lee, Ann".
 // Its separator is the one that finds the most wishes. A sheet that can't be split finds none here,
 // and `read_sheet` reports it.
-fn class_list_separator(students_csv: Str, projects_csv: Str) -> csv.Separator {
+fn class_list_separator(students_csv: Str, projects_csv: Str, is_any_i: Bool) -> csv.Separator {
   first = first_separator(students_csv)
   projects = read_rows(:projects, projects_csv, first_separator(projects_csv)) catch _ {
     return first
   }
 
-  titles = Set.of(projects.map(row => names.key(row.cell(0))))
+  titles = Set.of(projects.map(row => title_key(row.cell(0), is_any_i)))
   separators.max_by(
-    separator => (count_wishes(students_csv, separator, titles), separator == first)
+    separator => (count_wishes(students_csv, separator, titles, is_any_i), separator == first)
   ) else panic("there are three separators")
 }
 
-fn count_wishes(students_csv: Str, separator: csv.Separator, titles: Set<Text>) -> Int {
+fn count_wishes(
+  students_csv: Str,
+  separator: csv.Separator,
+  titles: Set<Text>,
+  is_any_i: Bool,
+) -> Int {
   rows = read_rows(:students, students_csv, separator) catch _ { return 0 }
   if not (rows.first() is some(header) and has_headings(header)) { return 0 }
-  rows[1..].sum(row => row.cells[1..].count(cell => titles.has(names.key(cell))))
+  rows[1..].sum(row => row.cells[1..].count(cell => titles.has(title_key(cell, is_any_i))))
+}
+
+fn title_key(title: Str, is_any_i: Bool) -> Text {
+  if is_any_i { names.key(title) } else { unicode.name_key(title) }
 }
 
 fn has_headings(header: Row) -> Bool {

@@ -231,6 +231,12 @@ test "each sheet and the search may spell a name their own way" (word: Word, way
   expect students_named(course, typed[8]) == [0]
 }
 
+test "a wish with another kind of i decides the separator only if nothing loads without it" {
+  (titles, class_list) = ("project,supervisor,limit\nIşık,W,1", "student\n\"Oz, Cy\"\nAnn;IŞIK")
+  expect parse("supervisor,limit\nW,1", titles, class_list).students[1].name == "Ann;IŞIK"
+  expect parse("supervisor,limit\nW,1,Ann", titles, class_list).students[1].wishes.size == 1
+}
+
 test "every wrong reference is reported at once" {
   expect mistakes_in(
     "{supervisors}Dr Po,1,Ann,Di,ann\n",
