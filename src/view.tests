@@ -685,6 +685,26 @@ test "the Trial tab and the question before a save lead to every place that's se
   for student in 0..students { expect seen.contains("Student {student}, Lengthy") }
 }
 
+const long_title = "River Sensors for Early Warning of Flash Floods in Upland Catchments: Design and Evaluation of a Low-Power Radio Network"
+
+test "a long title doesn't hide who moves, what's set aside or the chosen limit" {
+  title = each(long_title, "{long_title} ".repeat(4).first_bytes(400))
+  course = sheets.parse(
+    worlds.example_supervisors,
+    worlds.example_projects.replace("River Sensors", title),
+    worlds.example_students.replace("River Sensors", title),
+  )
+  var app = App.new(course, sheets.parse_by_hand(course, "student,project\nAmir,Music Search"))
+  var session = ui.Session.new((80, 24))
+
+  session.send_keys("2+{down}+{down}+")
+  expect ui.highlighted_text(render(edit session, edit app)).contains("Drone Swarms")
+
+  session.send_keys("4")
+  words = words_on(render(edit session, edit app))
+  expect words.contains("Chloe better") and words.contains("Amir, Music Search: the student has")
+}
+
 fn words_with_loaded(by_hand: Str, keys: Str) -> Text {
   var app = App.new(crowded(), sheets.parse_by_hand(crowded(), "student,project\n{by_hand}"))
   var session = ui.Session.new((80, 24))
