@@ -791,6 +791,105 @@ fn keys_for(change: Change, course: Course) -> Text {
   }
 }
 
+// What follows a name. The longer ones wrap badly, or take two columns for each character.
+table Tail | text: Str    | times: Size {
+  nothing  | ""           | 0
+  ordinary | " and so on" | 11
+  endless  | " and so on" | 200
+  ragged   | " pneumonoultramicroscopicsilicovolcanosis" | 10
+  wide     | "洪水"       | 50
+}
+
+fn Tail.after(self, name: Str) -> Text { name + @text.repeat(@times) }
+
+fn with_tails(course: Course, titles: [Tail; 4], people: Tail) -> Course {
+  Course.new(
+    course.supervisors.map(each => Supervisor { ..each, name: people.after(each.name) }),
+    List.filled_by(4, id => {
+      Project { ..course.projects[id], name: titles[id].after(course.projects[id].name) }
+    }),
+    course.students.map(each => Entry {
+      name: people.after(each.name),
+      projects: each.wishes.map(wish => wish.project),
+    }),
+  )
+}
+
+// `plain` is the course before its names were lengthened.
+fn expect_chosen_rows(frame: Frame, app: App, plain: Course) {
+  (chosen, words) = (ui.highlighted_text(frame), words_on(frame))
+  match app.tab {
+    :students => {
+      student = plain.students[app.followed else panic("there are students")]
+      expect chosen.contains(student.name)
+      expect student.wishes.is_empty()
+        or student.wishes.any(wish => words.contains("{wording.ordinal(wish.choice)} Topic"))
+    }
+    :places => {
+      owner = plain.owners()[app.selected_owner]
+      expect chosen.contains(plain.name_of(owner))
+      expect chosen.contains("{app.shown().taken(owner)}/{app.course().limit_of(owner)}")
+    }
+    :log => {
+      latest = app.timeline.now.log.last()
+      expect chosen.contains(latest.map(it => wording.student_name(plain, it.wish)) else "(start)")
+    }
+    :trial => {
+      if app.moves().get(app.selected_move) is some(move) {
+        name = plain.students[move.student].name
+        expect frame.text()
+          .lines()
+          .any(
+            line => line.contains(name)
+              and line.contains(if move.is_gain() { "better" } else { "worse" })
+          )
+      }
+
+      if app.allocation().set_aside.get(app.selected_set_aside) is some(aside) {
+        panel = words.cut_text("set aside").1 else panic("the panel has a title")
+        expect panel.cut_text("Latest application").0
+          .contains(plain.students[aside.gift.student].name)
+      }
+    }
+  }
+}
+
+fn expect_room_in_every_tab(plain: Course, take course: Course, given: [Gift], changes: [Change]) {
+  var app = App.new(course, given), session = ui.Session.new((80, 24))
+
+  // Each tab is seen with and without a notice, and under more than one application.
+  in_each_tab = ["1", "2", "3", "4"].flat_map(tab => [tab, "x", down, left].map(key => "{key}"))
+  for keys in ["1"] + changes.map(change => keys_for(change, plain)) + in_each_tab {
+    session.send_keys(keys)
+    expect_chosen_rows(render(edit session, edit app), app, plain)
+  }
+}
+
+test "however long the names are, each list and table shows its chosen row" (
+  world: World,
+  titles: [Tail; 4],
+  people: Tail,
+  gifts: Gifts,
+  changes: Changes,
+) {
+  set_time_limit(120s)  // Each course draws over 20 screens.
+  plain = course_of(world)
+  expect_room_in_every_tab(plain, with_tails(plain, titles, people), gifts_of(gifts), changes)
+}
+
+test "that holds too where a student moves between long titles, and places are set aside" {
+  set_time_limit(120s)
+  plain = sheets.parse(
+    "supervisor,limit\nDr 0,3,Qadir,Xenia,Yusuf\nDr 1,0",
+    "project,supervisor,limit\nTopic 0,Dr 0,0\nTopic 1,Dr 0,1\nTopic 2,Dr 0,1\nTopic 3,Dr 1,0",
+    "student\nQadir,Topic 3,Topic 0,Topic 1\nYusuf,Topic 2\nXenia,Topic 3,Topic 2\nZelda\nWanjiru",
+  )
+  course = with_tails(plain, [each(Tail.all); 4], each(Tail.all))
+  given = List.filled_by(5, student => Gift { student, project: 1 })
+  changes: List<Change> = [:add_place(5), :add_place(1), :take_back(3), :give(0), :add_place(0)]
+  expect_room_in_every_tab(plain, course, given, changes)
+}
+
 // All of a save but limits.csv, which tells loaded limits from added places.
 fn results_in(folder: Str) -> Map<Text, List<u8>> {
   Map.of_pairs(Fs.files.filter_map((path, bytes) => {
