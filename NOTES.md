@@ -34,6 +34,8 @@ None.
 - Columns after `limit` in projects.csv, and after `project` in by-hand.csv, are ignored.
 - Adding or removing a place reruns the matching and goes to its end. Only added places can be removed, and a limit isn't raised past the size of the class.
 - If the list of added places is long, the screen gives just their number. Places marks each one, and the question before a save lists them all.
+- At 80×24, each list or table in a tab shows its chosen row, however long the names are. The latest application is cut short with "…" if the tab needs the room, and so is a row of Places that's taller than the table.
+- A name or a title is cut to 80 columns in a notice, in the Trial tab's list of what's set aside, and in the line about a student's place by hand. Explanations and saved files are never cut.
 - A save is always of the final allocation, whichever step is showing. If another copy of the program is saving in the same folder at that moment, it fails and can be tried again.
 - A save that's killed leaves a private folder, .partial-tree-of-allocation-N, which the next save of that number removes.
 - Added places are forgotten at exit. Whenever the question before a save lists any, it says so, and how to keep them, without scrolling.

@@ -6,13 +6,14 @@ import ./matching { Matching, steps_lead_to_the_end }
 import ./names
 import ./timeline { Timeline }
 import ./trial { Addition, Move }
-import ./wording
+import ./wording { brief }
 
-pub table Tab | key: Char | title: Str | keys: Str {
-  students    | '1'       | "Students" | "↑↓ follow  Tab other panel"
-  places      | '2'       | "Places"   | "+/- try a place  Enter holders"
-  log         | '3'       | "Log"      | "↑↓ go to"
-  trial       | '4'       | "Trial"    | "Enter follow  u undo added"
+// The latest application is cut short if it would leave the tab fewer than `min_rows`.
+pub table Tab | key: Char | title: Str | min_rows: Size | keys: Str {
+  students    | '1'       | "Students" | 10             | "↑↓ follow  Tab other panel"
+  places      | '2'       | "Places"   | 8              | "+/- try a place  Enter holders"
+  log         | '3'       | "Log"      | 8              | "↑↓ go to"
+  trial       | '4'       | "Trial"    | 13             | "Enter follow  u undo added"
 }
 
 pub data Search { typed: Text = "", selected: Size = 0 }
@@ -166,9 +167,10 @@ pub fn students_named(course: Course, typed: Str) -> List<StudentId> {
 // Offers the projects that have room, or says why the student can't be given one.
 pub fn App.offer_places(edit self, student: StudentId) {
   course = @timeline.whole.course
-  name = course.students[student].name
+  name = brief(course.students[student].name)
   if @timeline.whole.place_of(student) is some(wish) {
-    @notice = "{name} has a matched place in the end, on {wording.project_name(course, wish)}."
+    @notice =
+      "{name} has a matched place in the end, on {brief(wording.project_name(course, wish))}."
   } else if @given.any(gift => gift.student == student) {
     @notice = "{name} already has a place by hand. Press x to take it back."
   } else if @allocation().offers().is_empty() {
@@ -186,20 +188,22 @@ pub fn App.give(edit self, student: StudentId, project: ProjectId) {
 
   @given.push(Gift { student, project })
   @has_unsaved_by_hand = true
-  @notice = "{@course().students[student].name} has {@course().projects[project].name}, by hand."
+  name = brief(@course().students[student].name)
+  @notice = "{name} has {brief(@course().projects[project].name)}, by hand."
 }
 
 pub fn App.take_back(edit self, student: StudentId) {
   claim @given == (old @given).filter(gift => gift.student != student)
   claim identical(@timeline, old @timeline)
 
-  name = @course().students[student].name
+  name = brief(@course().students[student].name)
   at = @given.find_where(gift => gift.student == student) else {
     @notice = "{name} has no place by hand to take back."
     return
   }
 
-  @notice = "{name}'s place by hand on {@course().projects[@given[at].project].name} is taken back."
+  title = brief(@course().projects[@given[at].project].name)
+  @notice = "{name}'s place by hand on {title} is taken back."
   was_set_aside = @allocation().set_aside
   @given.retain(gift => gift.student != student)
   @has_unsaved_by_hand = true
@@ -208,7 +212,7 @@ pub fn App.take_back(edit self, student: StudentId) {
   allocation = @allocation()
   for aside in was_set_aside {
     if allocation.by_hand_for(aside.gift.student) is not none {
-      @notice.add(" {@course().students[aside.gift.student].name}'s now stands.")
+      @notice.add(" {brief(@course().students[aside.gift.student].name)}'s now stands.")
     }
   }
 }
@@ -224,7 +228,7 @@ pub fn App.add_place(edit self, owner: Owner) {
 
   limit = @course().limit_of(owner)
   if limit >= @course().students.size {
-    @notice = "{@course().name_of(owner)} already has room for the whole class."
+    @notice = "{brief(@course().name_of(owner))} already has room for the whole class."
   } else {
     @try_limit(owner, limit + 1)
   }
@@ -240,7 +244,7 @@ pub fn App.remove_place(edit self, owner: Owner) {
   }
 
   if @added_to(owner) == 0 {
-    @notice = "{@course().name_of(owner)} has no added place to take away."
+    @notice = "{brief(@course().name_of(owner))} has no added place to take away."
   } else {
     @try_limit(owner, @course().limit_of(owner) - 1)
   }
@@ -285,8 +289,9 @@ fn App.trial_result(self) -> Text {
   student = @followed else return overall
   if moves.is_empty() { return overall }
 
-  name = @course().students[student].name
+  name = brief(@course().students[student].name)
   move =
     moves.first_where(each => each.student == student) else return "{overall} {name} doesn't move."
-  "{overall} {name}: {wording.place(@course(), move.from)} → {wording.place(@course(), move.to)}."
+  (from, to) = (wording.place(@course(), move.from), wording.place(@course(), move.to))
+  "{overall} {name}: {brief(from)} → {brief(to)}."
 }

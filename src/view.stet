@@ -76,14 +76,17 @@ fn browse(edit app: App, folder: Path) {
   })
 
   tab_bar(edit app)
-  match app.tab {
-    :students => students_tab.show(edit app)
-    :places => ui.panel("", () => places_tab.show(edit app))
-    :log => ui.panel("", () => log_tab.show(edit app))
-    :trial => trial_tab.show(edit app)
-  }
+  ui.with_size((_, rows) => {
+    match app.tab {
+      :students => students_tab.show(edit app)
+      :places => ui.panel("", () => places_tab.show(edit app))
+      :log => ui.panel("", () => log_tab.show(edit app))
+      :trial => trial_tab.show(edit app)
+    }
 
-  latest_application(app)
+    latest_application(app, rows - app.tab.min_rows)
+  })
+
   ui.column(padding: (1, 0), () => footer(app))
 
   stepping_keys(edit app)
@@ -245,17 +248,23 @@ fn tab_bar(edit app: App) {
   })
 }
 
-fn latest_application(app: App) {
+// The panel grows past its usual height only into `spare_rows`, which include its border.
+fn latest_application(app: App, spare_rows: Int) {
+  rows = max(spare_rows - 2, 3)
   ui.panel("Latest application", () => ui.row(() => {
     // This margin holds the panel at its usual height, so the tab above doesn't jump at each step.
     ui.column(width: :fixed(1), height: :fixed(3), () => {})
-    ui.column(width: :fill, () => narrate(app))
+    ui.column(width: :fill, height: :at_most(rows), () => narrate(app, rows))
   }))
 }
 
-fn narrate(app: App) {
+fn narrate(app: App, rows: Size) {
   if app.timeline.now.log.last() is some(latest) {
-    ui.text(wording.application_made(app.course(), latest.wish))
+    // However long the title is, this leaves some rows for the result.
+    ui.column(height: :at_most(rows - rows / 3), () => {
+      ui.text(wording.application_made(app.course(), latest.wish))
+    })
+
     ui.text(
       wording.application_result(app.course(), latest),
       style: styles.of_outcome(latest.outcome),

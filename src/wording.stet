@@ -1,4 +1,5 @@
 // Phrases about wishes, limits and applications.
+import unicode
 import ./allocation { SetAside }
 import ./course { Course, Limits, Wish }
 import ./matching { Application }
@@ -49,16 +50,19 @@ pub fn place(course: Course, held: Wish?) -> Text {
   }
 }
 
+// A name or a title in a sentence that can't be scrolled, where it mustn't crowd out the rest.
+pub fn brief(name: Str) -> Text { unicode.truncate(name, 80) }
+
 pub fn additions(course: Course, added: [Addition]) -> Text {
   added.map(addition => "{course.name_of(addition.owner)} +{addition.places}").join(", ")
 }
 
 // A longer list would crowd out the result that it introduces.
-const max_brief_chars = 120
+const max_brief_columns = 120
 
 pub fn brief_additions(course: Course, added: [Addition]) -> Text {
   listed = additions(course, added)
-  if listed.char_count() <= max_brief_chars { return listed }
+  if unicode.display_width(listed) <= max_brief_columns { return listed }
   added.sum(addition => addition.places).with_noun("extra place", "extra places")
 }
 
@@ -66,8 +70,12 @@ pub fn set_aside_count(count: Size) -> Text {
   "{count.with_noun("place by hand is", "places by hand are")} set aside"
 }
 
-pub fn set_aside(course: Course, aside: SetAside) -> Text {
+pub fn set_aside(course: Course, aside: SetAside, is_brief: Bool = false) -> Text {
   (student, project) = (course.students[aside.gift.student], course.projects[aside.gift.project])
+  if is_brief {
+    return "{brief(student.name)}, {brief(project.name)}: {aside.obstacle.reason}"
+  }
+
   "{student.name}, {project.name}: {aside.obstacle.reason}"
 }
 

@@ -20,6 +20,8 @@ pub fn show(edit app: App) {
   owners = app.course().owners()
   (now, shown) = (app.timeline.now, app.shown())
   ui.with_size((_, height) => {
+    // A row can't be scrolled within, so one that's taller than the table ends in an ellipsis.
+    row_height = ui.Length.at_most(max(height - 1, 1))
     app.selected_owner = ui.table_list(
       "places",
       columns,
@@ -28,16 +30,11 @@ pub fn show(edit app: App) {
       (row, column) => {
         owner = owners[row]
         match column {
-          0 => name_cell(now, owner)
+          0 => ui.column(height: row_height, () => name_cell(now, owner))
           1 => taken_cell(app, shown, owner)
           2 => ui.label("{now.losses_to(owner)}", align: :right)
           3 => wish_cell(now, owner, app.followed)
-          // A row can't be scrolled within, so one that's taller than the table ends in an
-          // ellipsis.
-          else => ui.column(
-            height: :at_most(max(height - 1, 1)),
-            () => holders_cell(shown, owner, app.followed),
-          )
+          else => ui.column(height: row_height, () => holders_cell(shown, owner, app.followed))
         }
       },
     )
@@ -73,7 +70,7 @@ pub fn holders_dialog(edit app: App, owner: Owner) {
   })
 }
 
-// Long titles often begin alike, so they wrap and aren't cut short.
+// Long titles often begin alike, so they wrap.
 fn name_cell(now: Matching, owner: Owner) {
   name = now.course.name_of(owner)
   match owner {

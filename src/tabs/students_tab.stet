@@ -8,7 +8,9 @@ import ../matching { Matching, owner_of }
 import ../misses { Miss }
 import ../roster { Limit }
 import ../styles
-import ../wording { limit_name, ordinal, project_name, ranking, student_name, supervisor_name }
+import ../wording {
+  brief, limit_name, ordinal, project_name, ranking, student_name, supervisor_name,
+}
 
 pub fn show(edit app: App) {
   student = app.followed
@@ -50,14 +52,14 @@ fn place_by_hand(shown: Allocation, student: StudentId) {
   course = shown.matching.course
   if shown.set_aside.first_where(each => each.gift.student == student) is some(aside) {
     return ui.text(
-      "A place by hand on {course.projects[aside.gift.project].name} is set aside: {aside.obstacle.reason}.",
+      "A place by hand on {brief(course.projects[aside.gift.project].name)} is set aside: {aside.obstacle.reason}.",
       style: styles.notable,
     )
   }
 
   project = course.projects[shown.by_hand_for(student) else return]
   supervisor = course.supervisors[project.supervisor].name
-  ui.text("Has {project.name}, with {supervisor}, by hand.", style: styles.good)
+  ui.text("Has {brief(project.name)}, with {brief(supervisor)}, by hand.", style: styles.good)
 }
 
 fn story(now: Matching, student: StudentId) {

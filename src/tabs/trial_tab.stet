@@ -1,6 +1,7 @@
 // The places that are being tried, whose final project they change, and the places by hand that are
 // set aside.
 import extra/term_ui as ui
+import extra/tui { Run }
 import ../allocation { SetAside }
 import ../app { App }
 import ../styles
@@ -21,36 +22,45 @@ pub fn show(edit app: App) {
   }
 
   has_moves = not app.moves().is_empty()
-  if not app.additions().is_empty() {
-    ui.panel("", height: if has_moves { :fill } else { :fit }, () => added_places(edit app))
-  }
-
   title = wording.set_aside_count(set_aside.size)
     + if has_moves { " · Tab other panel" } else { "" }
-  ui.panel(title, () => set_aside_list(edit app, set_aside))
+  ui.with_size((width, rows) => {
+    if not app.additions().is_empty() {
+      height: ui.Length = if has_moves {
+        // It has half the tab, or enough for its border, its summary, the headings and one row.
+        :fixed(max(rows / 2, 4 + tui.wrap([Run { text: summary(app) }], max(width - 2, 1)).size))
+      } else {
+        :fit
+      }
+
+      ui.panel("", height: height, () => added_places(edit app))
+    }
+
+    ui.panel(title, () => set_aside_list(edit app, set_aside))
+  })
+}
+
+fn summary(app: App) -> Text {
+  "Added: {wording.brief_additions(app.course(), app.additions())}. {trial.summary(app.moves())}"
 }
 
 fn set_aside_list(edit app: App, set_aside: [SetAside]) {
   app.selected_set_aside = ui.list("set aside", set_aside.size, app.selected_set_aside, row => {
-    ui.text(wording.set_aside(app.course(), set_aside[row]))
+    ui.text(wording.set_aside(app.course(), set_aside[row], is_brief: true))
   })
 
   if ui.is_pressed(:enter) { app.follow(set_aside[app.selected_set_aside].gift.student) }
 }
 
 fn added_places(edit app: App) {
-  added = app.additions()
-  if added.is_empty() {
+  if app.additions().is_empty() {
     return ui.text(
       "No place has been added. In Places, choose a project or a supervisor and press + to see who would move."
     )
   }
 
   moves = app.moves()
-  ui.text(
-    "Added: {wording.brief_additions(app.course(), added)}. {trial.summary(moves)}",
-    style: styles.strong,
-  )
+  ui.text(summary(app), style: styles.strong)
   if moves.is_empty() { return }
 
   app.selected_move = ui.table_list(
