@@ -463,6 +463,25 @@ test "she's warned at the start if a pasted row has left a student without their
   expect not shows("", "no wishes")
 }
 
+test "rows with the wrong separator don't push the other warnings off the first screen" {
+  titles = List.filled_by(6, id => "Machine learning approaches to the detection of topic {id}")
+  course = sheets.parse(
+    "supervisor,limit\nW,5",
+    "project,supervisor,limit" + titles.map(title => "\n{title},W,1").join(""),
+    "student,1st\nAnn,{titles[0]}" + List.filled_by(3, id => "\nS{id};{titles.join(";")}").join(""),
+  )
+  given = sheets.parse_by_hand(course, "student,project" + each("", "\nAnn,{titles[1]}"))
+  var app = App.new(course, given), session = ui.Session.new((80, 24))
+  words = words_on(render(edit session, edit app))
+
+  expect words.contains(`3 students have no wishes ("S0;Machine learning`)
+  expect words.contains("and will get no place.") and words.contains("Nobody has applied yet.")
+  expect words.contains(
+    "1 wish has no rank (W didn't rank Ann). Unranked students come last, in the order of students.csv."
+  )
+  expect words.contains("1 place by hand is set aside. The Trial tab says why.") == (given.size > 0)
+}
+
 type Typing = commas | semicolons | tabs | spaces | one_cell
 
 test "however the rows are typed, she's told how many students came out with no wishes" (
