@@ -878,7 +878,7 @@ fn expect_room_in_every_tab(plain: Course, take course: Course, given: [Gift], c
 
   // Each tab is seen with and without a notice, and under more than one application.
   in_each_tab = ["1", "2", "3", "4"].flat_map(tab => [tab, "x", down, left].map(key => "{key}"))
-  for keys in ["1"] + changes.map(change => keys_for(change, plain)) + in_each_tab {
+  for keys in [""] + changes.map(change => keys_for(change, plain)) + in_each_tab {
     session.send_keys(keys)
     expect_chosen_rows(render(edit session, edit app), app, plain)
   }
@@ -907,6 +907,32 @@ test "that holds too where a student moves between long titles, and places are s
   given = List.filled_by(5, student => Gift { student, project: 1 })
   changes: List<Change> = [:add_place(5), :add_place(1), :take_back(3), :give(0), :add_place(0)]
   expect_room_in_every_tab(plain, course, given, changes)
+}
+
+test "however long the names are, each warning is shown to its last word" (tails: [Tail; 5]) {
+  names = List.filled_by(5, id => tails[id].after("Name{id}"))
+  course = Course.new(
+    [Supervisor { name: names[4], limit: 2, ranking: [] }],
+    [Project { name: "Maps", supervisor: 0, limit: 2 }],
+    List.filled_by(4, id => Entry { name: names[id], projects: if id == 3 { [0] } else { [] } })
+      + [Entry { name: "Di", projects: [] }],
+  )
+  var app = App.new(course, [Gift { student: 3, project: 0 }, Gift { student: 4, project: 0 }])
+  var session = ui.Session.new((80, 24))
+  frame = render(edit session, edit app)
+  warnings = words_on(frame).cut_text("1 place by hand is set aside. The Trial tab says why. ").1
+    else panic("the first warning is missing")
+
+  expect warnings.starts_with("4 students have no wishes (")
+  expect warnings.contains("and others), and will get no place from the matching. 1 wish has no")
+  expect warnings.contains("). Unranked students come last, in the order of students.csv.")
+  expect ui.highlighted_text(frame).contains("Name0")
+
+  // A line may break anywhere in a name. One that's 31 columns wide has a wide 30th character.
+  for name in names {
+    start = unicode.truncate(name, 31, ellipsis: "")
+    expect warnings.replace(" ", "").contains(start.replace(" ", ""))
+  }
 }
 
 // All of a save but limits.csv, which tells loaded limits from added places.
