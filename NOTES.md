@@ -29,6 +29,7 @@ None.
 - A round is one pass down the class list. A student who's displaced before their turn applies in that round, and otherwise in the next.
 - Nothing is loaded if a name is unknown or repeated, or a list has a gap.
 - A student may have no wishes, and then gets no place from the matching. The coordinator is warned at the start, since a row that's typed with another separator is read as one long name.
+- At 80×24, every warning at the start is shown to its last word. A name in one is cut to 40 columns.
 - If students.csv has just one heading, its separator is the one that finds the most wishes. A wish that matches its title only because ı and İ count as i isn't counted for that, unless the sheets would then be refused.
 - A sheet that's a link to a file outside the folder is refused. The folder itself may be a link.
 - Columns after `limit` in projects.csv, and after `project` in by-hand.csv, are ignored.

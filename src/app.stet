@@ -70,6 +70,9 @@ fn warnings(allocation: Allocation) -> Text {
 
 fn lines_of(texts: [Text]) -> Text { texts.filter(text => not text.is_empty()).join("\n") }
 
+// The warnings may have five names between them, and all have to fit on the first screen.
+fn in_warning(name: Str) -> Text { unicode.truncate(name, 40) }
+
 fn set_aside_warning(allocation: Allocation) -> Text {
   if allocation.set_aside.is_empty() { return "" }
   "{wording.set_aside_count(allocation.set_aside.size)}. The Trial tab says why."
@@ -80,7 +83,7 @@ fn no_wishes_warning(allocation: Allocation) -> Text {
   course = allocation.matching.course
   without = course.students.filter(student => student.wishes.is_empty())
   if without.is_empty() { return "" }
-  examples = without.first_items(3).map(student => "\"{student.name}\"").join(", ")
+  examples = without.first_items(3).map(student => "\"{in_warning(student.name)}\"").join(", ")
   more = if without.size > 3 { " and others" } else { "" }
   has_place = allocation.by_hand.any(gift => course.students[gift.student].wishes.is_empty())
   source = if has_place { " from the matching" } else { "" }
@@ -91,8 +94,8 @@ fn no_wishes_warning(allocation: Allocation) -> Text {
 fn unranked_warning(course: Course) -> Text {
   unranked = course.students.flat_map(student => student.wishes.filter(wish => wish.rank is none))
   first = unranked.first() else return ""
-  example =
-    "{wording.supervisor_name(course, first)} didn't rank {wording.student_name(course, first)}"
+  supervisor = in_warning(wording.supervisor_name(course, first))
+  example = "{supervisor} didn't rank {in_warning(wording.student_name(course, first))}"
   "{unranked.size.with_noun("wish has", "wishes have")} no rank ({example}). Unranked students come last, in the order of students.csv."
 }
 
