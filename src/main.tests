@@ -1,4 +1,5 @@
 // These tests run the real main on a fake terminal. Time is simulated, so waiting takes no time.
+import file_details
 import sockets { FakeSignals }
 import system { FakeDisk, FakeEnv, FakeLog, FakeStdin, FakeStdout }
 import unix { FakeProcess, FakeTerminal }
@@ -157,4 +158,27 @@ test "a by-hand.csv that can't be read isn't taken for a missing one" {
   run_as_written()
   Fs.files["term/by-hand.csv"] = [0xff]
   expect main() == 1 and Log.lines.any(line => line.contains("term/by-hand.csv"))
+}
+
+test "a sheet that's a link out of the folder is refused in plain words" {
+  run_as_written()
+  sheet = each(Sheet.all)
+  Fs.write_file("elsewhere.csv", sheet.headings)
+  _ = Fs.files.swap_remove("term/{sheet.file}")
+  file_details.make_symlink("../elsewhere.csv", "term/{sheet.file}")
+  expect main() == 1 and Stdout.out.is_empty()
+  expect Log.lines == [
+    "missed: {sheet.file} is a link to a file outside the folder. Put a copy of that file in its place.",
+  ]
+}
+
+test "a link within the folder loads, and isn't said to be outside if its file can't be read" {
+  run_as_written()
+  io.rename("term/students.csv", "term/class.csv")
+  file_details.make_symlink("class.csv", "term/students.csv")
+  use_for_a_day("s")
+  expect saved(1, "allocation.csv").contains("Dana,River Sensors,")
+
+  file_details.chmod("term/class.csv", 0)
+  expect main() == 1 and Log.lines == [`missed: "term/students.csv": access is denied`]
 }
