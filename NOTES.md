@@ -31,7 +31,7 @@ None.
 - A student may have no wishes, and then gets no place from the matching. The coordinator is warned at the start, since a row that's typed with another separator is read as one long name.
 - At 80×24, every warning at the start is shown to its last word. A name in one is cut to 40 columns.
 - If students.csv has just one heading, its separator is the one that finds the most wishes. A wish that matches its title only because ı and İ count as i isn't counted for that, unless the sheets would then be refused.
-- A sheet that's a link to a file outside the folder is refused. The folder itself may be a link.
+- A sheet or by-hand.csv that's a link to a file outside the folder is refused, with one line that says to put a copy in its place. So is a link that leaves the folder and comes back, such as ../term/class.csv. Other links within the folder load, and the folder itself may be a link.
 - Columns after `limit` in projects.csv, and after `project` in by-hand.csv, are ignored.
 - Adding or removing a place reruns the matching and goes to its end. Only added places can be removed, and a limit isn't raised past the size of the class.
 - If the list of added places is long, the screen gives just their number. Places marks each one, and the question before a save lists them all.

@@ -9,6 +9,7 @@ import system
 import terminal
 import extra/term_ui as ui
 import ./app { App }
+import ./links
 import ./saving
 import ./sheets { Sheet }
 import ./view
@@ -37,7 +38,12 @@ Options is cli.Cli { folder as "FOLDER" }
 // How long the program has to finish after a signal such as SIGTERM.
 const time_to_stop = 5s
 
-fn read_sheet(folder: Path, sheet: Sheet) -> Text { io.read_text("{folder}/{sheet.file}") }
+type LinkedOutside { sheet: Sheet }
+
+fn read_sheet(folder: Path, sheet: Sheet) -> Text {
+  if links.leads_outside(folder, sheet.file) { fail LinkedOutside { sheet } }
+  io.read_text("{folder}/{sheet.file}")
+}
 
 fn load(folder: Path) -> App {
   course = sheets.parse(
@@ -83,6 +89,10 @@ fn main() -> u8 {
   var app = load(folder) catch e {
     return match e {
       io.Error(problem) => io.report(1, "missed: {problem}")
+      LinkedOutside(link) => io.report(
+        1,
+        "missed: {link.sheet.file} is a link to a file outside the folder. Put a copy of that file in its place.",
+      )
       sheets.Invalid(invalid) => report_mistakes(invalid)
     }
   }

@@ -182,3 +182,10 @@ test "a link within the folder loads, and isn't said to be outside if its file c
   file_details.chmod("term/class.csv", 0)
   expect main() == 1 and Log.lines == [`missed: "term/students.csv": access is denied`]
 }
+
+test "links that form a loop are reported" {
+  run_as_written()
+  file_details.make_symlink("by-hand.csv", "term/by-hand.csv")
+  expect main() == 1
+    and Log.lines == [`missed: "term/by-hand.csv": the path or the operation is invalid`]
+}
