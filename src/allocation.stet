@@ -247,6 +247,14 @@ pub fn Allocation.offers(self) -> List<Offer> {
   offers
 }
 
+// A save keeps just the places that stand. Given again after the same matching, they all still do.
+pub proof fn saved_places_stand_again(matching: Matching, given: [Gift]) {
+  spec saved = standing_of(matching, given)
+  claim standing_of(matching, saved) == saved and set_aside_of(matching, saved).is_empty()
+
+  if not given.is_empty() { saved_places_stand_again(matching, given[..given.size - 1]) }
+}
+
 // A harm to rule out: a project goes by hand to one student, though another was told that it had no
 // place for them.
 pub proof fn nobody_is_passed_over_by_hand(allocation: Allocation, missed: Wish) {
