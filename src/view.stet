@@ -1,5 +1,6 @@
 // What surrounds the tabs, and the keys that work everywhere.
 import extra/term_ui as ui
+import extra/tui { Run }
 import ./app { App, Search, Tab, students_named }
 import ./course { StudentId }
 import ./letters
@@ -76,7 +77,7 @@ fn browse(edit app: App, folder: Path) {
   })
 
   tab_bar(edit app)
-  ui.with_size((_, rows) => {
+  ui.with_size((columns, rows) => {
     match app.tab {
       :students => students_tab.show(edit app)
       :places => ui.panel("", () => places_tab.show(edit app))
@@ -84,10 +85,10 @@ fn browse(edit app: App, folder: Path) {
       :trial => trial_tab.show(edit app)
     }
 
-    latest_application(app, rows - app.tab.min_rows)
+    last = footer(app)
+    latest_application(app, rows - app.tab.min_rows - tui.wrap([last], max(columns - 2, 1)).size)
+    ui.column(padding: (1, 0), () => ui.text(last.text, style: last.style))
   })
-
-  ui.column(padding: (1, 0), () => footer(app))
 
   stepping_keys(edit app)
   if app.followed is not none and ui.is_pressed(:char('l')) { app.mode = :reading_letter }
@@ -276,13 +277,13 @@ fn narrate(app: App, rows: Size) {
   }
 }
 
-fn footer(app: App) {
-  if not app.notice.is_empty() { return ui.text(app.notice, style: styles.notable) }
-  ui.text(
-    "←→ step  [ ] round  n/p this student  b/e begin/end  1-4 tabs  o left out",
+fn footer(app: App) -> Run {
+  if not app.notice.is_empty() { return Run { text: app.notice, style: styles.notable } }
+  Run {
+    text: "←→ step  [ ] round  n/p this student  b/e begin/end  1-4 tabs  o left out\n"
+      + "{app.tab.keys}  g/x by hand  / find  l letter  s save  q quit",
     style: styles.muted,
-  )
-  ui.text("{app.tab.keys}  g/x by hand  / find  l letter  s save  q quit", style: styles.muted)
+  }
 }
 
 fn stepping_keys(edit app: App) {

@@ -1,7 +1,6 @@
 // The places that are being tried, whose final project they change, and the places by hand that are
 // set aside.
 import extra/term_ui as ui
-import extra/tui { Run }
 import ../allocation { SetAside }
 import ../app { App }
 import ../styles
@@ -22,26 +21,13 @@ pub fn show(edit app: App) {
   }
 
   has_moves = not app.moves().is_empty()
+  if not app.additions().is_empty() {
+    ui.panel("", height: if has_moves { :fill } else { :fit }, () => added_places(edit app))
+  }
+
   title = wording.set_aside_count(set_aside.size)
     + if has_moves { " · Tab other panel" } else { "" }
-  ui.with_size((width, rows) => {
-    if not app.additions().is_empty() {
-      height: ui.Length = if has_moves {
-        // It has half the tab, or enough for its border, its summary, the headings and one row.
-        :fixed(max(rows / 2, 4 + tui.wrap([Run { text: summary(app) }], max(width - 2, 1)).size))
-      } else {
-        :fit
-      }
-
-      ui.panel("", height: height, () => added_places(edit app))
-    }
-
-    ui.panel(title, () => set_aside_list(edit app, set_aside))
-  })
-}
-
-fn summary(app: App) -> Text {
-  "Added: {wording.brief_additions(app.course(), app.additions())}. {trial.summary(app.moves())}"
+  ui.panel(title, () => set_aside_list(edit app, set_aside))
 }
 
 fn set_aside_list(edit app: App, set_aside: [SetAside]) {
@@ -53,32 +39,40 @@ fn set_aside_list(edit app: App, set_aside: [SetAside]) {
 }
 
 fn added_places(edit app: App) {
-  if app.additions().is_empty() {
+  added = app.additions()
+  if added.is_empty() {
     return ui.text(
       "No place has been added. In Places, choose a project or a supervisor and press + to see who would move."
     )
   }
 
   moves = app.moves()
-  ui.text(summary(app), style: styles.strong)
+  ui.text(
+    "Added: {wording.brief_additions(app.course(), added)}. {trial.summary(moves)}",
+    style: styles.strong,
+  )
   if moves.is_empty() { return }
 
-  app.selected_move = ui.table_list(
-    "moves",
-    columns,
-    moves.size,
-    app.selected_move,
-    (row, column) => {
-      move = moves[row]
-      match column {
-        0 => ui.label(app.course().students[move.student].name)
-        1 if move.is_gain() => ui.label("better", style: styles.good)
-        1 => ui.label("worse", style: styles.bad)
-        2 => ui.label(wording.place(app.course(), move.from))
-        else => ui.label(wording.place(app.course(), move.to))
-      }
-    },
-  )
+  ui.row(() => {
+    // This keeps room for the headings and one row, however much the summary takes.
+    ui.column(width: :fixed(0), height: :fixed(2), () => {})
+    app.selected_move = ui.table_list(
+      "moves",
+      columns,
+      moves.size,
+      app.selected_move,
+      (row, column) => {
+        move = moves[row]
+        match column {
+          0 => ui.label(app.course().students[move.student].name)
+          1 if move.is_gain() => ui.label("better", style: styles.good)
+          1 => ui.label("worse", style: styles.bad)
+          2 => ui.label(wording.place(app.course(), move.from))
+          else => ui.label(wording.place(app.course(), move.to))
+        }
+      },
+    )
+  })
 
   if ui.is_pressed(:enter) { app.follow(moves[app.selected_move].student) }
 }
