@@ -1,7 +1,7 @@
 # Notes
 
 ## Open questions about the spec
-None.
+- Should a class list with mixed separators be split another way now that IŞIK matches Işık? The ticket asks for that match everywhere, but also that a course that loaded before is saved as before. The second wins, as the rule on separators below says.
 
 ## Rules that must always hold
 1. No student holds two projects, counting places by hand. Only by hand can a student get a project that they didn't ask for.
@@ -32,6 +32,7 @@ None.
 - At 80×24, every warning at the start is shown to its last word. A name in one is cut to 40 columns.
 - If students.csv has just one heading, its separator is the one that finds the most wishes. A wish that matches its title only because ı and İ count as i isn't counted for that, unless the sheets would then be refused.
 - A sheet or by-hand.csv that's a link to a file outside the folder is refused, with one line that says to put a copy in its place. So is a link that leaves the folder and comes back, such as ../term/class.csv. Other links within the folder load, and the folder itself may be a link.
+- One link to the outside is still refused with the runtime's message: an absolute one into another folder with the name that was typed, when this folder has a file at the same place. The program can't tell it from a link into this folder without trying it.
 - Columns after `limit` in projects.csv, and after `project` in by-hand.csv, are ignored.
 - Adding or removing a place reruns the matching and goes to its end. Only added places can be removed, and a limit isn't raised past the size of the class.
 - If the list of added places is long, the screen gives just their number. Places marks each one, and the question before a save lists them all.

@@ -87,6 +87,7 @@ Each save makes a new folder beside the sheets, allocation-1, allocation-2 and s
 - Giving one never changes the matching, another student's place, or a word of another student's explanation.
 - None that stands is on a project that any student missed.
 - The projects on offer are just those with room under both limits, counting the places by hand that stand. They're in the sheet's order, each with how many more students it can take.
+- Those that stand, which are the ones that a save keeps, all stand if they're given again after the same matching.
 - Taking one back removes just that one, and adding or removing added places forgets none.
 
 **The facts that are shown and saved.** These proofs stop before the facts are put into words or drawn.
@@ -108,18 +109,19 @@ Each save makes a new folder beside the sheets, allocation-1, allocation-2 and s
 
 With those the same, no other student's name, wishes or place, and no position in a ranking, can change a word. `l` shows that text for the followed student. The file's name isn't covered: it gives the student's row in the class list, which is also the order of unranked students.
 
-**Saving.** A save starts from the end of the run on the screen, with any added places and the places by hand that stand. Its list of files pairs each explanation with its own person's file name. Writing the sheets and the files is only tested. The program changes files only by asking for a whole new folder, and never asks to replace one.
+**Saving.** A save starts from the end of the run on the screen, with any added places and the places by hand that stand. Its list of files pairs each explanation with its own person's file name, and always has a by-hand.csv. Writing the sheets and the files is only tested. The program changes files only by asking for a whole new folder, and never asks to replace one.
 
 ## What's checked at run time
 That each wish and project refers to something real is checked whenever a course is made. Outside the matching, some indexes and sums are checked as they're used.
 
 ## What's only tested
 - Finding a sheet's separator and splitting it into cells, that good sheets are accepted, the messages for bad ones, and the warnings at the start.
+- Which spellings count as the same name, with every letter of Unicode tried in capitals and small letters, and which links are refused.
 - That each student gets the best choice that any stable allocation would give. Small generated courses are compared with every possible allocation.
-- Which key does what, when `g` refuses, when `s` and `q` ask first, whom `o` lists, which applications count as involving a student, which two results the Trial tab compares, and how the tabs are drawn.
-- The wording of the explanations, and the contents of the saved sheets, including that a saved by-hand.csv loads again.
+- Which key does what, when `g` refuses, when `s` and `q` ask first, whom `o` lists, which applications count as involving a student, which two results the Trial tab compares, and how the tabs are drawn, including that at 80×24 long names hide no chosen row and no warning.
+- The wording of the explanations, and the contents of the saved sheets, including that a saved by-hand.csv loads again, and that carrying on another day gives the same projects and explanations.
 - That the rest of the screen around an explanation gives nothing away. That screen and the saved text are compared with those from a course where the classmates' names, wishes and positions differ.
 - That a supervisor's explanation names only their own students, and doesn't show which choice they were or who was placed by hand.
 - That a save writes each file on its list, with its own text and under a name of its own. Also that it's readable only by you, is whole or absent after a crash or a failing disk, and leaves the sheets and earlier saves alone.
 
-test/large.py runs the built program on 3,000 students, and checks what it saves against the sheets, down to the round and the limit in each explanation, and the projects that it says have room. It then starts again with a place by hand for every student, and checks that save too. With 30,000, a key takes about a tenth of a second, or half a second if each supervisor has hundreds of students, and a save about two seconds, or three and a half if everyone is placed by hand.
+test/links.py starts the built program on sheets that are links of many shapes. test/large.py runs the built program on 3,000 students, and checks what it saves against the sheets, down to the round and the limit in each explanation, and the projects that it says have room. It then starts again with a place by hand for every student, and checks that save too. With 30,000, a key takes about a tenth of a second, or half a second if each supervisor has hundreds of students, and a save about two seconds, or three and a half if everyone is placed by hand.
