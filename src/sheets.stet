@@ -287,9 +287,7 @@ fn read_entries(sheet: Named, projects: Named, edit mistakes: List<Mistake>) -> 
   }
 
   var entries = List<Entry>()
-  for at, row in sheet.rows {
-    invariant entries.size == at
-
+  for row in sheet.rows {
     entries.push(Entry { name: row.cell(0), projects: read_list(row, 1, projects, edit mistakes) })
   }
 
