@@ -1,8 +1,5 @@
 # Notes
 
-## Open questions about the spec
-- Should a class list with mixed separators be split another way now that IŞIK matches Işık? The ticket asks for that match everywhere, but also that a course that loaded before is saved as before. The second wins, as the rule on separators below says.
-
 ## Rules that must always hold
 1. No student holds two projects, counting places by hand. Only by hand can a student get a project that they didn't ask for.
 2. No project or supervisor is over its limit, after any application, and so at the end of any round. The same goes for the end, counting places by hand.
