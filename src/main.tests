@@ -22,6 +22,19 @@ with Env = FakeEnv { vars: Map(), arguments: ["term"] },
   Stdout, Console = FakeStdout.new(),
   Terminal = FakeTerminal.new()
 
+// Starts the program, presses these keys, and quits.
+fn use_for_a_day(keys: Str) {
+  Stdin.after(1s, keys)
+  Stdin.after(5s, "q")
+  expect main() == 0
+}
+
+fn saved(number: Int, file: Str) -> Text {
+  path = "term/allocation-{number}/{file}"
+  expect Fs.files.has(path)
+  Fs.files[path].utf8_lossy()
+}
+
 test "q quits, and the terminal is put back" {
   // If the q were lost, the program would rightly keep running.
   run_as_written()
@@ -66,10 +79,8 @@ test "mistakes in the sheets are listed, and the screen isn't opened" {
 
 test "a trial is saved in the folder, and the loaded sheets stay as they were" {
   run_as_written()
-  Stdin.after(1s, "2+sy")
-  Stdin.after(5s, "q")
-  expect main() == 0
-  expect Fs.files["term/allocation-1/students/003-Chloe.txt"].contains("You have Drone Swarms")
+  use_for_a_day("2+sy")
+  expect saved(1, "students/003-Chloe.txt").contains("You have Drone Swarms")
   expect Fs.files["term/supervisors.csv"] == worlds.example_supervisors
   expect Fs.files["term/projects.csv"] == worlds.example_projects
   expect Fs.files["term/students.csv"] == worlds.example_students
@@ -77,30 +88,10 @@ test "a trial is saved in the folder, and the loaded sheets stay as they were" {
 
 test "a saved by-hand.csv carries the places over to another day" {
   run_as_written()
-  Stdin.after(1s, "og\rs")
-  Stdin.after(5s, "q")
-  expect main() == 0
-
-  Fs.write_file("term/by-hand.csv", Fs.files["term/allocation-1/by-hand.csv"].utf8_lossy())
-  Stdin.after(10s, "s")
-  Stdin.after(15s, "q")
-  expect main() == 0
-  expect Fs.files["term/allocation-2/allocation.csv"].contains(
-    "Ines,Music Search,Dr Mehta,by hand,"
-  )
-}
-
-// Starts the program, presses these keys, and quits.
-fn use_for_a_day(keys: Str) {
-  Stdin.after(1s, keys)
-  Stdin.after(5s, "q")
-  expect main() == 0
-}
-
-fn saved(number: Int, file: Str) -> Text {
-  path = "term/allocation-{number}/{file}"
-  expect Fs.files.has(path)
-  Fs.files[path].utf8_lossy()
+  use_for_a_day("og\rs")
+  Fs.write_file("term/by-hand.csv", saved(1, "by-hand.csv"))
+  use_for_a_day("s")
+  expect saved(2, "allocation.csv").contains("Ines,Music Search,Dr Mehta,by hand,")
 }
 
 test "raising a limit by its added places, with the saved by-hand.csv, gives the same save" {
@@ -139,10 +130,8 @@ test "a save's by-hand.csv has only its headings if the one place is set aside" 
 test "a student whose loaded place by hand is set aside is still told where there's room" {
   run_as_written()
   Fs.write_file("term/by-hand.csv", "student,project\nInes,Robot Vision")
-  Stdin.after(1s, "sy")
-  Stdin.after(5s, "q")
-  expect main() == 0
-  expect Fs.files["term/allocation-1/students/009-Ines.txt"].contains(
+  use_for_a_day("sy")
+  expect saved(1, "students/009-Ines.txt").contains(
     "Tell the coordinator which you'd like.\n- Music Search, with Dr Mehta\n\nHow the places"
   )
 }
