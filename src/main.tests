@@ -50,6 +50,15 @@ test "Ctrl-C isn't a success" {
   expect main() == 130
 }
 
+test "Ctrl-C neither asks nor saves, even after a place was given by hand" {
+  run_as_written()
+  Stdin.after(1s, "og\r")
+  Stdin.after(2s, "\x03")
+  expect main() == 130 and Stdout.out.contains("Ines has Music Search, by hand.")
+  expect not Stdout.out.contains("Quit without")
+  expect io.list_names("term") == ["projects.csv", "students.csv", "supervisors.csv"]
+}
+
 test "the terminal is put back after SIGTERM" {
   run_as_written()  // If the signal were lost, the program would rightly keep running.
   Signals.after(1s, :term)
@@ -136,6 +145,50 @@ test "a student whose loaded place by hand is set aside is still told where ther
   )
 }
 
+test "a withdrawal can move another student, and renumber their file, without a warning" {
+  run_as_written()
+  use_for_a_day("s")
+  expect saved(1, "students/003-Chloe.txt").contains("You have Music Search")
+
+  Fs.write_file(
+    "term/students.csv",
+    worlds.example_students.replace("Ben,Robot Vision,Tiny Compilers\n", ""),
+  )
+  expect main() == 1
+  expect Log.lines == [
+    `missed: supervisors.csv, line 2: "Ben" isn't in students.csv`,
+    `missed: supervisors.csv, line 3: "Ben" isn't in students.csv`,
+  ]
+
+  Fs.write_file("term/supervisors.csv", worlds.example_supervisors.replace(",Ben", ""))
+  expect load("term").notice.is_empty()
+  use_for_a_day("s")
+  expect saved(2, "students/002-Chloe.txt").contains("You have Drone Swarms")
+}
+
+test "names that differ by an invisible character are two students" {
+  run_as_written()
+  Fs.write_file("term/supervisors.csv", "supervisor,limit\nW,2")
+  Fs.write_file("term/projects.csv", "project,supervisor,limit\nA,W,1\nB,W,1")
+  Fs.write_file("term/students.csv", "student\nAnn,A,B\nAnn\u{200b},A,B")
+  use_for_a_day("s")
+  expect saved(1, "students/001-Ann.txt").contains("You have A, with W.")
+  expect saved(1, "students/002-Ann\u{200b}.txt").contains("You have B, with W.")
+}
+
+test "a heading may be in capitals, but not with a dotted İ" {
+  run_as_written()
+  rows = worlds.example_supervisors.trim_prefix("supervisor,limit")
+  Fs.write_file("term/supervisors.csv", "SUPERVISOR,LIMIT{rows}")
+  use_for_a_day("")
+
+  Fs.write_file("term/supervisors.csv", "SUPERVİSOR,LİMİT{rows}")
+  expect main() == 1
+  expect Log.lines == [
+    "missed: supervisors.csv, line 1: the first row has to begin with the headings supervisor,limit",
+  ]
+}
+
 test "a mistake in by-hand.csv is listed, and the screen isn't opened" {
   run_as_written()
   Fs.write_file("term/by-hand.csv", "student,project\nInes,Chess")
@@ -170,6 +223,14 @@ test "a link within the folder loads, and isn't said to be outside if its file c
 
   file_details.chmod("term/class.csv", 0)
   expect main() == 1 and Log.lines == [`missed: "term/students.csv": access is denied`]
+}
+
+test "a by-hand.csv that's a broken link within the folder is taken for none" {
+  run_as_written()
+  file_details.make_symlink("allocation-1/by-hand.csv", "term/by-hand.csv")
+  expect load("term").notice.is_empty()
+  use_for_a_day("e\x0c")  // Only changed cells are sent, so Ctrl-L asks for the whole screen.
+  expect Stdout.out.contains("9 of 10 placed") and Log.lines.is_empty()
 }
 
 test "links that form a loop are reported" {
