@@ -1,76 +1,16 @@
-// A Session runs the view with no terminal.
-import system { FakeDisk }
 import unicode
-import unix { FakeProcess }
 import extra/tui { Frame }
 import ./allocation { Gift }
 import ./course { Course, Entry, Project, Supervisor }
 import ./matching { Matching }
+import ./screens { Screen, down, follow_dana, give_ines, home, left, right, saved, shows, wide }
 import ./sheets
 import ./worlds {
   Gifts, World, among_strangers, course_of, crowded, delayed, example, gifts_of, roomy, strangers,
   unwanted, vacated,
 }
 
-with Fs, Disk, FileInfo, FileControl = FakeDisk.new(), Process = FakeProcess.new()
-
-const down = "\x1b[B"
-const home = "\x1b[H"
-const right = "\x1b[C"
-const left = "\x1b[D"
-const follow_dana = "\x1b[B\x1b[B\x1b[B"
-
-fn render(edit session: ui.Session, edit app: App) -> Frame {
-  session.render((edit provider) => with ui.View = edit provider { show(edit app, ".") })
-}
-
-fn frame_after(keys: Str) -> Frame {
-  var app = App.new(example()), session = ui.Session.new((80, 24))
-  session.send_keys(keys)
-  render(edit session, edit app)
-}
-
-// The screen's words with single spaces, and a right-hand panel's after all the others.
-fn words_on(frame: Frame) -> Text {
-  var main_side = "", right_side = ""
-  for line in frame.text().lines() {
-    (first, second) = line.cut_text("││")
-    main_side.add("{first} ")
-    right_side.add("{second else ""} ")
-  }
-
-  (main_side + right_side).replace("│", " ").replace("┃", " ").words().list().join(" ")
-}
-
-// The words in the columns that a question covers, without those of the tab on either side of it.
-fn question_on(frame: Frame) -> Text {
-  frame.text()
-    .lines()
-    .map(line => unicode.first_graphemes(line, 64).trim_prefix(unicode.first_graphemes(line, 16)))
-    .join(" ")
-    .words()
-    .list()
-    .join(" ")
-}
-
-// Whether the example's screen has this text after these keys, however it's wrapped.
-fn shows(keys: Str, text: Str) -> Bool { words_on(frame_after(keys)).contains(text) }
-
-fn words_after(take course: Course, keys: Str) -> Text {
-  var app = App.new(course), session = ui.Session.new((80, 24))
-  session.send_keys(keys)
-  words_on(render(edit session, edit app))
-}
-
-// The lines of a screen that's large enough for nothing to wrap, without borders or extra spaces.
-fn lines_after(take course: Course, keys: Str) -> List<Text> {
-  var app = App.new(course), session = ui.Session.new((160, 30))
-  session.send_keys(keys)
-  render(edit session, edit app)
-    .text()
-    .lines()
-    .map(line => line.replace("│", " ").words().list().join(" "))
-}
+with screens
 
 test "the arrows step through each application, provisional place and displacement" {
   expect shows("", "Nobody has applied yet.")
@@ -101,11 +41,12 @@ test "stepping stops at both ends" {
 
 test "moving in the log moves the matching" {
   expect shows("3{down}{down}", "Ben applies for Robot Vision")
-  expect ui.highlighted_text(frame_after("3   ")).contains("Chloe")
+  expect Screen(example(), "3   ").chosen().contains("Chloe")
 }
 
 test "the log has each application's round, student, choice, result and limit" {
-  expect lines_after(delayed(), "3")
+  expect Screen(delayed(), "3", size: wide)
+      .lines()
       .filter(line => line.bytes.first() is some('1'..='9') and not line.contains("Students"))
     == [
       "1 Ann 1st Maps held",
@@ -136,9 +77,7 @@ test "a student's story goes only as far as the timeline" {
 }
 
 test "a story has each wish's rank, and the round, the rival and the limit of each loss" {
-  var app = App.new(delayed()), session = ui.Session.new((160, 30))
-  session.send_keys("e")
-  expect words_on(render(edit session, edit app)).contains(
+  expect Screen(delayed(), "e", size: wide).shows(
     [
       "1st Maps · not ranked by Dr Ng",
       "Displaced by Bo in round 2, under the project limit (Maps, 1 place). Ahead: Bo.",
@@ -156,9 +95,7 @@ test "the class list has each student's state" {
 }
 
 test "a story says so when a project that was full has room again" {
-  var app = App.new(vacated()), session = ui.Session.new((80, 24))
-  session.send_keys("e")
-  words = words_on(render(edit session, edit app))
+  words = Screen(vacated(), "e").words()
   expect words.contains("Displaced by Bo in round 1, under the project limit (Maps, 1 place).")
   expect words.contains("The project has room now, but its supervisor is full. Ahead: Cy.")
 }
@@ -182,12 +119,12 @@ fn one_team(students: Size, first_name: Str) -> Course {
 
 test "the holders of a large project can be seen, though they don't fit in its row" {
   course = one_team(15, "Maximiliana-Featherstone")
-  expect words_after(course, "e2{down}").contains("… Lost: applications")
-  expect words_after(course, "e2{down}\r{down.repeat(15)}").contains("Featherstone-13x")
+  expect Screen(course, "e2{down}").shows("… Lost: applications")
+  expect Screen(course, "e2{down}\r{down.repeat(15)}").shows("Featherstone-13x")
 }
 
 test "Enter lists who holds a limit's places at this step, the furthest ahead first" {
-  lines = lines_after(example(), "2  \r")
+  lines = Screen(example(), "2  \r", size: wide).lines()
   title = lines.find_where(line => line.contains("Places under Dr Okafor")) else panic("no dialog")
   expect lines[title + 1].ends_with("Ben (ranked 2nd), for Robot Vision")
   expect lines[title + 2].ends_with("Amir (ranked 6th), for Robot Vision")
@@ -204,16 +141,14 @@ test "Places leads to every holder of a limit, however many there are" (
   name_length: NameLength,
 ) {
   set_time_limit(120s)  // Each course draws up to 60 screens.
-  var app = App.new(one_team(students, "N".repeat(name_length)))
-  var session = ui.Session.new((80, 24)), seen = ""
-
-  session.send_keys("e2{each("", down)}\r")
+  course = one_team(students, "N".repeat(name_length))
+  var screen = Screen(course, "e2{each("", down)}\r"), seen = ""
   for _ in 0..students {
-    seen.add(render(edit session, edit app).text())
-    session.send_keys(down)
+    seen.add(screen.frame.text())
+    screen.press(down)
   }
 
-  for student in app.course().students { expect seen.contains(student.name) }
+  for student in course.students { expect seen.contains(student.name) }
 }
 
 test "an added place goes to whoever is next in line, and the screen says it's a trial" {
@@ -253,7 +188,8 @@ test "the Trial tab has just the students who move, each marked better or worse"
     expected.push("{student.name} {if now.0 < was.0 { "better" } else { "worse" }} {was.1} {now.1}")
   }
 
-  listed = lines_after(loaded, "2{down.repeat(row)}+4")
+  listed = Screen(loaded, "2{down.repeat(row)}+4", size: wide)
+    .lines()
     .filter(line => loaded.students.any(student => line.starts_with(student.name)))
     .filter(line => not line.contains("applies for"))
   expect listed == expected
@@ -265,7 +201,7 @@ test "the Trial tab shows a student whom an added place leaves worse off" {
     "project,supervisor,limit\nMaps,Dr Ng,1\nBees,Dr Ng,1",
     "student\nAnn,Maps\nBo,Maps\nCy,Bees",
   )
-  lines = lines_after(course, "2{down}+4")
+  lines = Screen(course, "2{down}+4", size: wide).lines()
   expect lines.has("Bo better no place 1st Maps") and lines.has("Cy worse 1st Bees no place")
 }
 
@@ -275,7 +211,7 @@ test "a later choice is marked worse too, and a trial compares final places at a
     "project,supervisor,limit\nMaps,Dr Ng,1\nBees,Dr Ng,2\nAnts,Dr Oz,1",
     "student\nAnn,Maps\nBo,Maps\nCy,Maps\nDi,Bees,Ants\nEd,Bees",
   )
-  lines = lines_after(course, "2{down}++4{each("", "b", left)}")
+  lines = Screen(course, "2{down}++4{each("", "b", left)}", size: wide).lines()
   expect lines.has("Added: Maps +2. 2 better off, 2 worse off.")
   expect lines.has("Di worse 1st Bees 2nd Ants")
 }
@@ -295,15 +231,15 @@ fn opening(projects: Size) -> Text { "2" + "{down}+".repeat(projects) }
 test "a dozen added places don't hide who moves" {
   course =
     all_closed(12, "Machine learning for the detection of anomalies in sensor networks, part")
-  expect words_after(course, "{opening(12)}4").contains("Student 0 better no place")
+  expect Screen(course, "{opening(12)}4").shows("Student 0 better no place")
 }
 
 test "a long list of added places is counted, and the question before a save has all of it" {
   course = all_closed(12, "Machine learning for sensor networks, part")
   keys = "{opening(12)}+4"
-  expect words_after(course, keys).contains("Added: 13 extra places. 12 better off")
-  expect not words_after(course, "{keys}s").contains("11 +2")
-  expect words_after(course, "{keys}s{down.repeat(9)}").contains("11 +2")
+  expect Screen(course, keys).shows("Added: 13 extra places. 12 better off")
+  expect not Screen(course, "{keys}s").shows("11 +2")
+  expect Screen(course, "{keys}s{down.repeat(9)}").shows("11 +2")
 }
 
 type Added = Int where 1 <= it <= 20
@@ -314,21 +250,15 @@ test "however much is added, the result, the moves and the way to save stay in s
   title_words: TitleWords,
 ) {
   set_time_limit(120s)  // Each course draws up to 40 screens.
-  var app = App.new(all_closed(added, "Lengthy ".repeat(title_words).trim()))
-  var session = ui.Session.new((80, 24))
+  var screen = Screen(all_closed(added, "Lengthy ".repeat(title_words).trim()), opening(added))
   result = "{added} better off, 0 worse off."
+  expect screen.shows("{result} Student 0: no place → 1st") and screen.shows("1/1 +1 full")
 
-  session.send_keys(opening(added))
-  places = words_on(render(edit session, edit app))
-  expect places.contains("{result} Student 0: no place → 1st") and places.contains("1/1 +1 full")
+  screen.press("4")
+  expect screen.shows(result) and screen.shows("Student 0 better no place")
 
-  session.send_keys("4")
-  trial = words_on(render(edit session, edit app))
-  expect trial.contains(result) and trial.contains("Student 0 better no place")
-
-  session.send_keys("s")
-  question = question_on(render(edit session, edit app))
-  expect question.contains("y save n go back") and question.contains(how_to_keep)
+  screen.press("s")
+  expect screen.question().contains("y save n go back") and screen.question().contains(how_to_keep)
 }
 
 test "a place on a project changes nothing while its supervisor is full of better students" {
@@ -364,13 +294,14 @@ test "a letter says so if it counts on added places" {
 
 // Opens a student's letter from the Log, where other students are showing, and scrolls through it.
 fn letter_frames(take course: Course, student: Size, size: (Int, Int)) -> List<Frame> {
-  var app = App.new(course), session = ui.Session.new(size)
-  session.send_keys("{down.repeat(student)}3  l")
-  List.filled_by(4, _ => {
-    frame = render(edit session, edit app)
-    session.send_keys("{down}{down}n1/")
-    frame
-  })
+  var screen = Screen(course, "{down.repeat(student)}3  l", size: size)
+  var frames: List<Frame> = [screen.frame]
+  for _ in 0..3 {
+    screen.press("{down}{down}n1/")
+    frames.push(screen.frame)
+  }
+
+  frames
 }
 
 test "the screen with a letter on it is the same whoever else is in the course" (world: World) {
@@ -383,8 +314,6 @@ test "the screen with a letter on it is the same whoever else is in the course" 
     == letter_frames(among_strangers(course, student), student + strangers, size)
       .map(frame => frame.runs())
 }
-
-fn saved(file: Str) -> Text { Fs.files["allocation-1/{file}"].utf8_lossy() }
 
 test "s saves the final allocation, whichever step is showing" {
   expect shows(
@@ -419,7 +348,7 @@ test "/ finds a student by part of a name, in any case" {
 test "/ finds a student by their name as the sheet spaces it" {
   name = "Ann{each(" ", "  ", "\u{a0}", "\u{3000}")}Lee"
   course = sheets.parse("supervisor,limit", "project,supervisor,limit", "student\nBo\n{name}")
-  expect words_after(course, "/{name}\r").contains("Following Ann Lee")
+  expect Screen(course, "/{name}\r").shows("Following Ann Lee")
 }
 
 test "a Turkish name is loaded and found in any case, and saved as the class list spells it" {
@@ -428,13 +357,12 @@ test "a Turkish name is loaded and found in any case, and saved as the class lis
     worlds.example_projects,
     worlds.example_students.replace("Ines", "İpek Işık"),
   )
-  expect words_after(course, "/{each("ipek", "ışık", "IŞIK")}\r").contains("Following İpek Işık")
+  expect Screen(course, "/{each("ipek", "ışık", "IŞIK")}\r").shows("Following İpek Işık")
 
-  var app = App.new(course, sheets.parse_by_hand(course, "student,project\nipek ışık,MUSİC SEARCH"))
-  var session = ui.Session.new((80, 24))
-  expect app.notice.is_empty()
-  session.send_keys("s")
-  _ = render(edit session, edit app)
+  given = sheets.parse_by_hand(course, "student,project\nipek ışık,MUSİC SEARCH")
+  var screen = Screen(course, by_hand: given)
+  expect screen.app.notice.is_empty()
+  screen.press("s")
   expect shows("{give_ines}s", "allocation-2")
   expect saved("allocation.csv").contains("İpek Işık,Music Search,Dr Mehta,by hand,")
   expect saved("allocation.csv").replace("İpek Işık", "Ines").replace("İpek-Işık", "Ines")
@@ -447,9 +375,8 @@ test "she's warned at the start if a supervisor left out a student who wants the
     "project,supervisor,limit\nMaps,Dr Ng,1",
     "student\nAnn,Maps\nBo,Maps\nCy,Maps\nDi",
   )
-  var app = App.new(course), session = ui.Session.new((80, 24))
-  expect words_on(render(edit session, edit app))
-    .contains("2 wishes have no rank (Dr Ng didn't rank Bo). Unranked students come last")
+  expect Screen(course)
+    .shows("2 wishes have no rank (Dr Ng didn't rank Bo). Unranked students come last")
   expect not shows("", "no rank")
 }
 
@@ -459,7 +386,7 @@ test "she's warned at the start if a pasted row has left a student without their
     "project,supervisor,limit\nMaps,Dr Ng,1\nBees,Dr Ng,1",
     "student,1st,2nd\nAnn,Maps\nKim\tBees\tMaps",
   )
-  expect words_after(course, "").contains(`1 student has no wishes ("Kim Bees Maps")`)
+  expect Screen(course).shows(`1 student has no wishes ("Kim Bees Maps")`)
   expect not shows("", "no wishes")
 }
 
@@ -471,8 +398,7 @@ test "rows with the wrong separator don't push the other warnings off the first 
     "student,1st\nAnn,{titles[0]}" + List.filled_by(3, id => "\nS{id};{titles.join(";")}").join(""),
   )
   given = sheets.parse_by_hand(course, "student,project" + each("", "\nAnn,{titles[1]}"))
-  var app = App.new(course, given), session = ui.Session.new((80, 24))
-  words = words_on(render(edit session, edit app))
+  words = Screen(course, by_hand: given).words()
 
   expect words.contains(`3 students have no wishes ("S0;Machine learning`)
   expect words.contains("and will get no place.") and words.contains("Nobody has applied yet.")
@@ -509,55 +435,42 @@ test "however the rows are typed, she's told how many students came out with no 
     "project,supervisor,limit{project_rows}",
     students_csv,
   )
-  screen = words_after(course, "")
+  screen = Screen(course)
   if without_wishes == 0 {
-    expect not screen.contains("no wishes")
+    expect not screen.shows("no wishes")
   } else {
-    expect screen.contains("{without_wishes.with_noun("student has", "students have")} no wishes")
+    expect screen.shows("{without_wishes.with_noun("student has", "students have")} no wishes")
   }
 }
 
-// The rows of the Students tab's list, such as "Dana 4th".
-fn class_list_after(take course: Course, keys: Str) -> List<Text> {
-  var app = App.new(course), session = ui.Session.new((80, 24))
-  session.send_keys(keys)
-  render(edit session, edit app)
-    .text()
-    .lines()
-    .filter(line => line.contains("││"))
-    .map(line => line.cut_text("││").0.replace("│", " ").words().list().join(" "))
-    .filter(row => not row.is_empty())
-}
-
 test "o lists those whom the finished matching leaves out, from any tab and at any step" {
-  expect class_list_after(example(), each("eo", "e3o")) == ["Ines no place"]
-  expect class_list_after(example(), "o") == ["Ines waiting"] and shows("o", "Following Ines")
-  expect class_list_after(crowded(), "eo") == ["Quin no place", "Raj no place", "Sam no place"]
-  expect words_after(crowded(), each("o{down}", "{down}{down}o")).contains("Raj's wishes")
+  expect Screen(example(), each("eo", "e3o")).class_list() == ["Ines no place"]
+  expect Screen(example(), "o").class_list() == ["Ines waiting"] and shows("o", "Following Ines")
+  expect Screen(crowded(), "eo").class_list() == ["Quin no place", "Raj no place", "Sam no place"]
+  expect Screen(crowded(), each("o{down}", "{down}{down}o")).shows("Raj's wishes")
 }
 
 test "o again shows everyone, as does following someone who isn't left out" {
   keys = each("oo", "o/dana\r", "o2+4\r")
-  expect class_list_after(example(), keys).size == 10
-  expect class_list_after(crowded(), "o/sam\r").size == 3
+  expect Screen(example(), keys).class_list().size == 10
+  expect Screen(crowded(), "o/sam\r").class_list().size == 3
 }
 
 test "the students who are left out change with the added places" {
-  expect class_list_after(crowded(), "o{down}2{down}+1") == ["Raj no place", "Sam no place"]
-  expect class_list_after(crowded(), "o2{down}+1").size == 4  // She was following Quin.
+  expect Screen(crowded(), "o{down}2{down}+1").class_list() == ["Raj no place", "Sam no place"]
+  expect Screen(crowded(), "o2{down}+1").class_list().size == 4  // She was following Quin.
 }
 
 test "o just says so if nobody is left out" {
-  words = words_after(one_team(2, "Ann"), "2o")
+  words = Screen(one_team(2, "Ann"), "2o").words()
   expect words.contains("The matching leaves nobody out.") and words.contains("Held by")
-  expect class_list_after(one_team(2, "Ann"), "o").size == 2
+  expect Screen(one_team(2, "Ann"), "o").class_list().size == 2
 }
 
-const give_ines = "og\r"
 const give_sam_then_raj = "o/sam\rg\r/raj\rg\r"
 
 fn offers_after(take course: Course, keys: Str) -> List<Text> {
-  lines_after(course, keys).filter(line => line.contains("can take"))
+  Screen(course, keys, size: wide).lines().filter(line => line.contains("can take"))
 }
 
 test "g goes to the end, and offers just the projects with room under both limits" {
@@ -569,7 +482,7 @@ test "g goes to the end, and offers just the projects with room under both limit
 
 test "a place by hand counts at the end, and is marked" {
   expect shows(give_ines, "10 of 10 placed")
-  expect class_list_after(example(), give_ines) == ["Ines by hand"]
+  expect Screen(example(), give_ines).class_list() == ["Ines by hand"]
   expect shows(give_ines, "Has Music Search, with Dr Mehta, by hand.")
   expect shows("{give_ines}2", "Dr Mehta 4/4 full")
   expect shows("{give_ines}2", "Music Search 2/2 full 0 Chloe, Ines (by hand)")
@@ -581,23 +494,24 @@ test "a place by hand counts at the end, and is marked" {
 }
 
 test "earlier steps and the Log don't show a place by hand" {
-  expect class_list_after(example(), "{give_ines}{left}") == ["Ines 2nd"]
+  expect Screen(example(), "{give_ines}{left}").class_list() == ["Ines 2nd"]
   expect shows("{give_ines}{left}2", "Music Search 1/2")
   keys = each("{left}1", "{left}2", "{left}2{down.repeat(8)}\r", "3")
-  expect lines_after(example(), "{give_ines}{keys}")[1..] == lines_after(example(), "oe{keys}")[1..]
+  expect Screen(example(), "{give_ines}{keys}", size: wide).lines()[1..]
+    == Screen(example(), "oe{keys}", size: wide).lines()[1..]
 }
 
 test "g says why it has nothing to offer, and changes nothing" {
   expect shows("{give_ines}{left}/dana\rg", "Dana has a matched place")
   expect shows("{give_ines}{left}g", "Ines already has a place by hand")
   expect shows("{give_ines}{left}{each("", "/dana\r")}g", "application 19 of 20")
-  words = words_after(crowded(), "{give_sam_then_raj}/quin\rg")
+  words = Screen(crowded(), "{give_sam_then_raj}/quin\rg").words()
   expect words.contains("Nothing has room") and words.contains("3 of 4 placed")
 }
 
 test "each place by hand leaves less to offer" {
-  expect words_after(crowded(), "o/sam\rg").contains("Maps, with Dr Wu, can take 2 more")
-  expect words_after(crowded(), "o/sam\rg\r/raj\rg").contains("Maps, with Dr Wu, can take 1 more")
+  expect Screen(crowded(), "o/sam\rg").shows("Maps, with Dr Wu, can take 2 more")
+  expect Screen(crowded(), "o/sam\rg\r/raj\rg").shows("Maps, with Dr Wu, can take 1 more")
 }
 
 // Nobody has a wish, and each project has one place.
@@ -611,14 +525,14 @@ fn all_open(projects: Size) -> Course {
 
 test "the arrows reach every offer, in the sheet's order" {
   row = each(0, 1, 29)
-  expect words_after(all_open(30), "g{down.repeat(row)}").contains("Topic {row}x, with Dr Ng")
-  expect words_after(all_open(30), "g{down.repeat(row)}\r").contains("Has Topic {row}x,")
+  expect Screen(all_open(30), "g{down.repeat(row)}").shows("Topic {row}x, with Dr Ng")
+  expect Screen(all_open(30), "g{down.repeat(row)}\r").shows("Has Topic {row}x,")
 }
 
 test "x takes back the followed student's place by hand, and no other" {
   expect shows("{give_ines}x", "9 of 10 placed")
   expect shows("{give_ines}/dana\rx", "Dana has no place by hand to take back.")
-  expect class_list_after(crowded(), "{give_sam_then_raj}x")
+  expect Screen(crowded(), "{give_sam_then_raj}x").class_list()
     == ["Quin no place", "Raj no place", "Sam by hand"]
 }
 
@@ -638,7 +552,8 @@ test "a place by hand is set aside while its student has a matched place" {
   expect shows("{keys}u1", "Has Music Search, with Dr Mehta, by hand.")
   expect shows("{keys}{each("ux", "xu")}", "9 of 10 placed")
 
-  expect question_on(frame_after("{keys}s"))
+  expect Screen(example(), "{keys}s")
+    .question()
     .contains("River Sensors +1 Ines, Music Search: the student has a matched place")
   expect Fs.files.is_empty()
   expect shows("{keys}sy", "Saved") and saved("by-hand.csv").lines()[1..].is_empty()
@@ -646,30 +561,30 @@ test "a place by hand is set aside while its student has a matched place" {
 }
 
 fn set_aside_after(take course: Course, keys: Str) -> List<Text> {
-  lines_after(course, "{keys}4").filter(line => line.contains(": the "))
+  Screen(course, "{keys}4", size: wide).lines().filter(line => line.contains(": the "))
 }
 
 test "places by hand give way to the matching, the latest first, and stand again after u" {
   keys = "{give_sam_then_raj}2{down}+"
   expect set_aside_after(crowded(), keys) == ["Raj, Maps: the supervisor is full"]
-  expect class_list_after(crowded(), "{keys}1") == ["Raj no place", "Sam by hand"]
+  expect Screen(crowded(), "{keys}1").class_list() == ["Raj no place", "Sam by hand"]
   expect set_aside_after(crowded(), "{keys}+")
     == ["Sam, Maps: the supervisor is full", "Raj, Maps: the student has a matched place"]
   expect set_aside_after(crowded(), "{keys}+u").is_empty()
-  expect words_after(crowded(), "{keys}+us").contains("Saved")
+  expect Screen(crowded(), "{keys}+us").shows("Saved")
   expect saved("by-hand.csv").lines()[1..] == ["Sam,Maps", "Raj,Maps"]
 }
 
 test "a place that's set aside is still the student's one, and stands when another is taken back" {
   keys = "{give_sam_then_raj}2{down}+"
-  expect words_after(crowded(), "{keys}g").contains("Raj already has a place by hand")
-  expect words_after(crowded(), "{keys}/sam\rx").contains("is taken back. Raj's now stands.")
+  expect Screen(crowded(), "{keys}g").shows("Raj already has a place by hand")
+  expect Screen(crowded(), "{keys}/sam\rx").shows("is taken back. Raj's now stands.")
 }
 
 test "Enter in the Trial tab follows the student who's chosen in either panel" {
   keys = "{give_sam_then_raj}2{down}+4"
-  expect words_after(crowded(), "{keys}\r").contains("Quin's wishes")
-  expect words_after(crowded(), "{keys}\t\r").contains("Raj's wishes")
+  expect Screen(crowded(), "{keys}\r").shows("Quin's wishes")
+  expect Screen(crowded(), "{keys}\t\r").shows("Raj's wishes")
 }
 
 test "a save asks about a place that's set aside, even with no added places" {
@@ -678,8 +593,8 @@ test "a save asks about a place that's set aside, even with no added places" {
   course.set_limit(:supervisor(0), 1)
   keys = "2+og\ru"
   expect set_aside_after(course, keys) == ["Quin, Maps: the supervisor is full"]
-  expect words_after(course, "{keys}s").contains("Quin, Maps: the supervisor is full")
-  expect words_after(course, "{keys}sn").contains("1 of 4 placed") and Fs.files.is_empty()
+  expect Screen(course, "{keys}s").shows("Quin, Maps: the supervisor is full")
+  expect Screen(course, "{keys}sn").shows("1 of 4 placed") and Fs.files.is_empty()
 }
 
 type SetAsideCount = Int where 1 <= it <= 30
@@ -691,14 +606,12 @@ test "the Trial tab and the question before a save lead to every place that's se
 ) {
   set_time_limit(120s)  // Each course draws up to 120 screens.
   given = List.filled_by(students, student => Gift { student, project: 0 })
-  var app = App.new(all_closed(students, "Lengthy ".repeat(title_words).trim()), given)
-  var session = ui.Session.new((80, 24)), seen = ""
-
-  if has_trial { session.send_keys(opening(1)) }
-  session.send_keys(each("4\t", "s"))
+  course = all_closed(students, "Lengthy ".repeat(title_words).trim())
+  keys = (if has_trial { opening(1) } else { "" }) + each("4\t", "s")
+  var screen = Screen(course, keys, given), seen = ""
   for _ in 0..students * 4 {
-    seen.add(words_on(render(edit session, edit app)))
-    session.send_keys(down)
+    seen.add(screen.words())
+    screen.press(down)
   }
 
   for student in 0..students { expect seen.contains("Student {student}, Lengthy") }
@@ -713,44 +626,37 @@ test "a long title doesn't hide who moves, what's set aside or the chosen limit"
     worlds.example_projects.replace("River Sensors", title),
     worlds.example_students.replace("River Sensors", title),
   )
-  var app = App.new(course, sheets.parse_by_hand(course, "student,project\nAmir,Music Search"))
-  var session = ui.Session.new((80, 24))
+  given = sheets.parse_by_hand(course, "student,project\nAmir,Music Search")
+  var screen = Screen(course, "2+{down}+{down}+", given)
+  expect screen.chosen().contains("Drone Swarms")
 
-  session.send_keys("2+{down}+{down}+")
-  expect ui.highlighted_text(render(edit session, edit app)).contains("Drone Swarms")
-
-  session.send_keys("4")
-  words = words_on(render(edit session, edit app))
-  expect words.contains("Chloe better") and words.contains("Amir, Music Search: the student has")
+  screen.press("4")
+  expect screen.shows("Chloe better") and screen.shows("Amir, Music Search: the student has")
 }
 
-fn words_with_loaded(by_hand: Str, keys: Str) -> Text {
-  var app = App.new(crowded(), sheets.parse_by_hand(crowded(), "student,project\n{by_hand}"))
-  var session = ui.Session.new((80, 24))
-  session.send_keys(keys)
-  words_on(render(edit session, edit app))
-}
+fn loaded(rows: Str) -> List<Gift> { sheets.parse_by_hand(crowded(), "student,project\n{rows}") }
 
 test "loaded places that can't stand are set aside, and the first screen says how many" {
-  rows = "Pia,Maps\nQuin,Bees\nSam,Maps\nRaj,Maps"
-  expect words_with_loaded(rows, "").contains("2 places by hand are set aside.")
-  expect words_with_loaded(rows, "4")
-    .contains("Pia, Maps: the student has a matched place Quin, Bees: the project is full")
-  expect words_with_loaded(rows, "e").contains("3 of 4 placed")
-  expect words_with_loaded(rows, "2e").contains("1st Pia Maps 2/3 0 Raj (by hand), Sam (by hand)")
-  expect not words_with_loaded(rows, "q").contains("Quit without")
-  expect words_with_loaded(rows, "xq").contains("Quit without")
-  expect not words_with_loaded("Sam,Maps", "").contains("set aside")
+  given = loaded("Pia,Maps\nQuin,Bees\nSam,Maps\nRaj,Maps")
+  expect Screen(crowded(), by_hand: given).shows("2 places by hand are set aside.")
+  expect Screen(crowded(), "4", given)
+    .shows("Pia, Maps: the student has a matched place Quin, Bees: the project is full")
+  expect Screen(crowded(), "e", given).shows("3 of 4 placed")
+  expect Screen(crowded(), "2e", given).shows("1st Pia Maps 2/3 0 Raj (by hand), Sam (by hand)")
+  expect not Screen(crowded(), "q", given).shows("Quit without")
+  expect Screen(crowded(), "xq", given).shows("Quit without")
+  expect not Screen(crowded(), by_hand: loaded("Sam,Maps")).shows("set aside")
 }
 
 test "the first screen doesn't say that a student with a place by hand will have none" {
-  expect words_with_loaded("Sam,Maps", "").contains("will get no place from the matching.")
-  expect words_with_loaded("Raj,Maps", "").contains("will get no place.")
+  expect Screen(crowded(), by_hand: loaded("Sam,Maps"))
+    .shows("will get no place from the matching.")
+  expect Screen(crowded(), by_hand: loaded("Raj,Maps")).shows("will get no place.")
 }
 
 // The projects that the letter on the screen points to.
 fn pointed_to(take course: Course, keys: Str) -> List<Text> {
-  lines_after(course, "{keys}l").filter(line => line.starts_with("- "))
+  Screen(course, "{keys}l", size: wide).lines().filter(line => line.starts_with("- "))
 }
 
 test "l and a save say where there's room, at any step, unless the student has a place by hand" {
@@ -773,26 +679,23 @@ test "the projects with room change with the added places" {
 }
 
 test "the arrows reach the end of the longest list of projects" {
-  expect words_after(unwanted(201), "l{down.repeat(220)}")
-    .contains("- P200, with Dr Wu There are more. Ask the coordinator. How the places were given")
+  expect Screen(unwanted(201), "l{down.repeat(220)}")
+    .shows("- P200, with Dr Wu There are more. Ask the coordinator. How the places were given")
 }
 
 const how_to_keep =
   "They're forgotten when you quit. To keep them, raise these limits in the sheets."
 
 test "the question before a save says how to keep added places, if there are any" {
-  question = question_on(frame_after("2+{give_ines}s"))
+  question = Screen(example(), "2+{give_ines}s").question()
   expect question.contains(how_to_keep) and question.contains("Dr Okafor +1")
-  words = words_with_loaded("Pia,Maps", "s")
+  words = Screen(crowded(), "s", loaded("Pia,Maps")).words()
   expect words.contains("Save without what's set aside?") and not words.contains("forgotten")
 }
 
 test "the fullest question before a save still has all of its advice, and its keys" {
-  var app =
-    App.new(all_closed(30, "Topic"), List.filled_by(30, id => Gift { student: id, project: 0 }))
-  var session = ui.Session.new((80, 24))
-  session.send_keys("{opening(20)}s")
-  question = question_on(render(edit session, edit app))
+  given = List.filled_by(30, id => Gift { student: id, project: 0 })
+  question = Screen(all_closed(30, "Topic"), "{opening(20)}s", given).question()
   expect question.contains("{how_to_keep} 30 places by hand are set aside, and won't be saved.")
   expect question.contains("y save n go back")
 }
@@ -835,8 +738,8 @@ fn with_tails(course: Course, titles: [Tail; 4], people: Tail) -> Course {
 }
 
 // `plain` is the course before its names were lengthened.
-fn expect_chosen_rows(frame: Frame, app: App, plain: Course) {
-  (chosen, words) = (ui.highlighted_text(frame), words_on(frame))
+fn expect_chosen_rows(screen: Screen, plain: Course) {
+  (app, chosen, words) = (screen.app, screen.chosen(), screen.words())
   match app.tab {
     :students => {
       student = plain.students[app.followed else panic("there are students")]
@@ -856,12 +759,10 @@ fn expect_chosen_rows(frame: Frame, app: App, plain: Course) {
     :trial => {
       if app.moves().get(app.selected_move) is some(move) {
         name = plain.students[move.student].name
-        expect frame.text()
-          .lines()
-          .any(
-            line => line.contains(name)
-              and line.contains(if move.is_gain() { "better" } else { "worse" })
-          )
+        expect screen.lines().any(
+          line => line.contains(name)
+            and line.contains(if move.is_gain() { "better" } else { "worse" })
+        )
       }
 
       if app.allocation().set_aside.get(app.selected_set_aside) is some(aside) {
@@ -874,13 +775,14 @@ fn expect_chosen_rows(frame: Frame, app: App, plain: Course) {
 }
 
 fn expect_room_in_every_tab(plain: Course, take course: Course, given: [Gift], changes: [Change]) {
-  var app = App.new(course, given), session = ui.Session.new((80, 24))
+  var screen = Screen(course, by_hand: given)
+  expect_chosen_rows(screen, plain)
 
   // Each tab is seen with and without a notice, and under more than one application.
   in_each_tab = ["1", "2", "3", "4"].flat_map(tab => [tab, "x", down, left].map(key => "{key}"))
-  for keys in [""] + changes.map(change => keys_for(change, plain)) + in_each_tab {
-    session.send_keys(keys)
-    expect_chosen_rows(render(edit session, edit app), app, plain)
+  for keys in changes.map(change => keys_for(change, plain)) + in_each_tab {
+    screen.press(keys)
+    expect_chosen_rows(screen, plain)
   }
 }
 
@@ -917,16 +819,15 @@ test "however long the names are, each warning is shown to its last word" (tails
     List.filled_by(4, id => Entry { name: names[id], projects: if id == 3 { [0] } else { [] } })
       + [Entry { name: "Di", projects: [] }],
   )
-  var app = App.new(course, [Gift { student: 3, project: 0 }, Gift { student: 4, project: 0 }])
-  var session = ui.Session.new((80, 24))
-  frame = render(edit session, edit app)
-  warnings = words_on(frame).cut_text("1 place by hand is set aside. The Trial tab says why. ").1
+  given = [Gift { student: 3, project: 0 }, Gift { student: 4, project: 0 }]
+  screen = Screen(course, by_hand: given)
+  warnings = screen.words().cut_text("1 place by hand is set aside. The Trial tab says why. ").1
     else panic("the first warning is missing")
 
   expect warnings.starts_with("4 students have no wishes (")
   expect warnings.contains("and others), and will get no place from the matching. 1 wish has no")
   expect warnings.contains("). Unranked students come last, in the order of students.csv.")
-  expect ui.highlighted_text(frame).contains("Name0")
+  expect screen.chosen().contains("Name0")
 
   // A line may break anywhere in a name. One that's 31 columns wide has a wide 30th character.
   for name in names {
@@ -948,12 +849,11 @@ test "whatever was changed, doing as she's told gives the same projects and lett
   gifts: Gifts,
   changes: Changes,
 ) {
-  var course = course_of(world), given = gifts_of(gifts)
-  var app = App.new(course, given), session = ui.Session.new((80, 24))
-  session.send_keys(changes.map(change => keys_for(change, course)).join("") + "s")
-  question = question_on(render(edit session, edit app))
-  session.send_keys("y")
-  _ = render(edit session, edit app)
+  var course = course_of(world)
+  keys = changes.map(change => keys_for(change, course)).join("")
+  var screen = Screen(course, "{keys}s", gifts_of(gifts))
+  question = screen.question()
+  screen.press("y")
 
   if question.contains(how_to_keep) {
     for row in saved("limits.csv").lines()[1..] {
@@ -963,32 +863,22 @@ test "whatever was changed, doing as she's told gives the same projects and lett
     }
   }
 
-  if Fs.files.has("allocation-1/by-hand.csv") {
-    given = sheets.parse_by_hand(course, saved("by-hand.csv"))
-  }
-
-  (app, session) = (App.new(course, given), ui.Session.new((80, 24)))
-  session.send_keys("s")
-  expect words_on(render(edit session, edit app)).contains("allocation-2")
+  given = sheets.parse_by_hand(course, saved("by-hand.csv"))
+  expect Screen(course, "s", given).shows("allocation-2")
   expect results_in("allocation-2") == results_in("allocation-1")
-}
-
-fn quits_after(keys: Str) -> Bool {
-  var app = App.new(example()), session = ui.Session.new((80, 24))
-  session.send_keys(keys, uses_alt: false)
-  _ = render(edit session, edit app)
-  session.has_quit()
 }
 
 test "q asks first if a place has been given or taken back since the last save" {
   keys = give_ines + each("", "x", "sx", "2+sn")
-  expect shows("{keys}q", "Quit without saving?") and not quits_after("{keys}q")
-  expect quits_after("{keys}qy")
-  expect not quits_after("{keys}qn") and not shows("{keys}q{each("n", "\x1b")}", "Quit without")
+  expect shows("{keys}q", "Quit without saving?") and not Screen(example(), "{keys}q").has_quit()
+  expect Screen(example(), "{keys}qy").has_quit()
+  expect not Screen(example(), "{keys}qn").has_quit()
+    and not shows("{keys}q{each("n", "\x1b")}", "Quit without")
 }
 
 test "q doesn't ask after a save, or after keys that gave and took nothing" {
-  expect quits_after(each("{give_ines}s", "{give_ines}sg", "og\x1b", "ox", "g", "2+") + "q")
+  expect Screen(example(), each("{give_ines}s", "{give_ines}sg", "og\x1b", "ox", "g", "2+") + "q")
+    .has_quit()
 }
 
 test "q still asks after a save that failed" {
@@ -999,12 +889,10 @@ test "q still asks after a save that failed" {
 type Choices = List<u8> where it.size <= 30
 
 fn explore(take course: Course, size: (Int, Int), choices: Choices, given: [Gift] = []) {
-  var app = App.new(course, given), session = ui.Session.new(size)
-  _ = render(edit session, edit app)
+  var screen = Screen(course, by_hand: given, size: size)
   for choice in choices {
-    events = session.active_events()
-    session.send_event(events[choice % events.size])
-    _ = render(edit session, edit app)
+    screen.press_any(choice)
+    app = screen.app
     expect app.timeline.now.course == app.timeline.whole.course
     expect app.timeline.now.log == app.timeline.whole.log[..app.timeline.position()]
     expect app.as_loaded.course.value == course
@@ -1039,8 +927,6 @@ test "a screen of any size can be drawn" (columns: u8, rows: u8, choices: Choice
 }
 
 test "every key works on every tab of an empty course" {
-  var app = App.new(Course.new([], [], []))
-  var session = ui.Session.new((80, 24))
-  session.send_keys("{each("1", "2", "3", "4")}{down} {left}][npbe+-uogxl\r/\r\x1b")
-  expect words_on(render(edit session, edit app)).contains("No student has a wish")
+  keys = "{each("1", "2", "3", "4")}{down} {left}][npbe+-uogxl\r/\r\x1b"
+  expect Screen(Course.new([], [], []), keys).shows("No student has a wish")
 }
