@@ -230,7 +230,7 @@ test "a student who's left out is told where there's room, after their missed ch
   expect paragraphs[4..] == ["{some_room}\n- Music Search, with Dr Mehta", "{method}\n"]
 }
 
-test "a student with no wishes is told too, but not one who has a project" {
+test "a student with no wishes is told where there's room, and one who has a project isn't" {
   allocation = allocation_of(roomy())
   list = "{some_room}\n- Maps, with Dr Wu\n- Owls, with Dr Fox\n- Ants, with Dr Wu"
   expect for_student(allocation, 2) == """

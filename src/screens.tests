@@ -19,6 +19,30 @@ pub const left = "\x1b[D"
 pub const follow_dana = "\x1b[B\x1b[B\x1b[B"
 pub const give_ines = "og\r"
 
+// Keys for `worlds.crowded`.
+pub const give_sam_then_raj = "o/sam\rg\r/raj\rg\r"
+
+// The keys that add a place to each of the first projects.
+pub fn opening(projects: Size) -> Text { "2" + "{down}+".repeat(projects) }
+
+// What she may do to a World.
+type LimitRow = Int where 0 <= it < 6
+type Student = Int where 0 <= it < 5
+pub type Change = add_place(LimitRow) | give(Student) | take_back(Student)
+pub type Changes = List<Change> where it.size <= 6
+
+pub fn keys_for(change: Change, course: Course) -> Text {
+  match change {
+    :add_place(row) => "2{home}{down.repeat(row)}+"
+    :give(student) => "/{course.students[student].name}\rg\r"
+    :take_back(student) => "/{course.students[student].name}\rx"
+  }
+}
+
+// The advice in the question before a save.
+pub const how_to_keep =
+  "They're forgotten when you quit. To keep them, raise these limits in the sheets."
+
 // This is large enough for nothing to wrap.
 pub const wide: (Int, Int) = (160, 30)
 

@@ -3,11 +3,14 @@ import extra/tui { Frame }
 import ./allocation { Gift }
 import ./course { Course, Entry, Project, Supervisor }
 import ./matching { Matching }
-import ./screens { Screen, down, follow_dana, give_ines, home, left, right, saved, shows, wide }
+import ./screens {
+  Change, Changes, Screen, down, follow_dana, give_ines, give_sam_then_raj, how_to_keep, keys_for,
+  left, opening, right, saved, shows, wide,
+}
 import ./sheets
 import ./worlds {
-  Gifts, World, among_strangers, course_of, crowded, delayed, example, gifts_of, roomy, strangers,
-  unwanted, vacated,
+  Gifts, Tail, TitleWords, World, all_closed, among_strangers, by_hand_in, course_of, crowded,
+  delayed, example, gifts_of, one_team, roomy, strangers, unwanted, vacated,
 }
 
 with screens
@@ -108,15 +111,6 @@ test "the places show who holds what at this step, and how many each limit has t
   )
 }
 
-// Everyone gets the one project.
-fn one_team(students: Size, first_name: Str) -> Course {
-  Course.new(
-    [Supervisor { name: "Dr Ng", limit: students, ranking: [] }],
-    [Project { name: "Maps", supervisor: 0, limit: students }],
-    List.filled_by(students, id => Entry { name: "{first_name}-{id}x", projects: [0] }),
-  )
-}
-
 test "the holders of a large project can be seen, though they don't fit in its row" {
   course = one_team(15, "Maximiliana-Featherstone")
   expect Screen(course, "e2{down}").shows("… Lost: applications")
@@ -205,7 +199,7 @@ test "the Trial tab shows a student whom an added place leaves worse off" {
   expect lines.has("Bo better no place 1st Maps") and lines.has("Cy worse 1st Bees no place")
 }
 
-test "a later choice is marked worse too, and a trial compares final places at any step" {
+test "a move to a later choice is marked worse, and a trial compares final places at any step" {
   course = sheets.parse(
     "supervisor,limit\nDr Ng,3,Ann,Bo,Cy,Di,Ed\nDr Oz,1,Di",
     "project,supervisor,limit\nMaps,Dr Ng,1\nBees,Dr Ng,2\nAnts,Dr Oz,1",
@@ -215,18 +209,6 @@ test "a later choice is marked worse too, and a trial compares final places at a
   expect lines.has("Added: Maps +2. 2 better off, 2 worse off.")
   expect lines.has("Di worse 1st Bees 2nd Ants")
 }
-
-// Each student wants a project of their own, which has no places.
-fn all_closed(students: Size, title: Str) -> Course {
-  Course.new(
-    [Supervisor { name: "Dr Ng", limit: students, ranking: [] }],
-    List.filled_by(students, id => Project { name: "{title} {id}", supervisor: 0, limit: 0 }),
-    List.filled_by(students, id => Entry { name: "Student {id}", projects: [id] }),
-  )
-}
-
-// The keys that add a place to each of the first projects.
-fn opening(projects: Size) -> Text { "2" + "{down}+".repeat(projects) }
 
 test "a dozen added places don't hide who moves" {
   course =
@@ -243,7 +225,6 @@ test "a long list of added places is counted, and the question before a save has
 }
 
 type Added = Int where 1 <= it <= 20
-type TitleWords = Int where 1 <= it <= 12
 
 test "however much is added, the result, the moves and the way to save stay in sight" (
   added: Added,
@@ -359,7 +340,7 @@ test "a Turkish name is loaded and found in any case, and saved as the class lis
   )
   expect Screen(course, "/{each("ipek", "ışık", "IŞIK")}\r").shows("Following İpek Işık")
 
-  given = sheets.parse_by_hand(course, "student,project\nipek ışık,MUSİC SEARCH")
+  given = by_hand_in(course, "ipek ışık,MUSİC SEARCH")
   var screen = Screen(course, by_hand: given)
   expect screen.app.notice.is_empty()
   screen.press("s")
@@ -467,8 +448,6 @@ test "o just says so if nobody is left out" {
   expect Screen(one_team(2, "Ann"), "o").class_list().size == 2
 }
 
-const give_sam_then_raj = "o/sam\rg\r/raj\rg\r"
-
 fn offers_after(take course: Course, keys: Str) -> List<Text> {
   Screen(course, keys, size: wide).lines().filter(line => line.contains("can take"))
 }
@@ -514,19 +493,10 @@ test "each place by hand leaves less to offer" {
   expect Screen(crowded(), "o/sam\rg\r/raj\rg").shows("Maps, with Dr Wu, can take 1 more")
 }
 
-// Nobody has a wish, and each project has one place.
-fn all_open(projects: Size) -> Course {
-  Course.new(
-    [Supervisor { name: "Dr Ng", limit: projects, ranking: [] }],
-    List.filled_by(projects, id => Project { name: "Topic {id}x", supervisor: 0, limit: 1 }),
-    List.filled_by(projects, id => Entry { name: "Student {id}x", projects: [] }),
-  )
-}
-
 test "the arrows reach every offer, in the sheet's order" {
   row = each(0, 1, 29)
-  expect Screen(all_open(30), "g{down.repeat(row)}").shows("Topic {row}x, with Dr Ng")
-  expect Screen(all_open(30), "g{down.repeat(row)}\r").shows("Has Topic {row}x,")
+  expect Screen(unwanted(30), "g{down.repeat(row)}").shows("P{row + 1}, with Dr Wu")
+  expect Screen(unwanted(30), "g{down.repeat(row)}\r").shows("Has P{row + 1},")
 }
 
 test "x takes back the followed student's place by hand, and no other" {
@@ -626,7 +596,7 @@ test "a long title doesn't hide who moves, what's set aside or the chosen limit"
     worlds.example_projects.replace("River Sensors", title),
     worlds.example_students.replace("River Sensors", title),
   )
-  given = sheets.parse_by_hand(course, "student,project\nAmir,Music Search")
+  given = by_hand_in(course, "Amir,Music Search")
   var screen = Screen(course, "2+{down}+{down}+", given)
   expect screen.chosen().contains("Drone Swarms")
 
@@ -634,10 +604,8 @@ test "a long title doesn't hide who moves, what's set aside or the chosen limit"
   expect screen.shows("Chloe better") and screen.shows("Amir, Music Search: the student has")
 }
 
-fn loaded(rows: Str) -> List<Gift> { sheets.parse_by_hand(crowded(), "student,project\n{rows}") }
-
 test "loaded places that can't stand are set aside, and the first screen says how many" {
-  given = loaded("Pia,Maps\nQuin,Bees\nSam,Maps\nRaj,Maps")
+  given = by_hand_in(crowded(), "Pia,Maps\nQuin,Bees\nSam,Maps\nRaj,Maps")
   expect Screen(crowded(), by_hand: given).shows("2 places by hand are set aside.")
   expect Screen(crowded(), "4", given)
     .shows("Pia, Maps: the student has a matched place Quin, Bees: the project is full")
@@ -645,13 +613,13 @@ test "loaded places that can't stand are set aside, and the first screen says ho
   expect Screen(crowded(), "2e", given).shows("1st Pia Maps 2/3 0 Raj (by hand), Sam (by hand)")
   expect not Screen(crowded(), "q", given).shows("Quit without")
   expect Screen(crowded(), "xq", given).shows("Quit without")
-  expect not Screen(crowded(), by_hand: loaded("Sam,Maps")).shows("set aside")
+  expect not Screen(crowded(), by_hand: by_hand_in(crowded(), "Sam,Maps")).shows("set aside")
 }
 
 test "the first screen doesn't say that a student with a place by hand will have none" {
-  expect Screen(crowded(), by_hand: loaded("Sam,Maps"))
+  expect Screen(crowded(), by_hand: by_hand_in(crowded(), "Sam,Maps"))
     .shows("will get no place from the matching.")
-  expect Screen(crowded(), by_hand: loaded("Raj,Maps")).shows("will get no place.")
+  expect Screen(crowded(), by_hand: by_hand_in(crowded(), "Raj,Maps")).shows("will get no place.")
 }
 
 // The projects that the letter on the screen points to.
@@ -683,13 +651,10 @@ test "the arrows reach the end of the longest list of projects" {
     .shows("- P200, with Dr Wu There are more. Ask the coordinator. How the places were given")
 }
 
-const how_to_keep =
-  "They're forgotten when you quit. To keep them, raise these limits in the sheets."
-
 test "the question before a save says how to keep added places, if there are any" {
   question = Screen(example(), "2+{give_ines}s").question()
   expect question.contains(how_to_keep) and question.contains("Dr Okafor +1")
-  words = Screen(crowded(), "s", loaded("Pia,Maps")).words()
+  words = Screen(crowded(), "s", by_hand_in(crowded(), "Pia,Maps")).words()
   expect words.contains("Save without what's set aside?") and not words.contains("forgotten")
 }
 
@@ -699,30 +664,6 @@ test "the fullest question before a save still has all of its advice, and its ke
   expect question.contains("{how_to_keep} 30 places by hand are set aside, and won't be saved.")
   expect question.contains("y save n go back")
 }
-
-type LimitRow = Int where 0 <= it < 6
-type Student = Int where 0 <= it < 5
-type Change = add_place(LimitRow) | give(Student) | take_back(Student)
-type Changes = List<Change> where it.size <= 6
-
-fn keys_for(change: Change, course: Course) -> Text {
-  match change {
-    :add_place(row) => "2{home}{down.repeat(row)}+"
-    :give(student) => "/{course.students[student].name}\rg\r"
-    :take_back(student) => "/{course.students[student].name}\rx"
-  }
-}
-
-// What follows a name. The longer ones wrap badly, or take two columns for each character.
-table Tail | text: Str    | times: Size {
-  nothing  | ""           | 0
-  ordinary | " and so on" | 11
-  endless  | " and so on" | 200
-  ragged   | " pneumonoultramicroscopicsilicovolcanosis" | 10
-  wide     | "洪水"       | 50
-}
-
-fn Tail.after(self, name: Str) -> Text { name + @text.repeat(@times) }
 
 fn with_tails(course: Course, titles: [Tail; 4], people: Tail) -> Course {
   Course.new(
@@ -798,7 +739,7 @@ test "however long the names are, each list and table shows its chosen row" (
   expect_room_in_every_tab(plain, with_tails(plain, titles, people), gifts_of(gifts), changes)
 }
 
-test "that holds too where a student moves between long titles, and places are set aside" {
+test "each tab shows its chosen row with moves between long titles, and places set aside" {
   set_time_limit(120s)
   plain = sheets.parse(
     "supervisor,limit\nDr 0,3,Qadir,Xenia,Yusuf\nDr 1,0",
@@ -913,7 +854,7 @@ test "whatever is pressed, the step on screen belongs to the run that would be s
   explore(course_of(world), (80, 24), choices)
 }
 
-test "the same holds with places by hand, on a screen of any size" (
+test "the step on screen belongs to the saved run with any places by hand and any screen size" (
   world: World,
   gifts: Gifts,
   size: (u8, u8),

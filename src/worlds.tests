@@ -58,6 +58,43 @@ pub fn unwanted(projects: Size) -> Course {
   )
 }
 
+// Everyone gets the one project.
+pub fn one_team(students: Size, first_name: Str) -> Course {
+  Course.new(
+    [Supervisor { name: "Dr Ng", limit: students, ranking: [] }],
+    [Project { name: "Maps", supervisor: 0, limit: students }],
+    List.filled_by(students, id => Entry { name: "{first_name}-{id}x", projects: [0] }),
+  )
+}
+
+// Each student wants a project of their own, which has no places.
+pub fn all_closed(students: Size, title: Str) -> Course {
+  Course.new(
+    [Supervisor { name: "Dr Ng", limit: students, ranking: [] }],
+    List.filled_by(students, id => Project { name: "{title} {id}", supervisor: 0, limit: 0 }),
+    List.filled_by(students, id => Entry { name: "Student {id}", projects: [id] }),
+  )
+}
+
+// How many words a long title has.
+pub type TitleWords = Int where 1 <= it <= 12
+
+// The places that these rows of a by-hand.csv give.
+pub fn by_hand_in(course: Course, rows: Str) -> List<Gift> {
+  sheets.parse_by_hand(course, "student,project\n{rows}")
+}
+
+// What follows a name. The longer ones wrap badly, or take two columns for each character.
+pub table Tail | text: Str    | times: Size {
+  nothing      | ""           | 0
+  ordinary     | " and so on" | 11
+  endless      | " and so on" | 200
+  ragged       | " pneumonoultramicroscopicsilicovolcanosis" | 10
+  wide         | "洪水"       | 50
+}
+
+pub fn Tail.after(self, name: Str) -> Text { name + @text.repeat(@times) }
+
 type Small = Int where 0 <= it <= 3
 type Rank = Int where 0 <= it <= 5
 type Wishes = List<Small> where it.size <= 4
