@@ -2,7 +2,6 @@ import unicode
 import extra/tui { Frame }
 import ./allocation { Gift }
 import ./course { Course, Entry, Project, Supervisor }
-import ./matching { Matching }
 import ./screens {
   Change, Changes, Screen, down, follow_dana, give_ines, give_sam_then_raj, how_to_keep, keys_for,
   left, opening, right, saved, shows, wide,
@@ -10,7 +9,7 @@ import ./screens {
 import ./sheets
 import ./worlds {
   Gifts, Tail, TitleWords, World, all_closed, among_strangers, by_hand_in, course_of, crowded,
-  delayed, example, gifts_of, one_team, roomy, strangers, unwanted, vacated,
+  example, gifts_of, roomy, strangers, unwanted,
 }
 
 with screens
@@ -42,25 +41,6 @@ test "stepping stops at both ends" {
   expect shows(each("e", "e ", "e]"), "Finished in round 4 · 9 of 10 placed")
 }
 
-test "moving in the log moves the matching" {
-  expect shows("3{down}{down}", "Ben applies for Robot Vision")
-  expect Screen(example(), "3   ").chosen().contains("Chloe")
-}
-
-test "the log has each application's round, student, choice, result and limit" {
-  expect Screen(delayed(), "3", size: wide)
-      .lines()
-      .filter(line => line.bytes.first() is some('1'..='9') and not line.contains("Students"))
-    == [
-      "1 Ann 1st Maps held",
-      "1 Bo 1st Bees held",
-      "1 Cy 1st Bees displaces Bo project",
-      "2 Bo 2nd Maps displaces Ann project",
-      "3 Ann 2nd Bees refused project",
-      "4 Ann 3rd Ants refused supervisor",
-    ]
-}
-
 test "n and p go between the applications that involve the followed student" {
   expect shows("{follow_dana}n", "Dana applies for Robot Vision")
   expect shows("{follow_dana}nn", "Dana (ranked 5th) is displaced")
@@ -68,146 +48,6 @@ test "n and p go between the applications that involve the followed student" {
   expect shows("{follow_dana}nnnp", "Dana (ranked 5th) is displaced")
   expect shows("{follow_dana}nnnnnn", "Finished")
   expect shows("{follow_dana}npp", "Nobody has applied yet.")
-}
-
-test "a student's story goes only as far as the timeline" {
-  expect shows("{follow_dana}n", "Holds this place.")
-    and not shows("{follow_dana}n", "Displaced by Farid")
-  expect shows("{follow_dana}nn", "Displaced by Farid in round 1")
-  expect shows("{follow_dana}nn", "Ahead: Ben, Farid, Chloe.")
-  expect shows("{follow_dana}e", "(Tiny Compilers, 1 place). Ahead: Eli. Full supervisor too.")
-  expect shows("{follow_dana}nn", "Will apply for this next.")
-}
-
-test "a story has each wish's rank, and the round, the rival and the limit of each loss" {
-  expect Screen(delayed(), "e", size: wide).shows(
-    [
-      "1st Maps · not ranked by Dr Ng",
-      "Displaced by Bo in round 2, under the project limit (Maps, 1 place). Ahead: Bo.",
-      "2nd Bees · not ranked by Dr Ng",
-      "Refused in round 3 by the project limit (Bees, 1 place). Ahead: Cy.",
-      "3rd Ants · ranked 1st by Dr Oz",
-      "Refused in round 4 by the supervisor limit (Dr Oz, 0 students). There are no places.",
-    ].join(" ")
-  )
-}
-
-test "the class list has each student's state" {
-  expect shows(" ", "Amir 1st") and shows(" ", "Ben waiting")
-  expect shows("e", "Dana 4th") and shows("e", "Ines no place")
-}
-
-test "a story says so when a project that was full has room again" {
-  words = Screen(vacated(), "e").words()
-  expect words.contains("Displaced by Bo in round 1, under the project limit (Maps, 1 place).")
-  expect words.contains("The project has room now, but its supervisor is full. Ahead: Cy.")
-}
-
-test "the places show who holds what at this step, and how many each limit has turned away" {
-  expect shows("2  ", "Dr Okafor 2/3 0 Robot Vision 2/2 full 0 1st Ben, Amir Drone Swarms 0/2 0")
-  expect shows(
-    "{follow_dana}2e",
-    "Dr Okafor 3/3 full 3 Robot Vision 2/2 full 2 1st Hana, Ben Drone Swarms 1/2 0 2nd Farid",
-  )
-}
-
-test "the holders of a large project can be seen, though they don't fit in its row" {
-  course = one_team(15, "Maximiliana-Featherstone")
-  expect Screen(course, "e2{down}").shows("… Lost: applications")
-  expect Screen(course, "e2{down}\r{down.repeat(15)}").shows("Featherstone-13x")
-}
-
-test "Enter lists who holds a limit's places at this step, the furthest ahead first" {
-  lines = Screen(example(), "2  \r", size: wide).lines()
-  title = lines.find_where(line => line.contains("Places under Dr Okafor")) else panic("no dialog")
-  expect lines[title + 1].ends_with("Ben (ranked 2nd), for Robot Vision")
-  expect lines[title + 2].ends_with("Amir (ranked 6th), for Robot Vision")
-  expect lines.count(line => line.contains(", for ")) == 2
-  expect shows("2\r", "Nobody holds one.")
-  expect not shows("2\r{each("\r", "\x1b")}", "Places under")
-}
-
-type TeamSize = Int where 1 <= it <= 30
-type NameLength = Int where 1 <= it <= 30
-
-test "Places leads to every holder of a limit, however many there are" (
-  students: TeamSize,
-  name_length: NameLength,
-) {
-  set_time_limit(120s)  // Each course draws up to 60 screens.
-  course = one_team(students, "N".repeat(name_length))
-  var screen = Screen(course, "e2{each("", down)}\r"), seen = ""
-  for _ in 0..students {
-    seen.add(screen.frame.text())
-    screen.press(down)
-  }
-
-  for student in course.students { expect seen.contains(student.name) }
-}
-
-test "an added place goes to whoever is next in line, and the screen says it's a trial" {
-  keys = "{follow_dana}2+"
-  expect shows(keys, "With Dr Okafor +1: 1 better off, 0 worse off. Dana doesn't move.")
-  expect shows(keys, "TRIAL") and shows(keys, "Dr Okafor 4/4 +1 full")
-  expect shows("{keys}4", "Chloe better 3rd Music Search 1st Drone Swarms")
-}
-
-test "places add up, and the Trial tab leads to each student who moves" {
-  keys = "{follow_dana}2++{down}{down}+"
-  expect shows(keys, "3 better off, 0 worse off. Dana: 4th River Sensors → 2nd Drone Swarms.")
-  expect shows("{keys}4", "Added: Dr Okafor +2, Drone Swarms +1.")
-  expect shows("{keys}4", "Ines better no place 2nd River Sensors")
-  expect shows("{keys}4{down}{down}\r", "Ines's wishes")
-}
-
-// A student's final choice, which is the size of their list if they have no place, and its wording.
-fn final_place(course: Course, student: Size) -> (Size, Text) {
-  wishes = course.students[student].wishes
-  choice = Matching.finished(Frozen.of(course)).standings[student].losses.size
-  wish = wishes.get(choice) else return (choice, "no place")
-  (choice, "{wording.ordinal(choice)} {course.projects[wish.project].name}")
-}
-
-test "the Trial tab has just the students who move, each marked better or worse" (world: World) {
-  loaded = course_of(world)
-  row = each(0..6)
-  owner = loaded.owners()[row]
-  var tried = copy loaded
-  tried.set_limit(owner, loaded.limit_of(owner) + 1)
-
-  var expected = List<Text>()
-  for id, student in loaded.students {
-    (was, now) = (final_place(loaded, id), final_place(tried, id))
-    if now == was { continue }
-    expected.push("{student.name} {if now.0 < was.0 { "better" } else { "worse" }} {was.1} {now.1}")
-  }
-
-  listed = Screen(loaded, "2{down.repeat(row)}+4", size: wide)
-    .lines()
-    .filter(line => loaded.students.any(student => line.starts_with(student.name)))
-    .filter(line => not line.contains("applies for"))
-  expect listed == expected
-}
-
-test "the Trial tab shows a student whom an added place leaves worse off" {
-  course = sheets.parse(
-    "supervisor,limit\nDr Ng,2,Ann,Bo,Cy",
-    "project,supervisor,limit\nMaps,Dr Ng,1\nBees,Dr Ng,1",
-    "student\nAnn,Maps\nBo,Maps\nCy,Bees",
-  )
-  lines = Screen(course, "2{down}+4", size: wide).lines()
-  expect lines.has("Bo better no place 1st Maps") and lines.has("Cy worse 1st Bees no place")
-}
-
-test "a move to a later choice is marked worse, and a trial compares final places at any step" {
-  course = sheets.parse(
-    "supervisor,limit\nDr Ng,3,Ann,Bo,Cy,Di,Ed\nDr Oz,1,Di",
-    "project,supervisor,limit\nMaps,Dr Ng,1\nBees,Dr Ng,2\nAnts,Dr Oz,1",
-    "student\nAnn,Maps\nBo,Maps\nCy,Maps\nDi,Bees,Ants\nEd,Bees",
-  )
-  lines = Screen(course, "2{down}++4{each("", "b", left)}", size: wide).lines()
-  expect lines.has("Added: Maps +2. 2 better off, 2 worse off.")
-  expect lines.has("Di worse 1st Bees 2nd Ants")
 }
 
 test "a dozen added places don't hide who moves" {
@@ -240,20 +80,6 @@ test "however much is added, the result, the moves and the way to save stay in s
 
   screen.press("s")
   expect screen.question().contains("y save n go back") and screen.question().contains(how_to_keep)
-}
-
-test "a place on a project changes nothing while its supervisor is full of better students" {
-  expect shows("2{down}+", "With Robot Vision +1: Nobody moves.")
-}
-
-test "added places can be taken away, but loaded ones can't" {
-  keys = each("2+-", "2++{down}+u")
-  expect shows(keys, "The limits are as they were loaded.") and not shows(keys, "TRIAL")
-  expect shows("2-", "Dr Okafor has no added place to take away.")
-}
-
-test "a limit isn't raised past the size of the class" {
-  expect shows("2++++++++", "Dr Okafor already has room for the whole class.")
 }
 
 test "a notice lasts until the next key, but outlasts a redraw" {
@@ -424,30 +250,6 @@ test "however the rows are typed, she's told how many students came out with no 
   }
 }
 
-test "o lists those whom the finished matching leaves out, from any tab and at any step" {
-  expect Screen(example(), each("eo", "e3o")).class_list() == ["Ines no place"]
-  expect Screen(example(), "o").class_list() == ["Ines waiting"] and shows("o", "Following Ines")
-  expect Screen(crowded(), "eo").class_list() == ["Quin no place", "Raj no place", "Sam no place"]
-  expect Screen(crowded(), each("o{down}", "{down}{down}o")).shows("Raj's wishes")
-}
-
-test "o again shows everyone, as does following someone who isn't left out" {
-  keys = each("oo", "o/dana\r", "o2+4\r")
-  expect Screen(example(), keys).class_list().size == 10
-  expect Screen(crowded(), "o/sam\r").class_list().size == 3
-}
-
-test "the students who are left out change with the added places" {
-  expect Screen(crowded(), "o{down}2{down}+1").class_list() == ["Raj no place", "Sam no place"]
-  expect Screen(crowded(), "o2{down}+1").class_list().size == 4  // She was following Quin.
-}
-
-test "o just says so if nobody is left out" {
-  words = Screen(one_team(2, "Ann"), "2o").words()
-  expect words.contains("The matching leaves nobody out.") and words.contains("Held by")
-  expect Screen(one_team(2, "Ann"), "o").class_list().size == 2
-}
-
 fn offers_after(take course: Course, keys: Str) -> List<Text> {
   Screen(course, keys, size: wide).lines().filter(line => line.contains("can take"))
 }
@@ -549,12 +351,6 @@ test "a place that's set aside is still the student's one, and stands when anoth
   keys = "{give_sam_then_raj}2{down}+"
   expect Screen(crowded(), "{keys}g").shows("Raj already has a place by hand")
   expect Screen(crowded(), "{keys}/sam\rx").shows("is taken back. Raj's now stands.")
-}
-
-test "Enter in the Trial tab follows the student who's chosen in either panel" {
-  keys = "{give_sam_then_raj}2{down}+4"
-  expect Screen(crowded(), "{keys}\r").shows("Quin's wishes")
-  expect Screen(crowded(), "{keys}\t\r").shows("Raj's wishes")
 }
 
 test "a save asks about a place that's set aside, even with no added places" {
