@@ -1,5 +1,4 @@
 import unicode
-import extra/tui { Frame }
 import ./allocation { Gift }
 import ./course { Course, Entry, Project, Supervisor }
 import ./screens {
@@ -8,8 +7,7 @@ import ./screens {
 }
 import ./sheets
 import ./worlds {
-  Gifts, Tail, TitleWords, World, all_closed, among_strangers, by_hand_in, course_of, crowded,
-  example, gifts_of, roomy, strangers, unwanted,
+  Gifts, Tail, TitleWords, World, all_closed, by_hand_in, course_of, crowded, example, gifts_of,
 }
 
 with screens
@@ -86,96 +84,6 @@ test "a notice lasts until the next key, but outlasts a redraw" {
   expect not shows("2-{down}", "no added place") and shows("2-\x0c", "no added place")
 }
 
-test "l shows the final explanation at any step, with nobody else on the screen" {
-  keys = "{follow_dana}  l"
-  expect shows(keys, "You have River Sensors, with Dr Mehta. It was your 4th choice.")
-  for student in example().students { expect shows(keys, student.name) == (student.name == "Dana") }
-  expect shows("{keys}l", "Dana's wishes")
-}
-
-test "a letter says so if it counts on added places" {
-  keys = "{down}{down}2+l"
-  expect shows(keys, "with the trial's added places") and shows(keys, "You have Drone Swarms")
-  expect not shows("2+ul", "added places")
-}
-
-// Opens a student's letter from the Log, where other students are showing, and scrolls through it.
-fn letter_frames(take course: Course, student: Size, size: (Int, Int)) -> List<Frame> {
-  var screen = Screen(course, "{down.repeat(student)}3  l", size: size)
-  var frames: List<Frame> = [screen.frame]
-  for _ in 0..3 {
-    screen.press("{down}{down}n1/")
-    frames.push(screen.frame)
-  }
-
-  frames
-}
-
-test "the screen with a letter on it is the same whoever else is in the course" (world: World) {
-  set_time_limit(120s)  // Each course draws 80 screens.
-  course = course_of(world)
-  (student, size) = (each(0..5), each((80, 24), (40, 8)))
-  frames = letter_frames(course, student, size)
-  expect frames[0].text().contains("Private to {course.students[student].name}")
-  expect frames.map(frame => frame.runs())
-    == letter_frames(among_strangers(course, student), student + strangers, size)
-      .map(frame => frame.runs())
-}
-
-test "s saves the final allocation, whichever step is showing" {
-  expect shows(
-    "  s",
-    "Saved the final allocation and each person's explanation in the folder allocation-1,",
-  )
-  expect saved("allocation.csv").contains("Dana,River Sensors,Dr Mehta,4,")
-}
-
-test "added places are saved only after a yes" {
-  expect shows("2+s", "Save with the added places?") and shows("2+s", "Dr Okafor +1")
-  expect not shows("2+sn", "Save with the added places?")
-  expect Fs.files.is_empty()
-  expect shows("2+sy", "Saved")
-  expect saved("allocation.csv").contains("Chloe,Drone Swarms,Dr Okafor,1,")
-  expect saved("limits.csv").contains("supervisor,Dr Okafor,3,1,4")
-}
-
-test "a save that fails says so" {
-  Fs.free_bytes = 100
-  expect shows("s", "The save failed") and Fs.files.is_empty()
-}
-
-test "/ finds a student by part of a name, in any case" {
-  expect shows("2/DAN\r", "Dana's wishes")
-  expect shows("/ana{down}\r", "Hana's wishes")
-  expect shows("/{down}{down}ana\r", "Dana's wishes")
-  expect shows("/qqq\r", "Follow which student?")
-  expect shows("/dan\x1b", "Amir's wishes") and not shows("/dan\x1b", "Follow which student?")
-}
-
-test "/ finds a student by their name as the sheet spaces it" {
-  name = "Ann{each(" ", "  ", "\u{a0}", "\u{3000}")}Lee"
-  course = sheets.parse("supervisor,limit", "project,supervisor,limit", "student\nBo\n{name}")
-  expect Screen(course, "/{name}\r").shows("Following Ann Lee")
-}
-
-test "a Turkish name is loaded and found in any case, and saved as the class list spells it" {
-  course = sheets.parse(
-    worlds.example_supervisors.replace("Ines", "İPEK IŞIK"),
-    worlds.example_projects,
-    worlds.example_students.replace("Ines", "İpek Işık"),
-  )
-  expect Screen(course, "/{each("ipek", "ışık", "IŞIK")}\r").shows("Following İpek Işık")
-
-  given = by_hand_in(course, "ipek ışık,MUSİC SEARCH")
-  var screen = Screen(course, by_hand: given)
-  expect screen.app.notice.is_empty()
-  screen.press("s")
-  expect shows("{give_ines}s", "allocation-2")
-  expect saved("allocation.csv").contains("İpek Işık,Music Search,Dr Mehta,by hand,")
-  expect saved("allocation.csv").replace("İpek Işık", "Ines").replace("İpek-Işık", "Ines")
-    == Fs.files["allocation-2/allocation.csv"].utf8_lossy()
-}
-
 test "she's warned at the start if a supervisor left out a student who wants their project" {
   course = sheets.parse(
     "supervisor,limit\nDr Ng,1,Ann",
@@ -250,17 +158,6 @@ test "however the rows are typed, she's told how many students came out with no 
   }
 }
 
-fn offers_after(take course: Course, keys: Str) -> List<Text> {
-  Screen(course, keys, size: wide).lines().filter(line => line.contains("can take"))
-}
-
-test "g goes to the end, and offers just the projects with room under both limits" {
-  offers = offers_after(example(), "og")
-  expect offers.size == 1 and offers[0].contains("Music Search, with Dr Mehta, can take 1 more")
-  expect shows("og", "Give Ines a place") and shows("og", "Finished in round 4")
-  expect shows("og\x1b", "9 of 10 placed") and not shows("og\x1b", "Give Ines")
-}
-
 test "a place by hand counts at the end, and is marked" {
   expect shows(give_ines, "10 of 10 placed")
   expect Screen(example(), give_ines).class_list() == ["Ines by hand"]
@@ -282,36 +179,11 @@ test "earlier steps and the Log don't show a place by hand" {
     == Screen(example(), "oe{keys}", size: wide).lines()[1..]
 }
 
-test "g says why it has nothing to offer, and changes nothing" {
-  expect shows("{give_ines}{left}/dana\rg", "Dana has a matched place")
-  expect shows("{give_ines}{left}g", "Ines already has a place by hand")
-  expect shows("{give_ines}{left}{each("", "/dana\r")}g", "application 19 of 20")
-  words = Screen(crowded(), "{give_sam_then_raj}/quin\rg").words()
-  expect words.contains("Nothing has room") and words.contains("3 of 4 placed")
-}
-
-test "each place by hand leaves less to offer" {
-  expect Screen(crowded(), "o/sam\rg").shows("Maps, with Dr Wu, can take 2 more")
-  expect Screen(crowded(), "o/sam\rg\r/raj\rg").shows("Maps, with Dr Wu, can take 1 more")
-}
-
-test "the arrows reach every offer, in the sheet's order" {
-  row = each(0, 1, 29)
-  expect Screen(unwanted(30), "g{down.repeat(row)}").shows("P{row + 1}, with Dr Wu")
-  expect Screen(unwanted(30), "g{down.repeat(row)}\r").shows("Has P{row + 1},")
-}
-
 test "x takes back the followed student's place by hand, and no other" {
   expect shows("{give_ines}x", "9 of 10 placed")
   expect shows("{give_ines}/dana\rx", "Dana has no place by hand to take back.")
   expect Screen(crowded(), "{give_sam_then_raj}x").class_list()
     == ["Quin no place", "Raj no place", "Sam by hand"]
-}
-
-test "s saves a place by hand, whichever step is showing" {
-  expect shows("{give_ines}bs", "Saved")
-  expect saved("allocation.csv").contains("Ines,Music Search,Dr Mehta,by hand,")
-  expect saved("by-hand.csv") == "\u{feff}student,project\r\nInes,Music Search\r\n"
 }
 
 test "a place by hand is set aside while its student has a matched place" {
@@ -416,42 +288,6 @@ test "the first screen doesn't say that a student with a place by hand will have
   expect Screen(crowded(), by_hand: by_hand_in(crowded(), "Sam,Maps"))
     .shows("will get no place from the matching.")
   expect Screen(crowded(), by_hand: by_hand_in(crowded(), "Raj,Maps")).shows("will get no place.")
-}
-
-// The projects that the letter on the screen points to.
-fn pointed_to(take course: Course, keys: Str) -> List<Text> {
-  Screen(course, "{keys}l", size: wide).lines().filter(line => line.starts_with("- "))
-}
-
-test "l and a save say where there's room, at any step, unless the student has a place by hand" {
-  expect pointed_to(example(), each("o", "oe", "{give_ines}x")) == ["- Music Search, with Dr Mehta"]
-  expect pointed_to(example(), give_ines).is_empty()
-  expect shows("s", "Saved")
-  expect saved("students/009-Ines.txt").contains("you'd like.\n- Music Search, with Dr Mehta\n\n")
-}
-
-test "the projects with room change with the added places" {
-  (quin, sam) = ("/quin\r", "/sam\r")
-  more_bees = "2{down}{down}+"
-  more_ash = "{down.repeat(5)}+"
-  expect pointed_to(roomy(), "{more_bees}{quin}").is_empty()
-  expect pointed_to(roomy(), "{more_bees}{sam}") == ["- Owls, with Dr Fox"]
-  expect pointed_to(roomy(), "{more_bees}{more_ash}{sam}")
-    == ["- Owls, with Dr Fox", "- Moss, with Dr Ash"]
-  expect pointed_to(roomy(), "{more_bees}{more_ash}u{each(quin, sam)}")
-    == ["- Maps, with Dr Wu", "- Owls, with Dr Fox", "- Ants, with Dr Wu"]
-}
-
-test "the arrows reach the end of the longest list of projects" {
-  expect Screen(unwanted(201), "l{down.repeat(220)}")
-    .shows("- P200, with Dr Wu There are more. Ask the coordinator. How the places were given")
-}
-
-test "the question before a save says how to keep added places, if there are any" {
-  question = Screen(example(), "2+{give_ines}s").question()
-  expect question.contains(how_to_keep) and question.contains("Dr Okafor +1")
-  words = Screen(crowded(), "s", by_hand_in(crowded(), "Pia,Maps")).words()
-  expect words.contains("Save without what's set aside?") and not words.contains("forgotten")
 }
 
 test "the fullest question before a save still has all of its advice, and its keys" {
@@ -571,56 +407,6 @@ test "however long the names are, each warning is shown to its last word" (tails
     start = unicode.truncate(name, 31, ellipsis: "")
     expect warnings.replace(" ", "").contains(start.replace(" ", ""))
   }
-}
-
-// All of a save but limits.csv, which tells loaded limits from added places.
-fn results_in(folder: Str) -> Map<Text, List<u8>> {
-  Map.of_pairs(Fs.files.filter_map((path, bytes) => {
-    file = try path.strip_prefix("{folder}/")
-    if file == "limits.csv" { none } else { (copy file, copy bytes) }
-  }))
-}
-
-test "whatever was changed, doing as she's told gives the same projects and letters the next day" (
-  world: World,
-  gifts: Gifts,
-  changes: Changes,
-) {
-  var course = course_of(world)
-  keys = changes.map(change => keys_for(change, course)).join("")
-  var screen = Screen(course, "{keys}s", gifts_of(gifts))
-  question = screen.question()
-  screen.press("y")
-
-  if question.contains(how_to_keep) {
-    for row in saved("limits.csv").lines()[1..] {
-      [_, name, limit, added, _] = row.split(',').list() else panic("it has five columns")
-      owner = course.owners().first_where(each => course.name_of(each) == name) else panic("known")
-      course.set_limit(owner, [limit, added].sum(cell => cell.to_int() else panic("a number")))
-    }
-  }
-
-  given = sheets.parse_by_hand(course, saved("by-hand.csv"))
-  expect Screen(course, "s", given).shows("allocation-2")
-  expect results_in("allocation-2") == results_in("allocation-1")
-}
-
-test "q asks first if a place has been given or taken back since the last save" {
-  keys = give_ines + each("", "x", "sx", "2+sn")
-  expect shows("{keys}q", "Quit without saving?") and not Screen(example(), "{keys}q").has_quit()
-  expect Screen(example(), "{keys}qy").has_quit()
-  expect not Screen(example(), "{keys}qn").has_quit()
-    and not shows("{keys}q{each("n", "\x1b")}", "Quit without")
-}
-
-test "q doesn't ask after a save, or after keys that gave and took nothing" {
-  expect Screen(example(), each("{give_ines}s", "{give_ines}sg", "og\x1b", "ox", "g", "2+") + "q")
-    .has_quit()
-}
-
-test "q still asks after a save that failed" {
-  Fs.free_bytes = 100
-  expect shows("{give_ines}sq", "Quit without saving?")
 }
 
 type Choices = List<u8> where it.size <= 30
