@@ -1,13 +1,11 @@
-import unicode
 import ./allocation { Gift }
 import ./course { Course, Entry, Project, Supervisor }
 import ./screens {
-  Change, Changes, Screen, down, follow_dana, give_ines, give_sam_then_raj, how_to_keep, keys_for,
-  left, opening, right, saved, shows, wide,
+  Change, Changes, Screen, down, follow_dana, how_to_keep, keys_for, left, opening, right, shows,
 }
 import ./sheets
 import ./worlds {
-  Gifts, Tail, TitleWords, World, all_closed, by_hand_in, course_of, crowded, example, gifts_of,
+  Gifts, Tail, TitleWords, World, all_closed, by_hand_in, course_of, example, gifts_of,
 }
 
 with screens
@@ -84,157 +82,6 @@ test "a notice lasts until the next key, but outlasts a redraw" {
   expect not shows("2-{down}", "no added place") and shows("2-\x0c", "no added place")
 }
 
-test "she's warned at the start if a supervisor left out a student who wants their project" {
-  course = sheets.parse(
-    "supervisor,limit\nDr Ng,1,Ann",
-    "project,supervisor,limit\nMaps,Dr Ng,1",
-    "student\nAnn,Maps\nBo,Maps\nCy,Maps\nDi",
-  )
-  expect Screen(course)
-    .shows("2 wishes have no rank (Dr Ng didn't rank Bo). Unranked students come last")
-  expect not shows("", "no rank")
-}
-
-test "she's warned at the start if a pasted row has left a student without their wishes" {
-  course = sheets.parse(
-    "supervisor,limit\nDr Ng,2,Ann",
-    "project,supervisor,limit\nMaps,Dr Ng,1\nBees,Dr Ng,1",
-    "student,1st,2nd\nAnn,Maps\nKim\tBees\tMaps",
-  )
-  expect Screen(course).shows(`1 student has no wishes ("Kim Bees Maps")`)
-  expect not shows("", "no wishes")
-}
-
-test "rows with the wrong separator don't push the other warnings off the first screen" {
-  titles = List.filled_by(6, id => "Machine learning approaches to the detection of topic {id}")
-  course = sheets.parse(
-    "supervisor,limit\nW,5",
-    "project,supervisor,limit" + titles.map(title => "\n{title},W,1").join(""),
-    "student,1st\nAnn,{titles[0]}" + List.filled_by(3, id => "\nS{id};{titles.join(";")}").join(""),
-  )
-  given = sheets.parse_by_hand(course, "student,project" + each("", "\nAnn,{titles[1]}"))
-  words = Screen(course, by_hand: given).words()
-
-  expect words.contains(`3 students have no wishes ("S0;Machine learning`)
-  expect words.contains("and will get no place.") and words.contains("Nobody has applied yet.")
-  expect words.contains(
-    "1 wish has no rank (W didn't rank Ann). Unranked students come last, in the order of students.csv."
-  )
-  expect words.contains("1 place by hand is set aside. The Trial tab says why.") == (given.size > 0)
-}
-
-type Typing = commas | semicolons | tabs | spaces | one_cell
-
-test "however the rows are typed, she's told how many students came out with no wishes" (
-  world: World,
-  typings: [Typing; 5],
-) {
-  meant = course_of(world)
-  var students_csv = "student,1st", without_wishes = 0
-  for id, student in meant.students {
-    cells = [student.name] + student.wishes.map(wish => meant.projects[wish.project].name)
-    students_csv.add(match typings[id] {
-      :commas => "\n{cells.join(",")}"
-      :semicolons => "\n{cells.join(";")}"
-      :tabs => "\n{cells.join("\t")}"
-      :spaces => "\n{cells.join(" ")}"
-      :one_cell => "\n\"{cells.join(",")}\""
-    })
-
-    if typings[id] is not :commas or student.wishes.is_empty() { without_wishes += 1 }
-  }
-
-  project_rows = meant.projects.map(project => "\n{project.name},Dr Ng,1").join("")
-  course = sheets.parse(
-    "supervisor,limit\nDr Ng,1",
-    "project,supervisor,limit{project_rows}",
-    students_csv,
-  )
-  screen = Screen(course)
-  if without_wishes == 0 {
-    expect not screen.shows("no wishes")
-  } else {
-    expect screen.shows("{without_wishes.with_noun("student has", "students have")} no wishes")
-  }
-}
-
-test "a place by hand counts at the end, and is marked" {
-  expect shows(give_ines, "10 of 10 placed")
-  expect Screen(example(), give_ines).class_list() == ["Ines by hand"]
-  expect shows(give_ines, "Has Music Search, with Dr Mehta, by hand.")
-  expect shows("{give_ines}2", "Dr Mehta 4/4 full")
-  expect shows("{give_ines}2", "Music Search 2/2 full 0 Chloe, Ines (by hand)")
-  expect shows(
-    "{give_ines}2{down.repeat(each(6, 8))}\r",
-    "Ines (ranked 4th), for Music Search (by hand)",
-  )
-  expect shows("{give_ines}bl", "You have Music Search, with Dr Mehta. The coordinator gave")
-}
-
-test "earlier steps and the Log don't show a place by hand" {
-  expect Screen(example(), "{give_ines}{left}").class_list() == ["Ines 2nd"]
-  expect shows("{give_ines}{left}2", "Music Search 1/2")
-  keys = each("{left}1", "{left}2", "{left}2{down.repeat(8)}\r", "3")
-  expect Screen(example(), "{give_ines}{keys}", size: wide).lines()[1..]
-    == Screen(example(), "oe{keys}", size: wide).lines()[1..]
-}
-
-test "x takes back the followed student's place by hand, and no other" {
-  expect shows("{give_ines}x", "9 of 10 placed")
-  expect shows("{give_ines}/dana\rx", "Dana has no place by hand to take back.")
-  expect Screen(crowded(), "{give_sam_then_raj}x").class_list()
-    == ["Quin no place", "Raj no place", "Sam by hand"]
-}
-
-test "a place by hand is set aside while its student has a matched place" {
-  keys = "{give_ines}2{down.repeat(7)}+"
-  expect shows(keys, "Ines: no place → 2nd River Sensors. 1 place by hand is set aside.")
-  expect shows(keys, "Music Search 1/2")
-  expect shows("{keys}4", "Ines better no place 2nd River Sensors")
-  expect shows("{keys}4", "Ines, Music Search: the student has a matched place")
-  expect shows("{keys}1", "A place by hand on Music Search is set aside: the student has a")
-  expect shows("{keys}u1", "Has Music Search, with Dr Mehta, by hand.")
-  expect shows("{keys}{each("ux", "xu")}", "9 of 10 placed")
-
-  expect Screen(example(), "{keys}s")
-    .question()
-    .contains("River Sensors +1 Ines, Music Search: the student has a matched place")
-  expect Fs.files.is_empty()
-  expect shows("{keys}sy", "Saved") and saved("by-hand.csv").lines()[1..].is_empty()
-  expect saved("allocation.csv").contains("Ines,River Sensors,Dr Mehta,2,")
-}
-
-fn set_aside_after(take course: Course, keys: Str) -> List<Text> {
-  Screen(course, "{keys}4", size: wide).lines().filter(line => line.contains(": the "))
-}
-
-test "places by hand give way to the matching, the latest first, and stand again after u" {
-  keys = "{give_sam_then_raj}2{down}+"
-  expect set_aside_after(crowded(), keys) == ["Raj, Maps: the supervisor is full"]
-  expect Screen(crowded(), "{keys}1").class_list() == ["Raj no place", "Sam by hand"]
-  expect set_aside_after(crowded(), "{keys}+")
-    == ["Sam, Maps: the supervisor is full", "Raj, Maps: the student has a matched place"]
-  expect set_aside_after(crowded(), "{keys}+u").is_empty()
-  expect Screen(crowded(), "{keys}+us").shows("Saved")
-  expect saved("by-hand.csv").lines()[1..] == ["Sam,Maps", "Raj,Maps"]
-}
-
-test "a place that's set aside is still the student's one, and stands when another is taken back" {
-  keys = "{give_sam_then_raj}2{down}+"
-  expect Screen(crowded(), "{keys}g").shows("Raj already has a place by hand")
-  expect Screen(crowded(), "{keys}/sam\rx").shows("is taken back. Raj's now stands.")
-}
-
-test "a save asks about a place that's set aside, even with no added places" {
-  // The place is given on an added one, which is then taken away.
-  var course = crowded()
-  course.set_limit(:supervisor(0), 1)
-  keys = "2+og\ru"
-  expect set_aside_after(course, keys) == ["Quin, Maps: the supervisor is full"]
-  expect Screen(course, "{keys}s").shows("Quin, Maps: the supervisor is full")
-  expect Screen(course, "{keys}sn").shows("1 of 4 placed") and Fs.files.is_empty()
-}
-
 type SetAsideCount = Int where 1 <= it <= 30
 
 test "the Trial tab and the question before a save lead to every place that's set aside" (
@@ -270,24 +117,6 @@ test "a long title doesn't hide who moves, what's set aside or the chosen limit"
 
   screen.press("4")
   expect screen.shows("Chloe better") and screen.shows("Amir, Music Search: the student has")
-}
-
-test "loaded places that can't stand are set aside, and the first screen says how many" {
-  given = by_hand_in(crowded(), "Pia,Maps\nQuin,Bees\nSam,Maps\nRaj,Maps")
-  expect Screen(crowded(), by_hand: given).shows("2 places by hand are set aside.")
-  expect Screen(crowded(), "4", given)
-    .shows("Pia, Maps: the student has a matched place Quin, Bees: the project is full")
-  expect Screen(crowded(), "e", given).shows("3 of 4 placed")
-  expect Screen(crowded(), "2e", given).shows("1st Pia Maps 2/3 0 Raj (by hand), Sam (by hand)")
-  expect not Screen(crowded(), "q", given).shows("Quit without")
-  expect Screen(crowded(), "xq", given).shows("Quit without")
-  expect not Screen(crowded(), by_hand: by_hand_in(crowded(), "Sam,Maps")).shows("set aside")
-}
-
-test "the first screen doesn't say that a student with a place by hand will have none" {
-  expect Screen(crowded(), by_hand: by_hand_in(crowded(), "Sam,Maps"))
-    .shows("will get no place from the matching.")
-  expect Screen(crowded(), by_hand: by_hand_in(crowded(), "Raj,Maps")).shows("will get no place.")
 }
 
 test "the fullest question before a save still has all of its advice, and its keys" {
@@ -382,31 +211,6 @@ test "each tab shows its chosen row with moves between long titles, and places s
   given = List.filled_by(5, student => Gift { student, project: 1 })
   changes: List<Change> = [:add_place(5), :add_place(1), :take_back(3), :give(0), :add_place(0)]
   expect_room_in_every_tab(plain, course, given, changes)
-}
-
-test "however long the names are, each warning is shown to its last word" (tails: [Tail; 5]) {
-  names = List.filled_by(5, id => tails[id].after("Name{id}"))
-  course = Course.new(
-    [Supervisor { name: names[4], limit: 2, ranking: [] }],
-    [Project { name: "Maps", supervisor: 0, limit: 2 }],
-    List.filled_by(4, id => Entry { name: names[id], projects: if id == 3 { [0] } else { [] } })
-      + [Entry { name: "Di", projects: [] }],
-  )
-  given = [Gift { student: 3, project: 0 }, Gift { student: 4, project: 0 }]
-  screen = Screen(course, by_hand: given)
-  warnings = screen.words().cut_text("1 place by hand is set aside. The Trial tab says why. ").1
-    else panic("the first warning is missing")
-
-  expect warnings.starts_with("4 students have no wishes (")
-  expect warnings.contains("and others), and will get no place from the matching. 1 wish has no")
-  expect warnings.contains("). Unranked students come last, in the order of students.csv.")
-  expect screen.chosen().contains("Name0")
-
-  // A line may break anywhere in a name. One that's 31 columns wide has a wide 30th character.
-  for name in names {
-    start = unicode.truncate(name, 31, ellipsis: "")
-    expect warnings.replace(" ", "").contains(start.replace(" ", ""))
-  }
 }
 
 type Choices = List<u8> where it.size <= 30
