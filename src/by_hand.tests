@@ -33,6 +33,12 @@ test "x takes back the followed student's place by hand, and no other" {
     == ["Quin no place", "Raj no place", "Sam by hand"]
 }
 
+test "in the Trial tab, x acts on the followed student, and not on the chosen row" {
+  screen = Screen(example(), "o4x", by_hand_in(example(), "Ines,Music Search\nAmir,Music Search"))
+  expect screen.app.notice == "Ines's place by hand on Music Search is taken back."
+  expect screen.shows("Amir, Music Search: the student has a matched place")
+}
+
 test "a place by hand is set aside while its student has a matched place" {
   keys = "{give_ines}2{down.repeat(7)}+"
   expect shows(keys, "Ines: no place → 2nd River Sensors. 1 place by hand is set aside.")

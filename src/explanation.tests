@@ -12,6 +12,13 @@ test "l shows the final explanation at any step, with nobody else on the screen"
   expect shows("{keys}l", "Dana's wishes")
 }
 
+test "q closes the explanation, and doesn't quit" {
+  var screen = Screen(example(), "2=s\x1bl")
+  expect screen.shows("Private to Amir")
+  screen.press("q")
+  expect screen.shows("Held by") and not screen.shows("Private to") and not screen.has_quit()
+}
+
 test "a letter says so if it counts on added places" {
   keys = "{down}{down}2+l"
   expect shows(keys, "with the trial's added places") and shows(keys, "You have Drone Swarms")

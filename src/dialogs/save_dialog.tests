@@ -27,6 +27,12 @@ test "added places are saved only after a yes" {
   expect saved("limits.csv").contains("supervisor,Dr Okafor,3,1,4")
 }
 
+test "Esc closes the question before a save, and the place is still added" {
+  screen = Screen(example(), "2=s\x1b")
+  expect not screen.shows("Save with") and screen.shows("Dr Okafor 4/4 +1 full")
+  expect Fs.files.is_empty()
+}
+
 test "a save that fails says so" {
   Fs.free_bytes = 100
   expect shows("s", "The save failed") and Fs.files.is_empty()

@@ -52,6 +52,10 @@ test "an added place goes to whoever is next in line, and the screen says it's a
   expect shows("{keys}4", "Chloe better 3rd Music Search 1st Drone Swarms")
 }
 
+test "= adds a place as + does" {
+  expect shows("2=", "With Dr Okafor +1: 1 better off, 0 worse off. Amir doesn't move.")
+}
+
 test "a place on a project changes nothing while its supervisor is full of better students" {
   expect shows("2{down}+", "With Robot Vision +1: Nobody moves.")
 }
