@@ -2,11 +2,11 @@
 import ./course { Course, Owner, ProjectId, StudentId, Wish, is_rank_in, position_in }
 import ./matching { Matching }
 
-// A place given by hand.
-pub data Gift { student: StudentId, project: ProjectId }
+// A place that the coordinator has given. It either stands or is set aside.
+pub data PlaceByHand { student: StudentId, project: ProjectId }
 
 // Whether this place would count toward this owner's limit.
-pub fn Gift.is_under(self, course: Course, owner: Owner) -> Bool {
+pub fn PlaceByHand.is_under(self, course: Course, owner: Owner) -> Bool {
   match owner {
     :project(id) => @project == id
     :supervisor(id) =>
@@ -21,7 +21,7 @@ pub table Obstacle | reason: Str {
   supervisor_full  | "the supervisor is full"
 }
 
-pub data SetAside { gift: Gift, obstacle: Obstacle }
+pub data SetAside { place: PlaceByHand, obstacle: Obstacle }
 
 // A project, and how many more students it can take under both limits.
 pub data Offer { project: ProjectId, room: Int }
@@ -31,16 +31,16 @@ pub data Holder { student: StudentId, project: ProjectId, rank: Size?, is_by_han
 
 pub type Allocation {
   pub readonly matching: Frozen<Matching>,
-  pub readonly by_hand: List<Gift>,  // The places that stand, in the order given.
+  pub readonly by_hand: List<PlaceByHand>,  // The places that stand, in the order given.
   pub readonly set_aside: List<SetAside>,
   by_hand_counts: Map<Owner, Int>,
 }
   // Nobody holds two projects.
-  claim @by_hand.all_distinct(gift => gift.student)
-  claim every gift in @by_hand {
-    gift.student < @matching.standings.size
-      and gift.project < @matching.course.projects.size
-      and not @matching.standings[gift.student].is_placed
+  claim @by_hand.all_distinct(place => place.student)
+  claim every place in @by_hand {
+    place.student < @matching.standings.size
+      and place.project < @matching.course.projects.size
+      and not @matching.standings[place.student].is_placed
   }
 
   // No limit is exceeded.
@@ -54,16 +54,16 @@ pub type Allocation {
 
   claim every owner: Owner {
     (@by_hand_counts.get(owner) else 0)
-      == @by_hand.count(gift => gift.is_under(@matching.course, owner))
+      == @by_hand.count(place => place.is_under(@matching.course, owner))
   }
 
 // How many of this owner's places are held, counting these ones by hand.
-pub spec fn taken_with(matching: Matching, by_hand: [Gift], owner: Owner) -> Int {
-  matching.taken(owner) + by_hand.count(gift => gift.is_under(matching.course, owner))
+pub spec fn taken_with(matching: Matching, by_hand: [PlaceByHand], owner: Owner) -> Int {
+  matching.taken(owner) + by_hand.count(place => place.is_under(matching.course, owner))
 }
 
 // How many more students a project can take under both limits.
-pub spec fn room_on(matching: Matching, by_hand: [Gift], id: ProjectId) -> Int {
+pub spec fn room_on(matching: Matching, by_hand: [PlaceByHand], id: ProjectId) -> Int {
   project = matching.course.projects.get(id) else return 0
   supervisor = matching.course.supervisors[project.supervisor]
   min(
@@ -73,83 +73,87 @@ pub spec fn room_on(matching: Matching, by_hand: [Gift], id: ProjectId) -> Int {
 }
 
 // The projects that have room under both limits, of those that come before `end` in their sheet.
-pub spec fn with_room_before(matching: Matching, by_hand: [Gift], end: Int) -> [Int] {
+pub spec fn with_room_before(matching: Matching, by_hand: [PlaceByHand], end: Int) -> [Int] {
   range_list(0, end).filter(id => room_on(matching, by_hand, id) > 0)
 }
 
 // The first reason, if any, why a place can't stand after the ones that do so far.
-pub spec fn obstacle_after(matching: Matching, by_hand: [Gift], gift: Gift) -> Obstacle? {
-  if matching.standings.get(gift.student)?.is_placed == true { return :matched }
-  if room_on(matching, by_hand, gift.project) > 0 { return none }
-  project = matching.course.projects.get(gift.project) else return :project_full
-  is_full = taken_with(matching, by_hand, :project(gift.project)) >= project.limit
+pub spec fn obstacle_after(
+  matching: Matching,
+  by_hand: [PlaceByHand],
+  place: PlaceByHand,
+) -> Obstacle? {
+  if matching.standings.get(place.student)?.is_placed == true { return :matched }
+  if room_on(matching, by_hand, place.project) > 0 { return none }
+  project = matching.course.projects.get(place.project) else return :project_full
+  is_full = taken_with(matching, by_hand, :project(place.project)) >= project.limit
   if is_full { :project_full } else { :supervisor_full }
 }
 
 // Of the places that were given in this order, those that stand, and those that don't.
-pub spec fn standing_of(matching: Matching, given: [Gift]) -> [Gift] {
-  claim every gift in result { given.has(gift) }
+pub spec fn standing_of(matching: Matching, given: [PlaceByHand]) -> [PlaceByHand] {
+  claim every place in result { given.has(place) }
 
   last = given.last() else return []
   earlier = standing_of(matching, given[..given.size - 1])
   if obstacle_after(matching, earlier, last) is none { earlier + [last] } else { earlier }
 }
 
-pub spec fn set_aside_of(matching: Matching, given: [Gift]) -> [SetAside] {
-  gift = given.last() else return []
+pub spec fn set_aside_of(matching: Matching, given: [PlaceByHand]) -> [SetAside] {
+  place = given.last() else return []
   earlier = given[..given.size - 1]
-  obstacle = obstacle_after(matching, standing_of(matching, earlier), gift)
+  obstacle = obstacle_after(matching, standing_of(matching, earlier), place)
     else return set_aside_of(matching, earlier)
-  set_aside_of(matching, earlier) + [SetAside { gift, obstacle }]
+  set_aside_of(matching, earlier) + [SetAside { place, obstacle }]
 }
 
 // Takes the places by hand in order, and sets aside each one that can't stand.
-pub fn Allocation.new(matching: Frozen<Matching>, given: [Gift]) -> Allocation {
-  proved require given.all_distinct(gift => gift.student)
+pub fn Allocation.new(matching: Frozen<Matching>, given: [PlaceByHand]) -> Allocation {
+  proved require given.all_distinct(place => place.student)
   claim identical(result.matching, matching)
   claim result.by_hand == standing_of(matching, given)
   claim result.set_aside == set_aside_of(matching, given)
 
   var allocation = Allocation { matching, by_hand: [], set_aside: [], by_hand_counts: Map() }
-  for at, gift in given {
+  for at, place in given {
     invariant allocation.by_hand == standing_of(matching, given[..at])
 
-    allocation.add(gift)
+    allocation.add(place)
   }
 
   allocation
 }
 
-fn Allocation.add(edit self, gift: Gift) {
-  proved require every earlier in @by_hand { earlier.student != gift.student }
+fn Allocation.add(edit self, place: PlaceByHand) {
+  proved require every earlier in @by_hand { earlier.student != place.student }
   claim identical(@matching, old @matching)
-  claim match obstacle_after(@matching, old @by_hand, gift) {
+  claim match obstacle_after(@matching, old @by_hand, place) {
     some(obstacle) =>
-      @by_hand == old @by_hand and @set_aside == old @set_aside + [SetAside { gift, obstacle }]
-    none => @by_hand == old @by_hand + [gift] and @set_aside == old @set_aside
+      @by_hand == old @by_hand and @set_aside == old @set_aside + [SetAside { place, obstacle }]
+    none => @by_hand == old @by_hand + [place] and @set_aside == old @set_aside
   }
 
-  if @obstacle_to(gift) is some(obstacle) { return @set_aside.push(SetAside { gift, obstacle }) }
+  if @obstacle_to(place) is some(obstacle) { return @set_aside.push(SetAside { place, obstacle }) }
 
-  @by_hand_counts.increment(:project(gift.project))
-  @by_hand_counts.increment(:supervisor(@matching.course.projects[gift.project].supervisor))
-  @by_hand.push(gift)
+  @by_hand_counts.increment(:project(place.project))
+  @by_hand_counts.increment(:supervisor(@matching.course.projects[place.project].supervisor))
+  @by_hand.push(place)
 }
 
-fn Allocation.obstacle_to(self, gift: Gift) -> Obstacle? {
-  supervisor = @matching.course.projects[gift.project].supervisor
-  if @matching.standings[gift.student].is_placed { return :matched }
-  if @room_under(:project(gift.project)) <= 0 { return :project_full }
+fn Allocation.obstacle_to(self, place: PlaceByHand) -> Obstacle? {
+  supervisor = @matching.course.projects[place.project].supervisor
+  if @matching.standings[place.student].is_placed { return :matched }
+  if @room_under(:project(place.project)) <= 0 { return :project_full }
   if @room_under(:supervisor(supervisor)) <= 0 { return :supervisor_full }
   none
 }
 
 // The project that this student has by hand, if that place stands.
 pub fn Allocation.by_hand_for(self, student: StudentId) -> ProjectId? {
-  claim if result is some(project) { @by_hand.has(Gift { student, project }) }
-  claim every gift in @by_hand { gift.student != student or result == gift.project }
+  claim if result is some(project) { @by_hand.has(PlaceByHand { student, project }) }
+  claim every place in @by_hand { place.student != student or result == place.project }
 
-  @by_hand.first_where(gift => gift.student == student)?.project
+  @by_hand.first_where(place => place.student == student)?.project
 }
 
 pub fn Allocation.has_project(self, student: StudentId) -> Bool {
@@ -165,8 +169,8 @@ pub fn Allocation.placed(self) -> Int {
 pub fn Allocation.holders(self, owner: Owner) -> List<Holder> {
   claim every holder in result {
     if holder.is_by_hand {
-      gift = Gift { student: holder.student, project: holder.project }
-      @by_hand.has(gift) and gift.is_under(@matching.course, owner)
+      place = PlaceByHand { student: holder.student, project: holder.project }
+      @by_hand.has(place) and place.is_under(@matching.course, owner)
     } else {
       any held in @matching.holders(owner) {
         (held.student, held.project) == (holder.student, holder.project)
@@ -192,16 +196,16 @@ pub fn Allocation.holders(self, owner: Owner) -> List<Holder> {
     is_by_hand: false,
   })
 
-  for at, gift in @by_hand {
+  for at, place in @by_hand {
     invariant found.all_distinct(holder => holder.student)
     invariant every holder in found {
       is_rank_in(ranking, holder.student, holder.rank)
         and every later in @by_hand[at..] { later.student != holder.student }
     }
 
-    if not gift.is_under(course, owner) { continue }
-    rank = ranking.find(gift.student)
-    found.push(Holder { student: gift.student, project: gift.project, rank, is_by_hand: true })
+    if not place.is_under(course, owner) { continue }
+    rank = ranking.find(place.student)
+    found.push(Holder { student: place.student, project: place.project, rank, is_by_hand: true })
   }
 
   found.sort_by(holder => holder.rank else ranking.size + holder.student)
@@ -248,7 +252,7 @@ pub fn Allocation.offers(self) -> List<Offer> {
 }
 
 // A save keeps just the places that stand. Given again after the same matching, they all still do.
-pub proof fn saved_places_stand_again(matching: Matching, given: [Gift]) {
+pub proof fn saved_places_stand_again(matching: Matching, given: [PlaceByHand]) {
   spec saved = standing_of(matching, given)
   claim standing_of(matching, saved) == saved and set_aside_of(matching, saved).is_empty()
 
@@ -260,5 +264,5 @@ pub proof fn saved_places_stand_again(matching: Matching, given: [Gift]) {
 pub proof fn nobody_is_passed_over_by_hand(allocation: Allocation, missed: Wish) {
   require allocation.matching.course.has(missed)
   require missed.choice < allocation.matching.standings[missed.student].losses.size
-  claim every gift in allocation.by_hand { gift.project != missed.project }
+  claim every place in allocation.by_hand { place.project != missed.project }
 }

@@ -1,4 +1,4 @@
-import ./worlds { Gifts, World, allocation_of, course_of, crowded, example, gifts_of }
+import ./worlds { ByHandDraw, World, allocation_of, course_of, crowded, example, places_of }
 
 const pia = 0
 const quin = 1
@@ -7,13 +7,13 @@ const sam = 3
 const bees = 0
 const maps = 1
 
-const sam_then_raj: List<Gift> = [
-  Gift { student: sam, project: maps },
-  Gift { student: raj, project: maps },
+const sam_then_raj: List<PlaceByHand> = [
+  PlaceByHand { student: sam, project: maps },
+  PlaceByHand { student: raj, project: maps },
 ]
 
 fn obstacles(allocation: Allocation) -> List<(StudentId, Obstacle)> {
-  allocation.set_aside.map(aside => (aside.gift.student, aside.obstacle))
+  allocation.set_aside.map(aside => (aside.place.student, aside.obstacle))
 }
 
 test "a project with room isn't offered if its supervisor is full" {
@@ -38,7 +38,10 @@ test "the matching comes first, and then the places by hand in the order given" 
 }
 
 test "the first reason that applies is given, and a place that's set aside takes no room" {
-  too_late = [Gift { student: pia, project: bees }, Gift { student: quin, project: bees }]
+  too_late = [
+    PlaceByHand { student: pia, project: bees },
+    PlaceByHand { student: quin, project: bees },
+  ]
   allocation = allocation_of(crowded(), each(too_late + sam_then_raj, sam_then_raj + too_late))
   expect allocation.by_hand == sam_then_raj
   expect obstacles(allocation) == [(pia, :matched), (quin, :project_full)]
@@ -57,20 +60,20 @@ fn model_room(course: Course, places: [Size?], project: Size) -> (Int, Int) {
 
 test "what stands, what's set aside and what's offered match a plain model" (
   world: World,
-  gifts: Gifts,
+  draw: ByHandDraw,
 ) {
-  (course, given) = (course_of(world), gifts_of(gifts))
+  (course, given) = (course_of(world), places_of(draw))
   matching = Matching.finished(Frozen.of(course))
   var places: List<Size?> = List.filled_by(5, student => matching.place_of(student)?.project)
-  var standing = List<Gift>(), set_aside = List<(StudentId, Obstacle)>()
-  for gift in given {
-    match model_room(course, places, gift.project) {
-      _ if places[gift.student] is not none => set_aside.push((gift.student, :matched))
-      (0, _) => set_aside.push((gift.student, :project_full))
-      (_, 0) => set_aside.push((gift.student, :supervisor_full))
+  var standing = List<PlaceByHand>(), set_aside = List<(StudentId, Obstacle)>()
+  for place in given {
+    match model_room(course, places, place.project) {
+      _ if places[place.student] is not none => set_aside.push((place.student, :matched))
+      (0, _) => set_aside.push((place.student, :project_full))
+      (_, 0) => set_aside.push((place.student, :supervisor_full))
       else => {
-        places[gift.student] = gift.project
-        standing.push(gift)
+        places[place.student] = place.project
+        standing.push(place)
       }
     }
   }

@@ -1,6 +1,6 @@
 // The state of the interface, and what the coordinator can do to it.
 import unicode
-import ./allocation { Allocation, Gift, set_aside_of, standing_of }
+import ./allocation { Allocation, PlaceByHand, set_aside_of, standing_of }
 import ./course { Course, Owner, ProjectId, StudentId }
 import ./matching { Matching, steps_lead_to_the_end }
 import ./names
@@ -31,7 +31,8 @@ pub type Mode =
 pub type App {
   pub readonly as_loaded: Frozen<Matching>,  // The result without any added places.
   pub timeline: Timeline,
-  pub readonly given: List<Gift> = [],    // The places by hand in order, whether or not they stand.
+  // The places by hand in order, whether or not they stand.
+  pub readonly given: List<PlaceByHand> = [],
   pub has_unsaved_by_hand: Bool = false,  // since loading or the last save
   pub followed: StudentId?,               // This is none only if there are no students.
 
@@ -47,10 +48,10 @@ pub type App {
   // A trial is always compared with the end of the run that was loaded.
   claim @as_loaded.is_on_the_run() and @as_loaded.is_finished()
   claim every method { identical(@as_loaded, old @as_loaded) }
-  claim @given.all_distinct(gift => gift.student)
+  claim @given.all_distinct(place => place.student)
 
-pub fn App.new(take course: Course, take given: List<Gift> = []) -> App {
-  proved require given.all_distinct(gift => gift.student)
+pub fn App.new(take course: Course, take given: List<PlaceByHand> = []) -> App {
+  proved require given.all_distinct(place => place.student)
   claim result.given == old given
   claim result.as_loaded.course.value == old course and result.course() == old course
 
@@ -85,7 +86,7 @@ fn no_wishes_warning(allocation: Allocation) -> Text {
   if without.is_empty() { return "" }
   examples = without.first_items(3).map(student => "\"{in_warning(student.name)}\"").join(", ")
   more = if without.size > 3 { " and others" } else { "" }
-  has_place = allocation.by_hand.any(gift => course.students[gift.student].wishes.is_empty())
+  has_place = allocation.by_hand.any(place => course.students[place.student].wishes.is_empty())
   source = if has_place { " from the matching" } else { "" }
   "{without.size.with_noun("student has", "students have")} no wishes ({examples}{more}), and will get no place{source}."
 }
@@ -174,7 +175,7 @@ pub fn App.offer_places(edit self, student: StudentId) {
   if @timeline.whole.place_of(student) is some(wish) {
     @notice =
       "{name} has a matched place in the end, on {brief(wording.project_name(course, wish))}."
-  } else if @given.any(gift => gift.student == student) {
+  } else if @given.any(place => place.student == student) {
     @notice = "{name} already has a place by hand. Press x to take it back."
   } else if @allocation().offers().is_empty() {
     @notice = "Nothing has room under both its own and its supervisor's limit."
@@ -185,22 +186,22 @@ pub fn App.offer_places(edit self, student: StudentId) {
 }
 
 pub fn App.give(edit self, student: StudentId, project: ProjectId) {
-  require every gift in @given { gift.student != student }
-  claim @given == old @given + [Gift { student, project }]
+  require every place in @given { place.student != student }
+  claim @given == old @given + [PlaceByHand { student, project }]
   claim identical(@timeline, old @timeline)
 
-  @given.push(Gift { student, project })
+  @given.push(PlaceByHand { student, project })
   @has_unsaved_by_hand = true
   name = brief(@course().students[student].name)
   @notice = "{name} has {brief(@course().projects[project].name)}, by hand."
 }
 
 pub fn App.take_back(edit self, student: StudentId) {
-  claim @given == (old @given).filter(gift => gift.student != student)
+  claim @given == (old @given).filter(place => place.student != student)
   claim identical(@timeline, old @timeline)
 
   name = brief(@course().students[student].name)
-  at = @given.find_where(gift => gift.student == student) else {
+  at = @given.find_where(place => place.student == student) else {
     @notice = "{name} has no place by hand to take back."
     return
   }
@@ -208,14 +209,14 @@ pub fn App.take_back(edit self, student: StudentId) {
   title = brief(@course().projects[@given[at].project].name)
   @notice = "{name}'s place by hand on {title} is taken back."
   was_set_aside = @allocation().set_aside
-  @given.retain(gift => gift.student != student)
+  @given.retain(place => place.student != student)
   @has_unsaved_by_hand = true
 
   // The room that it leaves may go to a place that was set aside.
   allocation = @allocation()
   for aside in was_set_aside {
-    if allocation.by_hand_for(aside.gift.student) is not none {
-      @notice.add(" {brief(@course().students[aside.gift.student].name)}'s now stands.")
+    if allocation.by_hand_for(aside.place.student) is not none {
+      @notice.add(" {brief(@course().students[aside.place.student].name)}'s now stands.")
     }
   }
 }

@@ -1,10 +1,12 @@
 // What has to stay in sight on a crowded screen.
-import ./allocation { Gift }
+import ./allocation { PlaceByHand }
 import ./course { Course, Entry, Project, Supervisor }
 import ./screens { Change, Changes, Screen, down, how_to_keep, keys_for, left, opening }
 import ./sheets
 import ./wording
-import ./worlds { Gifts, Tail, TitleWords, World, all_closed, by_hand_in, course_of, gifts_of }
+import ./worlds {
+  ByHandDraw, Tail, TitleWords, World, all_closed, by_hand_in, course_of, places_of,
+}
 
 with screens
 
@@ -41,7 +43,7 @@ test "however much is added, the result, the moves and the way to save stay in s
 }
 
 test "the fullest question before a save still has all of its advice, and its keys" {
-  given = List.filled_by(30, id => Gift { student: id, project: 0 })
+  given = List.filled_by(30, id => PlaceByHand { student: id, project: 0 })
   question = Screen(all_closed(30, "Topic"), "{opening(20)}s", given).question()
   expect question.contains("{how_to_keep} 30 places by hand are set aside, and won't be saved.")
   expect question.contains("y save n go back")
@@ -55,7 +57,7 @@ test "the Trial tab and the question before a save lead to every place that's se
   has_trial: Bool,
 ) {
   set_time_limit(120s)  // Each course draws up to 120 screens.
-  given = List.filled_by(students, student => Gift { student, project: 0 })
+  given = List.filled_by(students, student => PlaceByHand { student, project: 0 })
   course = all_closed(students, "Lengthy ".repeat(title_words).trim())
   keys = (if has_trial { opening(1) } else { "" }) + each("4\t", "s")
   var screen = Screen(course, keys, given), seen = ""
@@ -128,13 +130,18 @@ fn expect_chosen_rows(screen: Screen, plain: Course) {
       if app.allocation().set_aside.get(app.selected_set_aside) is some(aside) {
         panel = words.cut_text("set aside").1 else panic("the panel has a title")
         expect panel.cut_text("Latest application").0
-          .contains(plain.students[aside.gift.student].name)
+          .contains(plain.students[aside.place.student].name)
       }
     }
   }
 }
 
-fn expect_room_in_every_tab(plain: Course, take course: Course, given: [Gift], changes: [Change]) {
+fn expect_room_in_every_tab(
+  plain: Course,
+  take course: Course,
+  given: [PlaceByHand],
+  changes: [Change],
+) {
   var screen = Screen(course, by_hand: given)
   expect_chosen_rows(screen, plain)
 
@@ -150,12 +157,12 @@ test "however long the names are, each list and table shows its chosen row" (
   world: World,
   titles: [Tail; 4],
   people: Tail,
-  gifts: Gifts,
+  draw: ByHandDraw,
   changes: Changes,
 ) {
   set_time_limit(120s)  // Each course draws over 20 screens.
   plain = course_of(world)
-  expect_room_in_every_tab(plain, with_tails(plain, titles, people), gifts_of(gifts), changes)
+  expect_room_in_every_tab(plain, with_tails(plain, titles, people), places_of(draw), changes)
 }
 
 test "each tab shows its chosen row with moves between long titles, and places set aside" {
@@ -166,7 +173,7 @@ test "each tab shows its chosen row with moves between long titles, and places s
     "student\nQadir,Topic 3,Topic 0,Topic 1\nYusuf,Topic 2\nXenia,Topic 3,Topic 2\nZelda\nWanjiru",
   )
   course = with_tails(plain, [each(Tail.all); 4], each(Tail.all))
-  given = List.filled_by(5, student => Gift { student, project: 1 })
+  given = List.filled_by(5, student => PlaceByHand { student, project: 1 })
   changes: List<Change> = [:add_place(5), :add_place(1), :take_back(3), :give(0), :add_place(0)]
   expect_room_in_every_tab(plain, course, given, changes)
 }

@@ -1,5 +1,5 @@
 // The private explanations, one for each student and each supervisor.
-import ./allocation { Allocation, Gift, standing_of }
+import ./allocation { Allocation, PlaceByHand, standing_of }
 import ./course { Course, Owner, ProjectId, StudentId, SupervisorId, Wish }
 import ./disclosure { Disclosure, MissedChoice, RoomLeft, with_room }
 import ./matching { Matching }
@@ -81,15 +81,15 @@ pub proof fn letters_are_private(
 // Giving a place by hand changes neither another student's place nor a word of their letter.
 pub proof fn giving_affects_nobody_else(
   before: Allocation,
-  given: [Gift],
-  gift: Gift,
+  given: [PlaceByHand],
+  place: PlaceByHand,
   after: Allocation,
   other: StudentId,
 ) {
   require identical(after.matching, before.matching)
   require before.by_hand == standing_of(before.matching, given)
-  require after.by_hand == standing_of(before.matching, given + [gift])
-  require other != gift.student, other < before.matching.standings.size
+  require after.by_hand == standing_of(before.matching, given + [place])
+  require other != place.student, other < before.matching.standings.size
   claim after.by_hand_for(other) == before.by_hand_for(other)
   claim if for_student(before, other) returns was {
     if for_student(after, other) returns now { now == was }

@@ -1,9 +1,9 @@
-import ./allocation { Gift }
+import ./allocation { PlaceByHand }
 import ./course { Entry, Project, Supervisor }
 import ./sheets
 import ./worlds {
-  Gifts, World, allocation_of, course_of, crowded, delayed, example, gifts_of, roomy, unwanted,
-  vacated,
+  ByHandDraw, World, allocation_of, course_of, crowded, delayed, example, places_of, roomy,
+  unwanted, vacated,
 }
 
 const some_room =
@@ -106,9 +106,9 @@ test "a supervisor is told who they have, and what each limit did" {
 
 test "a student's letter names a limit for each higher choice, and no other student" (
   world: World,
-  gifts: Gifts,
+  draw: ByHandDraw,
 ) {
-  allocation = allocation_of(course_of(world), gifts_of(gifts))
+  allocation = allocation_of(course_of(world), places_of(draw))
   matching = allocation.matching
   for id, student in matching.course.students {
     letter = for_student(allocation, id)
@@ -121,8 +121,8 @@ test "a student's letter names a limit for each higher choice, and no other stud
   }
 }
 
-test "a letter says that a project has room only if it has" (world: World, gifts: Gifts) {
-  allocation = allocation_of(course_of(world), gifts_of(gifts))
+test "a letter says that a project has room only if it has" (world: World, draw: ByHandDraw) {
+  allocation = allocation_of(course_of(world), places_of(draw))
   matching = allocation.matching
   for id in 0..matching.course.students.size {
     told = disclosure.of(allocation, id)
@@ -134,8 +134,8 @@ test "a letter says that a project has room only if it has" (world: World, gifts
   }
 }
 
-test "a supervisor's letter names just their own students" (world: World, gifts: Gifts) {
-  allocation = allocation_of(course_of(world), gifts_of(gifts))
+test "a supervisor's letter names just their own students" (world: World, draw: ByHandDraw) {
+  allocation = allocation_of(course_of(world), places_of(draw))
   matching = allocation.matching
   supervisor = each(0, 1)
   letter = for_supervisor(allocation, supervisor)
@@ -165,7 +165,7 @@ test "a supervisor's letter doesn't show which choice they were" (world: World) 
 }
 
 test "a place by hand is told, and every missed choice is still explained" {
-  letter = for_student(allocation_of(example(), [Gift { student: 8, project: 5 }]), 8)
+  letter = for_student(allocation_of(example(), [PlaceByHand { student: 8, project: 5 }]), 8)
   expect letter
     == for_student(allocation_of(example()), 8)
       .replace(
@@ -182,7 +182,7 @@ test "a place by hand is told, and every missed choice is still explained" {
 }
 
 test "a student with no wishes is told of a place by hand" {
-  expect for_student(allocation_of(crowded(), [Gift { student: 3, project: 1 }]), 3) == """
+  expect for_student(allocation_of(crowded(), [PlaceByHand { student: 3, project: 1 }]), 3) == """
     Your project allocation
     Private to Sam
 
@@ -195,13 +195,13 @@ test "a student with no wishes is told of a place by hand" {
 
 test "a place by hand changes only its own student's letter, and only if it stands" (
   world: World,
-  gifts: Gifts,
+  draw: ByHandDraw,
 ) {
   (without, given) =
-    (allocation_of(course_of(world)), allocation_of(course_of(world), gifts_of(gifts)))
+    (allocation_of(course_of(world)), allocation_of(course_of(world), places_of(draw)))
   for id in 0..5 {
     expect (for_student(given, id) != for_student(without, id))
-      == given.by_hand.any(gift => gift.student == id)
+      == given.by_hand.any(place => place.student == id)
   }
 }
 
@@ -216,7 +216,7 @@ test "a supervisor's letter reads as if those who were placed by hand had been m
     "project,supervisor,limit\nMaps,Dr Ng,4",
     "student\nAnn,Maps\nBo,Maps\nCy,Maps\nDi,Maps",
   )
-  given = [Gift { student: 0, project: 0 }, Gift { student: 3, project: 0 }]
+  given = [PlaceByHand { student: 0, project: 0 }, PlaceByHand { student: 3, project: 0 }]
   letter = for_supervisor(allocation_of(two_matched, given), 0)
   expect letter == for_supervisor(allocation_of(all_matched), 0)
   expect letter.contains("- Di\n- Bo\n- Ann\n- Cy\n")
@@ -224,7 +224,7 @@ test "a supervisor's letter reads as if those who were placed by hand had been m
 
 test "a student who's left out is told where there's room, after their missed choices" {
   // Her place by hand on Robot Vision is set aside.
-  given: List<Gift> = each([], [Gift { student: 8, project: 0 }])
+  given: List<PlaceByHand> = each([], [PlaceByHand { student: 8, project: 0 }])
   paragraphs = for_student(allocation_of(example(), given), 8).split_text("\n\n").list()
   expect paragraphs[3].starts_with("2nd choice: River Sensors")
   expect paragraphs[4..] == ["{some_room}\n- Music Search, with Dr Mehta", "{method}\n"]
@@ -264,7 +264,7 @@ test "after 200 projects, a line says if there are more" {
 }
 
 test "a project stays on other students' lists after it's been filled by hand" {
-  quin_has_owls = allocation_of(roomy(), [Gift { student: 1, project: 1 }])
+  quin_has_owls = allocation_of(roomy(), [PlaceByHand { student: 1, project: 1 }])
   expect quin_has_owls.offers().all(offer => offer.project != 1)
   expect for_student(quin_has_owls, 2).contains("- Owls, with Dr Fox")
   expect for_student(quin_has_owls, 2) == for_student(allocation_of(roomy()), 2)
@@ -272,10 +272,10 @@ test "a project stays on other students' lists after it's been filled by hand" {
 
 test "just those with no project are told of room, and never on a project that they asked for" (
   world: World,
-  gifts: Gifts,
+  draw: ByHandDraw,
 ) {
   course = course_of(world)
-  allocation = allocation_of(course, gifts_of(gifts))
+  allocation = allocation_of(course, places_of(draw))
   held = List.filled_by(5, id => allocation.matching.place_of(id)?.project).filter_map(id => id)
   var expected = List<Text>()
   for id, project in course.projects {
@@ -303,8 +303,8 @@ test "just those with no project are told of room, and never on a project that t
 
 test "letters that are written together are the same as one at a time" (
   world: World,
-  gifts: Gifts,
+  draw: ByHandDraw,
 ) {
-  allocation = allocation_of(course_of(world), gifts_of(gifts))
+  allocation = allocation_of(course_of(world), places_of(draw))
   expect for_all_students(allocation) == List.filled_by(5, id => for_student(allocation, id))
 }

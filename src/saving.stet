@@ -112,8 +112,8 @@ fn places(allocation: Allocation) -> Text {
 fn by_hand(allocation: Allocation) -> Text {
   course = allocation.matching.course
   var rows: List<List<Text>> = [["student", "project"]]
-  for gift in allocation.by_hand {
-    rows.push([course.students[gift.student].name, course.projects[gift.project].name])
+  for place in allocation.by_hand {
+    rows.push([course.students[place.student].name, course.projects[place.project].name])
   }
 
   spreadsheet(rows)

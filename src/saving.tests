@@ -2,7 +2,7 @@ import sim
 import system { FakeDisk, FakeLog }
 import tasks
 import unix { FakeProcess }
-import ./allocation { Gift }
+import ./allocation { PlaceByHand }
 import ./course { Entry, Project, Supervisor }
 import ./sheets
 import ./worlds {
@@ -81,8 +81,9 @@ test "added places are kept apart from the loaded limits" {
 
 test "a place by hand is saved, and changes just the files that concern it" {
   before = Map.of_pairs(contents(allocation_of(example()), example()))
-  after =
-    Map.of_pairs(contents(allocation_of(example(), [Gift { student: 8, project: 5 }]), example()))
+  after = Map.of_pairs(
+    contents(allocation_of(example(), [PlaceByHand { student: 8, project: 5 }]), example())
+  )
   expect after.keys().filter(file => before.get(file) != after[file]) == [
     "allocation.csv", "limits.csv", "students/009-Ines.txt", "supervisors/003-Dr-Mehta.txt",
     "by-hand.csv",
@@ -100,8 +101,8 @@ test "a place by hand is saved, and changes just the files that concern it" {
 }
 
 test "only the places by hand that stand are saved, in the order given" {
-  matched = Gift { student: 0, project: 1 }
-  given = [Gift { student: 3, project: 1 }, matched, Gift { student: 2, project: 1 }]
+  matched = PlaceByHand { student: 0, project: 1 }
+  given = [PlaceByHand { student: 3, project: 1 }, matched, PlaceByHand { student: 2, project: 1 }]
   expect rows_of(by_hand(allocation_of(crowded(), given)))
     == ["student,project", "Sam,Maps", "Raj,Maps"]
   expect contents(allocation_of(crowded(), [matched]), crowded())
@@ -122,7 +123,7 @@ test "a saved by-hand.csv loads again, whatever the names" (parts: OddName) {
     names.map(student => Entry { name: student, projects: [] }),
   )
 
-  given = [Gift { student: 1, project: 0 }, Gift { student: 0, project: 1 }]
+  given = [PlaceByHand { student: 1, project: 0 }, PlaceByHand { student: 0, project: 1 }]
   expect sheets.parse_by_hand(course, by_hand(allocation_of(course, given))) == given
 }
 

@@ -2,7 +2,7 @@
 import unicode
 import extra/term_ui as ui
 import extra/tui { Frame }
-import ./allocation { Gift }
+import ./allocation { PlaceByHand }
 import ./app { App }
 import ./course { Course }
 import ./view
@@ -52,7 +52,7 @@ pub type Screen { pub readonly app: App, session: ui.Session, pub readonly frame
 pub fn Screen.new(
   take course: Course,
   keys: Str = "",
-  by_hand: [Gift] = [],
+  by_hand: [PlaceByHand] = [],
   size: (Int, Int) = (80, 24),
 ) -> Screen {
   var screen = Screen {

@@ -1,7 +1,7 @@
 // Reads a Course from the coordinator's three spreadsheets, and any places by hand from a fourth.
 import csv
 import unicode
-import ./allocation { Gift }
+import ./allocation { PlaceByHand }
 import ./course { Course, Entry, Project, StudentId, Supervisor, is_preference }
 import ./names
 
@@ -153,34 +153,34 @@ spec fn has_name(row: Row, column: Size, name: Str) -> Bool {
     or names.key(name) == names.key(csv.unescape_formula(row.cell(column)))
 }
 
-spec fn gives_gift(row: Row, course: Course, gift: Gift) -> Bool {
-  gift.student < course.students.size
-    and gift.project < course.projects.size
-    and has_name(row, 0, course.students[gift.student].name)
-    and has_name(row, 1, course.projects[gift.project].name)
+spec fn gives_place(row: Row, course: Course, place: PlaceByHand) -> Bool {
+  place.student < course.students.size
+    and place.project < course.projects.size
+    and has_name(row, 0, course.students[place.student].name)
+    and has_name(row, 1, course.projects[place.project].name)
 }
 
 // The places by hand, in the order of their rows.
-pub fn parse_by_hand(course: Course, text: Str) -> List<Gift> {
-  claim if succeeds { result.all_distinct(gift => gift.student) }
+pub fn parse_by_hand(course: Course, text: Str) -> List<PlaceByHand> {
+  claim if succeeds { result.all_distinct(place => place.student) }
 
   // There's one for each row below the headings, with the student and the project that it names.
   claim if succeeds {
     rows = read_rows(:by_hand, text, first_separator(text))[1..]
-    result.size == rows.size and every at, gift in result { gives_gift(rows[at], course, gift) }
+    result.size == rows.size and every at, place in result { gives_place(rows[at], course, place) }
   }
 
-  var mistakes = List<Mistake>(), given = List<Gift>(), lines = Map<StudentId, Size>()
+  var mistakes = List<Mistake>(), given = List<PlaceByHand>(), lines = Map<StudentId, Size>()
   sheet = read_sheet(:by_hand, text, first_separator(text), edit mistakes)
   students = ids_by_name(course.students.map(student => student.name))
   projects = ids_by_name(course.projects.map(project => project.name))
   spec was_read = mistakes.is_empty()
   for at, row in sheet.rows {
-    invariant every gift in given { lines.has(gift.student) }
+    invariant every place in given { lines.has(place.student) }
     invariant if mistakes.is_empty() {
       was_read
         and given.size == at
-        and every done, gift in given { gives_gift(sheet.rows[done], course, gift) }
+        and every done, place in given { gives_place(sheet.rows[done], course, place) }
     }
 
     student = look_up_saved(row, 0, :students, students, edit mistakes) else continue
@@ -189,7 +189,7 @@ pub fn parse_by_hand(course: Course, text: Str) -> List<Gift> {
       mistakes.push(row.repeats(earlier))
     } else {
       lines[student] = row.line
-      given.push(Gift { student, project })
+      given.push(PlaceByHand { student, project })
     }
   }
 

@@ -227,7 +227,7 @@ test "each sheet and the search may spell a name their own way" (word: Word, way
   expect course.students == [Student { name: "Lee, {typed[4]}", wishes: [wish] }]
 
   expect parse_by_hand(course, "student;project\nLee, {typed[6]};On {typed[7]}")
-    == [Gift { student: 0, project: 0 }]
+    == [PlaceByHand { student: 0, project: 0 }]
   expect students_named(course, typed[8]) == [0]
 }
 
@@ -268,7 +268,7 @@ test "broken quoting is reported with its line" {
 test "places by hand are read in order, with separators and names as in the other sheets" {
   text = "\u{feff}Student,Project\r\n INES ,music  search,a note\r\n,\r\n\"Ben\",Robot Vision,\r\n"
   expect parse_by_hand(example(), text.replace(",", each(",", ";", "\t")))
-    == [Gift { student: 8, project: 5 }, Gift { student: 1, project: 0 }]
+    == [PlaceByHand { student: 8, project: 5 }, PlaceByHand { student: 1, project: 0 }]
   expect parse_by_hand(example(), "student,project").is_empty()
 }
 
@@ -303,7 +303,7 @@ test "a name in by-hand.csv may be as it's typed or as it's saved, but not both"
   expect parse_by_hand(
     course,
     "student,project\n{each("'007", "''007")},Maps\n{each("=x", "'=x")},Bees",
-  ) == [Gift { student: 1, project: 0 }, Gift { student: 0, project: 1 }]
+  ) == [PlaceByHand { student: 1, project: 0 }, PlaceByHand { student: 0, project: 1 }]
   expect by_hand_mistakes("student,project\n=x,Maps\n'=x,Bees", course)
     == [`by-hand.csv 3: "'=x" is already on line 2`]
 }

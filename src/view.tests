@@ -1,7 +1,7 @@
-import ./allocation { Gift }
+import ./allocation { PlaceByHand }
 import ./course { Course }
 import ./screens { Screen, down, left, shows }
-import ./worlds { Gifts, World, course_of, example, gifts_of }
+import ./worlds { ByHandDraw, World, course_of, example, places_of }
 
 with screens
 
@@ -11,7 +11,7 @@ test "a notice lasts until the next key, but outlasts a redraw" {
 
 type Choices = List<u8> where it.size <= 30
 
-fn explore(take course: Course, size: (Int, Int), choices: Choices, given: [Gift] = []) {
+fn explore(take course: Course, size: (Int, Int), choices: Choices, given: [PlaceByHand] = []) {
   var screen = Screen(course, by_hand: given, size: size)
   for choice in choices {
     screen.press_any(choice)
@@ -38,11 +38,11 @@ test "whatever is pressed, the step on screen belongs to the run that would be s
 
 test "the step on screen belongs to the saved run with any places by hand and any screen size" (
   world: World,
-  gifts: Gifts,
+  draw: ByHandDraw,
   size: (u8, u8),
   choices: Choices,
 ) {
-  explore(course_of(world), (Int(size.0) / 2, Int(size.1) / 6), choices, gifts_of(gifts))
+  explore(course_of(world), (Int(size.0) / 2, Int(size.1) / 6), choices, places_of(draw))
 }
 
 test "a screen of any size can be drawn" (columns: u8, rows: u8, choices: Choices) {

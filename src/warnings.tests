@@ -1,5 +1,5 @@
 import unicode
-import ./allocation { Gift }
+import ./allocation { PlaceByHand }
 import ./course { Course, Entry, Project, Supervisor }
 import ./screens { Screen, shows }
 import ./sheets
@@ -95,7 +95,7 @@ test "however long the names are, each warning is shown to its last word" (tails
     List.filled_by(4, id => Entry { name: names[id], projects: if id == 3 { [0] } else { [] } })
       + [Entry { name: "Di", projects: [] }],
   )
-  given = [Gift { student: 3, project: 0 }, Gift { student: 4, project: 0 }]
+  given = [PlaceByHand { student: 3, project: 0 }, PlaceByHand { student: 4, project: 0 }]
   screen = Screen(course, by_hand: given)
   warnings = screen.words().cut_text("1 place by hand is set aside. The Trial tab says why. ").1
     else panic("the first warning is missing")

@@ -71,7 +71,7 @@ pub fn set_aside_count(count: Size) -> Text {
 }
 
 pub fn set_aside(course: Course, aside: SetAside, is_brief: Bool = false) -> Text {
-  (student, project) = (course.students[aside.gift.student], course.projects[aside.gift.project])
+  (student, project) = (course.students[aside.place.student], course.projects[aside.place.project])
   if is_brief {
     return "{brief(student.name)}, {brief(project.name)}: {aside.obstacle.reason}"
   }

@@ -1,5 +1,5 @@
 // Courses for tests: the example, and small generated ones for what has to hold of any course.
-import ./allocation { Allocation, Gift }
+import ./allocation { Allocation, PlaceByHand }
 import ./course { Course, Entry, Project, StudentId, Supervisor }
 import ./matching { Matching }
 import ./sheets
@@ -80,7 +80,7 @@ pub fn all_closed(students: Size, title: Str) -> Course {
 pub type TitleWords = Int where 1 <= it <= 12
 
 // The places that these rows of a by-hand.csv give.
-pub fn by_hand_in(course: Course, rows: Str) -> List<Gift> {
+pub fn by_hand_in(course: Course, rows: Str) -> List<PlaceByHand> {
   sheets.parse_by_hand(course, "student,project\n{rows}")
 }
 
@@ -143,16 +143,16 @@ pub fn course_of(world: World) -> Course {
 }
 
 // For each of a World's students, a project that may be given by hand, and when in the order.
-pub data Gifts { projects: [Small?; 5], turns: [Rank; 5] }
+pub data ByHandDraw { projects: [Small?; 5], turns: [Rank; 5] }
 
-pub fn gifts_of(gifts: Gifts) -> List<Gift> {
+pub fn places_of(draw: ByHandDraw) -> List<PlaceByHand> {
   List
     .filled_by(5, student => Size(student))
-    .sorted_by(student => gifts.turns[student])
-    .filter_map(student => Gift { student, project: try gifts.projects[student] })
+    .sorted_by(student => draw.turns[student])
+    .filter_map(student => PlaceByHand { student, project: try draw.projects[student] })
 }
 
-pub fn allocation_of(take course: Course, given: [Gift] = []) -> Allocation {
+pub fn allocation_of(take course: Course, given: [PlaceByHand] = []) -> Allocation {
   Allocation.new(Frozen.of(Matching.finished(Frozen.of(course))), given)
 }
 

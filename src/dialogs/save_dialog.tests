@@ -1,6 +1,6 @@
 import ../screens { Changes, Screen, give_ines, how_to_keep, keys_for, saved, shows }
 import ../sheets
-import ../worlds { Gifts, World, by_hand_in, course_of, crowded, example, gifts_of }
+import ../worlds { ByHandDraw, World, by_hand_in, course_of, crowded, example, places_of }
 
 with screens
 
@@ -55,12 +55,12 @@ fn results_in(folder: Str) -> Map<Text, List<u8>> {
 
 test "whatever was changed, doing as she's told gives the same projects and letters the next day" (
   world: World,
-  gifts: Gifts,
+  draw: ByHandDraw,
   changes: Changes,
 ) {
   var course = course_of(world)
   keys = changes.map(change => keys_for(change, course)).join("")
-  var screen = Screen(course, "{keys}s", gifts_of(gifts))
+  var screen = Screen(course, "{keys}s", places_of(draw))
   question = screen.question()
   screen.press("y")
 

@@ -50,9 +50,9 @@ fn class_row(shown: Allocation, student: StudentId) {
 
 fn place_by_hand(shown: Allocation, student: StudentId) {
   course = shown.matching.course
-  if shown.set_aside.first_where(each => each.gift.student == student) is some(aside) {
+  if shown.set_aside.first_where(each => each.place.student == student) is some(aside) {
     return ui.text(
-      "A place by hand on {brief(course.projects[aside.gift.project].name)} is set aside: {aside.obstacle.reason}.",
+      "A place by hand on {brief(course.projects[aside.place.project].name)} is set aside: {aside.obstacle.reason}.",
       style: styles.notable,
     )
   }

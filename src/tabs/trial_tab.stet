@@ -35,7 +35,7 @@ fn set_aside_list(edit app: App, set_aside: [SetAside]) {
     ui.text(wording.set_aside(app.course(), set_aside[row], is_brief: true))
   })
 
-  if ui.is_pressed(:enter) { app.follow(set_aside[app.selected_set_aside].gift.student) }
+  if ui.is_pressed(:enter) { app.follow(set_aside[app.selected_set_aside].place.student) }
 }
 
 fn added_places(edit app: App) {
