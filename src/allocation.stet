@@ -38,9 +38,9 @@ pub type Allocation {
   // Nobody holds two projects.
   claim @by_hand.all_distinct(place => place.student)
   claim every place in @by_hand {
-    place.student < @matching.standings.size
+    place.student < @matching.progress.size
       and place.project < @matching.course.projects.size
-      and not @matching.standings[place.student].is_placed
+      and not @matching.progress[place.student].is_placed
   }
 
   // No limit is exceeded.
@@ -83,7 +83,7 @@ pub spec fn obstacle_after(
   by_hand: [PlaceByHand],
   place: PlaceByHand,
 ) -> Obstacle? {
-  if matching.standings.get(place.student)?.is_placed == true { return :matched }
+  if matching.progress.get(place.student)?.is_placed == true { return :matched }
   if room_on(matching, by_hand, place.project) > 0 { return none }
   project = matching.course.projects.get(place.project) else return :project_full
   is_full = taken_with(matching, by_hand, :project(place.project)) >= project.limit
@@ -142,7 +142,7 @@ fn Allocation.add(edit self, place: PlaceByHand) {
 
 fn Allocation.obstacle_to(self, place: PlaceByHand) -> Obstacle? {
   supervisor = @matching.course.projects[place.project].supervisor
-  if @matching.standings[place.student].is_placed { return :matched }
+  if @matching.progress[place.student].is_placed { return :matched }
   if @room_under(:project(place.project)) <= 0 { return :project_full }
   if @room_under(:supervisor(supervisor)) <= 0 { return :supervisor_full }
   none
@@ -157,11 +157,11 @@ pub fn Allocation.by_hand_for(self, student: StudentId) -> ProjectId? {
 }
 
 pub fn Allocation.has_project(self, student: StudentId) -> Bool {
-  @matching.standings[student].is_placed or @by_hand_for(student) is not none
+  @matching.progress[student].is_placed or @by_hand_for(student) is not none
 }
 
 pub fn Allocation.placed(self) -> Int {
-  @matching.standings.count(standing => standing.is_placed) + @by_hand.size
+  @matching.progress.count(progress => progress.is_placed) + @by_hand.size
 }
 
 // All who count toward this owner's limit. They're in the supervisor's order however they got their
@@ -263,6 +263,6 @@ pub proof fn saved_places_stand_again(matching: Matching, given: [PlaceByHand]) 
 // place for them.
 pub proof fn nobody_is_passed_over_by_hand(allocation: Allocation, missed: Wish) {
   require allocation.matching.course.has(missed)
-  require missed.choice < allocation.matching.standings[missed.student].losses.size
+  require missed.choice < allocation.matching.progress[missed.student].losses.size
   claim every place in allocation.by_hand { place.project != missed.project }
 }

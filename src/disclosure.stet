@@ -134,7 +134,7 @@ pub fn room_left(matching: Frozen<Matching>) -> RoomLeft {
 // A harm to rule out: a student is sent to ask for a project that they've been told they missed.
 // Sheets that load never have two projects of one name.
 pub proof fn nobody_is_pointed_to_a_miss(allocation: Allocation, student: StudentId) {
-  require student < allocation.matching.standings.size
+  require student < allocation.matching.progress.size
   require allocation.matching.course.projects.all_distinct(project => project.name)
   claim if of(allocation, student) returns told {
     if told.room is some(room) {

@@ -39,7 +39,7 @@ pub proof fn letters_are_private(
   spec a = one.matching
   spec b = other.matching
 
-  require in_a < a.standings.size, in_b < b.standings.size
+  require in_a < a.progress.size, in_b < b.progress.size
   require a.course.students[in_a].name == b.course.students[in_b].name
   require match (a.place_of(in_a), b.place_of(in_b)) {
     (some(x), some(y)) => is_same_choice(a.course, x, b.course, y)
@@ -89,7 +89,7 @@ pub proof fn giving_affects_nobody_else(
   require identical(after.matching, before.matching)
   require before.by_hand == standing_of(before.matching, given)
   require after.by_hand == standing_of(before.matching, given + [place])
-  require other != place.student, other < before.matching.standings.size
+  require other != place.student, other < before.matching.progress.size
   claim after.by_hand_for(other) == before.by_hand_for(other)
   claim if for_student(before, other) returns was {
     if for_student(after, other) returns now { now == was }

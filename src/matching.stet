@@ -22,10 +22,10 @@ pub fn Application.involves(self, student: StudentId) -> Bool {
 
 // How far a student has got. `losses` has a position in the log for each choice that they've
 // missed, so the choice that they hold, or will try next, is the one at `losses.size`.
-pub data Standing { losses: List<Size> = [], is_placed: Bool = false }
+pub data Progress { losses: List<Size> = [], is_placed: Bool = false }
 
 // How many of their choices the student has applied for.
-spec fn Standing.tried(self) -> Int { @losses.size + Int(@is_placed) }
+spec fn Progress.tried(self) -> Int { @losses.size + Int(@is_placed) }
 
 // Whether one of these applications gave this wish a place.
 pub spec fn was_held(log: [Application], wish: Wish) -> Bool {
@@ -43,30 +43,30 @@ spec fn round_of(earlier: [Application], student: StudentId) -> Int {
 pub type Matching {
   pub readonly course: Frozen<Course>,
   pub readonly rosters: List<List<Wish>>,  // by supervisor
-  pub readonly standings: List<Standing>,  // by student
+  pub readonly progress: List<Progress>,   // by student
   pub readonly log: List<Application>,
   loss_counts: Map<Owner, Int>,
 }
-  claim @rosters.size == @course.supervisors.size and @standings.size == @course.students.size
-  claim every student, standing in @standings {
-    standing.tried() <= @course.students[student].wishes.size
+  claim @rosters.size == @course.supervisors.size and @progress.size == @course.students.size
+  claim every student, progress in @progress {
+    progress.tried() <= @course.students[student].wishes.size
   }
 
   // No student holds two projects, or one that they didn't ask for: whatever a roster holds is the
   // student's current wish, it's held once, and it's with that project's supervisor.
   claim every supervisor, holders in @rosters {
     has_one_each(holders) and every held in holders {
-      held.student < @standings.size
-        and @standings[held.student].is_placed
-        and held == @course.students[held.student].wishes[@standings[held.student].losses.size]
+      held.student < @progress.size
+        and @progress[held.student].is_placed
+        and held == @course.students[held.student].wishes[@progress[held.student].losses.size]
         and @course.projects[held.project].supervisor == supervisor
     }
   }
 
   // Every place that a student has is on a roster, so it counts toward the limits.
-  claim every student, standing in @standings {
-    if standing.is_placed {
-      wish = @course.students[student].wishes[standing.losses.size]
+  claim every student, progress in @progress {
+    if progress.is_placed {
+      wish = @course.students[student].wishes[progress.losses.size]
       @rosters[@course.projects[wish.project].supervisor].has(wish)
     }
   }
@@ -78,8 +78,8 @@ pub type Matching {
   }
 
   // Every higher choice that a student missed has a refusal or a displacement in the log.
-  claim every student, standing in @standings {
-    every choice, at in standing.losses {
+  claim every student, progress in @progress {
+    every choice, at in progress.losses {
       at < @log.size
         and @log[at].loss() is some((lost, _))
         and lost == @course.students[student].wishes[choice]
@@ -87,17 +87,17 @@ pub type Matching {
   }
 
   // The log has nothing else: each application is for a wish that its student has got to, none is
-  // made twice, and each loss is the one that its student's standing points to.
+  // made twice, and each loss is the one that its student's progress points to.
   claim every application in @log {
     @course.has(application.wish)
-      and application.wish.choice < @standings[application.wish.student].tried()
+      and application.wish.choice < @progress[application.wish.student].tried()
   }
 
   claim @log.all_distinct(application => application.wish)
-  claim @log.size == @standings.sum(standing => standing.tried())
+  claim @log.size == @progress.sum(progress => progress.tried())
   claim every at, application in @log {
     if application.loss() is some((lost, _)) {
-      @course.has(lost) and @standings[lost.student].losses.get(lost.choice) == at
+      @course.has(lost) and @progress[lost.student].losses.get(lost.choice) == at
     }
   }
 
@@ -123,8 +123,8 @@ pub type Matching {
   }
 
   // Nobody is passed over: students who are ahead of them still fill one of its limits.
-  claim every student, standing in @standings {
-    every choice in 0..standing.losses.size {
+  claim every student, progress in @progress {
+    every choice in 0..progress.losses.size {
       missed = @course.students[student].wishes[choice]
       project = @course.projects[missed.project]
       limits = Limits {
@@ -149,7 +149,7 @@ fn Matching.new(course: Frozen<Course>) -> Matching {
   Matching {
     course,
     rosters: List.filled(course.supervisors.size, List<Wish>()),
-    standings: List.filled(course.students.size, Standing {}),
+    progress: List.filled(course.students.size, Progress {}),
     log: [],
     loss_counts: Map(),
   }
@@ -157,8 +157,8 @@ fn Matching.new(course: Frozen<Course>) -> Matching {
 
 // Nobody is left to apply, so a student has no place only after missing every choice.
 pub spec fn Matching.is_finished(self) -> Bool {
-  every student, standing in @standings {
-    standing.is_placed or standing.losses.size == @course.students[student].wishes.size
+  every student, progress in @progress {
+    progress.is_placed or progress.losses.size == @course.students[student].wishes.size
   }
 }
 
@@ -247,36 +247,36 @@ pub fn Matching.place_of(self, student: StudentId) -> Wish? {
     every held in holders { held.student != student or result == held }
   }
 
-  standing = @standings[student]
-  if standing.is_placed { @course.students[student].wishes[standing.losses.size] } else { none }
+  progress = @progress[student]
+  if progress.is_placed { @course.students[student].wishes[progress.losses.size] } else { none }
 }
 
 // The students who have no place, in the order of the class list.
 pub fn Matching.unplaced(self) -> List<StudentId> {
   claim every student in result {
-    student < @standings.size and not @standings[student].is_placed
+    student < @progress.size and not @progress[student].is_placed
   }
 
-  claim every student, standing in @standings { standing.is_placed or result.has(student) }
+  claim every student, progress in @progress { progress.is_placed or result.has(student) }
 
   var found = List<StudentId>()
-  for student, standing in @standings {
-    if not standing.is_placed { found.push(student) }
+  for student, progress in @progress {
+    if not progress.is_placed { found.push(student) }
   }
 
   found
 }
 
 pub fn Matching.can_apply(self, student: StudentId) -> Bool {
-  standing = @standings[student]
-  not standing.is_placed and standing.losses.size < @course.students[student].wishes.size
+  progress = @progress[student]
+  not progress.is_placed and progress.losses.size < @course.students[student].wishes.size
 }
 
 // Whether this wish is its student's place.
 pub spec fn Matching.holds(self, wish: Wish) -> Bool {
   @course.has(wish)
-    and @standings[wish.student].is_placed
-    and @standings[wish.student].losses.size == wish.choice
+    and @progress[wish.student].is_placed
+    and @progress[wish.student].losses.size == wish.choice
 }
 
 // How many of this owner's places are held.
@@ -348,7 +348,7 @@ pub fn owner_of(course: Course, wish: Wish, limit: Limit) -> Owner {
 pub fn Matching.round(self) -> Size { @log.last()?.round else 0 }
 
 fn Matching.first_applicant_from(self, start: StudentId) -> StudentId? {
-  for student in start..@standings.size {
+  for student in start..@progress.size {
     if @can_apply(student) { return student }
   }
 
@@ -369,7 +369,7 @@ fn Matching.step(edit self) -> Bool {
   // next.
   claim if result {
     made = @log[@log.size - 1]
-    every other in 0..@standings.size {
+    every other in 0..@progress.size {
       if (old self).can_apply(other) {
         round = round_of(old @log, other)
         made.round < round or (made.round == round and made.wish.student <= other)
@@ -388,7 +388,7 @@ fn Matching.step(edit self) -> Bool {
 }
 
 fn Matching.apply(edit self, student: StudentId, round: Size) {
-  proved require student < @standings.size and @can_apply(student)
+  proved require student < @progress.size and @can_apply(student)
   proved require round == round_of(@log, student)
   claim @course == old @course
   claim @log.size == (old @log).size + 1 and (old @log).is_prefix_of(@log)
@@ -405,17 +405,17 @@ fn Matching.apply(edit self, student: StudentId, round: Size) {
     shuts_out(limit, @rosters[project.supervisor], lost, limits)
   }
 
-  wish = @course.students[student].wishes[@standings[student].losses.size]
+  wish = @course.students[student].wishes[@progress[student].losses.size]
   supervisor = @course.supervisor_of(wish)
   outcome = roster.apply(edit @rosters[supervisor], wish, @course.limits_on(wish))
   application = Application { round, wish, outcome }
 
-  @standings[student].is_placed = true
+  @progress[student].is_placed = true
   if application.loss() is some((lost, limit)) {
     @loss_counts.increment(owner_of(@course, lost, limit))
-    edit standing = @standings[lost.student]
-    standing.is_placed = false
-    standing.losses.push(@log.size)
+    edit progress = @progress[lost.student]
+    progress.is_placed = false
+    progress.losses.push(@log.size)
   }
 
   @log.push(application)

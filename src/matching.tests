@@ -27,14 +27,14 @@ fn turns(matching: Matching) -> List<(Size, Size)> {
 }
 
 fn places(matching: Matching) -> List<Size?> {
-  List.filled_by(matching.standings.size, student => matching.place_of(student)?.project)
+  List.filled_by(matching.progress.size, student => matching.place_of(student)?.project)
 }
 
 test "a displaced student applies again in the next round, and can displace another" {
   matching = Matching.finished(small_course([(1, [0, 1]), (0, [0]), (2, [1])]))
   expect turns(matching) == [(1, 0), (1, 1), (1, 2), (2, 0)]
   expect places(matching) == [1, 0, none]
-  expect matching.standings.map(standing => standing.losses) == [[1], [], [3]]
+  expect matching.progress.map(progress => progress.losses) == [[1], [], [3]]
 }
 
 test "a student who's displaced before their turn applies in the same round" {

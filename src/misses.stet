@@ -39,12 +39,12 @@ pub spec fn Miss.is_current_in(self, matching: Matching) -> Bool {
 }
 
 pub fn of(matching: Matching, student: StudentId) -> List<Miss> {
-  require student < matching.standings.size
+  require student < matching.progress.size
   claim never panics
 
   // There's one for each choice above the student's current one. It gives the limit that the log
   // does, and at least one limit that's still in the way.
-  claim result.size == matching.standings[student].losses.size
+  claim result.size == matching.progress[student].losses.size
   claim every choice, miss in result {
     miss.wish == matching.course.students[student].wishes[choice]
       and matching.log[miss.log_position].loss() == (miss.wish, miss.limit)
@@ -55,7 +55,7 @@ pub fn of(matching: Matching, student: StudentId) -> List<Miss> {
   claim every miss in result { miss.is_current_in(matching) }
 
   var found = List<Miss>()
-  for log_position in matching.standings[student].losses {
+  for log_position in matching.progress[student].losses {
     application = matching.log[log_position]
     (wish, limit) = application.loss() else panic("a recorded loss is a refusal or a displacement")
     found.push(Miss {
@@ -99,8 +99,7 @@ fn limits_against(matching: Matching, wish: Wish) -> List<Limit> {
 // The harm to rule out, without the log or the rosters: a student would rather have a project, and
 // it has room that its supervisor could give them, or it's held by someone whom they're ahead of.
 pub proof fn nobody_is_passed_over(matching: Matching, missed: Wish, held: Wish) {
-  require matching.course.has(missed),
-    missed.choice < matching.standings[missed.student].losses.size
+  require matching.course.has(missed), missed.choice < matching.progress[missed.student].losses.size
 
   spec project = matching.course.projects[missed.project]
   spec supervisor = Owner.supervisor(project.supervisor)

@@ -40,7 +40,7 @@ pub fn moves(before: Matching, after: Matching) -> List<Move> {
       and move.from != move.to
   }
 
-  claim every student in 0..before.standings.size {
+  claim every student in 0..before.progress.size {
     before.place_of(student) == after.place_of(student)
       or any move in result { move.student == student }
   }
@@ -52,14 +52,14 @@ pub fn moves(before: Matching, after: Matching) -> List<Move> {
       and after.is_finished()
       and before.course.students == after.course.students {
     every move in result {
-      had_missed = before.standings[move.student].losses.size
-      has_missed = after.standings[move.student].losses.size
+      had_missed = before.progress[move.student].losses.size
+      has_missed = after.progress[move.student].losses.size
       if move.is_gain() { has_missed < had_missed } else { has_missed > had_missed }
     }
   }
 
   var found = List<Move>()
-  for student in 0..before.standings.size {
+  for student in 0..before.progress.size {
     move = Move { student, from: before.place_of(student), to: after.place_of(student) }
     if move.from != move.to { found.push(move) }
   }

@@ -221,7 +221,7 @@ fn progress(app: App) -> Text {
   whole = timeline.whole
   if timeline.is_at_end() {
     placed = app.allocation().placed()
-    return "Finished in round {whole.round()} · {placed} of {whole.standings.size} placed"
+    return "Finished in round {whole.round()} · {placed} of {whole.progress.size} placed"
   }
 
   if timeline.position() == 0 { return "Before round 1 · application 0 of {whole.log.size}" }

@@ -17,7 +17,7 @@ test "places add up, and the Trial tab leads to each student who moves" {
 // A student's final choice, which is the size of their list if they have no place, and its wording.
 fn final_place(course: Course, student: Size) -> (Size, Text) {
   wishes = course.students[student].wishes
-  choice = Matching.finished(Frozen.of(course)).standings[student].losses.size
+  choice = Matching.finished(Frozen.of(course)).progress[student].losses.size
   wish = wishes.get(choice) else return (choice, "no place")
   (choice, "{wording.ordinal(choice)} {course.projects[wish.project].name}")
 }
