@@ -31,13 +31,13 @@ pub data Holder { student: StudentId, project: ProjectId, rank: Size?, is_by_han
 
 pub type Allocation {
   pub readonly matching: Frozen<Matching>,
-  pub readonly by_hand: List<PlaceByHand>,  // The places that stand, in the order given.
+  pub readonly standing_by_hand: List<PlaceByHand>,  // in the order given
   pub readonly set_aside: List<SetAside>,
-  by_hand_counts: Map<Owner, Int>,
+  standing_counts: Map<Owner, Int>,
 }
   // Nobody holds two projects.
-  claim @by_hand.all_distinct(place => place.student)
-  claim every place in @by_hand {
+  claim @standing_by_hand.all_distinct(place => place.student)
+  claim every place in @standing_by_hand {
     place.student < @matching.progress.size
       and place.project < @matching.course.projects.size
       and not @matching.progress[place.student].is_placed
@@ -45,78 +45,84 @@ pub type Allocation {
 
   // No limit is exceeded.
   claim every id, project in @matching.course.projects {
-    taken_with(@matching, @by_hand, :project(id)) <= project.limit
+    taken_with(@matching, @standing_by_hand, :project(id)) <= project.limit
   }
 
   claim every id, supervisor in @matching.course.supervisors {
-    taken_with(@matching, @by_hand, :supervisor(id)) <= supervisor.limit
+    taken_with(@matching, @standing_by_hand, :supervisor(id)) <= supervisor.limit
   }
 
   claim every owner: Owner {
-    (@by_hand_counts.get(owner) else 0)
-      == @by_hand.count(place => place.is_under(@matching.course, owner))
+    (@standing_counts.get(owner) else 0)
+      == @standing_by_hand.count(place => place.is_under(@matching.course, owner))
   }
 
-// How many of this owner's places are held, counting these ones by hand.
-pub spec fn taken_with(matching: Matching, by_hand: [PlaceByHand], owner: Owner) -> Int {
-  matching.taken(owner) + by_hand.count(place => place.is_under(matching.course, owner))
+// How many of this owner's places are held, counting these places by hand that stand.
+pub spec fn taken_with(matching: Matching, standing: [PlaceByHand], owner: Owner) -> Int {
+  matching.taken(owner) + standing.count(place => place.is_under(matching.course, owner))
 }
 
 // How many more students a project can take under both limits.
-pub spec fn room_on(matching: Matching, by_hand: [PlaceByHand], id: ProjectId) -> Int {
+pub spec fn room_on(matching: Matching, standing: [PlaceByHand], id: ProjectId) -> Int {
   project = matching.course.projects.get(id) else return 0
   supervisor = matching.course.supervisors[project.supervisor]
   min(
-    project.limit - taken_with(matching, by_hand, :project(id)),
-    supervisor.limit - taken_with(matching, by_hand, :supervisor(project.supervisor)),
+    project.limit - taken_with(matching, standing, :project(id)),
+    supervisor.limit - taken_with(matching, standing, :supervisor(project.supervisor)),
   )
 }
 
 // The projects that have room under both limits, of those that come before `end` in their sheet.
-pub spec fn with_room_before(matching: Matching, by_hand: [PlaceByHand], end: Int) -> [Int] {
-  range_list(0, end).filter(id => room_on(matching, by_hand, id) > 0)
+pub spec fn with_room_before(matching: Matching, standing: [PlaceByHand], end: Int) -> [Int] {
+  range_list(0, end).filter(id => room_on(matching, standing, id) > 0)
 }
 
 // The first reason, if any, why a place can't stand after the ones that do so far.
 pub spec fn obstacle_after(
   matching: Matching,
-  by_hand: [PlaceByHand],
+  standing: [PlaceByHand],
   place: PlaceByHand,
 ) -> Obstacle? {
   if matching.progress.get(place.student)?.is_placed == true { return :matched }
-  if room_on(matching, by_hand, place.project) > 0 { return none }
+  if room_on(matching, standing, place.project) > 0 { return none }
   project = matching.course.projects.get(place.project) else return :project_full
-  is_full = taken_with(matching, by_hand, :project(place.project)) >= project.limit
+  is_full = taken_with(matching, standing, :project(place.project)) >= project.limit
   if is_full { :project_full } else { :supervisor_full }
 }
 
 // Of the places that were given in this order, those that stand, and those that don't.
-pub spec fn standing_of(matching: Matching, given: [PlaceByHand]) -> [PlaceByHand] {
-  claim every place in result { given.has(place) }
+pub spec fn standing_of(matching: Matching, all_by_hand: [PlaceByHand]) -> [PlaceByHand] {
+  claim every place in result { all_by_hand.has(place) }
 
-  last = given.last() else return []
-  earlier = standing_of(matching, given[..given.size - 1])
+  last = all_by_hand.last() else return []
+  earlier = standing_of(matching, all_by_hand[..all_by_hand.size - 1])
   if obstacle_after(matching, earlier, last) is none { earlier + [last] } else { earlier }
 }
 
-pub spec fn set_aside_of(matching: Matching, given: [PlaceByHand]) -> [SetAside] {
-  place = given.last() else return []
-  earlier = given[..given.size - 1]
+pub spec fn set_aside_of(matching: Matching, all_by_hand: [PlaceByHand]) -> [SetAside] {
+  place = all_by_hand.last() else return []
+  earlier = all_by_hand[..all_by_hand.size - 1]
   obstacle = obstacle_after(matching, standing_of(matching, earlier), place)
     else return set_aside_of(matching, earlier)
   set_aside_of(matching, earlier) + [SetAside { place, obstacle }]
 }
 
 // Takes the places by hand in order, and sets aside each one that can't stand.
-pub fn Allocation.new(matching: Frozen<Matching>, given: [PlaceByHand]) -> Allocation {
-  proved require given.all_distinct(place => place.student)
+pub fn Allocation.new(matching: Frozen<Matching>, all_by_hand: [PlaceByHand]) -> Allocation {
+  proved require all_by_hand.all_distinct(place => place.student)
   claim identical(result.matching, matching)
-  claim result.by_hand == standing_of(matching, given)
-  claim result.set_aside == set_aside_of(matching, given)
+  claim result.standing_by_hand == standing_of(matching, all_by_hand)
+  claim result.set_aside == set_aside_of(matching, all_by_hand)
 
-  var allocation = Allocation { matching, by_hand: [], set_aside: [], by_hand_counts: Map() }
-  for at, place in given {
-    invariant allocation.by_hand == standing_of(matching, given[..at])
+  var allocation = Allocation {
+    matching,
+    standing_by_hand: [],
+    set_aside: [],
+    standing_counts: Map(),
+  }
+
+  for at, place in all_by_hand {
+    invariant allocation.standing_by_hand == standing_of(matching, all_by_hand[..at])
 
     allocation.add(place)
   }
@@ -125,19 +131,19 @@ pub fn Allocation.new(matching: Frozen<Matching>, given: [PlaceByHand]) -> Alloc
 }
 
 fn Allocation.add(edit self, place: PlaceByHand) {
-  proved require every earlier in @by_hand { earlier.student != place.student }
+  proved require every earlier in @standing_by_hand { earlier.student != place.student }
   claim identical(@matching, old @matching)
-  claim match obstacle_after(@matching, old @by_hand, place) {
-    some(obstacle) =>
-      @by_hand == old @by_hand and @set_aside == old @set_aside + [SetAside { place, obstacle }]
-    none => @by_hand == old @by_hand + [place] and @set_aside == old @set_aside
+  claim match obstacle_after(@matching, old @standing_by_hand, place) {
+    some(obstacle) => @standing_by_hand == old @standing_by_hand
+      and @set_aside == old @set_aside + [SetAside { place, obstacle }]
+    none => @standing_by_hand == old @standing_by_hand + [place] and @set_aside == old @set_aside
   }
 
   if @obstacle_to(place) is some(obstacle) { return @set_aside.push(SetAside { place, obstacle }) }
 
-  @by_hand_counts.increment(:project(place.project))
-  @by_hand_counts.increment(:supervisor(@matching.course.projects[place.project].supervisor))
-  @by_hand.push(place)
+  @standing_counts.increment(:project(place.project))
+  @standing_counts.increment(:supervisor(@matching.course.projects[place.project].supervisor))
+  @standing_by_hand.push(place)
 }
 
 fn Allocation.obstacle_to(self, place: PlaceByHand) -> Obstacle? {
@@ -150,10 +156,10 @@ fn Allocation.obstacle_to(self, place: PlaceByHand) -> Obstacle? {
 
 // The project that this student has by hand, if that place stands.
 pub fn Allocation.by_hand_for(self, student: StudentId) -> ProjectId? {
-  claim if result is some(project) { @by_hand.has(PlaceByHand { student, project }) }
-  claim every place in @by_hand { place.student != student or result == place.project }
+  claim if result is some(project) { @standing_by_hand.has(PlaceByHand { student, project }) }
+  claim every place in @standing_by_hand { place.student != student or result == place.project }
 
-  @by_hand.first_where(place => place.student == student)?.project
+  @standing_by_hand.first_where(place => place.student == student)?.project
 }
 
 pub fn Allocation.has_project(self, student: StudentId) -> Bool {
@@ -161,7 +167,7 @@ pub fn Allocation.has_project(self, student: StudentId) -> Bool {
 }
 
 pub fn Allocation.placed(self) -> Int {
-  @matching.progress.count(progress => progress.is_placed) + @by_hand.size
+  @matching.progress.count(progress => progress.is_placed) + @standing_by_hand.size
 }
 
 // All who count toward this owner's limit. They're in the supervisor's order however they got their
@@ -170,7 +176,7 @@ pub fn Allocation.holders(self, owner: Owner) -> List<Holder> {
   claim every holder in result {
     if holder.is_by_hand {
       place = PlaceByHand { student: holder.student, project: holder.project }
-      @by_hand.has(place) and place.is_under(@matching.course, owner)
+      @standing_by_hand.has(place) and place.is_under(@matching.course, owner)
     } else {
       any held in @matching.holders(owner) {
         (held.student, held.project) == (holder.student, holder.project)
@@ -178,7 +184,7 @@ pub fn Allocation.holders(self, owner: Owner) -> List<Holder> {
     }
   }
 
-  claim result.size == taken_with(@matching, @by_hand, owner)
+  claim result.size == taken_with(@matching, @standing_by_hand, owner)
 
   // Each comes later in the supervisor's order than the one before, so none is there twice.
   spec order = @matching.course.supervisors[@matching.course.supervisor_over(owner)].ranking
@@ -196,11 +202,11 @@ pub fn Allocation.holders(self, owner: Owner) -> List<Holder> {
     is_by_hand: false,
   })
 
-  for at, place in @by_hand {
+  for at, place in @standing_by_hand {
     invariant found.all_distinct(holder => holder.student)
     invariant every holder in found {
       is_rank_in(ranking, holder.student, holder.rank)
-        and every later in @by_hand[at..] { later.student != holder.student }
+        and every later in @standing_by_hand[at..] { later.student != holder.student }
     }
 
     if not place.is_under(course, owner) { continue }
@@ -213,9 +219,9 @@ pub fn Allocation.holders(self, owner: Owner) -> List<Holder> {
 }
 
 pub fn Allocation.taken(self, owner: Owner) -> Int {
-  claim result == taken_with(@matching, @by_hand, owner)
+  claim result == taken_with(@matching, @standing_by_hand, owner)
 
-  @matching.count_holders(owner) + (@by_hand_counts.get(owner) else 0)
+  @matching.count_holders(owner) + (@standing_counts.get(owner) else 0)
 }
 
 fn Allocation.room_under(self, owner: Owner) -> Int {
@@ -225,23 +231,23 @@ fn Allocation.room_under(self, owner: Owner) -> Int {
 // The projects that have room, in the order of their sheet.
 pub fn Allocation.offers(self) -> List<Offer> {
   claim every offer in result {
-    0 < offer.room == room_on(@matching, @by_hand, offer.project)
+    0 < offer.room == room_on(@matching, @standing_by_hand, offer.project)
   }
 
   claim every id in 0..@matching.course.projects.size {
-    room_on(@matching, @by_hand, id) == 0 or any offer in result { offer.project == id }
+    room_on(@matching, @standing_by_hand, id) == 0 or any offer in result { offer.project == id }
   }
 
   claim every at in 1..result.size { result[at - 1].project < result[at].project }
 
-  spec ids = with_room_before(@matching, @by_hand, @matching.course.projects.size)
+  spec ids = with_room_before(@matching, @standing_by_hand, @matching.course.projects.size)
   claim result.size == ids.size and every at, offer in result { offer.project == ids[at] }
 
   var offers = List<Offer>()
   for id, project in @matching.course.projects {
-    invariant offers.size == with_room_before(@matching, @by_hand, id).size
+    invariant offers.size == with_room_before(@matching, @standing_by_hand, id).size
     invariant every at, offer in offers {
-      offer.project == with_room_before(@matching, @by_hand, id)[at]
+      offer.project == with_room_before(@matching, @standing_by_hand, id)[at]
     }
 
     room = min(@room_under(:project(id)), @room_under(:supervisor(project.supervisor)))
@@ -252,11 +258,13 @@ pub fn Allocation.offers(self) -> List<Offer> {
 }
 
 // A save keeps just the places that stand. Given again after the same matching, they all still do.
-pub proof fn saved_places_stand_again(matching: Matching, given: [PlaceByHand]) {
-  spec saved = standing_of(matching, given)
+pub proof fn saved_places_stand_again(matching: Matching, all_by_hand: [PlaceByHand]) {
+  spec saved = standing_of(matching, all_by_hand)
   claim standing_of(matching, saved) == saved and set_aside_of(matching, saved).is_empty()
 
-  if not given.is_empty() { saved_places_stand_again(matching, given[..given.size - 1]) }
+  if not all_by_hand.is_empty() {
+    saved_places_stand_again(matching, all_by_hand[..all_by_hand.size - 1])
+  }
 }
 
 // A harm to rule out: a project goes by hand to one student, though another was told that it had no
@@ -264,5 +272,5 @@ pub proof fn saved_places_stand_again(matching: Matching, given: [PlaceByHand]) 
 pub proof fn nobody_is_passed_over_by_hand(allocation: Allocation, missed: Wish) {
   require allocation.matching.course.has(missed)
   require missed.choice < allocation.matching.progress[missed.student].losses.size
-  claim every place in allocation.by_hand { place.project != missed.project }
+  claim every place in allocation.standing_by_hand { place.project != missed.project }
 }

@@ -29,7 +29,7 @@ test "an offer has the room under the tighter limit, counting the places by hand
 test "the matching comes first, and then the places by hand in the order given" {
   var course = crowded()
   course.set_limit(:project(bees), 2)
-  expect allocation_of(course, sam_then_raj).by_hand == sam_then_raj[..1]
+  expect allocation_of(course, sam_then_raj).standing_by_hand == sam_then_raj[..1]
   expect obstacles(allocation_of(course, sam_then_raj)) == [(raj, :supervisor_full)]
 
   course.set_limit(:project(bees), 3)
@@ -43,7 +43,7 @@ test "the first reason that applies is given, and a place that's set aside takes
     PlaceByHand { student: quin, project: bees },
   ]
   allocation = allocation_of(crowded(), each(too_late + sam_then_raj, sam_then_raj + too_late))
-  expect allocation.by_hand == sam_then_raj
+  expect allocation.standing_by_hand == sam_then_raj
   expect obstacles(allocation) == [(pia, :matched), (quin, :project_full)]
 }
 
@@ -79,7 +79,7 @@ test "what stands, what's set aside and what's offered match a plain model" (
   }
 
   allocation = allocation_of(course, given)
-  expect allocation.by_hand == standing and obstacles(allocation) == set_aside
+  expect allocation.standing_by_hand == standing and obstacles(allocation) == set_aside
   expect allocation.offers()
     == List
       .filled_by(4, project => {

@@ -31,8 +31,8 @@ pub type Mode =
 pub type App {
   pub readonly as_loaded: Frozen<Matching>,  // The result without any added places.
   pub timeline: Timeline,
-  // The places by hand in order, whether or not they stand.
-  pub readonly given: List<PlaceByHand> = [],
+  // in order, whether or not they stand
+  pub readonly all_by_hand: List<PlaceByHand> = [],
   pub has_unsaved_by_hand: Bool = false,  // since loading or the last save
   pub followed: StudentId?,               // This is none only if there are no students.
 
@@ -48,17 +48,17 @@ pub type App {
   // A trial is always compared with the end of the run that was loaded.
   claim @as_loaded.is_on_the_run() and @as_loaded.is_finished()
   claim every method { identical(@as_loaded, old @as_loaded) }
-  claim @given.all_distinct(place => place.student)
+  claim @all_by_hand.all_distinct(place => place.student)
 
-pub fn App.new(take course: Course, take given: List<PlaceByHand> = []) -> App {
-  proved require given.all_distinct(place => place.student)
-  claim result.given == old given
+pub fn App.new(take course: Course, take all_by_hand: List<PlaceByHand> = []) -> App {
+  proved require all_by_hand.all_distinct(place => place.student)
+  claim result.all_by_hand == old all_by_hand
   claim result.as_loaded.course.value == old course and result.course() == old course
 
   followed: StudentId? = if course.students.is_empty() { none } else { 0 }
   timeline = Timeline.new(Frozen.of(course))
-  notice = warnings(Allocation.new(timeline.whole, given))
-  App { as_loaded: timeline.whole, timeline, given, followed, notice }
+  notice = warnings(Allocation.new(timeline.whole, all_by_hand))
+  App { as_loaded: timeline.whole, timeline, all_by_hand, followed, notice }
 }
 
 fn warnings(allocation: Allocation) -> Text {
@@ -86,7 +86,8 @@ fn no_wishes_warning(allocation: Allocation) -> Text {
   if without.is_empty() { return "" }
   examples = without.first_items(3).map(student => "\"{in_warning(student.name)}\"").join(", ")
   more = if without.size > 3 { " and others" } else { "" }
-  has_place = allocation.by_hand.any(place => course.students[place.student].wishes.is_empty())
+  has_place =
+    allocation.standing_by_hand.any(place => course.students[place.student].wishes.is_empty())
   source = if has_place { " from the matching" } else { "" }
   "{without.size.with_noun("student has", "students have")} no wishes ({examples}{more}), and will get no place{source}."
 }
@@ -107,17 +108,17 @@ pub fn App.course(self) -> read Course { @timeline.whole.course.value }
 // table.
 pub fn App.allocation(self) -> Allocation {
   claim identical(result.matching, @timeline.whole)
-  claim result.by_hand == standing_of(@timeline.whole, @given)
-  claim result.set_aside == set_aside_of(@timeline.whole, @given)
+  claim result.standing_by_hand == standing_of(@timeline.whole, @all_by_hand)
+  claim result.set_aside == set_aside_of(@timeline.whole, @all_by_hand)
 
-  Allocation.new(@timeline.whole, @given)
+  Allocation.new(@timeline.whole, @all_by_hand)
 }
 
 // The step on the screen. Places by hand come after the last application.
 pub fn App.shown(self) -> Allocation {
   claim identical(result.matching, @timeline.now)
-  claim result.by_hand
-    == if @timeline.is_at_end() { standing_of(@timeline.whole, @given) } else { [] }
+  claim result.standing_by_hand
+    == if @timeline.is_at_end() { standing_of(@timeline.whole, @all_by_hand) } else { [] }
 
   if @timeline.is_at_end() { @allocation() } else { Allocation.new(@timeline.now, []) }
 }
@@ -175,7 +176,7 @@ pub fn App.offer_places(edit self, student: StudentId) {
   if @timeline.whole.place_of(student) is some(wish) {
     @notice =
       "{name} has a matched place in the end, on {brief(wording.project_name(course, wish))}."
-  } else if @given.any(place => place.student == student) {
+  } else if @all_by_hand.any(place => place.student == student) {
     @notice = "{name} already has a place by hand. Press x to take it back."
   } else if @allocation().offers().is_empty() {
     @notice = "Nothing has room under both its own and its supervisor's limit."
@@ -186,30 +187,30 @@ pub fn App.offer_places(edit self, student: StudentId) {
 }
 
 pub fn App.give(edit self, student: StudentId, project: ProjectId) {
-  require every place in @given { place.student != student }
-  claim @given == old @given + [PlaceByHand { student, project }]
+  require every place in @all_by_hand { place.student != student }
+  claim @all_by_hand == old @all_by_hand + [PlaceByHand { student, project }]
   claim identical(@timeline, old @timeline)
 
-  @given.push(PlaceByHand { student, project })
+  @all_by_hand.push(PlaceByHand { student, project })
   @has_unsaved_by_hand = true
   name = brief(@course().students[student].name)
   @notice = "{name} has {brief(@course().projects[project].name)}, by hand."
 }
 
 pub fn App.take_back(edit self, student: StudentId) {
-  claim @given == (old @given).filter(place => place.student != student)
+  claim @all_by_hand == (old @all_by_hand).filter(place => place.student != student)
   claim identical(@timeline, old @timeline)
 
   name = brief(@course().students[student].name)
-  at = @given.find_where(place => place.student == student) else {
+  at = @all_by_hand.find_where(place => place.student == student) else {
     @notice = "{name} has no place by hand to take back."
     return
   }
 
-  title = brief(@course().projects[@given[at].project].name)
+  title = brief(@course().projects[@all_by_hand[at].project].name)
   @notice = "{name}'s place by hand on {title} is taken back."
   was_set_aside = @allocation().set_aside
-  @given.retain(place => place.student != student)
+  @all_by_hand.retain(place => place.student != student)
   @has_unsaved_by_hand = true
 
   // The room that it leaves may go to a place that was set aside.
@@ -222,7 +223,7 @@ pub fn App.take_back(edit self, student: StudentId) {
 }
 
 pub fn App.add_place(edit self, owner: Owner) {
-  claim @given == old @given
+  claim @all_by_hand == old @all_by_hand
   spec before = old @course()
   claim if before.limit_of(owner) < before.students.size {
     @course().is_with_limit(before, owner, before.limit_of(owner) + 1) and @timeline.is_at_end()
@@ -239,7 +240,7 @@ pub fn App.add_place(edit self, owner: Owner) {
 }
 
 pub fn App.remove_place(edit self, owner: Owner) {
-  claim @given == old @given
+  claim @all_by_hand == old @all_by_hand
   spec before = old @course()
   claim if before.limit_of(owner) > @as_loaded.course.limit_of(owner) {
     @course().is_with_limit(before, owner, before.limit_of(owner) - 1) and @timeline.is_at_end()
@@ -255,7 +256,7 @@ pub fn App.remove_place(edit self, owner: Owner) {
 }
 
 pub fn App.undo_additions(edit self) {
-  claim @given == old @given
+  claim @all_by_hand == old @all_by_hand
   claim if (old self).additions().is_empty() {
     identical(@timeline, old @timeline)
   } else {

@@ -81,14 +81,14 @@ pub proof fn letters_are_private(
 // Giving a place by hand changes neither another student's place nor a word of their letter.
 pub proof fn giving_affects_nobody_else(
   before: Allocation,
-  given: [PlaceByHand],
+  all_by_hand: [PlaceByHand],
   place: PlaceByHand,
   after: Allocation,
   other: StudentId,
 ) {
   require identical(after.matching, before.matching)
-  require before.by_hand == standing_of(before.matching, given)
-  require after.by_hand == standing_of(before.matching, given + [place])
+  require before.standing_by_hand == standing_of(before.matching, all_by_hand)
+  require after.standing_by_hand == standing_of(before.matching, all_by_hand + [place])
   require other != place.student, other < before.matching.progress.size
   claim after.by_hand_for(other) == before.by_hand_for(other)
   claim if for_student(before, other) returns was {

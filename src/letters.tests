@@ -201,7 +201,7 @@ test "a place by hand changes only its own student's letter, and only if it stan
     (allocation_of(course_of(world)), allocation_of(course_of(world), places_of(draw)))
   for id in 0..5 {
     expect (for_student(given, id) != for_student(without, id))
-      == given.by_hand.any(place => place.student == id)
+      == given.standing_by_hand.any(place => place.student == id)
   }
 }
 

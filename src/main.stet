@@ -52,12 +52,12 @@ fn load(folder: Path) -> App {
     read_sheet(folder, :students),
   )
 
-  by_hand = read_sheet(folder, :by_hand) catch io.Error { reason: :missing, .. } {
+  by_hand_csv = read_sheet(folder, :by_hand) catch io.Error { reason: :missing, .. } {
     return App.new(course)
   }
 
-  given = sheets.parse_by_hand(course, by_hand)
-  App.new(course, given)
+  all_by_hand = sheets.parse_all_by_hand(course, by_hand_csv)
+  App.new(course, all_by_hand)
 }
 
 fn report_mistakes(invalid: sheets.Invalid) -> u8 {

@@ -112,7 +112,7 @@ fn places(allocation: Allocation) -> Text {
 fn by_hand(allocation: Allocation) -> Text {
   course = allocation.matching.course
   var rows: List<List<Text>> = [["student", "project"]]
-  for place in allocation.by_hand {
+  for place in allocation.standing_by_hand {
     rows.push([course.students[place.student].name, course.projects[place.project].name])
   }
 

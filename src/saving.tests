@@ -124,7 +124,7 @@ test "a saved by-hand.csv loads again, whatever the names" (parts: OddName) {
   )
 
   given = [PlaceByHand { student: 1, project: 0 }, PlaceByHand { student: 0, project: 1 }]
-  expect sheets.parse_by_hand(course, by_hand(allocation_of(course, given))) == given
+  expect sheets.parse_all_by_hand(course, by_hand(allocation_of(course, given))) == given
 }
 
 test "each person's file has their own letter" {

@@ -160,8 +160,8 @@ spec fn gives_place(row: Row, course: Course, place: PlaceByHand) -> Bool {
     and has_name(row, 1, course.projects[place.project].name)
 }
 
-// The places by hand, in the order of their rows.
-pub fn parse_by_hand(course: Course, text: Str) -> List<PlaceByHand> {
+// Every place in the sheet, in the order of its rows. Which of them stand isn't known yet.
+pub fn parse_all_by_hand(course: Course, text: Str) -> List<PlaceByHand> {
   claim if succeeds { result.all_distinct(place => place.student) }
 
   // There's one for each row below the headings, with the student and the project that it names.
@@ -170,17 +170,17 @@ pub fn parse_by_hand(course: Course, text: Str) -> List<PlaceByHand> {
     result.size == rows.size and every at, place in result { gives_place(rows[at], course, place) }
   }
 
-  var mistakes = List<Mistake>(), given = List<PlaceByHand>(), lines = Map<StudentId, Size>()
+  var mistakes = List<Mistake>(), all_by_hand = List<PlaceByHand>(), lines = Map<StudentId, Size>()
   sheet = read_sheet(:by_hand, text, first_separator(text), edit mistakes)
   students = ids_by_name(course.students.map(student => student.name))
   projects = ids_by_name(course.projects.map(project => project.name))
   spec was_read = mistakes.is_empty()
   for at, row in sheet.rows {
-    invariant every place in given { lines.has(place.student) }
+    invariant every place in all_by_hand { lines.has(place.student) }
     invariant if mistakes.is_empty() {
       was_read
-        and given.size == at
-        and every done, place in given { gives_place(sheet.rows[done], course, place) }
+        and all_by_hand.size == at
+        and every done, place in all_by_hand { gives_place(sheet.rows[done], course, place) }
     }
 
     student = look_up_saved(row, 0, :students, students, edit mistakes) else continue
@@ -189,7 +189,7 @@ pub fn parse_by_hand(course: Course, text: Str) -> List<PlaceByHand> {
       mistakes.push(row.repeats(earlier))
     } else {
       lines[student] = row.line
-      given.push(PlaceByHand { student, project })
+      all_by_hand.push(PlaceByHand { student, project })
     }
   }
 
@@ -197,7 +197,7 @@ pub fn parse_by_hand(course: Course, text: Str) -> List<PlaceByHand> {
     fail Invalid { mistakes: mistakes.sorted_by(mistake => mistake.line) }
   }
 
-  given
+  all_by_hand
 }
 
 fn ids_by_name(listed: [Text]) -> Map<Text, Size> {

@@ -226,7 +226,7 @@ test "each sheet and the search may spell a name their own way" (word: Word, way
   wish = Wish { student: 0, choice: 0, project: 0, rank: 0 }
   expect course.students == [Student { name: "Lee, {typed[4]}", wishes: [wish] }]
 
-  expect parse_by_hand(course, "student;project\nLee, {typed[6]};On {typed[7]}")
+  expect parse_all_by_hand(course, "student;project\nLee, {typed[6]};On {typed[7]}")
     == [PlaceByHand { student: 0, project: 0 }]
   expect students_named(course, typed[8]) == [0]
 }
@@ -267,13 +267,13 @@ test "broken quoting is reported with its line" {
 
 test "places by hand are read in order, with separators and names as in the other sheets" {
   text = "\u{feff}Student,Project\r\n INES ,music  search,a note\r\n,\r\n\"Ben\",Robot Vision,\r\n"
-  expect parse_by_hand(example(), text.replace(",", each(",", ";", "\t")))
+  expect parse_all_by_hand(example(), text.replace(",", each(",", ";", "\t")))
     == [PlaceByHand { student: 8, project: 5 }, PlaceByHand { student: 1, project: 0 }]
-  expect parse_by_hand(example(), "student,project").is_empty()
+  expect parse_all_by_hand(example(), "student,project").is_empty()
 }
 
 fn by_hand_mistakes(text: Str, course: Course = example()) -> List<Text> {
-  _ = parse_by_hand(course, text) catch e {
+  _ = parse_all_by_hand(course, text) catch e {
     return e.mistakes.map(mistake => "{mistake.sheet.file} {mistake.line}: {mistake.message}")
   }
 
@@ -300,7 +300,7 @@ test "a by-hand.csv is refused with the line of each mistake" {
 
 test "a name in by-hand.csv may be as it's typed or as it's saved, but not both" {
   course = parse("supervisor,limit\nDr Ng,1\nDr Oz,1", projects, "student\n=x\n'007")
-  expect parse_by_hand(
+  expect parse_all_by_hand(
     course,
     "student,project\n{each("'007", "''007")},Maps\n{each("=x", "'=x")},Bees",
   ) == [PlaceByHand { student: 1, project: 0 }, PlaceByHand { student: 0, project: 1 }]

@@ -76,7 +76,7 @@ test "rows with the wrong separator don't push the other warnings off the first 
     "project,supervisor,limit" + titles.map(title => "\n{title},W,1").join(""),
     "student,1st\nAnn,{titles[0]}" + List.filled_by(3, id => "\nS{id};{titles.join(";")}").join(""),
   )
-  given = sheets.parse_by_hand(course, "student,project" + each("", "\nAnn,{titles[1]}"))
+  given = sheets.parse_all_by_hand(course, "student,project" + each("", "\nAnn,{titles[1]}"))
   words = Screen(course, by_hand: given).words()
 
   expect words.contains(`3 students have no wishes ("S0;Machine learning`)

@@ -81,7 +81,7 @@ pub type TitleWords = Int where 1 <= it <= 12
 
 // The places that these rows of a by-hand.csv give.
 pub fn by_hand_in(course: Course, rows: Str) -> List<PlaceByHand> {
-  sheets.parse_by_hand(course, "student,project\n{rows}")
+  sheets.parse_all_by_hand(course, "student,project\n{rows}")
 }
 
 // What follows a name. The longer ones wrap badly, or take two columns for each character.

@@ -72,7 +72,7 @@ test "whatever was changed, doing as she's told gives the same projects and lett
     }
   }
 
-  given = sheets.parse_by_hand(course, saved("by-hand.csv"))
+  given = sheets.parse_all_by_hand(course, saved("by-hand.csv"))
   expect Screen(course, "s", given).shows("allocation-2")
   expect results_in("allocation-2") == results_in("allocation-1")
 }
