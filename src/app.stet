@@ -96,8 +96,8 @@ fn no_wishes_warning(allocation: Allocation) -> Text {
 fn unranked_warning(course: Course) -> Text {
   unranked = course.students.flat_map(student => student.wishes.filter(wish => wish.rank is none))
   first = unranked.first() else return ""
-  supervisor = in_warning(wording.supervisor_name(course, first))
-  example = "{supervisor} didn't rank {in_warning(wording.student_name(course, first))}"
+  supervisor = in_warning(course.supervisor_name_for(first.project))
+  example = "{supervisor} didn't rank {in_warning(course.student_name(first.student))}"
   "{unranked.size.with_noun("wish has", "wishes have")} no rank ({example}). Unranked students come last, in the order of students.csv."
 }
 
@@ -172,10 +172,10 @@ pub fn students_named(course: Course, typed: Str) -> List<StudentId> {
 // Offers the projects that have room, or says why the student can't be given one.
 pub fn App.offer_places(edit self, student: StudentId) {
   course = @timeline.whole.course
-  name = brief(course.students[student].name)
+  name = brief(course.student_name(student))
   if @timeline.whole.place_of(student) is some(wish) {
     @notice =
-      "{name} has a matched place in the end, on {brief(wording.project_name(course, wish))}."
+      "{name} has a matched place in the end, on {brief(course.project_name(wish.project))}."
   } else if @all_by_hand.any(place => place.student == student) {
     @notice = "{name} already has a place by hand. Press x to take it back."
   } else if @allocation().offers().is_empty() {
@@ -193,21 +193,21 @@ pub fn App.give(edit self, student: StudentId, project: ProjectId) {
 
   @all_by_hand.push(PlaceByHand { student, project })
   @has_unsaved_by_hand = true
-  name = brief(@course().students[student].name)
-  @notice = "{name} has {brief(@course().projects[project].name)}, by hand."
+  name = brief(@course().student_name(student))
+  @notice = "{name} has {brief(@course().project_name(project))}, by hand."
 }
 
 pub fn App.take_back(edit self, student: StudentId) {
   claim @all_by_hand == (old @all_by_hand).filter(place => place.student != student)
   claim identical(@timeline, old @timeline)
 
-  name = brief(@course().students[student].name)
+  name = brief(@course().student_name(student))
   at = @all_by_hand.find_where(place => place.student == student) else {
     @notice = "{name} has no place by hand to take back."
     return
   }
 
-  title = brief(@course().projects[@all_by_hand[at].project].name)
+  title = brief(@course().project_name(@all_by_hand[at].project))
   @notice = "{name}'s place by hand on {title} is taken back."
   was_set_aside = @allocation().set_aside
   @all_by_hand.retain(place => place.student != student)
@@ -217,7 +217,7 @@ pub fn App.take_back(edit self, student: StudentId) {
   allocation = @allocation()
   for aside in was_set_aside {
     if allocation.by_hand_for(aside.place.student) is not none {
-      @notice.add(" {brief(@course().students[aside.place.student].name)}'s now stands.")
+      @notice.add(" {brief(@course().student_name(aside.place.student))}'s now stands.")
     }
   }
 }
@@ -294,7 +294,7 @@ fn App.trial_result(self) -> Text {
   student = @followed else return overall
   if moves.is_empty() { return overall }
 
-  name = brief(@course().students[student].name)
+  name = brief(@course().student_name(student))
   move =
     moves.first_where(each => each.student == student) else return "{overall} {name} doesn't move."
   (from, to) = (wording.place(@course(), move.from), wording.place(@course(), move.to))

@@ -110,6 +110,15 @@ pub fn Course.limits_on(self, wish: Wish) -> Limits {
   }
 }
 
+pub fn Course.student_name(self, id: StudentId) -> Str { @students[id].name }
+
+pub fn Course.project_name(self, id: ProjectId) -> Str { @projects[id].name }
+
+// The name of this project's supervisor.
+pub fn Course.supervisor_name_for(self, project: ProjectId) -> Str {
+  @supervisors[@projects[project].supervisor].name
+}
+
 // Whatever has a limit.
 pub type Owner = project(ProjectId) | supervisor(SupervisorId)
 

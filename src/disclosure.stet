@@ -100,7 +100,7 @@ pub fn of(allocation: Allocation, student: StudentId, known_room: RoomLeft? = no
 
   course = allocation.matching.course
   Disclosure {
-    name: course.students[student].name,
+    name: course.student_name(student),
     place: allocation.matching.place_of(student).map(wish => choice_of(course, wish)),
     by_hand: allocation.by_hand_for(student).map(project => names_of(course, project)),
     missed: misses.of(allocation.matching, student).map(miss => MissedChoice {
@@ -146,14 +146,13 @@ pub proof fn nobody_is_pointed_to_a_miss(allocation: Allocation, student: Studen
 }
 
 fn names_of(course: Course, id: ProjectId) -> NamedProject {
-  project = course.projects[id]
-  NamedProject { project: project.name, supervisor: course.supervisors[project.supervisor].name }
+  NamedProject { project: course.project_name(id), supervisor: course.supervisor_name_for(id) }
 }
 
 fn choice_of(course: Course, wish: Wish) -> Choice {
   Choice {
     position: wish.choice,
-    project: course.projects[wish.project].name,
-    supervisor: course.supervisors[course.supervisor_of(wish)].name,
+    project: course.project_name(wish.project),
+    supervisor: course.supervisor_name_for(wish.project),
   }
 }

@@ -116,7 +116,7 @@ fn expect_chosen_rows(screen: Screen, plain: Course) {
     }
     :log => {
       latest = app.timeline.now.log.last()
-      expect chosen.contains(latest.map(it => wording.student_name(plain, it.wish)) else "(start)")
+      expect chosen.contains(latest.map(it => plain.student_name(it.wish.student)) else "(start)")
     }
     :trial => {
       if app.moves().get(app.selected_move) is some(move) {

@@ -212,7 +212,7 @@ pub fn for_supervisor(allocation: Allocation, supervisor: SupervisorId) -> Text 
     if project.supervisor != supervisor { continue }
     var lines: List<Text> = ["{project.name} has {usage(allocation, :project(id))}"]
     for held in allocation.holders(:project(id)) {
-      lines.push("- {course.students[held.student].name}")
+      lines.push("- {course.student_name(held.student)}")
     }
 
     paragraphs.push(lines.join("\n"))

@@ -8,7 +8,6 @@ import ./allocation { Allocation }
 import ./course { Course }
 import ./letters
 import ./matching { Matching, owner_of }
-import ./wording { project_name, student_name, supervisor_name }
 
 const folder_prefix = "allocation-"
 
@@ -93,15 +92,18 @@ fn places(allocation: Allocation) -> Text {
     rows.push(match allocation.matching.place_of(id) {
       some(wish) => [
         student.name,
-        project_name(course, wish),
-        supervisor_name(course, wish),
+        course.project_name(wish.project),
+        course.supervisor_name_for(wish.project),
         "{wish.choice + 1}",
         file,
       ]
-      none if allocation.by_hand_for(id) is some(given) => {
-        project = course.projects[given]
-        [student.name, project.name, course.supervisors[project.supervisor].name, "by hand", file]
-      }
+      none if allocation.by_hand_for(id) is some(project) => [
+        student.name,
+        course.project_name(project),
+        course.supervisor_name_for(project),
+        "by hand",
+        file,
+      ]
       none => [student.name, "", "", "", file]
     })
   }
@@ -113,7 +115,7 @@ fn by_hand(allocation: Allocation) -> Text {
   course = allocation.matching.course
   var rows: List<List<Text>> = [["student", "project"]]
   for place in allocation.standing_by_hand {
-    rows.push([course.students[place.student].name, course.projects[place.project].name])
+    rows.push([course.student_name(place.student), course.project_name(place.project)])
   }
 
   spreadsheet(rows)
@@ -131,14 +133,18 @@ fn applications(matching: Matching) -> Text {
     wish = application.wish
     made: List<Text> = [
       "{application.round}",
-      student_name(course, wish),
+      course.student_name(wish.student),
       "{wish.choice + 1}",
-      project_name(course, wish),
+      course.project_name(wish.project),
     ]
     result: List<Text> = match application.outcome {
       :placed => ["held", "", ""]
       :refused(_) => ["refused", "", ""]
-      :displaced(other, _) => ["held", student_name(course, other), project_name(course, other)]
+      :displaced(other, _) => [
+        "held",
+        course.student_name(other.student),
+        course.project_name(other.project),
+      ]
     }
 
     responsible: List<Text> = match application.loss() {

@@ -123,7 +123,7 @@ fn find_dialog(edit app: App) {
       search.selected,
       takes_focus: false,
       height: :fixed(8),
-      row => ui.label(course.students[found[row]].name),
+      row => ui.label(course.student_name(found[row])),
     )
 
     if is_chosen and found.get(search.selected) is some(student) {
@@ -138,11 +138,11 @@ fn find_dialog(edit app: App) {
 fn offer_dialog(edit app: App, student: StudentId, selected: Size) {
   course = app.timeline.whole.course
   offers = app.allocation().offers()
-  ui.dialog("offers", "Give {course.students[student].name} a place", width: :percent(90), () => {
+  ui.dialog("offers", "Give {course.student_name(student)} a place", width: :percent(90), () => {
     chosen = ui.list("offers", offers.size, selected, height: :at_most(12), row => {
-      project = course.projects[offers[row].project]
-      supervisor = course.supervisors[project.supervisor].name
-      ui.text("{project.name}, with {supervisor}, can take {offers[row].room} more")
+      offer = offers[row]
+      supervisor = course.supervisor_name_for(offer.project)
+      ui.text("{course.project_name(offer.project)}, with {supervisor}, can take {offer.room} more")
     })
 
     ui.label("↑↓ choose  Enter give  Esc cancel", style: styles.muted)
@@ -240,7 +240,7 @@ fn tab_bar(edit app: App) {
 
     if app.followed is some(student) {
       ui.label(
-        "Following {app.course().students[student].name}",
+        "Following {app.course().student_name(student)}",
         style: styles.followed,
         align: :right,
         width: :fill,

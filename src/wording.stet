@@ -30,21 +30,13 @@ test ordinal {
   112 => "113th"
 }
 
-pub fn student_name(course: Course, wish: Wish) -> Str { course.students[wish.student].name }
-
-pub fn project_name(course: Course, wish: Wish) -> Str { course.projects[wish.project].name }
-
-pub fn supervisor_name(course: Course, wish: Wish) -> Str {
-  course.supervisors[course.supervisor_of(wish)].name
-}
-
 pub fn ranking(rank: Size?) -> Text {
   if rank is some(position) { "ranked {ordinal(position)}" } else { "not ranked" }
 }
 
 pub fn place(course: Course, held: Wish?) -> Text {
   if held is some(wish) {
-    "{ordinal(wish.choice)} {project_name(course, wish)}"
+    "{ordinal(wish.choice)} {course.project_name(wish.project)}"
   } else {
     "no place"
   }
@@ -71,19 +63,20 @@ pub fn set_aside_count(count: Size) -> Text {
 }
 
 pub fn set_aside(course: Course, aside: SetAside, is_brief: Bool = false) -> Text {
-  (student, project) = (course.students[aside.place.student], course.projects[aside.place.project])
+  (student, project) =
+    (course.student_name(aside.place.student), course.project_name(aside.place.project))
   if is_brief {
-    return "{brief(student.name)}, {brief(project.name)}: {aside.obstacle.reason}"
+    return "{brief(student)}, {brief(project)}: {aside.obstacle.reason}"
   }
 
-  "{student.name}, {project.name}: {aside.obstacle.reason}"
+  "{student}, {project}: {aside.obstacle.reason}"
 }
 
 // Names one of the limits on a wish: its kind, whose it is, and its size.
 pub fn limit_name(course: Course, wish: Wish, limit: Limit) -> Text {
   limit_among(
-    project_name(course, wish),
-    supervisor_name(course, wish),
+    course.project_name(wish.project),
+    course.supervisor_name_for(wish.project),
     course.limits_on(wish),
     limit,
   )
@@ -98,8 +91,8 @@ pub fn limit_among(project: Str, supervisor: Str, limits: Limits, limit: Limit) 
 }
 
 pub fn application_made(course: Course, wish: Wish) -> Text {
-  name = student_name(course, wish)
-  "{name} applies for {project_name(course, wish)} ({ordinal(wish.choice)} choice), {ranking(wish.rank)} by {supervisor_name(course, wish)}."
+  name = course.student_name(wish.student)
+  "{name} applies for {course.project_name(wish.project)} ({ordinal(wish.choice)} choice), {ranking(wish.rank)} by {course.supervisor_name_for(wish.project)}."
 }
 
 pub fn application_result(course: Course, application: Application) -> Text {
@@ -108,8 +101,8 @@ pub fn application_result(course: Course, application: Application) -> Text {
     :placed => "There's room under both limits, so the place is held for now."
     :refused(limit) => "Refused by {limit_name(course, wish, limit)}."
     :displaced(other, limit) => {
-      loser = "{student_name(course, other)} ({ranking(other.rank)})"
-      "Held for now. {loser} is displaced from {project_name(course, other)} by {limit_name(course, other, limit)}."
+      loser = "{course.student_name(other.student)} ({ranking(other.rank)})"
+      "Held for now. {loser} is displaced from {course.project_name(other.project)} by {limit_name(course, other, limit)}."
     }
   }
 }

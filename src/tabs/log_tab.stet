@@ -4,7 +4,7 @@ import ../app { App }
 import ../course { Course }
 import ../matching { Application }
 import ../styles
-import ../wording { place, student_name }
+import ../wording { place }
 
 const columns = [
   ui.TableColumn { title: "Round", width: :fixed(5), align: :right },
@@ -43,12 +43,12 @@ fn cell(course: Course, application: Application, column: Size) -> Text {
   wish = application.wish
   match column {
     0 => "{application.round}"
-    1 => student_name(course, wish)
+    1 => course.student_name(wish.student)
     2 => place(course, wish)
     3 => match application.outcome {
       :placed => "held"
       :refused(_) => "refused"
-      :displaced(other, _) => "displaces {student_name(course, other)}"
+      :displaced(other, _) => "displaces {course.student_name(other.student)}"
     }
     else => if application.loss() is some((_, limit)) { limit.name } else { "" }
   }

@@ -58,9 +58,9 @@ pub fn holders_dialog(edit app: App, owner: Owner) {
     if holders.is_empty() { ui.text("Nobody holds one.") }
     ui.scroll_list("holders", holders.size, height: :fixed(12), row => {
       held = holders[row]
-      (student, project) = (course.students[held.student], course.projects[held.project])
+      (student, project) = (course.student_name(held.student), course.project_name(held.project))
       ui.text(
-        "{student.name} ({ranking(held.rank)}), for {project.name}{mark(held)}",
+        "{student} ({ranking(held.rank)}), for {project}{mark(held)}",
         style: if app.followed == held.student { styles.followed } else { styles.plain },
       )
     })
@@ -102,10 +102,7 @@ fn holders_cell(shown: Allocation, owner: Owner, followed: StudentId?) {
   for held in shown.holders(owner) {
     if not runs.is_empty() { runs.push(Run { text: ", " }) }
     style = if followed == held.student { styles.followed } else { styles.plain }
-    runs.push(Run {
-      text: "{shown.matching.course.students[held.student].name}{mark(held)}",
-      style,
-    })
+    runs.push(Run { text: "{shown.matching.course.student_name(held.student)}{mark(held)}", style })
   }
 
   ui.styled_text(runs)

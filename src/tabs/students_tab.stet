@@ -8,9 +8,7 @@ import ../matching { Matching, owner_of }
 import ../misses { Miss }
 import ../roster { Limit }
 import ../styles
-import ../wording {
-  brief, limit_name, ordinal, project_name, ranking, student_name, supervisor_name,
-}
+import ../wording { brief, limit_name, ordinal, ranking }
 
 pub fn show(edit app: App) {
   student = app.followed
@@ -25,7 +23,7 @@ pub fn show(edit app: App) {
       if chosen != selected { app.followed = listed[chosen] }
     })
 
-    ui.panel("{now.course.students[student].name}'s wishes", width: :fill, padding: (1, 0), () => {
+    ui.panel("{now.course.student_name(student)}'s wishes", width: :fill, padding: (1, 0), () => {
       place_by_hand(shown, student)
       ui.component("{student}", () => story(now, student))
     })
@@ -43,7 +41,7 @@ fn class_row(shown: Allocation, student: StudentId) {
   }
 
   ui.row(gap: 1, () => {
-    ui.label(now.course.students[student].name, width: :fill)
+    ui.label(now.course.student_name(student), width: :fill)
     ui.label(state, style: style)
   })
 }
@@ -52,14 +50,14 @@ fn place_by_hand(shown: Allocation, student: StudentId) {
   course = shown.matching.course
   if shown.set_aside.first_where(each => each.place.student == student) is some(aside) {
     return ui.text(
-      "A place by hand on {brief(course.projects[aside.place.project].name)} is set aside: {aside.obstacle.reason}.",
+      "A place by hand on {brief(course.project_name(aside.place.project))} is set aside: {aside.obstacle.reason}.",
       style: styles.notable,
     )
   }
 
-  project = course.projects[shown.by_hand_for(student) else return]
-  supervisor = course.supervisors[project.supervisor].name
-  ui.text("Has {brief(project.name)}, with {brief(supervisor)}, by hand.", style: styles.good)
+  project = shown.by_hand_for(student) else return
+  (title, supervisor) = (course.project_name(project), course.supervisor_name_for(project))
+  ui.text("Has {brief(title)}, with {brief(supervisor)}, by hand.", style: styles.good)
 }
 
 fn story(now: Matching, student: StudentId) {
@@ -77,7 +75,7 @@ fn story(now: Matching, student: StudentId) {
     ui.label(ordinal(choice), style: style, width: :fixed(4))
     ui.column(width: :fill, () => {
       ui.text(
-        "{project_name(now.course, wish)} · {ranking(wish.rank)} by {supervisor_name(now.course, wish)}",
+        "{now.course.project_name(wish.project)} · {ranking(wish.rank)} by {now.course.supervisor_name_for(wish.project)}",
         style: style,
       )
       if missed.get(choice) is some(miss) {
@@ -94,7 +92,7 @@ fn story(now: Matching, student: StudentId) {
 fn explain(now: Matching, miss: Miss) {
   limit = limit_name(now.course, miss.wish, miss.limit)
   if miss.was_displaced {
-    rival = student_name(now.course, now.log[miss.log_position].wish)
+    rival = now.course.student_name(now.log[miss.log_position].wish.student)
     ui.text("Displaced by {rival} in round {miss.round}, under {limit}.", style: styles.notable)
   } else {
     ui.text("Refused in round {miss.round} by {limit}.", style: styles.bad)
@@ -117,5 +115,5 @@ fn obstacle_now(now: Matching, miss: Miss) -> Text {
 fn who_fills(now: Matching, wish: Wish, limit: Limit) -> Text {
   rivals = now.holders(owner_of(now.course, wish, limit))
   if rivals.is_empty() { return "There are no places." }
-  "Ahead: {rivals.map(held => student_name(now.course, held)).join(", ")}."
+  "Ahead: {rivals.map(held => now.course.student_name(held.student)).join(", ")}."
 }

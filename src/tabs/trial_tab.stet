@@ -64,7 +64,7 @@ fn added_places(edit app: App) {
       (row, column) => {
         move = moves[row]
         match column {
-          0 => ui.label(app.course().students[move.student].name)
+          0 => ui.label(app.course().student_name(move.student))
           1 if move.is_gain() => ui.label("better", style: styles.good)
           1 => ui.label("worse", style: styles.bad)
           2 => ui.label(wording.place(app.course(), move.from))
