@@ -4,9 +4,10 @@ import ./allocation { Allocation, PlaceByHand, set_aside_of, standing_of }
 import ./course { Course, Owner, ProjectId, StudentId }
 import ./matching { Matching, steps_lead_to_the_end }
 import ./names
+import ./notices
 import ./timeline { Timeline }
 import ./trial { Addition, Move }
-import ./wording { brief }
+import ./warnings
 
 // The latest application is cut short if it would leave the tab fewer than `min_rows`.
 pub table Tab | key: Char | title: Str | min_rows: Size | keys: Str {
@@ -31,7 +32,8 @@ pub type Mode =
 pub type App {
   pub readonly as_loaded: Frozen<Matching>,  // The result without any added places.
   pub timeline: Timeline,
-  // in order, whether or not they stand
+
+  // In the order given, whether or not they stand.
   pub readonly all_by_hand: List<PlaceByHand> = [],
   pub has_unsaved_by_hand: Bool = false,  // since loading or the last save
   pub followed: StudentId?,               // This is none only if there are no students.
@@ -57,48 +59,8 @@ pub fn App.new(take course: Course, take all_by_hand: List<PlaceByHand> = []) ->
 
   followed: StudentId? = if course.students.is_empty() { none } else { 0 }
   timeline = Timeline.new(Frozen.of(course))
-  notice = warnings(Allocation.new(timeline.whole, all_by_hand))
+  notice = warnings.at_start(Allocation.new(timeline.whole, all_by_hand))
   App { as_loaded: timeline.whole, timeline, all_by_hand, followed, notice }
-}
-
-fn warnings(allocation: Allocation) -> Text {
-  lines_of([
-    set_aside_warning(allocation),
-    no_wishes_warning(allocation),
-    unranked_warning(allocation.matching.course),
-  ])
-}
-
-fn lines_of(texts: [Text]) -> Text { texts.filter(text => not text.is_empty()).join("\n") }
-
-// The warnings may have five names between them, and all have to fit on the first screen.
-fn in_warning(name: Str) -> Text { unicode.truncate(name, 40) }
-
-fn set_aside_warning(allocation: Allocation) -> Text {
-  if allocation.set_aside.is_empty() { return "" }
-  "{wording.set_aside_count(allocation.set_aside.size)}. The Trial tab says why."
-}
-
-// A row that's typed with another separator is read as one long name, which she'll see here.
-fn no_wishes_warning(allocation: Allocation) -> Text {
-  course = allocation.matching.course
-  without = course.students.filter(student => student.wishes.is_empty())
-  if without.is_empty() { return "" }
-  examples = without.first_items(3).map(student => "\"{in_warning(student.name)}\"").join(", ")
-  more = if without.size > 3 { " and others" } else { "" }
-  has_place =
-    allocation.standing_by_hand.any(place => course.students[place.student].wishes.is_empty())
-  source = if has_place { " from the matching" } else { "" }
-  "{without.size.with_noun("student has", "students have")} no wishes ({examples}{more}), and will get no place{source}."
-}
-
-// The order of the class list can decide these wishes, which she may not have meant it to.
-fn unranked_warning(course: Course) -> Text {
-  unranked = course.students.flat_map(student => student.wishes.filter(wish => wish.rank is none))
-  first = unranked.first() else return ""
-  supervisor = in_warning(course.supervisor_name_for(first.project))
-  example = "{supervisor} didn't rank {in_warning(course.student_name(first.student))}"
-  "{unranked.size.with_noun("wish has", "wishes have")} no rank ({example}). Unranked students come last, in the order of students.csv."
 }
 
 // The course with any added places.
@@ -145,7 +107,7 @@ pub fn App.listed_students(self) -> List<StudentId> {
 pub fn App.toggle_left_out(edit self) {
   left_out = @timeline.whole.unplaced()
   if left_out.is_empty() {
-    @notice = "The matching leaves nobody out."
+    @notice = notices.nobody_left_out
     return
   }
 
@@ -172,14 +134,12 @@ pub fn students_named(course: Course, typed: Str) -> List<StudentId> {
 // Offers the projects that have room, or says why the student can't be given one.
 pub fn App.offer_places(edit self, student: StudentId) {
   course = @timeline.whole.course
-  name = brief(course.student_name(student))
   if @timeline.whole.place_of(student) is some(wish) {
-    @notice =
-      "{name} has a matched place in the end, on {brief(course.project_name(wish.project))}."
+    @notice = notices.already_matched(course, wish)
   } else if @all_by_hand.any(place => place.student == student) {
-    @notice = "{name} already has a place by hand. Press x to take it back."
+    @notice = notices.already_by_hand(course, student)
   } else if @allocation().offers().is_empty() {
-    @notice = "Nothing has room under both its own and its supervisor's limit."
+    @notice = notices.nothing_to_offer
   } else {
     @timeline.go_to_end()
     @mode = :offering(student, 0)
@@ -191,35 +151,29 @@ pub fn App.give(edit self, student: StudentId, project: ProjectId) {
   claim @all_by_hand == old @all_by_hand + [PlaceByHand { student, project }]
   claim identical(@timeline, old @timeline)
 
-  @all_by_hand.push(PlaceByHand { student, project })
+  place = PlaceByHand { student, project }
+  @all_by_hand.push(place)
   @has_unsaved_by_hand = true
-  name = brief(@course().student_name(student))
-  @notice = "{name} has {brief(@course().project_name(project))}, by hand."
+  @notice = notices.given(@course(), place)
 }
 
 pub fn App.take_back(edit self, student: StudentId) {
   claim @all_by_hand == (old @all_by_hand).filter(place => place.student != student)
   claim identical(@timeline, old @timeline)
 
-  name = brief(@course().student_name(student))
-  at = @all_by_hand.find_where(place => place.student == student) else {
-    @notice = "{name} has no place by hand to take back."
+  taken = @all_by_hand.first_where(place => place.student == student) else {
+    @notice = notices.nothing_to_take_back(@course(), student)
     return
   }
 
-  title = brief(@course().project_name(@all_by_hand[at].project))
-  @notice = "{name}'s place by hand on {title} is taken back."
-  was_set_aside = @allocation().set_aside
+  were_set_aside = @allocation().set_aside.map(aside => aside.place.student)
   @all_by_hand.retain(place => place.student != student)
   @has_unsaved_by_hand = true
 
   // The room that it leaves may go to a place that was set aside.
   allocation = @allocation()
-  for aside in was_set_aside {
-    if allocation.by_hand_for(aside.place.student) is not none {
-      @notice.add(" {brief(@course().student_name(aside.place.student))}'s now stands.")
-    }
-  }
+  now_standing = were_set_aside.filter(other => allocation.by_hand_for(other) is not none)
+  @notice = notices.taken_back(@course(), taken, now_standing)
 }
 
 pub fn App.add_place(edit self, owner: Owner) {
@@ -233,7 +187,7 @@ pub fn App.add_place(edit self, owner: Owner) {
 
   limit = @course().limit_of(owner)
   if limit >= @course().students.size {
-    @notice = "{brief(@course().name_of(owner))} already has room for the whole class."
+    @notice = notices.has_room_for_all(@course(), owner)
   } else {
     @try_limit(owner, limit + 1)
   }
@@ -249,7 +203,7 @@ pub fn App.remove_place(edit self, owner: Owner) {
   }
 
   if @added_to(owner) == 0 {
-    @notice = "{brief(@course().name_of(owner))} has no added place to take away."
+    @notice = notices.nothing_to_remove(@course(), owner)
   } else {
     @try_limit(owner, @course().limit_of(owner) - 1)
   }
@@ -282,21 +236,5 @@ fn App.rerun(edit self, course: Frozen<Course>) {
   @timeline = Timeline.new(course)
   @timeline.go_to_end()
   @keep_followed_listed()
-  @notice = lines_of([@trial_result(), set_aside_warning(@allocation())])
-}
-
-fn App.trial_result(self) -> Text {
-  added = @additions()
-  if added.is_empty() { return "The limits are as they were loaded." }
-
-  moves = @moves()
-  overall = "With {wording.brief_additions(@course(), added)}: {trial.summary(moves)}"
-  student = @followed else return overall
-  if moves.is_empty() { return overall }
-
-  name = brief(@course().student_name(student))
-  move =
-    moves.first_where(each => each.student == student) else return "{overall} {name} doesn't move."
-  (from, to) = (wording.place(@course(), move.from), wording.place(@course(), move.to))
-  "{overall} {name}: {brief(from)} → {brief(to)}."
+  @notice = notices.after_trial(@as_loaded, @allocation(), @followed)
 }

@@ -66,9 +66,3 @@ pub fn moves(before: Matching, after: Matching) -> List<Move> {
 
   found
 }
-
-pub fn summary(found: [Move]) -> Text {
-  if found.is_empty() { return "Nobody moves." }
-  gains = found.count(move => move.is_gain())
-  "{gains} better off, {found.size - gains} worse off."
-}

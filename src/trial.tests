@@ -1,4 +1,5 @@
 import ./sheets
+import ./wording
 
 test "an added place can leave another student worse off" {
   loaded = sheets.parse(
@@ -12,7 +13,7 @@ test "an added place can leave another student worse off" {
   expect additions(loaded, tried) == [Addition { owner: :project(0), places: 1 }]
   found = moves(Matching.finished(Frozen.of(loaded)), Matching.finished(Frozen.of(tried)))
   expect found.map(move => (move.student, move.is_gain())) == [(1, true), (2, false)]
-  expect summary(found) == "1 better off, 1 worse off."
+  expect wording.moves_summary(found) == "1 better off, 1 worse off."
 }
 
 test "a move to a later choice is a loss" {

@@ -4,6 +4,7 @@ import extra/tui { Run }
 import ./app { App, Search, Tab, students_named }
 import ./course { StudentId }
 import ./letters
+import ./notices
 import ./saving
 import ./styles
 import ./tabs/log_tab
@@ -208,12 +209,12 @@ fn save(edit app: App, folder: Path) {
 
   app.mode = :browsing
   name = saving.save(folder, app.allocation(), app.as_loaded.course) catch e {
-    app.notice = "The save failed: {e}"
+    app.notice = notices.save_failed("{e}")
     return
   }
 
   app.has_unsaved_by_hand = false
-  app.notice = "Saved the final allocation and each person's explanation in the folder {name}, beside the sheets."
+  app.notice = notices.saved(name)
 }
 
 fn progress(app: App) -> Text {

@@ -4,7 +4,7 @@ import ./allocation { SetAside }
 import ./course { Course, Limits, Wish }
 import ./matching { Application }
 import ./roster { Limit }
-import ./trial { Addition }
+import ./trial { Addition, Move }
 
 // Counts from 0, as choices and ranks do.
 pub fn ordinal(position: Size) -> Text {
@@ -29,6 +29,9 @@ test ordinal {
   20  => "21st"
   112 => "113th"
 }
+
+// One under another, without those that are empty.
+pub fn lines_of(texts: [Text]) -> Text { texts.filter(text => not text.is_empty()).join("\n") }
 
 pub fn ranking(rank: Size?) -> Text {
   if rank is some(position) { "ranked {ordinal(position)}" } else { "not ranked" }
@@ -56,6 +59,12 @@ pub fn brief_additions(course: Course, added: [Addition]) -> Text {
   listed = additions(course, added)
   if unicode.display_width(listed) <= max_brief_columns { return listed }
   added.sum(addition => addition.places).with_noun("extra place", "extra places")
+}
+
+pub fn moves_summary(moves: [Move]) -> Text {
+  if moves.is_empty() { return "Nobody moves." }
+  gains = moves.count(move => move.is_gain())
+  "{gains} better off, {moves.size - gains} worse off."
 }
 
 pub fn set_aside_count(count: Size) -> Text {

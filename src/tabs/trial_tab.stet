@@ -4,7 +4,6 @@ import extra/term_ui as ui
 import ../allocation { SetAside }
 import ../app { App }
 import ../styles
-import ../trial
 import ../wording
 
 const columns = [
@@ -48,7 +47,7 @@ fn added_places(edit app: App) {
 
   moves = app.moves()
   ui.text(
-    "Added: {wording.brief_additions(app.course(), added)}. {trial.summary(moves)}",
+    "Added: {wording.brief_additions(app.course(), added)}. {wording.moves_summary(moves)}",
     style: styles.strong,
   )
   if moves.is_empty() { return }
