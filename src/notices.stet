@@ -2,17 +2,22 @@
 import ./allocation { Allocation, PlaceByHand }
 import ./course { Course, Owner, ProjectId, StudentId, Wish }
 import ./matching { Matching }
+import ./space { cut }
 import ./trial
 import ./warnings
-import ./wording { brief, lines_of }
+import ./wording { lines_of }
 
 pub const nobody_left_out = "The matching leaves nobody out."
 
 pub const nothing_to_offer = "Nothing has room under both its own and its supervisor's limit."
 
-fn name_of(course: Course, student: StudentId) -> Text { brief(course.student_name(student)) }
+fn name_of(course: Course, student: StudentId) -> Text {
+  cut(course.student_name(student), :in_sentence)
+}
 
-fn title_of(course: Course, project: ProjectId) -> Text { brief(course.project_name(project)) }
+fn title_of(course: Course, project: ProjectId) -> Text {
+  cut(course.project_name(project), :in_sentence)
+}
 
 pub fn already_matched(course: Course, wish: Wish) -> Text {
   "{name_of(course, wish.student)} has a matched place in the end, on {title_of(course, wish.project)}."
@@ -39,11 +44,11 @@ pub fn taken_back(course: Course, place: PlaceByHand, now_standing: [StudentId])
 }
 
 pub fn has_room_for_all(course: Course, owner: Owner) -> Text {
-  "{brief(course.name_of(owner))} already has room for the whole class."
+  "{cut(course.name_of(owner), :in_sentence)} already has room for the whole class."
 }
 
 pub fn nothing_to_remove(course: Course, owner: Owner) -> Text {
-  "{brief(course.name_of(owner))} has no added place to take away."
+  "{cut(course.name_of(owner), :in_sentence)} has no added place to take away."
 }
 
 // What the added places change, for the class and for the followed student.
@@ -57,7 +62,7 @@ fn trial_result(loaded: Matching, tried: Matching, followed: StudentId?) -> Text
   if added.is_empty() { return "The limits are as they were loaded." }
 
   moves = trial.moves(loaded, tried)
-  overall = "With {wording.brief_additions(course, added)}: {wording.moves_summary(moves)}"
+  overall = "With {wording.additions_or_count(course, added)}: {wording.moves_summary(moves)}"
   student = followed else return overall
   if moves.is_empty() { return overall }
 
@@ -65,7 +70,7 @@ fn trial_result(loaded: Matching, tried: Matching, followed: StudentId?) -> Text
   move =
     moves.first_where(each => each.student == student) else return "{overall} {name} doesn't move."
   (from, to) = (wording.place(course, move.from), wording.place(course, move.to))
-  "{overall} {name}: {brief(from)} → {brief(to)}."
+  "{overall} {name}: {cut(from, :in_sentence)} → {cut(to, :in_sentence)}."
 }
 
 pub fn saved(folder_name: Str) -> Text {

@@ -167,7 +167,7 @@ fn save_dialog(edit app: App, folder: Path) {
     "Save with the added places?"
   }
 
-  var items = set_aside.map(aside => wording.set_aside(app.course(), aside))
+  var items = set_aside.map(aside => wording.set_aside(app.course(), aside, :unlimited))
   if not added.is_empty() { items.insert(0, wording.additions(app.course(), added)) }
 
   ui.dialog("save", title, gap: 1, () => {

@@ -1,15 +1,12 @@
 // What the first screen says about sheets that load, but may not be what the coordinator meant.
-import unicode
 import ./allocation { Allocation }
 import ./course { Course }
+import ./space { cut }
 import ./wording { lines_of }
 
 pub fn at_start(allocation: Allocation) -> Text {
   lines_of([set_aside(allocation), no_wishes(allocation), unranked(allocation.matching.course)])
 }
-
-// The warnings may have five names between them, and all have to fit on the first screen.
-fn in_warning(name: Str) -> Text { unicode.truncate(name, 40) }
 
 pub fn set_aside(allocation: Allocation) -> Text {
   if allocation.set_aside.is_empty() { return "" }
@@ -21,7 +18,8 @@ fn no_wishes(allocation: Allocation) -> Text {
   course = allocation.matching.course
   without = course.students.filter(student => student.wishes.is_empty())
   if without.is_empty() { return "" }
-  examples = without.first_items(3).map(student => "\"{in_warning(student.name)}\"").join(", ")
+  examples =
+    without.first_items(3).map(student => "\"{cut(student.name, :in_warning)}\"").join(", ")
   more = if without.size > 3 { " and others" } else { "" }
   has_place =
     allocation.standing_by_hand.any(place => course.students[place.student].wishes.is_empty())
@@ -33,7 +31,7 @@ fn no_wishes(allocation: Allocation) -> Text {
 fn unranked(course: Course) -> Text {
   wishes = course.students.flat_map(student => student.wishes.filter(wish => wish.rank is none))
   first = wishes.first() else return ""
-  supervisor = in_warning(course.supervisor_name_for(first.project))
-  example = "{supervisor} didn't rank {in_warning(course.student_name(first.student))}"
+  supervisor = cut(course.supervisor_name_for(first.project), :in_warning)
+  example = "{supervisor} didn't rank {cut(course.student_name(first.student), :in_warning)}"
   "{wishes.size.with_noun("wish has", "wishes have")} no rank ({example}). Unranked students come last, in the order of students.csv."
 }

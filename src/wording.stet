@@ -1,9 +1,9 @@
 // Phrases about wishes, limits and applications.
-import unicode
 import ./allocation { SetAside }
 import ./course { Course, Limits, Wish }
 import ./matching { Application }
 import ./roster { Limit }
+import ./space { Space, cut, fits }
 import ./trial { Addition, Move }
 
 // Counts from 0, as choices and ranks do.
@@ -45,19 +45,13 @@ pub fn place(course: Course, held: Wish?) -> Text {
   }
 }
 
-// A name or a title in a sentence that can't be scrolled, where it mustn't crowd out the rest.
-pub fn brief(name: Str) -> Text { unicode.truncate(name, 80) }
-
 pub fn additions(course: Course, added: [Addition]) -> Text {
   added.map(addition => "{course.name_of(addition.owner)} +{addition.places}").join(", ")
 }
 
-// A longer list would crowd out the result that it introduces.
-const max_brief_columns = 120
-
-pub fn brief_additions(course: Course, added: [Addition]) -> Text {
+pub fn additions_or_count(course: Course, added: [Addition]) -> Text {
   listed = additions(course, added)
-  if unicode.display_width(listed) <= max_brief_columns { return listed }
+  if fits(listed, :for_additions) { return listed }
   added.sum(addition => addition.places).with_noun("extra place", "extra places")
 }
 
@@ -71,13 +65,9 @@ pub fn set_aside_count(count: Size) -> Text {
   "{count.with_noun("place by hand is", "places by hand are")} set aside"
 }
 
-pub fn set_aside(course: Course, aside: SetAside, is_brief: Bool = false) -> Text {
-  (student, project) =
-    (course.student_name(aside.place.student), course.project_name(aside.place.project))
-  if is_brief {
-    return "{brief(student)}, {brief(project)}: {aside.obstacle.reason}"
-  }
-
+pub fn set_aside(course: Course, aside: SetAside, each_name: Space) -> Text {
+  student = cut(course.student_name(aside.place.student), each_name)
+  project = cut(course.project_name(aside.place.project), each_name)
   "{student}, {project}: {aside.obstacle.reason}"
 }
 

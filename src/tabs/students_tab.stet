@@ -7,8 +7,9 @@ import ../course { StudentId, Wish }
 import ../matching { Matching, owner_of }
 import ../misses { Miss }
 import ../roster { Limit }
+import ../space { cut }
 import ../styles
-import ../wording { brief, limit_name, ordinal, ranking }
+import ../wording { limit_name, ordinal, ranking }
 
 pub fn show(edit app: App) {
   student = app.followed
@@ -49,15 +50,17 @@ fn class_row(shown: Allocation, student: StudentId) {
 fn place_by_hand(shown: Allocation, student: StudentId) {
   course = shown.matching.course
   if shown.set_aside.first_where(each => each.place.student == student) is some(aside) {
+    title = cut(course.project_name(aside.place.project), :in_sentence)
     return ui.text(
-      "A place by hand on {brief(course.project_name(aside.place.project))} is set aside: {aside.obstacle.reason}.",
+      "A place by hand on {title} is set aside: {aside.obstacle.reason}.",
       style: styles.notable,
     )
   }
 
   project = shown.by_hand_for(student) else return
-  (title, supervisor) = (course.project_name(project), course.supervisor_name_for(project))
-  ui.text("Has {brief(title)}, with {brief(supervisor)}, by hand.", style: styles.good)
+  title = cut(course.project_name(project), :in_sentence)
+  supervisor = cut(course.supervisor_name_for(project), :in_sentence)
+  ui.text("Has {title}, with {supervisor}, by hand.", style: styles.good)
 }
 
 fn story(now: Matching, student: StudentId) {

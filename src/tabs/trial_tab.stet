@@ -31,7 +31,7 @@ pub fn show(edit app: App) {
 
 fn set_aside_list(edit app: App, set_aside: [SetAside]) {
   app.selected_set_aside = ui.list("set aside", set_aside.size, app.selected_set_aside, row => {
-    ui.text(wording.set_aside(app.course(), set_aside[row], is_brief: true))
+    ui.text(wording.set_aside(app.course(), set_aside[row], :in_sentence))
   })
 
   if ui.is_pressed(:enter) { app.follow(set_aside[app.selected_set_aside].place.student) }
@@ -47,7 +47,7 @@ fn added_places(edit app: App) {
 
   moves = app.moves()
   ui.text(
-    "Added: {wording.brief_additions(app.course(), added)}. {wording.moves_summary(moves)}",
+    "Added: {wording.additions_or_count(app.course(), added)}. {wording.moves_summary(moves)}",
     style: styles.strong,
   )
   if moves.is_empty() { return }
