@@ -1,11 +1,12 @@
 // What surrounds the tabs, and the keys that work everywhere.
 import extra/term_ui as ui
 import extra/tui { Run }
-import ./app { App, Search, Tab, students_named }
-import ./course { StudentId }
-import ./letters
-import ./notices
-import ./saving
+import ./app { App, Search, Tab }
+import ./dialogs/find_dialog
+import ./dialogs/offer_dialog
+import ./dialogs/quit_dialog
+import ./dialogs/save_dialog
+import ./explanation
 import ./styles
 import ./tabs/log_tab
 import ./tabs/places_tab
@@ -24,15 +25,15 @@ pub fn show(edit app: App, folder: Path) {
     :browsing => browse(edit app, folder)
     :confirming_save => {
       browse(edit app, folder)
-      save_dialog(edit app, folder)
+      save_dialog.show(edit app, folder)
     }
     :confirming_quit => {
       browse(edit app, folder)
-      quit_dialog(edit app)
+      quit_dialog.show(edit app)
     }
     :finding(_) => {
       browse(edit app, folder)
-      find_dialog(edit app)
+      find_dialog.show(edit app)
     }
     :listing_holders(owner) => {
       browse(edit app, folder)
@@ -40,33 +41,9 @@ pub fn show(edit app: App, folder: Path) {
     }
     :offering(student, selected) => {
       browse(edit app, folder)
-      offer_dialog(edit app, student, selected)
+      offer_dialog.show(edit app, student, selected)
     }
-    :reading_letter => letter(edit app)
-  }
-}
-
-// This fills the screen, so that it can be turned toward the student without showing anyone else.
-fn letter(edit app: App) {
-  claim before ui.text(content, _, _, _) {
-    old app.followed is some(student)
-      and content == letters.for_student((old app).allocation(), student)
-  }
-
-  student = app.followed else panic("a letter is opened only for a followed student")
-  title = if app.additions().is_empty() {
-    "Explanation"
-  } else {
-    "Explanation, with the trial's added places"
-  }
-
-  ui.panel(title, padding: (1, 0), () => {
-    ui.scroll("letter", () => ui.text(letters.for_student(app.allocation(), student)))
-  })
-
-  ui.label(" ↑↓ scroll  Esc back", style: styles.muted)
-  if ui.is_pressed(:escape) or ui.is_pressed(:char('l')) or ui.is_pressed(:char('q')) {
-    app.mode = :browsing
+    :reading_letter => explanation.show(edit app)
   }
 }
 
@@ -94,11 +71,7 @@ fn browse(edit app: App, folder: Path) {
   stepping_keys(edit app)
   if app.followed is not none and ui.is_pressed(:char('l')) { app.mode = :reading_letter }
   if ui.is_pressed(:char('/')) { app.mode = :finding(Search {}) }
-  if ui.is_pressed(:char('s')) {
-    is_plain = app.additions().is_empty() and app.allocation().set_aside.is_empty()
-    if is_plain { save(edit app, folder) } else { app.mode = :confirming_save }
-  }
-
+  if ui.is_pressed(:char('s')) { save_dialog.save_or_ask(edit app, folder) }
   if app.followed is some(student) {
     if ui.is_pressed(:char('g')) { app.offer_places(student) }
     if ui.is_pressed(:char('x')) { app.take_back(student) }
@@ -106,115 +79,7 @@ fn browse(edit app: App, folder: Path) {
 
   if ui.is_pressed(:char('o')) { app.toggle_left_out() }
   if ui.is_pressed(:char('u')) { app.undo_additions() }
-  if ui.is_pressed(:char('q')) {
-    if app.has_unsaved_by_hand { app.mode = :confirming_quit } else { ui.quit() }
-  }
-}
-
-fn find_dialog(edit app: App) {
-  ui.dialog("find", "Follow which student?", () => {
-    course = app.as_loaded.course
-    :finding(search) = edit app.mode else return
-    is_chosen = ui.text_input("name", edit search.typed, placeholder: "part of a name")
-    found = students_named(course, search.typed)
-    if ui.has_changed("typed", search.typed) { search.selected = 0 }
-    search.selected = ui.list(
-      "found",
-      found.size,
-      search.selected,
-      takes_focus: false,
-      height: :fixed(8),
-      row => ui.label(course.student_name(found[row])),
-    )
-
-    if is_chosen and found.get(search.selected) is some(student) {
-      app.follow(student)
-      app.mode = :browsing
-    }
-
-    if ui.is_pressed(:escape) { app.mode = :browsing }
-  })
-}
-
-fn offer_dialog(edit app: App, student: StudentId, selected: Size) {
-  course = app.timeline.whole.course
-  offers = app.allocation().offers()
-  ui.dialog("offers", "Give {course.student_name(student)} a place", width: :percent(90), () => {
-    chosen = ui.list("offers", offers.size, selected, height: :at_most(12), row => {
-      offer = offers[row]
-      supervisor = course.supervisor_name_for(offer.project)
-      ui.text("{course.project_name(offer.project)}, with {supervisor}, can take {offer.room} more")
-    })
-
-    ui.label("↑↓ choose  Enter give  Esc cancel", style: styles.muted)
-    if chosen != selected { app.mode = :offering(student, chosen) }
-    if ui.is_pressed(:enter) {
-      // allow(slow-guard): it runs once for each place that she gives.
-      app.give(student, offers[chosen].project)
-      app.mode = :browsing
-    }
-
-    if ui.is_pressed(:escape) { app.mode = :browsing }
-  })
-}
-
-// A place that was only being tried shouldn't be given away by accident, nor one by hand be lost.
-fn save_dialog(edit app: App, folder: Path) {
-  (added, set_aside) = (app.additions(), app.allocation().set_aside)
-  title = if added.is_empty() {
-    "Save without what's set aside?"
-  } else {
-    "Save with the added places?"
-  }
-
-  var items = set_aside.map(aside => wording.set_aside(app.course(), aside, :unlimited))
-  if not added.is_empty() { items.insert(0, wording.additions(app.course(), added)) }
-
-  ui.dialog("save", title, gap: 1, () => {
-    if not added.is_empty() {
-      ui.text("The allocation and the explanations will count on them.")
-      ui.text("They're forgotten when you quit. To keep them, raise these limits in the sheets.")
-    }
-
-    if not set_aside.is_empty() {
-      ui.text("{wording.set_aside_count(set_aside.size)}, and won't be saved.")
-    }
-
-    ui.scroll_list("items", items.size, height: :at_most(10), row => {
-      ui.text(items[row], style: styles.notable)
-    })
-
-    if ui.is_pressed(:char('y'), help: "save") { save(edit app, folder) }
-    if ui.is_pressed(:char('n'), help: "go back") or ui.is_pressed(:escape) { app.mode = :browsing }
-    ui.key_help()
-  })
-}
-
-fn quit_dialog(edit app: App) {
-  ui.dialog("quit", "Quit without saving?", gap: 1, () => {
-    ui.text("Your changes to the places by hand will be lost.")
-    if ui.is_pressed(:char('y'), help: "quit") { ui.quit() }
-    if ui.is_pressed(:char('n'), help: "go back") or ui.is_pressed(:escape) { app.mode = :browsing }
-    ui.key_help()
-  })
-}
-
-fn save(edit app: App, folder: Path) {
-  // What's saved is the run on the screen, with any added places and places by hand.
-  claim before saving.save(_, allocation, loaded) {
-    identical(allocation.matching, old app.timeline.whole)
-      and identical(allocation, (old app).allocation())
-      and loaded == old app.as_loaded.course.value
-  }
-
-  app.mode = :browsing
-  name = saving.save(folder, app.allocation(), app.as_loaded.course) catch e {
-    app.notice = notices.save_failed("{e}")
-    return
-  }
-
-  app.has_unsaved_by_hand = false
-  app.notice = notices.saved(name)
+  if ui.is_pressed(:char('q')) { quit_dialog.quit_or_ask(edit app) }
 }
 
 fn progress(app: App) -> Text {
