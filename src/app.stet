@@ -9,12 +9,11 @@ import ./timeline { Timeline }
 import ./trial { Addition, Move }
 import ./warnings
 
-// The latest application is cut short if it would leave the tab fewer than `min_rows`.
-pub table Tab | key: Char | title: Str | min_rows: Size | keys: Str {
-  students    | '1'       | "Students" | 10             | "↑↓ follow  Tab other panel"
-  places      | '2'       | "Places"   | 8              | "+/- try a place  Enter holders"
-  log         | '3'       | "Log"      | 8              | "↑↓ go to"
-  trial       | '4'       | "Trial"    | 13             | "Enter follow  u undo added"
+pub table Tab | key: Char | title: Str | keys: Str {
+  students    | '1'       | "Students" | "↑↓ follow  Tab other panel"
+  places      | '2'       | "Places"   | "+/- try a place  Enter holders"
+  log         | '3'       | "Log"      | "↑↓ go to"
+  trial       | '4'       | "Trial"    | "Enter follow  u undo added"
 }
 
 pub data Search { typed: Text = "", selected: Size = 0 }

@@ -8,6 +8,7 @@ import ./dialogs/quit_dialog
 import ./dialogs/save_dialog
 import ./explanation
 import ./keys
+import ./layout { ApplicationRows }
 import ./styles
 import ./tabs/log_tab
 import ./tabs/places_tab
@@ -37,7 +38,7 @@ fn frame(edit app: App) {
   ui.row(gap: 2, padding: (1, 0), () => {
     ui.label("Why I Missed My Project", style: styles.strong)
     if not app.additions().is_empty() { ui.label("TRIAL", style: styles.notable) }
-    ui.label(progress(app), align: :right, width: :fill)
+    ui.label(position(app), align: :right, width: :fill)
   })
 
   tab_bar(app)
@@ -50,12 +51,12 @@ fn frame(edit app: App) {
     }
 
     last = footer(app)
-    latest_application(app, rows - app.tab.min_rows - tui.wrap([last], max(columns - 2, 1)).size)
+    latest_application(app, layout.application_rows(app.tab, last, columns, rows))
     ui.column(padding: (1, 0), () => ui.text(last.text, style: last.style))
   })
 }
 
-fn progress(app: App) -> Text {
+fn position(app: App) -> Text {
   timeline = app.timeline
   whole = timeline.whole
   if timeline.is_at_end() {
@@ -87,20 +88,17 @@ fn tab_bar(app: App) {
   })
 }
 
-// The panel grows past its usual height only into `spare_rows`, which include its border.
-fn latest_application(app: App, spare_rows: Int) {
-  rows = max(spare_rows - 2, 3)
+fn latest_application(app: App, rows: ApplicationRows) {
   ui.panel("Latest application", () => ui.row(() => {
-    // This margin holds the panel at its usual height, so the tab above doesn't jump at each step.
-    ui.column(width: :fixed(1), height: :fixed(3), () => {})
-    ui.column(width: :fill, height: :at_most(rows), () => narrate(app, rows))
+    // This margin holds the panel at its usual height.
+    ui.column(width: :fixed(1), height: :fixed(layout.usual_application_rows), () => {})
+    ui.column(width: :fill, height: :at_most(rows.total), () => narrate(app, rows))
   }))
 }
 
-fn narrate(app: App, rows: Size) {
+fn narrate(app: App, rows: ApplicationRows) {
   if app.timeline.now.log.last() is some(latest) {
-    // However long the title is, this leaves some rows for the result.
-    ui.column(height: :at_most(rows - rows / 3), () => {
+    ui.column(height: :at_most(rows.for_wish), () => {
       ui.text(wording.application_made(app.course(), latest.wish))
     })
 
