@@ -2,7 +2,7 @@
 import ./allocation { PlaceByHand }
 import ./course { Course, Entry, Project, Supervisor }
 import ./screens { Change, Changes, Screen, down, how_to_keep, keys_for, left, opening }
-import ./sheets
+import ./sheets/course_sheets
 import ./wording
 import ./worlds {
   ByHandDraw, Tail, TitleWords, World, all_closed, by_hand_in, course_of, places_of,
@@ -73,7 +73,7 @@ const long_title = "River Sensors for Early Warning of Flash Floods in Upland Ca
 
 test "a long title doesn't hide who moves, what's set aside or the chosen limit" {
   title = each(long_title, "{long_title} ".repeat(4).first_bytes(400))
-  course = sheets.parse(
+  course = course_sheets.parse(
     worlds.example_supervisors,
     worlds.example_projects.replace("River Sensors", title),
     worlds.example_students.replace("River Sensors", title),
@@ -167,7 +167,7 @@ test "however long the names are, each list and table shows its chosen row" (
 
 test "each tab shows its chosen row with moves between long titles, and places set aside" {
   set_time_limit(120s)
-  plain = sheets.parse(
+  plain = course_sheets.parse(
     "supervisor,limit\nDr 0,3,Qadir,Xenia,Yusuf\nDr 1,0",
     "project,supervisor,limit\nTopic 0,Dr 0,0\nTopic 1,Dr 0,1\nTopic 2,Dr 0,1\nTopic 3,Dr 1,0",
     "student\nQadir,Topic 3,Topic 0,Topic 1\nYusuf,Topic 2\nXenia,Topic 3,Topic 2\nZelda\nWanjiru",

@@ -1,6 +1,6 @@
 import ./allocation { PlaceByHand }
 import ./course { Entry, Project, Supervisor }
-import ./sheets
+import ./sheets/course_sheets
 import ./worlds {
   ByHandDraw, World, allocation_of, course_of, crowded, delayed, example, places_of, roomy,
   unwanted, vacated,
@@ -72,7 +72,7 @@ test "a project that was full and ended up empty is accounted for" {
 
 test "a limit of 0, a missing rank and an empty list aren't blamed on better students" {
   allocation = allocation_of(
-    sheets.parse(
+    course_sheets.parse(
       "supervisor,limit\nDr Ng,1\nDr Oz,0",
       "project,supervisor,limit\nMaps,Dr Ng,1\nBees,Dr Ng,0\nAnts,Dr Oz,1",
       "student\nAnn,Maps\nBo,Bees,Ants,Maps\nCy",
@@ -206,12 +206,12 @@ test "a place by hand changes only its own student's letter, and only if it stan
 }
 
 test "a supervisor's letter reads as if those who were placed by hand had been matched" {
-  two_matched = sheets.parse(
+  two_matched = course_sheets.parse(
     "supervisor,limit\nDr Ng,4,Di,Bo",
     "project,supervisor,limit\nMaps,Dr Ng,4",
     "student\nAnn\nBo,Maps\nCy,Maps\nDi",
   )
-  all_matched = sheets.parse(
+  all_matched = course_sheets.parse(
     "supervisor,limit\nDr Ng,4,Di,Bo",
     "project,supervisor,limit\nMaps,Dr Ng,4",
     "student\nAnn,Maps\nBo,Maps\nCy,Maps\nDi,Maps",

@@ -11,7 +11,8 @@ import extra/term_ui as ui
 import ./app { App }
 import ./links
 import ./saving
-import ./sheets { Sheet }
+import ./sheets/course_sheets
+import ./sheets/rows { Invalid, Sheet }
 import ./view
 
 // The only way to change a file is to save a new folder whole.
@@ -40,27 +41,27 @@ const time_to_stop = 5s
 
 type LinkedOutside { sheet: Sheet }
 
-fn read_sheet(folder: Path, sheet: Sheet) -> Text {
+fn read_file(folder: Path, sheet: Sheet) -> Text {
   if links.leads_outside(folder, sheet.file) { fail LinkedOutside { sheet } }
   io.read_text("{folder}/{sheet.file}")
 }
 
 fn load(folder: Path) -> App {
-  course = sheets.parse(
-    read_sheet(folder, :supervisors),
-    read_sheet(folder, :projects),
-    read_sheet(folder, :students),
+  course = course_sheets.parse(
+    read_file(folder, :supervisors),
+    read_file(folder, :projects),
+    read_file(folder, :students),
   )
 
-  by_hand_csv = read_sheet(folder, :by_hand) catch io.Error { reason: :missing, .. } {
+  by_hand_csv = read_file(folder, :by_hand) catch io.Error { reason: :missing, .. } {
     return App.new(course)
   }
 
-  all_by_hand = sheets.parse_all_by_hand(course, by_hand_csv)
+  all_by_hand = course_sheets.parse_all_by_hand(course, by_hand_csv)
   App.new(course, all_by_hand)
 }
 
-fn report_mistakes(invalid: sheets.Invalid) -> u8 {
+fn report_mistakes(invalid: Invalid) -> u8 {
   for mistake in invalid.mistakes {
     Log.line(
       "missed: {mistake.sheet.file}, line {mistake.line}: {system.unquoted_line(mistake.message)}"
@@ -93,7 +94,7 @@ fn main() -> u8 {
         1,
         "missed: {link.sheet.file} is a link to a file outside the folder. Put a copy of that file in its place.",
       )
-      sheets.Invalid(invalid) => report_mistakes(invalid)
+      Invalid(invalid) => report_mistakes(invalid)
     }
   }
 

@@ -4,7 +4,7 @@ import tasks
 import unix { FakeProcess }
 import ./allocation { PlaceByHand }
 import ./course { Entry, Project, Supervisor }
-import ./sheets
+import ./sheets/course_sheets
 import ./worlds {
   World, allocation_of, among_strangers, course_of, crowded, delayed, example, strangers, vacated,
 }
@@ -124,7 +124,7 @@ test "a saved by-hand.csv loads again, whatever the names" (parts: OddName) {
   )
 
   given = [PlaceByHand { student: 1, project: 0 }, PlaceByHand { student: 0, project: 1 }]
-  expect sheets.parse_all_by_hand(course, by_hand(allocation_of(course, given))) == given
+  expect course_sheets.parse_all_by_hand(course, by_hand(allocation_of(course, given))) == given
 }
 
 test "each person's file has their own letter" {
@@ -155,7 +155,7 @@ test "a saved letter is the same whoever else is in the course" (world: World) {
 }
 
 test "odd names can't choose a path, share a file or run as a formula" {
-  course = sheets.parse(
+  course = course_sheets.parse(
     "supervisor,limit",
     "project,supervisor,limit",
     "student\n../../x\nx\n=1+1\nZoë O'Neil\n{"é".repeat(300)}",
@@ -176,7 +176,7 @@ test "a later save gets a higher number, and leaves the rest alone" {
 
 test "whatever fails, a save is whole or isn't there, and one that succeeded survives" {
   // One student is few enough files for every fault to be tried.
-  course = sheets.parse("supervisor,limit", "project,supervisor,limit", "student\nAnn")
+  course = course_sheets.parse("supervisor,limit", "project,supervisor,limit", "student\nAnn")
   simulate(() => sim.with_crashes(() => {
     _ = save("term", allocation_of(course), course) catch _ { return }
     Log.line("saved")

@@ -1,8 +1,8 @@
-import ./sheets
+import ./sheets/course_sheets
 import ./wording
 
 test "an added place can leave another student worse off" {
-  loaded = sheets.parse(
+  loaded = course_sheets.parse(
     "supervisor,limit\nDr Ng,2,Ann,Bo,Cy",
     "project,supervisor,limit\nMaps,Dr Ng,1\nBees,Dr Ng,1",
     "student\nAnn,Maps\nBo,Maps\nCy,Bees",

@@ -2,13 +2,13 @@ import unicode
 import ./allocation { PlaceByHand }
 import ./course { Course, Entry, Project, Supervisor }
 import ./screens { Screen, shows }
-import ./sheets
+import ./sheets/course_sheets
 import ./worlds { Tail, World, by_hand_in, course_of, crowded }
 
 with screens
 
 test "she's warned at the start if a supervisor left out a student who wants their project" {
-  course = sheets.parse(
+  course = course_sheets.parse(
     "supervisor,limit\nDr Ng,1,Ann",
     "project,supervisor,limit\nMaps,Dr Ng,1",
     "student\nAnn,Maps\nBo,Maps\nCy,Maps\nDi",
@@ -19,7 +19,7 @@ test "she's warned at the start if a supervisor left out a student who wants the
 }
 
 test "she's warned at the start if a pasted row has left a student without their wishes" {
-  course = sheets.parse(
+  course = course_sheets.parse(
     "supervisor,limit\nDr Ng,2,Ann",
     "project,supervisor,limit\nMaps,Dr Ng,1\nBees,Dr Ng,1",
     "student,1st,2nd\nAnn,Maps\nKim\tBees\tMaps",
@@ -56,7 +56,7 @@ test "however the rows are typed, she's told how many students came out with no 
   }
 
   project_rows = meant.projects.map(project => "\n{project.name},Dr Ng,1").join("")
-  course = sheets.parse(
+  course = course_sheets.parse(
     "supervisor,limit\nDr Ng,1",
     "project,supervisor,limit{project_rows}",
     students_csv,
@@ -71,12 +71,12 @@ test "however the rows are typed, she's told how many students came out with no 
 
 test "rows with the wrong separator don't push the other warnings off the first screen" {
   titles = List.filled_by(6, id => "Machine learning approaches to the detection of topic {id}")
-  course = sheets.parse(
+  course = course_sheets.parse(
     "supervisor,limit\nW,5",
     "project,supervisor,limit" + titles.map(title => "\n{title},W,1").join(""),
     "student,1st\nAnn,{titles[0]}" + List.filled_by(3, id => "\nS{id};{titles.join(";")}").join(""),
   )
-  given = sheets.parse_all_by_hand(course, "student,project" + each("", "\nAnn,{titles[1]}"))
+  given = course_sheets.parse_all_by_hand(course, "student,project" + each("", "\nAnn,{titles[1]}"))
   words = Screen(course, by_hand: given).words()
 
   expect words.contains(`3 students have no wishes ("S0;Machine learning`)

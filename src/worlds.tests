@@ -2,19 +2,19 @@
 import ./allocation { Allocation, PlaceByHand }
 import ./course { Course, Entry, Project, StudentId, Supervisor }
 import ./matching { Matching }
-import ./sheets
+import ./sheets/course_sheets
 
 pub const example_supervisors: Str = embed "../example/supervisors.csv"
 pub const example_projects: Str = embed "../example/projects.csv"
 pub const example_students: Str = embed "../example/students.csv"
 
 pub fn example() -> Course {
-  sheets.parse(example_supervisors, example_projects, example_students)
+  course_sheets.parse(example_supervisors, example_projects, example_students)
 }
 
 // Bo takes Maps from Ann, and then loses it to Dr Ng's limit, so that it ends up empty.
 pub fn vacated() -> Course {
-  sheets.parse(
+  course_sheets.parse(
     "supervisor,limit\nDr Ng,1,Cy,Bo,Ann",
     "project,supervisor,limit\nMaps,Dr Ng,1\nBees,Dr Ng,1",
     "student\nAnn,Maps\nBo,Maps\nCy,Bees",
@@ -24,7 +24,7 @@ pub fn vacated() -> Course {
 // Ann, whom Dr Ng didn't rank, keeps her first choice into round 2. So unlike in the example, the
 // round of each of her losses differs from the number of the choice.
 pub fn delayed() -> Course {
-  sheets.parse(
+  course_sheets.parse(
     "supervisor,limit\nDr Ng,3,Cy,Bo\nDr Oz,0,Ann",
     "project,supervisor,limit\nMaps,Dr Ng,1\nBees,Dr Ng,1\nAnts,Dr Oz,1",
     "student\nAnn,Maps,Bees,Ants\nBo,Bees,Maps\nCy,Bees",
@@ -33,7 +33,7 @@ pub fn delayed() -> Course {
 
 // Pia gets Bees, and the other three are left out. Dr Wu has room for two of them, on Maps.
 pub fn crowded() -> Course {
-  sheets.parse(
+  course_sheets.parse(
     "supervisor,limit\nDr Wu,3,Pia,Quin,Raj,Sam",
     "project,supervisor,limit\nBees,Dr Wu,1\nMaps,Dr Wu,3",
     "student\nPia,Bees\nQuin,Bees\nRaj,Bees\nSam",
@@ -42,7 +42,7 @@ pub fn crowded() -> Course {
 
 // Pia gets Bees, and Quin and Sam are left out. Kelp has no places, and nor has Moss's supervisor.
 pub fn roomy() -> Course {
-  sheets.parse(
+  course_sheets.parse(
     "supervisor,limit\nDr Wu,2,Pia,Quin\nDr Fox,1\nDr Ash,0",
     "project,supervisor,limit\nMaps,Dr Wu,3\nOwls,Dr Fox,1\nBees,Dr Wu,1\nAnts,Dr Wu,1\nKelp,Dr Fox,0\nMoss,Dr Ash,2",
     "student\nPia,Bees\nQuin,Bees\nSam",
@@ -81,7 +81,7 @@ pub type TitleWords = Int where 1 <= it <= 12
 
 // The places that these rows of a by-hand.csv give.
 pub fn by_hand_in(course: Course, rows: Str) -> List<PlaceByHand> {
-  sheets.parse_all_by_hand(course, "student,project\n{rows}")
+  course_sheets.parse_all_by_hand(course, "student,project\n{rows}")
 }
 
 // What follows a name. The longer ones wrap badly, or take two columns for each character.

@@ -1,5 +1,5 @@
 import ../screens { Screen, down, give_ines, saved, shows }
-import ../sheets
+import ../sheets/course_sheets
 import ../worlds { by_hand_in }
 
 with screens
@@ -14,12 +14,13 @@ test "/ finds a student by part of a name, in any case" {
 
 test "/ finds a student by their name as the sheet spaces it" {
   name = "Ann{each(" ", "  ", "\u{a0}", "\u{3000}")}Lee"
-  course = sheets.parse("supervisor,limit", "project,supervisor,limit", "student\nBo\n{name}")
+  course =
+    course_sheets.parse("supervisor,limit", "project,supervisor,limit", "student\nBo\n{name}")
   expect Screen(course, "/{name}\r").shows("Following Ann Lee")
 }
 
 test "a Turkish name is loaded and found in any case, and saved as the class list spells it" {
-  course = sheets.parse(
+  course = course_sheets.parse(
     worlds.example_supervisors.replace("Ines", "İPEK IŞIK"),
     worlds.example_projects,
     worlds.example_students.replace("Ines", "İpek Işık"),

@@ -1,7 +1,7 @@
 import ../course { Course }
 import ../matching { Matching }
 import ../screens { Screen, down, follow_dana, give_sam_then_raj, left, shows, wide }
-import ../sheets
+import ../sheets/course_sheets
 import ../worlds { World, course_of, crowded }
 
 with screens
@@ -44,7 +44,7 @@ test "the Trial tab has just the students who move, each marked better or worse"
 }
 
 test "the Trial tab shows a student whom an added place leaves worse off" {
-  course = sheets.parse(
+  course = course_sheets.parse(
     "supervisor,limit\nDr Ng,2,Ann,Bo,Cy",
     "project,supervisor,limit\nMaps,Dr Ng,1\nBees,Dr Ng,1",
     "student\nAnn,Maps\nBo,Maps\nCy,Bees",
@@ -54,7 +54,7 @@ test "the Trial tab shows a student whom an added place leaves worse off" {
 }
 
 test "a move to a later choice is marked worse, and a trial compares final places at any step" {
-  course = sheets.parse(
+  course = course_sheets.parse(
     "supervisor,limit\nDr Ng,3,Ann,Bo,Cy,Di,Ed\nDr Oz,1,Di",
     "project,supervisor,limit\nMaps,Dr Ng,1\nBees,Dr Ng,2\nAnts,Dr Oz,1",
     "student\nAnn,Maps\nBo,Maps\nCy,Maps\nDi,Bees,Ants\nEd,Bees",

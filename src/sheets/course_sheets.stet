@@ -1,42 +1,10 @@
 // Reads a Course from the coordinator's three spreadsheets, and any places by hand from a fourth.
 import csv
-import unicode
-import ./allocation { PlaceByHand }
-import ./course { Course, Entry, Project, StudentId, Supervisor, is_preference }
-import ./names
-
-// `headings` are the columns that a sheet has to begin with. `noun` is what each row describes.
-pub table Sheet | file: Str         | noun: Str    | headings: Str {
-  supervisors   | "supervisors.csv" | "supervisor" | "supervisor,limit"
-  projects      | "projects.csv"    | "project"    | "project,supervisor,limit"
-  students      | "students.csv"    | "student"    | "student"
-  by_hand       | "by-hand.csv"     | "student"    | "student,project"
-}
-
-const separators: [csv.Separator; 3] = [',', ';', '\t']
-
-pub data Mistake { sheet: Sheet, line: Size, message: Text }
-
-// Holds all the mistakes that were found, so that they can be mended in one go.
-pub data Invalid { mistakes: List<Mistake> }
-
-// A row's cells, up to the last one that isn't blank. There's always at least one.
-type Row { sheet: Sheet, line: Size, cells: List<Text> }
-
-fn Row.cell(self, column: Size) -> Str { @cells.get(column) else "" }
-
-fn Row.mistake(self, message: Str) -> Mistake { Mistake { sheet: @sheet, line: @line, message } }
-
-fn Row.repeats(self, line: Size) -> Mistake { @mistake("\"{@cell(0)}\" is already on line {line}") }
-
-fn Row.names_nothing(self, column: Size, among: Sheet) -> Mistake {
-  name = @cell(column)
-  if name.is_empty() {
-    return @mistake("column {column + 1} is blank, where a {among.noun} should be")
-  }
-
-  @mistake("\"{name}\" isn't in {among.file}")
-}
+import ../allocation { PlaceByHand }
+import ../course { Course, Entry, Project, StudentId, Supervisor, is_preference }
+import ../names
+import ./rows { Invalid, Mistake, Row, Sheet, has_headings, read_rows }
+import ./separators { class_list_separator, first_separator }
 
 // A sheet's rows below its header, and the position of each by its name's key.
 type Named { sheet: Sheet, rows: List<Row>, ids: Map<Text, Size> }
@@ -337,63 +305,6 @@ fn read_sheet(
   }
 
   named
-}
-
-fn read_rows(sheet: Sheet, text: Str, separator: csv.Separator) -> List<Row> {
-  var reader = csv.reader(text, separator), rows = List<Row>()
-  while reader.next() {
-    var cells = reader.row.map(cell => unicode.words(cell).join(" "))
-    while cells.last() is some(last) and last.is_empty() { _ = cells.pop() }
-    if not cells.is_empty() { rows.push(Row { sheet, line: reader.line, cells }) }
-  }
-
-  rows
-}
-
-// Rows are often longer than the header, which misleads `csv.guess_separator`. But the first
-// heading is one known word, so if there's a second, the separator is what comes between them.
-fn first_separator(text: Str) -> csv.Separator {
-  match text.bytes.first_where(byte => byte is ',' | ';' | '\t') {
-    some(';') => ';'
-    some('\t') => '\t'
-    else => ','
-  }
-}
-
-// The class list needs only one heading, so its first comma may be in a name such as "Lee, Ann".
-// Its separator is the one that finds the most wishes. A sheet that can't be split finds none here,
-// and `read_sheet` reports it.
-fn class_list_separator(students_csv: Str, projects_csv: Str, is_any_i: Bool) -> csv.Separator {
-  first = first_separator(students_csv)
-  projects = read_rows(:projects, projects_csv, first_separator(projects_csv)) catch _ {
-    return first
-  }
-
-  titles = Set.of(projects.map(row => title_key(row.cell(0), is_any_i)))
-  separators.max_by(
-    separator => (count_wishes(students_csv, separator, titles, is_any_i), separator == first)
-  ) else panic("there are three separators")
-}
-
-fn count_wishes(
-  students_csv: Str,
-  separator: csv.Separator,
-  titles: Set<Text>,
-  is_any_i: Bool,
-) -> Int {
-  rows = read_rows(:students, students_csv, separator) catch _ { return 0 }
-  if not (rows.first() is some(header) and has_headings(header)) { return 0 }
-  rows[1..].sum(row => row.cells[1..].count(cell => titles.has(title_key(cell, is_any_i))))
-}
-
-fn title_key(title: Str, is_any_i: Bool) -> Text {
-  if is_any_i { names.key(title) } else { unicode.name_key(title) }
-}
-
-fn has_headings(header: Row) -> Bool {
-  headings = header.sheet.headings.split(',').list()
-  header.cells.first_items(headings.size).map(cell => unicode.name_key(cell)).join(",")
-    == header.sheet.headings
 }
 
 fn read_limit(row: Row, column: Size, edit mistakes: List<Mistake>) -> Size? {

@@ -1,6 +1,7 @@
-import ./app { students_named }
-import ./course { Student, Wish }
-import ./worlds { World, course_of, example }
+import unicode
+import ../app { students_named }
+import ../course { Student, Wish }
+import ../worlds { World, course_of, example }
 
 const supervisors = "supervisor,limit,ranking\nDr Ng,2,Bo,Ann\nDr Oz,1,Ann\n"
 const projects = "project,supervisor,limit\nMaps,Dr Ng,1\nBees,Dr Oz,0\n"
