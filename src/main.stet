@@ -11,6 +11,7 @@ import extra/term_ui as ui
 import ./app { App }
 import ./links
 import ./saving
+import ./sheets/by_hand_sheet
 import ./sheets/course_sheets
 import ./sheets/rows { Invalid, Sheet }
 import ./view
@@ -57,7 +58,7 @@ fn load(folder: Path) -> App {
     return App.new(course)
   }
 
-  all_by_hand = course_sheets.parse_all_by_hand(course, by_hand_csv)
+  all_by_hand = by_hand_sheet.parse_all(course, by_hand_csv)
   App.new(course, all_by_hand)
 }
 

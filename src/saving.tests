@@ -4,6 +4,7 @@ import tasks
 import unix { FakeProcess }
 import ./allocation { PlaceByHand }
 import ./course { Entry, Project, Supervisor }
+import ./sheets/by_hand_sheet
 import ./sheets/course_sheets
 import ./worlds {
   World, allocation_of, among_strangers, course_of, crowded, delayed, example, strangers, vacated,
@@ -124,7 +125,7 @@ test "a saved by-hand.csv loads again, whatever the names" (parts: OddName) {
   )
 
   given = [PlaceByHand { student: 1, project: 0 }, PlaceByHand { student: 0, project: 1 }]
-  expect course_sheets.parse_all_by_hand(course, by_hand(allocation_of(course, given))) == given
+  expect by_hand_sheet.parse_all(course, by_hand(allocation_of(course, given))) == given
 }
 
 test "each person's file has their own letter" {

@@ -2,6 +2,7 @@ import unicode
 import ./allocation { PlaceByHand }
 import ./course { Course, Entry, Project, Supervisor }
 import ./screens { Screen, shows }
+import ./sheets/by_hand_sheet
 import ./sheets/course_sheets
 import ./worlds { Tail, World, by_hand_in, course_of, crowded }
 
@@ -76,7 +77,7 @@ test "rows with the wrong separator don't push the other warnings off the first 
     "project,supervisor,limit" + titles.map(title => "\n{title},W,1").join(""),
     "student,1st\nAnn,{titles[0]}" + List.filled_by(3, id => "\nS{id};{titles.join(";")}").join(""),
   )
-  given = course_sheets.parse_all_by_hand(course, "student,project" + each("", "\nAnn,{titles[1]}"))
+  given = by_hand_sheet.parse_all(course, "student,project" + each("", "\nAnn,{titles[1]}"))
   words = Screen(course, by_hand: given).words()
 
   expect words.contains(`3 students have no wishes ("S0;Machine learning`)

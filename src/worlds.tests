@@ -2,6 +2,7 @@
 import ./allocation { Allocation, PlaceByHand }
 import ./course { Course, Entry, Project, StudentId, Supervisor }
 import ./matching { Matching }
+import ./sheets/by_hand_sheet
 import ./sheets/course_sheets
 
 pub const example_supervisors: Str = embed "../example/supervisors.csv"
@@ -81,7 +82,7 @@ pub type TitleWords = Int where 1 <= it <= 12
 
 // The places that these rows of a by-hand.csv give.
 pub fn by_hand_in(course: Course, rows: Str) -> List<PlaceByHand> {
-  course_sheets.parse_all_by_hand(course, "student,project\n{rows}")
+  by_hand_sheet.parse_all(course, "student,project\n{rows}")
 }
 
 // What follows a name. The longer ones wrap badly, or take two columns for each character.

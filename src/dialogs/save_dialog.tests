@@ -1,5 +1,5 @@
 import ../screens { Changes, Screen, give_ines, how_to_keep, keys_for, saved, shows }
-import ../sheets/course_sheets
+import ../sheets/by_hand_sheet
 import ../worlds { ByHandDraw, World, by_hand_in, course_of, crowded, example, places_of }
 
 with screens
@@ -72,7 +72,7 @@ test "whatever was changed, doing as she's told gives the same projects and lett
     }
   }
 
-  given = course_sheets.parse_all_by_hand(course, saved("by-hand.csv"))
+  given = by_hand_sheet.parse_all(course, saved("by-hand.csv"))
   expect Screen(course, "s", given).shows("allocation-2")
   expect results_in("allocation-2") == results_in("allocation-1")
 }

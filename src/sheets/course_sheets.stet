@@ -1,15 +1,10 @@
-// Reads a Course from the coordinator's three spreadsheets, and any places by hand from a fourth.
+// Reads a Course from the coordinator's three spreadsheets.
 import csv
-import ../allocation { PlaceByHand }
-import ../course { Course, Entry, Project, StudentId, Supervisor, is_preference }
+import ../course { Course, Entry, Project, Supervisor, is_preference }
 import ../names
-import ./rows { Invalid, Mistake, Row, Sheet, has_headings, read_rows }
+import ./named { Named, read_sheet }
+import ./rows { Invalid, Mistake, Row, read_rows }
 import ./separators { class_list_separator, first_separator }
-
-// A sheet's rows below its header, and the position of each by its name's key.
-type Named { sheet: Sheet, rows: List<Row>, ids: Map<Text, Size> }
-  claim every key, id in @ids { id < @rows.size and names.key(@rows[id].cell(0)) == key }
-  claim every id, row in @rows { @ids.get(names.key(row.cell(0))) == id }
 
 // Whether this cell has the name that the row at `id` begins with.
 spec fn refers_to(row: Row, column: Size, among: [Row], id: Size) -> Bool {
@@ -115,82 +110,6 @@ fn parse_with(
   Course.new(supervisors, projects, entries)
 }
 
-// Whether this cell has this name, as it's typed or as it's saved.
-spec fn has_name(row: Row, column: Size, name: Str) -> Bool {
-  names.key(name) == names.key(row.cell(column))
-    or names.key(name) == names.key(csv.unescape_formula(row.cell(column)))
-}
-
-spec fn gives_place(row: Row, course: Course, place: PlaceByHand) -> Bool {
-  place.student < course.students.size
-    and place.project < course.projects.size
-    and has_name(row, 0, course.students[place.student].name)
-    and has_name(row, 1, course.projects[place.project].name)
-}
-
-// Every place in the sheet, in the order of its rows. Which of them stand isn't known yet.
-pub fn parse_all_by_hand(course: Course, text: Str) -> List<PlaceByHand> {
-  claim if succeeds { result.all_distinct(place => place.student) }
-
-  // There's one for each row below the headings, with the student and the project that it names.
-  claim if succeeds {
-    rows = read_rows(:by_hand, text, first_separator(text))[1..]
-    result.size == rows.size and every at, place in result { gives_place(rows[at], course, place) }
-  }
-
-  var mistakes = List<Mistake>(), all_by_hand = List<PlaceByHand>(), lines = Map<StudentId, Size>()
-  sheet = read_sheet(:by_hand, text, first_separator(text), edit mistakes)
-  students = ids_by_name(course.students.map(student => student.name))
-  projects = ids_by_name(course.projects.map(project => project.name))
-  spec was_read = mistakes.is_empty()
-  for at, row in sheet.rows {
-    invariant every place in all_by_hand { lines.has(place.student) }
-    invariant if mistakes.is_empty() {
-      was_read
-        and all_by_hand.size == at
-        and every done, place in all_by_hand { gives_place(sheet.rows[done], course, place) }
-    }
-
-    student = look_up_saved(row, 0, :students, students, edit mistakes) else continue
-    project = look_up_saved(row, 1, :projects, projects, edit mistakes) else continue
-    if lines.get(student) is some(earlier) {
-      mistakes.push(row.repeats(earlier))
-    } else {
-      lines[student] = row.line
-      all_by_hand.push(PlaceByHand { student, project })
-    }
-  }
-
-  if not mistakes.is_empty() {
-    fail Invalid { mistakes: mistakes.sorted_by(mistake => mistake.line) }
-  }
-
-  all_by_hand
-}
-
-fn ids_by_name(listed: [Text]) -> Map<Text, Size> {
-  claim every key, id in result { id < listed.size and names.key(listed[id]) == key }
-
-  var ids = Map<Text, Size>()
-  for id, name in listed { ids[names.key(name)] = id }
-  ids
-}
-
-// A save puts ' before a name that a spreadsheet would run as a formula. A typed name may begin
-// with a ' of its own.
-fn look_up_saved(
-  row: Row,
-  column: Size,
-  among: Sheet,
-  ids: Map<Text, Size>,
-  edit mistakes: List<Mistake>,
-) -> Size? {
-  name = row.cell(column)
-  found = ids.get(names.key(csv.unescape_formula(name))) else ids.get(names.key(name))
-  if found is none { mistakes.push(row.names_nothing(column, among)) }
-  found
-}
-
 fn read_supervisors(
   sheet: Named,
   students: Named,
@@ -236,7 +155,7 @@ fn read_projects(sheet: Named, supervisors: Named, edit mistakes: List<Mistake>)
       }
     }
 
-    supervisor = look_up(row, 1, supervisors, edit mistakes) else continue
+    supervisor = supervisors.index.look_up(row, 1, edit mistakes) else continue
     limit = read_limit(row, 2, edit mistakes) else continue
     projects.push(Project { name: row.cell(0), supervisor, limit })
   }
@@ -262,62 +181,11 @@ fn read_entries(sheet: Named, projects: Named, edit mistakes: List<Mistake>) -> 
   entries
 }
 
-fn read_sheet(
-  sheet: Sheet,
-  text: Str,
-  separator: csv.Separator,
-  edit mistakes: List<Mistake>,
-) -> Named {
-  claim if mistakes.is_empty() {
-    (old mistakes).is_empty()
-      and read_rows(sheet, text, separator) returns rows
-      and rows.size > 0
-      and result.rows == rows[1..]
-  }
-
-  var named = Named { sheet, rows: [], ids: Map() }
-  rows = read_rows(sheet, text, separator) catch e {
-    mistakes.push(Mistake { sheet, line: e.line, message: "{e.kind.message()}" })
-    return named
-  }
-
-  if not (rows.first() is some(header) and has_headings(header)) {
-    message = "the first row has to begin with the headings {sheet.headings}"
-    mistakes.push(Mistake { sheet, line: rows.first()?.line else 1, message })
-    return named
-  }
-
-  for at, row in rows[1..] {
-    invariant if mistakes.is_empty() { (old mistakes).is_empty() and named.rows == rows[1..at + 1] }
-
-    name = row.cell(0)
-    key = names.key(name)
-    if name.is_empty() {
-      mistakes.push(row.mistake("the {sheet.noun} has no name"))
-    } else if name.chars.any(char => char.is_unsafe_to_print()) {
-      mistakes.push(row.mistake("the {sheet.noun}'s name has a control character in it"))
-    } else if named.ids.get(key) is some(earlier) {
-      mistakes.push(row.repeats(named.rows[earlier].line))
-    } else {
-      named.rows.push(row)
-      named.ids[key] = named.rows.size - 1
-    }
-  }
-
-  named
-}
-
 fn read_limit(row: Row, column: Size, edit mistakes: List<Mistake>) -> Size? {
   if row.cell(column).to_int() is some(number) and Size.of(number) is some(limit) { return limit }
   mistakes.push(
     row.mistake("the limit has to be a number of places, and not \"{row.cell(column)}\"")
   )
-  none
-}
-
-fn look_up(row: Row, column: Size, among: Named, edit mistakes: List<Mistake>) -> Size? {
-  if among.ids.get(names.key(row.cell(column))) is some(id) { return id }
-  mistakes.push(row.names_nothing(column, among.sheet))
   none
 }
 
@@ -343,7 +211,7 @@ fn read_list(
         }
     }
 
-    id = look_up(row, column, among, edit mistakes) else continue
+    id = among.index.look_up(row, column, edit mistakes) else continue
     if not ids.add(id) {
       mistakes.push(row.mistake("\"{row.cell(column)}\" is listed twice"))
     }

@@ -1,7 +1,9 @@
 import unicode
+import ../allocation { PlaceByHand }
 import ../app { students_named }
 import ../course { Student, Wish }
-import ../worlds { World, course_of, example }
+import ../worlds { World, course_of }
+import ./by_hand_sheet
 
 const supervisors = "supervisor,limit,ranking\nDr Ng,2,Bo,Ann\nDr Oz,1,Ann\n"
 const projects = "project,supervisor,limit\nMaps,Dr Ng,1\nBees,Dr Oz,0\n"
@@ -227,7 +229,7 @@ test "each sheet and the search may spell a name their own way" (word: Word, way
   wish = Wish { student: 0, choice: 0, project: 0, rank: 0 }
   expect course.students == [Student { name: "Lee, {typed[4]}", wishes: [wish] }]
 
-  expect parse_all_by_hand(course, "student;project\nLee, {typed[6]};On {typed[7]}")
+  expect by_hand_sheet.parse_all(course, "student;project\nLee, {typed[6]};On {typed[7]}")
     == [PlaceByHand { student: 0, project: 0 }]
   expect students_named(course, typed[8]) == [0]
 }
@@ -264,47 +266,4 @@ test "a limit is a whole number that isn't negative" {
 test "broken quoting is reported with its line" {
   found = mistakes_in(students_csv: "{students}\"Di,Maps\n")
   expect found.size == 1 and found[0].starts_with("students.csv 5: ")
-}
-
-test "places by hand are read in order, with separators and names as in the other sheets" {
-  text = "\u{feff}Student,Project\r\n INES ,music  search,a note\r\n,\r\n\"Ben\",Robot Vision,\r\n"
-  expect parse_all_by_hand(example(), text.replace(",", each(",", ";", "\t")))
-    == [PlaceByHand { student: 8, project: 5 }, PlaceByHand { student: 1, project: 0 }]
-  expect parse_all_by_hand(example(), "student,project").is_empty()
-}
-
-fn by_hand_mistakes(text: Str, course: Course = example()) -> List<Text> {
-  _ = parse_all_by_hand(course, text) catch e {
-    return e.mistakes.map(mistake => "{mistake.sheet.file} {mistake.line}: {mistake.message}")
-  }
-
-  []
-}
-
-test "a by-hand.csv is refused with the line of each mistake" {
-  expect by_hand_mistakes("student,project\nines,music search\nInes,Drone Swarms")
-    == [`by-hand.csv 3: "Ines" is already on line 2`]
-  expect by_hand_mistakes("student,project\nInes,Chess")
-    == [`by-hand.csv 2: "Chess" isn't in projects.csv`]
-  expect by_hand_mistakes(
-    "student,project\nKim,Music Search\nInes\n,Music Search\nBen,,Music Search"
-  )
-    == [
-      `by-hand.csv 2: "Kim" isn't in students.csv`,
-      "by-hand.csv 3: column 2 is blank, where a project should be",
-      "by-hand.csv 4: the student has no name",
-      "by-hand.csv 5: column 2 is blank, where a project should be",
-    ]
-  expect by_hand_mistakes(each("", "Ines,Music Search"))
-    == ["by-hand.csv 1: the first row has to begin with the headings student,project"]
-}
-
-test "a name in by-hand.csv may be as it's typed or as it's saved, but not both" {
-  course = parse("supervisor,limit\nDr Ng,1\nDr Oz,1", projects, "student\n=x\n'007")
-  expect parse_all_by_hand(
-    course,
-    "student,project\n{each("'007", "''007")},Maps\n{each("=x", "'=x")},Bees",
-  ) == [PlaceByHand { student: 1, project: 0 }, PlaceByHand { student: 0, project: 1 }]
-  expect by_hand_mistakes("student,project\n=x,Maps\n'=x,Bees", course)
-    == [`by-hand.csv 3: "'=x" is already on line 2`]
 }
