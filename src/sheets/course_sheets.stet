@@ -4,7 +4,7 @@ import ../course { Course, Entry, Project, Supervisor, is_preference }
 import ../names
 import ./named { Named, read_sheet }
 import ./rows { Invalid, Mistake, Row, read_rows }
-import ./separators { class_list_separator, first_separator }
+import ./separators { class_list_separators, first_separator }
 
 // Whether this cell has the name that the row at `id` begins with.
 spec fn refers_to(row: Row, column: Size, among: [Row], id: Size) -> Bool {
@@ -65,49 +65,38 @@ pub fn parse(supervisors_csv: Str, projects_csv: Str, students_csv: Str) -> Cour
   // What's loaded is what the cells below the headings say.
   // - Splitting the text into cells, and that good sheets are accepted, are only tested.
   claim if succeeds {
-    any is_any_i in [false, true] {
-      separator = class_list_separator(students_csv, projects_csv, is_any_i)
+    any separator in class_list_separators(students_csv, projects_csv) {
       is_read_from(supervisors_csv, projects_csv, students_csv, separator, result)
     }
   }
 
   claim if succeeds { result.projects.all_distinct(project => project.name) }
 
-  // A wish that matches its title only by another kind of i mustn't change how sheets are split if
-  // they load without it, since letters may have gone out from that reading.
-  strict = class_list_separator(students_csv, projects_csv, is_any_i: false)
-  parse_with(supervisors_csv, projects_csv, students_csv, strict) catch _ {
-    loose = class_list_separator(students_csv, projects_csv, is_any_i: true)
-    parse_with(supervisors_csv, projects_csv, students_csv, loose)
-  }
-}
-
-fn parse_with(
-  supervisors_csv: Str,
-  projects_csv: Str,
-  students_csv: Str,
-  class_separator: csv.Separator,
-) -> Course {
-  claim if succeeds {
-    is_read_from(supervisors_csv, projects_csv, students_csv, class_separator, result)
-  }
-
-  claim if succeeds { result.projects.all_distinct(project => project.name) }
-
+  // If no way of splitting the class list loads, the mistakes are those of the last.
   var mistakes = List<Mistake>()
-  supervisor_sheet =
-    read_sheet(:supervisors, supervisors_csv, first_separator(supervisors_csv), edit mistakes)
-  project_sheet = read_sheet(:projects, projects_csv, first_separator(projects_csv), edit mistakes)
-  student_sheet = read_sheet(:students, students_csv, class_separator, edit mistakes)
+  for separator in class_list_separators(students_csv, projects_csv) {
+    mistakes.clear()
+    supervisor_sheet =
+      read_sheet(:supervisors, supervisors_csv, first_separator(supervisors_csv), edit mistakes)
+    project_sheet =
+      read_sheet(:projects, projects_csv, first_separator(projects_csv), edit mistakes)
+    student_sheet = read_sheet(:students, students_csv, separator, edit mistakes)
 
-  // If a sheet couldn't be read, every name from it would look unknown.
-  if not mistakes.is_empty() { fail Invalid { mistakes } }
+    // If a sheet couldn't be read, every name from it would look unknown.
+    if not mistakes.is_empty() { continue }
 
-  supervisors = read_supervisors(supervisor_sheet, student_sheet, edit mistakes)
-  projects = read_projects(project_sheet, supervisor_sheet, edit mistakes)
-  entries = read_entries(student_sheet, project_sheet, edit mistakes)
-  if not mistakes.is_empty() { fail Invalid { mistakes } }
-  Course.new(supervisors, projects, entries)
+    supervisors = read_supervisors(supervisor_sheet, student_sheet, edit mistakes)
+    projects = read_projects(project_sheet, supervisor_sheet, edit mistakes)
+    entries = read_entries(student_sheet, project_sheet, edit mistakes)
+    if not mistakes.is_empty() { continue }
+
+    course = Course.new(supervisors, projects, entries)
+    prove gives_course(supervisor_sheet.rows, project_sheet.rows, student_sheet.rows, course)
+    prove is_read_from(supervisors_csv, projects_csv, students_csv, separator, course)
+    return course
+  }
+
+  fail Invalid { mistakes }
 }
 
 fn read_supervisors(

@@ -238,6 +238,10 @@ test "a wish with another kind of i decides the separator only if nothing loads 
   (titles, class_list) = ("project,supervisor,limit\nIşık,W,1", "student\n\"Oz, Cy\"\nAnn;IŞIK")
   expect parse("supervisor,limit\nW,1", titles, class_list).students[1].name == "Ann;IŞIK"
   expect parse("supervisor,limit\nW,1,Ann", titles, class_list).students[1].wishes.size == 1
+
+  // If neither way loads, Ann isn't among the mistakes, since the second way finds her.
+  expect mistakes_in("supervisor,limit\nW,1,Ann,Di", titles, class_list)
+    == [`supervisors.csv 2: "Di" isn't in students.csv`]
 }
 
 test "every wrong reference is reported at once" {
