@@ -40,17 +40,18 @@ fn next_name(taken: [Text]) -> Text {
 fn contents(allocation: Allocation, loaded: Course) -> List<(Text, Text)> {
   require loaded.students.size == allocation.matching.course.students.size
 
-  // After the three sheets come the letters, each in the file that's named for its own person.
-  // by-hand.csv is last. It's there even if it has no rows, to be copied over an older one.
+  // After the four sheets come the letters, each in the file that's named for its own person.
   claim result.size == 4 + loaded.students.size + loaded.supervisors.size
-  claim result[result.size - 1] == ("by-hand.csv", by_hand(allocation))
+
+  // by-hand.csv is there even if it has no rows, to be copied over an older one.
+  claim result[..4].has(("by-hand.csv", by_hand(allocation)))
   claim every id, student in loaded.students {
-    result[3 + id]
+    result[4 + id]
       == (letter_file("students", id, student.name), letters.for_student(allocation, id))
   }
 
   claim every id, supervisor in loaded.supervisors {
-    result[3 + loaded.students.size + id]
+    result[4 + loaded.students.size + id]
       == (letter_file("supervisors", id, supervisor.name), letters.for_supervisor(allocation, id))
   }
 
@@ -58,6 +59,7 @@ fn contents(allocation: Allocation, loaded: Course) -> List<(Text, Text)> {
     ("allocation.csv", places(allocation)),
     ("applications.csv", applications(allocation.matching)),
     ("limits.csv", limits(allocation, loaded)),
+    ("by-hand.csv", by_hand(allocation)),
   ]
   student_letters = letters.for_all_students(allocation)
   for id, letter in take student_letters {
@@ -70,7 +72,6 @@ fn contents(allocation: Allocation, loaded: Course) -> List<(Text, Text)> {
     )
   }
 
-  files.push(("by-hand.csv", by_hand(allocation)))
   files
 }
 

@@ -86,8 +86,8 @@ test "a place by hand is saved, and changes just the files that concern it" {
     contents(allocation_of(example(), [PlaceByHand { student: 8, project: 5 }]), example())
   )
   expect after.keys().filter(file => before.get(file) != after[file]) == [
-    "allocation.csv", "limits.csv", "students/009-Ines.txt", "supervisors/003-Dr-Mehta.txt",
-    "by-hand.csv",
+    "allocation.csv", "limits.csv", "by-hand.csv", "students/009-Ines.txt",
+    "supervisors/003-Dr-Mehta.txt",
   ]
   expect rows_of(before["by-hand.csv"]) == ["student,project"]
   expect rows_of(after["by-hand.csv"]) == ["student,project", "Ines,Music Search"]
