@@ -234,12 +234,6 @@ pub fn Allocation.offers(self) -> List<Offer> {
     0 < offer.room == room_on(@matching, @standing_by_hand, offer.project)
   }
 
-  claim every id in 0..@matching.course.projects.size {
-    room_on(@matching, @standing_by_hand, id) == 0 or any offer in result { offer.project == id }
-  }
-
-  claim every at in 1..result.size { result[at - 1].project < result[at].project }
-
   spec ids = with_room_before(@matching, @standing_by_hand, @matching.course.projects.size)
   claim result.size == ids.size and every at, offer in result { offer.project == ids[at] }
 

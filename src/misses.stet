@@ -42,15 +42,13 @@ pub fn of(matching: Matching, student: StudentId) -> List<Miss> {
   require student < matching.progress.size
   claim never panics
 
-  // There's one for each choice above the student's current one. It gives the limit that the log
-  // does, and at least one limit that's still in the way.
+  // There's one for each choice above the student's current one.
   claim result.size == matching.progress[student].losses.size
   claim every choice, miss in result {
     miss.wish == matching.course.students[student].wishes[choice]
-      and matching.log[miss.log_position].loss() == (miss.wish, miss.limit)
-      and not miss.still_against.is_empty()
   }
 
+  // It gives the limit that the log does, and at least one limit that's still in the way.
   claim every miss in result { miss.is_in_log_of(matching) }
   claim every miss in result { miss.is_current_in(matching) }
 
