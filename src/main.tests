@@ -35,6 +35,39 @@ fn saved(number: Int, file: Str) -> Text {
   Fs.files[path].utf8_lossy()
 }
 
+test "README.md's example runs as far as Dana's saved explanation" {
+  run_as_written()
+  steps = [
+    ("\x1b[B".repeat(3), "Following Dana"),
+    ("nnnnn", "Dana applies for River Sensors"),
+    ("l", "Private to Dana"),
+    ("\x1b", "Dana's wishes"),
+    ("2+4", "1 better off"),
+    ("u", "The limits are as they were loaded."),
+    ("og\r", "Ines has Music Search, by hand."),
+    ("s", "Saved the final allocation"),
+  ]
+
+  // Only changed cells are sent, so Ctrl-L asks for the whole screen after each step.
+  for at, (keys, _) in steps {
+    Stdin.after(2s * at + 1s, keys)
+    Stdin.after(2s * at + 2s, "\x0c")
+  }
+
+  Stdin.after(20s, "q")
+  expect main() == 0
+  for (_, shown) in steps { expect Stdout.out.contains(shown) }
+  expect saved(1, "students/004-Dana.txt").starts_with("""
+    Your project allocation
+    Private to Dana
+
+    You have River Sensors, with Dr Mehta. It was your 4th choice.
+
+    1st choice: Robot Vision, with Dr Okafor
+    You held a place, but were displaced in round 1 by the supervisor limit (Dr Okafor, 3 students).
+    """)
+}
+
 test "q quits, and the terminal is put back" {
   // If the q were lost, the program would rightly keep running.
   run_as_written()
