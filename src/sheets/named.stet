@@ -16,8 +16,13 @@ internal fn Index.new(sheet: Sheet, listed: [Text]) -> Index {
 
 internal fn Index.find(self, name: Str) -> Size? { @ids.get(names.key(name)) }
 
-// Finds the name in this cell, or else adds a mistake.
-internal fn Index.look_up(self, row: Row, column: Size, edit mistakes: List<Mistake>) -> Size? {
+// Finds the name in this cell, or else adds a mistake. It's inline since it runs for every cell.
+internal inline fn Index.look_up(
+  self,
+  row: Row,
+  column: Size,
+  edit mistakes: List<Mistake>,
+) -> Size? {
   found = @find(row.cell(column))
   if found is none { mistakes.push(row.names_nothing(column, @sheet)) }
   found

@@ -50,6 +50,9 @@ type WishCount { separator: csv.Separator, same_i: Int = 0, any_i: Int = 0 }
 // A sheet that can't be split finds none here, and `read_sheet` reports it.
 fn count_wishes(students_csv: Str, separator: csv.Separator, titles: Titles) -> WishCount {
   var count = WishCount { separator }
+
+  // Every row would be a single cell, so there's no need to split them.
+  if not students_csv.bytes.has(separator) { return count }
   rows = read_rows(:students, students_csv, separator) catch _ { return count }
   if not (rows.first() is some(header) and has_headings(header)) { return count }
   for row in rows[1..] {
